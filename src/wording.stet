@@ -1,0 +1,118 @@
+// What a text says, apart from how it's laid out. Case, punctuation, bullets and spacing are left
+// out, so that reformatting a draft doesn't look like rewriting it.
+import unicode
+import xxh
+
+pub type Percent = Int where 0 <= it <= 100
+
+// A line that has at least one word.
+pub data Line {
+  number: Size,  // its position in the text, from 1
+  text: Text,    // as it was written
+  words: Text,   // with a space on each side of each word, as in " led a team "
+}
+
+pub type Wording {
+  pub readonly lines: List<Line>,
+  // All the lines' words, in the same form as a line's.
+  pub readonly words: Text,
+  // A hash of each word together with the word before it, in ascending order.
+  pairs: List<u64>,
+}
+
+pub fn Wording.of(text: Str) -> Wording {
+  var lines = List<Line>(), words = " "
+  for index, written in text.lines() {
+    line = Line { number: index + 1, text: unicode.trim(written), words: words_of(written) }
+    if line.words == " " { continue }
+    words.add(line.words[1..])
+    lines.push(line)
+  }
+
+  pairs = hash_pairs(words)
+  Wording { lines, words, pairs }
+}
+
+pub fn Wording.word_count(self) -> Size { @pairs.size }
+
+// Whether the line's words appear here in a row, even if a line break falls among them.
+pub fn Wording.has(self, line: Line) -> Bool { @words.contains(line.words) }
+
+// The share of the two texts' word pairs that both of them have. Pairs survive edits and rewrapping
+// better than whole lines do, and unlike single words they seldom match by chance.
+pub fn resemblance(a: Wording, b: Wording) -> Percent {
+  total = a.word_count() + b.word_count()
+  if total == 0 { return 0 }
+  200 * count_shared(a.pairs, b.pairs) / total
+}
+
+// Counts the items that two sorted lists have in common.
+fn count_shared(a: [u64], b: [u64]) -> Size {
+  var shared = 0, i = 0, j = 0
+  while i < a.size and j < b.size {
+    if a[i] < b[j] {
+      i += 1
+    } else if a[i] > b[j] {
+      j += 1
+    } else {
+      shared += 1
+      i += 1
+      j += 1
+    }
+  }
+
+  shared
+}
+
+fn hash_pairs(words: Str) -> List<u64> {
+  var pairs = List<u64>(), previous: u64 = 0
+  for word in words.words() {
+    pairs.push(xxh.xxh64(word, seed: previous))
+    previous = xxh.xxh64(word)
+  }
+
+  pairs.sort()
+  pairs
+}
+
+fn words_of(line: Str) -> Text {
+  folded = if line.is_ascii() { line.lower_ascii() } else { unicode.fold_full(unicode.nfkc(line)) }
+  var words = " "
+  for char in folded.chars {
+    match role_of(char) {
+      :letter => words.push_char(char)
+      :suffix => if not words.ends_with(" ") { words.push_char(char) }
+      :separator => end_word(edit words)
+      :whole_word => {
+        end_word(edit words)
+        words.push_char(char)
+        end_word(edit words)
+      }
+    }
+  }
+
+  end_word(edit words)
+  words
+}
+
+fn end_word(edit words: Text) {
+  if not words.ends_with(" ") { words.push(' ') }
+}
+
+type Role =
+  | letter      // or a digit
+  | suffix      // counts only after a letter, as in C++ and C#, or as an accent does
+  | whole_word  // from a script that's written without spaces
+  | separator
+
+fn role_of(char: Char) -> Role {
+  if char is 'a'..='z' | '0'..='9' { return :letter }
+  if char is '+' | '#' { return :suffix }
+  if Int(char) < 128 { return :separator }
+  if unicode.category(char) is :nonspacing_mark | :spacing_mark { return :suffix }
+  if not unicode.is_letter(char) and not unicode.is_digit(char) { return :separator }
+  match unicode.script(char) {
+    :han | :hiragana | :katakana | :thai | :lao | :khmer | :myanmar => :whole_word
+    else => :letter
+  }
+}

@@ -1,0 +1,35 @@
+fn resemblance_of(a: Str, b: Str) -> Int { resemblance(Wording.of(a), Wording.of(b)) }
+
+fn appears(line: Str, text: Str) -> Bool { Wording.of(text).has(Wording.of(line).lines[0]) }
+
+test "case, bullets, punctuation and spacing aren't part of the wording" {
+  expect words_of("  * Led a TEAM,\tof five.") == " led a team of five "
+  expect words_of("• RE\u{301}SUME\u{301} — o\u{fb03}ce") == " résumé office "
+  expect words_of("## C, C++ and C#") == " c c++ and c# "
+  expect words_of("在Acme工作") == " 在 acme 工 作 "
+}
+
+test "a line with no words is left out, and the others keep their numbers" {
+  wording = Wording.of("Ann Lee\n-------\n\n  Baker  ")
+  expect wording.lines.map(line => "{line.number} {line.text}") == ["1 Ann Lee", "4 Baker"]
+  expect wording.words == " ann lee baker " and wording.word_count() == 3
+}
+
+test "a line appears in a text as whole words, across line breaks" {
+  expect appears("- led a team", "In 2020 I led\na team.")
+  expect not appears("Java", "JavaScript")
+  expect not appears("led a team", "led a small team")
+}
+
+test "resemblance is the share of word pairs in common" {
+  expect resemblance_of("a b c d", "A b\nc d.") == 100
+  expect resemblance_of("a b c d", "a b c e") == 75
+  expect resemblance_of("a b c d", "d c b a") == 0
+  expect resemblance_of("", "---") == 0
+}
+
+test "any text has its own lines, and resemblance goes both ways" (a: Text, b: Text) {
+  wording = Wording.of(a)
+  expect wording.lines.all(line => wording.has(line))
+  expect resemblance_of(a, b) == resemblance_of(b, a)
+}
