@@ -1,0 +1,27 @@
+test "every system's line endings become LF" { expect decode("a\r\nb\rc\n\r\nd") == "a\nb\nc\n\nd" }
+
+test "a text reads the same in each Unicode encoding" (generated: Text) {
+  text = "é😀" + generated.replace("\r", "").replace("\u{0}", "")
+  var little: List<u8> = [0xff, 0xfe], big: List<u8> = [0xfe, 0xff]
+  for unit in text.to_utf16() {
+    little.put_le16(unit)
+    big.put_be16(unit)
+  }
+
+  expect decode(text) == text and decode("\u{feff}{text}") == text
+  expect decode(little) == text and decode(big) == text
+}
+
+test "bytes that aren't UTF-8 are Windows-1252" {
+  expect decode([0x95, ' ', 'r', 0xe9, 's', 0x80, 0x9f]) == "• rés€Ÿ"
+  expect decode([0xc3, 0xa9, 0x96]) == "é–"
+}
+
+test "a file with a zero in it isn't text" {
+  expect decode([0x89, 'P', 'N', 'G', 0]) is none
+  expect decode([0xff, 0xfe, 'a', 0, 0, 0]) is none
+}
+
+test "any bytes can be tried" (bytes: List<u8>) {
+  if decode(bytes) is some(text) { expect not text.has('\r') }
+}
