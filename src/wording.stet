@@ -46,6 +46,12 @@ pub fn resemblance(a: Wording, b: Wording) -> Percent {
   200 * count_shared(a.pairs, b.pairs) / total
 }
 
+// The most that any text which begins with `start` could resemble the example.
+pub fn best_resemblance(example: Wording, start: Wording) -> Percent {
+  if start.word_count() <= example.word_count() { return 100 }
+  200 * example.word_count() / (example.word_count() + start.word_count())
+}
+
 // Counts the items that two sorted lists have in common.
 fn count_shared(a: [u64], b: [u64]) -> Size {
   var shared = 0, i = 0, j = 0

@@ -33,3 +33,11 @@ test "any text has its own lines, and resemblance goes both ways" (a: Text, b: T
   expect wording.lines.all(line => wording.has(line))
   expect resemblance_of(a, b) == resemblance_of(b, a)
 }
+
+test "no ending makes a text resemble the example more than its start allows" (
+  example: Text,
+  start: Text,
+) {
+  expect resemblance_of(example, "{start}\n{example}")
+    <= best_resemblance(Wording.of(example), Wording.of(start))
+}

@@ -1,0 +1,118 @@
+// Walks the folders, and finds the files that resemble the example.
+import error
+import file_details
+import file_trees
+import io
+import system
+import ./decoding
+import ./wording { Percent, Wording }
+
+pub data Location { path: Text, modified: Moment }
+pub data Found { text: Text, location: Location }
+
+// A file that came at least halfway to being taken for a draft.
+pub data NearMiss { path: Text, resemblance: Percent }
+
+pub data Findings {
+  files: List<Found> = [],
+  near_misses: List<NearMiss> = [],
+  unreadable: List<Text> = [],  // a message for each file or folder
+  files_seen: Size = 0,
+}
+
+pub data UnusableExample { path: Text }
+
+UnusableExample is Shown {
+  fn text(self) -> LogLine {
+    "{@path}: the example has to be plain text, with some words in it"
+  }
+}
+
+type Search {
+  example: Wording,
+  min_resemblance: Percent,
+  findings: Findings = Findings {},
+  // The real paths of the folders entered and the drafts found, since the operands may overlap.
+  visited: Set<Text> = Set(),
+}
+
+// Fails if the example or one of the folders can't be opened. What can't be read further down is
+// listed in the findings.
+pub fn find_drafts(example: Path, folders: [Path], min_resemblance: Percent) -> Findings {
+  file = file_details.open_regular_file(example)
+  text = decoding.decode(file.read_all()) else fail UnusableExample { path: file.name }
+  var search = Search { example: Wording.of(text), min_resemblance }
+  if search.example.word_count() == 0 { fail UnusableExample { path: file.name } }
+
+  for folder in folders { search.walk(folder) }
+
+  // The example is a draft too, even if it's outside the folders.
+  if not search.visited.has(io.real_path(example)) {
+    location = Location { path: file.name, modified: file.stat().modified.moment() }
+    search.findings.files.push(Found { text, location })
+  }
+
+  search.findings
+}
+
+fn Search.walk(edit self, path: Path) {
+  folder = io.Folder.open_to_read(path)
+  real_top = io.real_path(path)
+  if not @visited.add(real_top) { return }
+
+  file_trees.walk_in(folder, entry => {
+    below = system.decode_file_name(entry.relative_path)
+    shown = join(folder.name, below)
+    match entry.event {
+      :found(:folder) => if not @visited.add(join(real_top, below)) { return :skip }
+      :found(:file) => @examine(entry, shown, join(real_top, below)) catch e {
+        @note_unreadable(shown, e.reason)
+      }
+      :failed(reason) => @note_unreadable(shown, reason)
+      else => {}  // Links, pipes and devices are never opened.
+    }
+
+    :enter
+  })
+}
+
+fn Search.examine(edit self, entry: file_trees.WalkEntry, path: Str, real_path: Str) {
+  file = file_trees.open_entry(entry) else return  // It was removed during the walk.
+  stat = file.stat()
+  @findings.files_seen += 1
+
+  // The files in /proc also have a size of 0, and reading some of those would never end.
+  if stat.size == 0 { return }
+
+  text = @read_if_promising(file) else return
+  resemblance = wording.resemblance(@example, Wording.of(text))
+  if resemblance >= @min_resemblance {
+    location = Location { path, modified: stat.modified.moment() }
+    @findings.files.push(Found { text, location })
+    _ = @visited.add(real_path)
+  } else if @is_near(resemblance) {
+    @findings.near_misses.push(NearMiss { path, resemblance })
+  }
+}
+
+fn Search.is_near(self, resemblance: Percent) -> Bool { 2 * resemblance >= @min_resemblance }
+
+// Returns none as soon as the file turns out not to be text, or to have too many words to come near
+// the example. So a video or a huge log costs only its first pieces.
+fn Search.read_if_promising(self, file: io.File) -> Text? {
+  var bytes = List<u8>(), next_look = 1 << 16
+  while file.read_more(bytes.size, edit bytes) {
+    if bytes.size < next_look { continue }
+    start = Wording.of(try decoding.decode(bytes))
+    if not @is_near(wording.best_resemblance(@example, start)) { return none }
+    next_look = 2 * bytes.size
+  }
+
+  decoding.decode(bytes)
+}
+
+fn Search.note_unreadable(edit self, path: Str, reason: system.FsError) {
+  @findings.unreadable.push("{error.printable(path, system.no_limit)}: {reason}")
+}
+
+fn join(folder: Str, below: Str) -> Text { "{folder.trim_suffix("/")}/{below}" }

@@ -1,0 +1,60 @@
+import system { FakeDisk }
+
+with Fs, Disk, FileInfo, FileControl = FakeDisk.new()
+
+const resume = "Ann Lee\nBaker at Crumb and Co\nRan the night shift\n"
+
+fn put(path: Str, contents: [u8]) { Fs.write_file(path, contents) }
+
+fn Findings.paths(self) -> List<Text> { @files.map(file => file.location.path) }
+
+test "drafts are found by their wording, whatever they're called" {
+  put("cv.txt", resume)
+  put("old/.hidden/untitled", resume + "Trained four apprentices\n")
+  put("old/resume.txt", "Bo Chan\nWelder at Arc Works\n")
+  put("old/photo.png", concat([resume, [0]]))
+  put("old/empty", "")
+  findings = find_drafts("cv.txt", ["old/"], 30)
+  expect findings.paths() == ["old/.hidden/untitled", "./cv.txt"]
+  expect findings.files_seen == 4 and findings.near_misses.is_empty()
+}
+
+test "a file that comes halfway is a near miss" {
+  put("all/cv.txt", resume)
+  put("all/letter", "Ann Lee\nDear Sir or Madam, please give me the job\n")
+  expect find_drafts("all/cv.txt", ["all"], 30).near_misses
+    == [NearMiss { path: "all/letter", resemblance: 18 }]
+  expect find_drafts("all/cv.txt", ["all"], 18).paths() == ["all/cv.txt", "all/letter"]
+}
+
+test "a file is found once, however many operands lead to it" {
+  put("all/sub/cv.txt", resume)
+  file_details.make_symlink("all", "alias")
+  expect find_drafts("alias/sub/cv.txt", ["all/sub", "all", "./all", "alias"], 30).paths()
+    == ["all/sub/cv.txt"]
+  expect find_drafts("all/sub/cv.txt", ["alias", "all/sub"], 30).paths() == ["alias/sub/cv.txt"]
+}
+
+test "a hard link is a location, and a symbolic link isn't followed" {
+  put("all/cv.txt", resume)
+  file_details.make_hard_link("all/cv.txt", "all/hard")
+  file_details.make_symlink("cv.txt", "all/soft")
+  file_details.make_symlink(".", "all/loop")
+  expect find_drafts("all/cv.txt", ["all"], 30).paths() == ["all/cv.txt", "all/hard"]
+}
+
+test "the search goes on past what it can't read, and says so" {
+  for path in ["all/a/cv", "all/b", "all/c"] { put(path, resume) }
+  file_details.chmod("all/a", 0)
+  file_details.chmod("all/b", 0)
+  findings = find_drafts("all/c", ["all"], 30)
+  expect findings.paths() == ["all/c"]
+  expect findings.unreadable == ["all/a: access is denied", "all/b: access is denied"]
+}
+
+test "a long draft is read to its end" {
+  long = resume.repeat(3000)
+  put("cv.txt", long)
+  put("all/long", long + "The end")
+  expect find_drafts("cv.txt", ["all"], 30).files[0].text == long + "The end"
+}
