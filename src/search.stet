@@ -7,7 +7,15 @@ import system
 import ./decoding
 import ./wording { Percent, Wording }
 
-pub data Location { path: Text, modified: Moment }
+// A FAT disk keeps times only to this precision.
+const same_instant = 2s
+
+pub data Location {
+  path: Text,
+  modified: Moment,
+  stamped_with: Size = 0,  // how many other files in its folder were modified at the same instant
+}
+
 pub data Found { text: Text, location: Location }
 
 // A file that came at least halfway to being taken for a draft.
@@ -34,6 +42,7 @@ type Search {
   findings: Findings = Findings {},
   // The real paths of the folders entered and the drafts found, since the operands may overlap.
   visited: Set<Text> = Set(),
+  times_by_folder: Map<Text, List<Moment>> = Map(),  // of every file, whether it's a draft or not
 }
 
 // Fails if the example or one of the folders can't be opened. What can't be read further down is
@@ -45,6 +54,7 @@ pub fn find_drafts(example: Path, folders: [Path], min_resemblance: Percent) -> 
   if search.example.word_count() == 0 { fail UnusableExample { path: file.name } }
 
   for folder in folders { search.walk(folder) }
+  search.count_shared_stamps()
 
   // The example is a draft too, even if it's outside the folders.
   if not search.visited.has(io.real_path(example)) {
@@ -79,7 +89,9 @@ fn Search.walk(edit self, path: Path) {
 fn Search.examine(edit self, entry: file_trees.WalkEntry, path: Str, real_path: Str) {
   file = file_trees.open_entry(entry) else return  // It was removed during the walk.
   stat = file.stat()
+  modified = stat.modified.moment()
   @findings.files_seen += 1
+  @times_by_folder.get_or_insert(folder_of(path), []).push(modified)
 
   // The files in /proc also have a size of 0, and reading some of those would never end.
   if stat.size == 0 { return }
@@ -87,8 +99,7 @@ fn Search.examine(edit self, entry: file_trees.WalkEntry, path: Str, real_path: 
   text = @read_if_promising(file) else return
   resemblance = wording.resemblance(@example, Wording.of(text))
   if resemblance >= @min_resemblance {
-    location = Location { path, modified: stat.modified.moment() }
-    @findings.files.push(Found { text, location })
+    @findings.files.push(Found { text, location: Location { path, modified } })
     _ = @visited.add(real_path)
   } else if @is_near(resemblance) {
     @findings.near_misses.push(NearMiss { path, resemblance })
@@ -111,8 +122,20 @@ fn Search.read_if_promising(self, file: io.File) -> Text? {
   decoding.decode(bytes)
 }
 
+fn Search.count_shared_stamps(edit self) {
+  for edit file in @findings.files {
+    times =
+      @times_by_folder.get(folder_of(file.location.path)) else panic("examine notes each time")
+    own = file.location.modified
+    file.location.stamped_with =
+      times.count(time => own - same_instant <= time <= own + same_instant) - 1
+  }
+}
+
 fn Search.note_unreadable(edit self, path: Str, reason: system.FsError) {
   @findings.unreadable.push("{error.printable(path, system.no_limit)}: {reason}")
 }
 
 fn join(folder: Str, below: Str) -> Text { "{folder.trim_suffix("/")}/{below}" }
+
+fn folder_of(path: Str) -> Str { path.cut_last('/').0 }

@@ -58,3 +58,14 @@ test "a long draft is read to its end" {
   put("all/long", long + "The end")
   expect find_drafts("cv.txt", ["all"], 30).files[0].text == long + "The end"
 }
+
+test "a location knows how many files beside it were stamped at the same instant" {
+  for (path, seconds) in [("cv", 100), ("a", 98), ("b", 102), ("c", 103), ("sub/d", 100)] {
+    put("all/{path}", if path == "cv" { resume } else { "" })
+    time = system.FileTime.from_seconds(seconds)
+    file_details.set_times(system.any_path("all/{path}"), time, time)
+  }
+
+  expect find_drafts("all/cv", ["all"], 30).files[0].location
+    == Location { path: "all/cv", modified: Moment.from_seconds(100), stamped_with: 2 }
+}

@@ -1,0 +1,62 @@
+// Decides which file times say when a draft was written, and which only say when it was copied.
+import ./drafts { Draft }
+
+// A lost time usually becomes 1970, or 1980 in a zip file or on a FAT disk.
+const start_of_1990 = Moment.from_seconds(631_152_000)
+
+// A disk that stores local times can be ahead by a time zone.
+const clock_slack = 24h
+
+// Two drafts that are closer together than this were more likely fetched than written.
+const quickest_revision = 1m
+
+// A file that was stamped along with this many others in its folder was copied with them.
+const crowd = 3
+
+pub table Doubt | explanation: Str {
+  too_old       | "too long ago"
+  in_future     | "in the future"
+  bulk_copy     | "stamped along with other files"
+}
+
+pub data Dating { time: Moment, doubt: Doubt? = none }
+
+pub fn Dating.believed(self) -> Moment? {
+  if @doubt is none { @time } else { none }
+}
+
+// Returns a dating for each draft.
+pub fn date_all(drafts: [Draft], now: Moment) -> List<Dating> {
+  List.filled_by(drafts.size, index => date(drafts, index, now))
+}
+
+// Copying only makes a time later, so a draft is dated by its earliest possible one. If that came
+// from a bulk copy, the later ones are from copies too.
+fn date(drafts: [Draft], index: Size, now: Moment) -> Dating {
+  locations = drafts[index].locations
+  earliest = locations.min_by(
+    location => (impossibility(location.modified, now) is not none, location.modified)
+  ) else panic("a draft has a location")
+
+  time = earliest.modified
+  if impossibility(time, now) is some(doubt) { return Dating { time, doubt } }
+  if locations.any(location => location.modified == time and location.stamped_with >= crowd) {
+    return Dating { time, doubt: :bulk_copy }
+  }
+
+  for other_index, other in drafts {
+    if other_index != index and was_stamped_near(other, time) {
+      return Dating { time, doubt: :bulk_copy }
+    }
+  }
+
+  Dating { time }
+}
+
+fn impossibility(time: Moment, now: Moment) -> Doubt? {
+  if time < start_of_1990 { :too_old } else if time > now + clock_slack { :in_future } else { none }
+}
+
+fn was_stamped_near(draft: Draft, time: Moment) -> Bool {
+  draft.locations.any(at => time - quickest_revision < at.modified < time + quickest_revision)
+}
