@@ -43,8 +43,10 @@ pub fn Wording.has(self, line: Line) -> Bool { @words.contains(line.words) }
 pub fn resemblance(a: Wording, b: Wording) -> Percent {
   total = a.word_count() + b.word_count()
   if total == 0 { return 0 }
-  200 * count_shared(a.pairs, b.pairs) / total
+  200 * shared_pairs(a, b) / total
 }
+
+pub fn shared_pairs(a: Wording, b: Wording) -> Size { count_shared(a.pairs, b.pairs) }
 
 // The most that any text which begins with `start` could resemble the example.
 pub fn best_resemblance(example: Wording, start: Wording) -> Percent {

@@ -1,0 +1,48 @@
+// How much editing it would take to get from each draft to each other one.
+import ./wording { Line, Wording }
+
+// What one draft has that another lacks.
+data Surplus { lines: Size, pairs: Size }
+
+pub type Changes { surplus: List<List<Surplus>> }
+
+pub data Change { added_lines: Size, dropped_lines: Size, added_pairs: Size, dropped_pairs: Size }
+
+pub fn Change.lines(self) -> Int { @added_lines + @dropped_lines }
+
+pub fn Change.pairs(self) -> Int { @added_pairs + @dropped_pairs }
+
+pub fn Changes.among(drafts: [Wording]) -> Changes {
+  // Most lines are in many drafts, so each distinct one gets an id, and is searched for only once
+  // in each draft.
+  var ids = Map<Text, Size>(), distinct = List<Line>()
+  line_ids = drafts.map(draft => draft.lines.map(line => {
+    if not ids.has(line.words) {
+      ids[line.words] = distinct.size
+      distinct.push(line)
+    }
+
+    ids[line.words]
+  }))
+
+  surplus = drafts.map(base => {
+    is_in_base = distinct.map(line => base.has(line))
+    List.filled_by(drafts.size, other => Surplus {
+      lines: line_ids[other].count(id => not is_in_base[id]),
+      pairs: drafts[other].word_count() - wording.shared_pairs(base, drafts[other]),
+    })
+  })
+
+  Changes { surplus }
+}
+
+pub fn Changes.between(self, from: Size, to: Size) -> Change {
+  added = @surplus[from][to]
+  dropped = @surplus[to][from]
+  Change {
+    added_lines: added.lines,
+    dropped_lines: dropped.lines,
+    added_pairs: added.pairs,
+    dropped_pairs: dropped.pairs,
+  }
+}
