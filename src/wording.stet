@@ -3,6 +3,9 @@
 import unicode
 import xxh
 
+// A smaller number is more likely a quantity or part of an address.
+const earliest_year = 1950
+
 pub type Percent = Int where 0 <= it <= 100
 
 // A line that has at least one word.
@@ -37,6 +40,12 @@ pub fn Wording.word_count(self) -> Size { @pairs.size }
 
 // Whether the line's words appear here in a row, even if a line break falls among them.
 pub fn Wording.has(self, line: Line) -> Bool { @words.contains(line.words) }
+
+// The latest year that the text mentions, leaving out any that hasn't come yet.
+pub fn Wording.latest_year(self, this_year: Int) -> Int? {
+  numbers = @words.words().filter_map(word => if word.size == 4 { word.to_int() } else { none })
+  numbers.filter(number => earliest_year <= number <= this_year).max()
+}
 
 // The share of the two texts' word pairs that both of them have. Pairs survive edits and rewrapping
 // better than whole lines do, and unlike single words they seldom match by chance.

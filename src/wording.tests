@@ -41,3 +41,8 @@ test "no ending makes a text resemble the example more than its start allows" (
   expect resemblance_of(example, "{start}\n{example}")
     <= best_resemblance(Wording.of(example), Wording.of(start))
 }
+
+test "the latest year is one that has come" {
+  expect Wording.of("2015-2019, BA expected 2031").latest_year(2027) == 2019
+  expect Wording.of("1200 loaves, $2020k, 02021").latest_year(2027) is none
+}
