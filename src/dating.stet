@@ -17,6 +17,7 @@ pub table Doubt | explanation: Str {
   too_old       | "too long ago"
   in_future     | "in the future"
   bulk_copy     | "stamped along with other files"
+  contradicted  | "at odds with the wording"
 }
 
 pub data Dating { time: Moment, doubt: Doubt? = none }

@@ -1,0 +1,107 @@
+// Works out the family tree from the drafts' wording and times. It never sees their names.
+import ./changes { Changes }
+import ./dating { Dating }
+import ./sketch { Clues, Sketch }
+import ./tree { Tree }
+import ./wording { Wording }
+
+// A time is given up once it's out of order with this many of the draft's relatives.
+const outvoted = 2
+
+// `datings` has one item for each draft, and includes the doubts that the wording raised.
+pub data Lineage { tree: Tree, datings: List<Dating>, changes: Changes }
+
+pub fn trace_family(drafts: [Wording], datings: [Dating], this_year: Int) -> Lineage {
+  require drafts.size == datings.size > 0
+
+  // Each draft is in the tree once.
+  claim result.tree.members.size == drafts.size
+  claim every draft in 0..drafts.size {
+    result.tree.members.count(member => member.draft == draft) == 1
+  }
+
+  // No draft descends from one that's believed to be newer.
+  claim every ancestor: Int, descendant: Int {
+    if result.tree.is_ancestor(ancestor, descendant) {
+      in_time_order(
+        result.datings[result.tree.members[ancestor].draft],
+        result.datings[result.tree.members[descendant].draft],
+      )
+    }
+  }
+
+  changes = Changes.among(drafts)
+  clues = List.filled_by(drafts.size, at => Clues {
+    time: datings[at].believed(),
+    latest_year: drafts[at].latest_year(this_year),
+    word_count: drafts[at].word_count(),
+  })
+
+  outline = sketch.draw(clues, changes)
+  judged = doubt_contradicted(datings, outline)
+  tree = Tree.link(oldest_first(judged, outline), changes)
+  Lineage { tree, datings: judged, changes }
+}
+
+spec fn in_time_order(first: Dating, second: Dating) -> Bool {
+  first.doubt is not none or second.doubt is not none or first.time <= second.time
+}
+
+// Gives up the time that's out of order with the most relatives, until none is outvoted. Of two
+// that tie, it gives up the later, since that's what a copy would have.
+fn doubt_contradicted(datings: [Dating], outline: Sketch) -> List<Dating> {
+  claim result.size == datings.size
+
+  conflicts = find_conflicts(datings, outline)
+  var judged = copy datings, votes = conflicts.map(others => Int(others.size))
+  loop {
+    suspects =
+      indexes(datings.size).filter(at => judged[at].doubt is none and votes[at] >= outvoted)
+    worst = suspects.max_by(at => (votes[at], datings[at].time)) else return judged
+    judged[worst].doubt = :contradicted
+    for other in conflicts[worst] { votes[other] -= 1 }
+  }
+}
+
+// For each draft, the ancestors that seem newer than it and the descendants that seem older.
+fn find_conflicts(datings: [Dating], outline: Sketch) -> List<List<Size>> {
+  var conflicts = List.filled(datings.size, List<Size>())
+  for draft, dating in datings {
+    time = dating.believed() else continue
+    var next = outline.parents[draft]
+    while next is some(ancestor) {
+      if datings[ancestor].believed() is some(ancestor_time) and ancestor_time > time {
+        conflicts[draft].push(ancestor)
+        conflicts[ancestor].push(draft)
+      }
+
+      next = outline.parents[ancestor]
+    }
+  }
+
+  conflicts
+}
+
+// Sorts the drafts by their believed times. One that has none follows its parent in the sketch.
+fn oldest_first(datings: [Dating], outline: Sketch) -> List<Size> {
+  claim result.size == datings.size
+  claim every draft in result { draft < datings.size }
+  claim every draft in 0..datings.size { result.count(each => each == draft) == 1 }
+  claim every i in 0..result.size, j in i..result.size {
+    in_time_order(datings[result[i]], datings[result[j]])
+  }
+
+  inherited = outline.inherit(datings.map(dating => dating.believed()))
+  var ranks = List.filled(datings.size, 0)
+  for rank, draft in outline.order { ranks[draft] = rank }
+
+  indexes(datings.size).sorted_by(
+    draft => (datings[draft].believed() else inherited[draft] else Moment.epoch(), ranks[draft])
+  )
+}
+
+fn indexes(count: Size) -> List<Size> {
+  claim every index in 0..count { result.count(each => each == index) == 1 }
+
+  List.filled_by(count, at => at)
+}

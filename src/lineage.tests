@@ -1,0 +1,80 @@
+// Each draft is a text, with a word for each line, and the day of its file time if that's
+// believable.
+fn traced(drafts: [(Str, Int?)]) -> Lineage {
+  wordings = drafts.map(((text, _)) => Wording.of(text.replace(" ", "\n")))
+  trace_family(wordings, drafts.map(((_, day)) => dated(day)), 2027)
+}
+
+fn dated(day: Int?) -> Dating {
+  time = Moment.from_seconds(1_600_000_000)
+  if day is some(days) {
+    Dating { time: time + days * 24h }
+  } else {
+    Dating { time, doubt: :bulk_copy }
+  }
+}
+
+// The parent of each draft, by the drafts' own indexes.
+fn Lineage.parents(self) -> List<Size?> {
+  by_draft = @tree.members.sorted_by(member => member.draft)
+  by_draft.map(member => member.parent.map(at => @tree.members[at].draft))
+}
+
+fn Lineage.contradicted(self) -> List<Size> {
+  indexes(@datings.size).filter(draft => @datings[draft].doubt == :contradicted)
+}
+
+test "believable times set the direction, and the wording does without them" {
+  expect traced([("a", 2), ("a b", 1)]).parents() == [1, none]
+  expect traced([("a", none), ("a b", 1)]).parents() == [none, 0]
+}
+
+test "a line that was added and then dropped again doesn't cast doubt on the times" {
+  lineage = traced([("a", 1), ("a b c", 2), ("a b", 3), ("a b d", 4)])
+  expect lineage.parents() == [none, 0, 1, 2] and lineage.contradicted().is_empty()
+}
+
+test "a middle draft that was downloaded again keeps its place" {
+  lineage = traced([("a", 1), ("a b", 9), ("a b c", 3), ("a b c d", 4)])
+  expect lineage.parents() == [none, 0, 1, 2] and lineage.contradicted() == [1]
+}
+
+test "a first draft that was downloaded again is given away by its years" {
+  lineage = traced([("a 2015", 9), ("a 2015 2018", 2), ("a 2015 2018 b", 3)])
+  expect lineage.parents() == [none, 0, 1] and lineage.contradicted() == [0]
+}
+
+test "a last draft from a computer whose clock was behind stays last" {
+  lineage = traced([("a", 5), ("a b", 6), ("a b c", 7), ("a b c d", 1)])
+  expect lineage.parents() == [none, 0, 1, 2] and lineage.contradicted() == [3]
+}
+
+test "a reformatted draft with no time doesn't become a branch" {
+  expect traced([("a", none), ("A.", none), ("a b", none)]).parents() == [none, 0, 1]
+}
+
+// One step of a made-up history: a new draft that adds a line to an earlier one.
+data Edit { parent: u8, drops_a_line: Bool, loses_its_time: Bool }
+
+test "a made-up history is recovered, whatever order its drafts come in" (
+  edits: List<Edit>,
+  shift: u8,
+) {
+  var texts: List<Text> = [indexes(edits.size + 1).map(at => "first{at}").join(" ")]
+  var parents: List<Size?> = [none], days: List<Int?> = [0]
+  for at, step in edits {
+    parent = step.parent % texts.size
+    kept = if step.drops_a_line { texts[parent].replace("first{at} ", "") } else { texts[parent] }
+    texts.push("{kept} new{at}a new{at}b")
+    parents.push(parent)
+    days.push(if step.loses_its_time { none } else { at + 1 })
+  }
+
+  // The draft that was made nth is given at the position n + shift.
+  count = texts.size
+  made = indexes(count).map(at => (at - shift).floor_mod(count))
+  lineage = traced(made.map(n => (texts[n][..], days[n])))
+  expect lineage.parents()
+    == made.map(n => parents[n].map(parent => Size((parent + shift) % count)))
+  expect lineage.contradicted().is_empty()
+}
