@@ -1,8 +1,11 @@
 // draft-tree EXAMPLE FOLDER...
 import cli
 import io
-import ./drafts
+import system
+import zone { Zone }
+import ./report
 import ./search
+import ./survey { Survey }
 
 // Finds the drafts that resemble EXAMPLE in the folders, and works out which came from which.
 data Options {
@@ -26,9 +29,17 @@ fn main() -> u8 {
   }
 
   for problem in findings.unreadable { io.print_error("draft-tree: couldn't read {problem}") }
-  for draft in drafts.merge_copies(findings.files) {
-    Console.print(draft.locations.map(location => location.path).join(" "))
+  survey = Survey.of(findings.files, Clock.now())
+  io.with_stdout(add => add(report.write(survey, findings, local_zone()))) catch e {
+    return io.report(3, "draft-tree: the report is incomplete: {e}")
   }
 
   if findings.unreadable.is_empty() { 0 } else { 1 }
+}
+
+fn local_zone() -> Zone {
+  zone.local(system.time_zone()) catch e {
+    Log.line("draft-tree: dates are shown in UTC: {e}")
+    Zone.new_utc()
+  }
 }

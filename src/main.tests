@@ -1,5 +1,90 @@
 // These tests run the real main on a simulated machine.
-import server/scenarios { CommandResult, run_command }
+import file_details
+import system
+import time
+import server/scenarios { CommandResult, main_host, run_command, start_command, write_file }
+
+const start = "Ann Lee, baker\nCrumb and Co, since 2018\nRan the night shift\n"
+const second = start + "Won the county rye prize\nJudged it the next year\n"
+const for_cafes = start + "Won the county rye prize\nJudged it the next year\nMakes fine coffee\n"
+const third = second + "Trained four apprentices\nKept the books\n"
+
+fn put(path: Str, contents: [u8], day: Str) {
+  write_file(path, contents)
+  modified = system.FileTime.of(time.parse("{day}T12:00:00Z") else panic("not a date"))
+  main_host().run_function(() => {
+    file_details.set_times(system.any_path(path), modified, modified) catch e { panic("{e}") }
+  })
+}
+
+fn on_machine(scene: fn()) { scenarios.run(main, autostart: false, scene) }
+
+fn put_family() {
+  put("old/final.txt", start, "2019-03-02")
+  put("new/final (1).txt", start.replace("\n", "\r\n"), "2024-01-01")
+  put("old/cv.txt", second, "1980-01-01")
+  put("new/cafe.txt", for_cafes, "2021-05-06")
+  put("new/rough.txt", third, "2022-07-08")
+  put("new/letter.txt", "Ann Lee, baker\nDear Sir or Madam, please give me the job\n", "2022-07-09")
+}
+
+test "the report on a small family" with scenarios {
+  on_machine(() => {
+    put_family()
+    expect run_command("old/cv.txt old new") == CommandResult {
+      stdout: """
+        Found 4 drafts in 5 files, after searching 6 files.
+
+        FAMILY TREE
+        ○ #1  earliest  (2019-03-02)
+        │   old/final.txt
+        │   new/final (1).txt
+        ○ #2  from #1, +2 -0 lines  (1980-01-01 not believed: too long ago)
+        │   old/cv.txt
+        ├─● #3  from #2, +1 -0 lines  (2021-05-06)
+        │     new/cafe.txt
+        ● #4  from #2, +2 -0 lines  (2022-07-08)
+            new/rough.txt
+
+        BRANCH TIPS
+        #3  new/cafe.txt  (2021-05-06)
+        #4  new/rough.txt  (2022-07-08)
+
+        NEAR MISSES (lower --resemblance to take them in)
+        17%  new/letter.txt
+
+        """,
+    }
+  })
+}
+
+test "what can't be read is named, and the exit code is 1" with scenarios {
+  on_machine(() => {
+    put_family()
+    main_host().run_function(() => file_details.chmod("new/rough.txt", 0) catch e { panic("{e}") })
+    run = run_command("old/cv.txt old new")
+    expect run.exit_code == 1
+    expect run.stderr == "draft-tree: couldn't read new/rough.txt: access is denied\n"
+    expect run.stdout.contains("1 file or folder couldn't be read, so drafts may be missing.")
+  })
+}
+
+test "a name can't move the cursor or forge a line" with scenarios {
+  on_machine(() => {
+    put("old/cv.txt", start, "2019-03-02")
+    put("old/a\n\u{1b}[2J", start, "2019-03-03")
+    expect run_command("old/cv.txt old").stdout.contains(`old/a\u{a}\u{1b}[2J`)
+  })
+}
+
+test "a reader that goes away ends the tool with 141" with scenarios {
+  on_machine(() => {
+    put_family()
+    process = start_command("old/cv.txt old")
+    process.close_output()
+    expect process.wait_for_exit(1m) == 141
+  })
+}
 
 fn refusal(message: Str) -> CommandResult {
   CommandResult { exit_code: 2, stderr: "draft-tree: {message}\n" }

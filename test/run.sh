@@ -5,10 +5,23 @@ set -eu
 mkdir -p downloads/old
 printf 'Ann Lee\nBaker at Crumb and Co\nRan the night shift\n' > downloads/cv.txt
 cp downloads/cv.txt downloads/old/copy
+cp downloads/cv.txt "$(printf 'downloads/r\351sum\351')"
+TZ=UTC touch -d '2019-03-02 23:00' downloads/cv.txt
 mkfifo downloads/pipe
 ln -s .. downloads/old/loop
 ln -s nowhere downloads/broken
 truncate -s 50G downloads/disk.iso
 
-timeout 20 "$PROGRAM" downloads/cv.txt downloads > out
-printf 'downloads/cv.txt downloads/old/copy\n' | diff - out
+TZ=JST-9 timeout 20 "$PROGRAM" downloads/cv.txt downloads > out
+diff - out <<'END'
+Found 1 draft in 3 files, after searching 4 files.
+
+FAMILY TREE
+● #1  earliest  (2019-03-03)
+    downloads/cv.txt
+    downloads/old/copy
+    downloads/r\x{e9}sum\x{e9}
+
+BRANCH TIPS
+#1  downloads/cv.txt  (2019-03-03)
+END

@@ -1,0 +1,94 @@
+// Words the survey for the person who ran it.
+import error
+import system
+import zone { Zone }
+import ./layout { Row }
+import ./search { Findings }
+import ./survey { Survey }
+
+// Drafts are numbered from 1 in the order in which they're drawn. `numbers` has one for each
+// position in the tree.
+type Report { survey: read Survey, local: read Zone, rows: List<Row>, numbers: List<Int> }
+
+pub fn write(survey: Survey, findings: Findings, local: Zone) -> Text {
+  rows = layout.rows(survey.lineage.tree)
+  var numbers = List.filled(rows.size, 0)
+  for index, row in rows { numbers[row.member] = index + 1 }
+
+  report = Report { survey, local, rows, numbers }
+  [
+    summary(survey, findings),
+    section("FAMILY TREE", report.family_tree()),
+    section("BRANCH TIPS", report.tips()),
+    section("NEAR MISSES (lower --resemblance to take them in)", near_misses(findings)),
+  ].join("")
+}
+
+fn section(title: Str, lines: [Text]) -> Text {
+  if lines.is_empty() { "" } else { "\n{title}\n{lines.join("\n")}\n" }
+}
+
+fn summary(survey: Survey, findings: Findings) -> Text {
+  drafts = survey.drafts.size.with_noun("draft", "drafts")
+  files = findings.files.size.with_noun("file", "files")
+  seen = findings.files_seen.with_noun("file", "files")
+  var text = "Found {drafts} in {files}, after searching {seen}.\n"
+  if not findings.unreadable.is_empty() {
+    places = findings.unreadable.size.with_noun("file or folder", "files or folders")
+    text.add("{places} couldn't be read, so drafts may be missing.\n")
+  }
+
+  text
+}
+
+fn Report.family_tree(self) -> List<Text> {
+  var lines = List<Text>()
+  for row in @rows {
+    lines.push("{row.heading} {@name(row.member)}  {@origin(row.member)}  {@date(row.member)}")
+    for path in @paths(row.member) { lines.push("{row.margin}   {path}") }
+  }
+
+  lines
+}
+
+fn Report.tips(self) -> List<Text> {
+  @rows
+    .filter(row => @survey.lineage.tree.is_tip(row.member))
+    .map(row => "{@name(row.member)}  {@paths(row.member)[0]}  {@date(row.member)}")
+}
+
+fn near_misses(findings: Findings) -> List<Text> {
+  findings.near_misses
+    .sorted_by(miss => (-miss.resemblance, miss.path[..]))
+    .map(miss => "{miss.resemblance}%  {printable(miss.path)}")
+}
+
+fn Report.name(self, at: Size) -> Text { "#{@numbers[at]}" }
+
+fn Report.draft(self, at: Size) -> Size { @survey.lineage.tree.members[at].draft }
+
+// From the oldest file to the newest.
+fn Report.paths(self, at: Size) -> List<Text> {
+  @survey.drafts[@draft(at)].locations
+    .sorted_by(location => (location.modified, location.path[..]))
+    .map(location => printable(location.path))
+}
+
+fn Report.origin(self, at: Size) -> Text {
+  parent = @survey.lineage.tree.members[at].parent else return "earliest"
+  change = @survey.lineage.changes.between(@draft(parent), @draft(at))
+  if change.lines() == 0 {
+    return "from {@name(parent)}, only rearranged or reformatted"
+  }
+
+  "from {@name(parent)}, +{change.added_lines} -{change.dropped_lines} lines"
+}
+
+fn Report.date(self, at: Size) -> Text {
+  dating = @survey.lineage.datings[@draft(at)]
+  day = @local.format("%Y-%m-%d", dating.time)
+  if dating.doubt is some(doubt) { "({day} not believed: {doubt.explanation})" } else { "({day})" }
+}
+
+// Names and drafts can hold control characters, which mustn't reach the terminal.
+fn printable(text: Str) -> Text { error.printable(text, system.no_limit) }
