@@ -6,8 +6,8 @@ import server/scenarios { CommandResult, main_host, run_command, start_command, 
 
 const start = "Ann Lee, baker\nCrumb and Co, since 2018\nRan the night shift\n"
 const second = start + "Won the county rye prize\nJudged it the next year\n"
-const for_cafes = start + "Won the county rye prize\nJudged it the next year\nMakes fine coffee\n"
-const third = second + "Trained four apprentices\nKept the books\n"
+const for_cafes = start + "Won the county rye prize\nMakes fine coffee\nWorks weekends\n"
+const third = start + "Won the county rye prize\nTrained four apprentices\n"
 
 fn put(path: Str, contents: [u8], day: Str) {
   write_file(path, contents)
@@ -22,7 +22,7 @@ fn on_machine(scene: fn()) { scenarios.run(main, autostart: false, scene) }
 fn put_family() {
   put("old/final.txt", start, "2019-03-02")
   put("new/final (1).txt", start.replace("\n", "\r\n"), "2024-01-01")
-  put("old/cv.txt", second, "1980-01-01")
+  put("old/cv.txt", second, "2020-04-05")
   put("new/cafe.txt", for_cafes, "2021-05-06")
   put("new/rough.txt", third, "2022-07-08")
   put("new/letter.txt", "Ann Lee, baker\nDear Sir or Madam, please give me the job\n", "2022-07-09")
@@ -39,22 +39,37 @@ test "the report on a small family" with scenarios {
         ○ #1  earliest  (2019-03-02)
         │   old/final.txt
         │   new/final (1).txt
-        ○ #2  from #1, +2 -0 lines  (1980-01-01 not believed: too long ago)
+        ○ #2  from #1, +2 -0 lines  (2020-04-05)
         │   old/cv.txt
-        ├─● #3  from #2, +1 -0 lines  (2021-05-06)
+        ├─● #3  from #2, +2 -1 lines  (2021-05-06)
         │     new/cafe.txt
-        ● #4  from #2, +2 -0 lines  (2022-07-08)
+        ● #4  from #2, +1 -1 lines  (2022-07-08)
             new/rough.txt
 
         BRANCH TIPS
         #3  new/cafe.txt  (2021-05-06)
         #4  new/rough.txt  (2022-07-08)
 
+        LOST PASSAGES (in none of the tips)
+        Last in #2, old/cv.txt, line 5
+            Judged it the next year
+
         NEAR MISSES (lower --resemblance to take them in)
         17%  new/letter.txt
 
         """,
     }
+  })
+}
+
+test "a time that isn't believed is shown with the reason" with scenarios {
+  on_machine(() => {
+    put("old/a", second, "1980-01-01")
+    put("old/b", start, "2099-01-01")
+    run = run_command("old/a old")
+    lines = run.stdout.lines()
+    expect lines[3] == "○ #1  earliest  (2099-01-01 not believed: in the future)"
+    expect lines[5] == "● #2  from #1, +2 -0 lines  (1980-01-01 not believed: too long ago)"
   })
 }
 

@@ -3,8 +3,10 @@ import error
 import system
 import zone { Zone }
 import ./layout { Row }
+import ./passages { Passage }
 import ./search { Findings }
 import ./survey { Survey }
+import ./wording { Line }
 
 // Drafts are numbered from 1 in the order in which they're drawn. `numbers` has one for each
 // position in the tree.
@@ -20,6 +22,7 @@ pub fn write(survey: Survey, findings: Findings, local: Zone) -> Text {
     summary(survey, findings),
     section("FAMILY TREE", report.family_tree()),
     section("BRANCH TIPS", report.tips()),
+    section("LOST PASSAGES (in none of the tips)", report.lost()),
     section("NEAR MISSES (lower --resemblance to take them in)", near_misses(findings)),
   ].join("")
 }
@@ -56,6 +59,19 @@ fn Report.tips(self) -> List<Text> {
     .filter(row => @survey.lineage.tree.is_tip(row.member))
     .map(row => "{@name(row.member)}  {@paths(row.member)[0]}  {@date(row.member)}")
 }
+
+fn Report.lost(self) -> List<Text> {
+  if @survey.lost.is_empty() { return ["None."] }
+  @survey.lost.flat_map(passage => ["Last in {@source(passage)}"] + quote(passage))
+}
+
+fn Report.source(self, passage: Passage) -> Text {
+  "{@name(passage.member)}, {@paths(passage.member)[0]}, line {passage.lines[0].number}"
+}
+
+fn quote(passage: Passage) -> List<Text> { passage.lines.map(line => "    {shown(line)}") }
+
+fn shown(line: Line) -> Text { printable(line.text.replace("\t", " ")) }
 
 fn near_misses(findings: Findings) -> List<Text> {
   findings.near_misses

@@ -3,16 +3,19 @@ import time
 import ./dating
 import ./drafts { Draft }
 import ./lineage { Lineage }
+import ./passages { Passage }
 import ./search { Found }
 import ./wording { Wording }
 
-// The first two lists are indexed by a member's `draft`.
-pub data Survey { drafts: List<Draft>, wordings: List<Wording>, lineage: Lineage }
+// `drafts` is indexed by a member's `draft`.
+pub data Survey { drafts: List<Draft>, lineage: Lineage, lost: List<Passage> }
 
 // There has to be at least one file.
 pub fn Survey.of(files: [Found], now: Moment) -> Survey {
   merged = drafts.merge_copies(files)
   wordings = merged.map(draft => Wording.of(draft.text))
   family = lineage.trace_family(wordings, dating.date_all(merged, now), time.date(now).year)
-  Survey { drafts: merged, wordings, lineage: family }
+  by_position = family.tree.members.map(member => wordings[member.draft])
+  lost = passages.find_lost(family.tree, by_position)
+  Survey { drafts: merged, lineage: family, lost }
 }

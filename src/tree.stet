@@ -44,6 +44,12 @@ pub fn Tree.is_tip(self, at: Size) -> Bool {
   not @members.any(member => member.parent == at)
 }
 
+pub fn Tree.tips(self) -> List<Size> {
+  claim every at in 0..@members.size { result.has(at) == @is_tip(at) }
+
+  List<Size>.filled_by(@members.size, at => at).filter(at => @is_tip(at))
+}
+
 pub spec fn Tree.is_ancestor(self, ancestor: Int, descendant: Int) -> Bool {
   claim if result { 0 <= ancestor < descendant < @members.size }
   decreases max(descendant, 0)

@@ -24,4 +24,7 @@ FAMILY TREE
 
 BRANCH TIPS
 #1  downloads/cv.txt  (2019-03-03)
+
+LOST PASSAGES (in none of the tips)
+None.
 END

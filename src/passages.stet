@@ -1,0 +1,64 @@
+// Finds the passages that were dropped along the way. Here `wordings` always has one item for each
+// position in the tree.
+import ./tree { Tree }
+import ./wording { Line, Wording }
+
+// Lines that follow each other in one member of the tree.
+pub data Passage { member: Size, lines: List<Line> }
+
+// Returns the lines that no tip has, each in the newest draft that has it. The newest come first.
+pub fn find_lost(tree: Tree, wordings: [Wording]) -> List<Passage> {
+  require wordings.size == tree.members.size
+
+  claim every passage in result, line in passage.lines { is_in_no_tip(line, tree, wordings) }
+
+  tips = tree.tips()
+  var lost = List<Passage>(), seen = Set<Text>()
+  for member, draft in reverse wordings {
+    invariant every passage in lost, line in passage.lines { is_in_no_tip(line, tree, wordings) }
+
+    var is_last_trace = List<Bool>()
+    for at, line in draft.lines {
+      invariant is_last_trace.size == at
+      invariant every i in 0..at {
+        if is_last_trace[i] { is_in_no_tip(draft.lines[i], tree, wordings) }
+      }
+
+      is_last_trace.push(
+        seen.add(line.words)
+          and not tips.any(tip => wordings[tip].has(line))
+          and not wordings[member + 1..].any(later => later.has(line))
+      )
+    }
+
+    lost.append(runs(draft.lines, is_last_trace).map(lines => Passage { member, lines }))
+  }
+
+  lost
+}
+
+spec fn is_in_no_tip(line: Line, tree: Tree, wordings: [Wording]) -> Bool {
+  every at, draft in wordings {
+    has_child = any member in tree.members { member.parent == at }
+    has_child or not draft.words.contains(line.words)
+  }
+}
+
+// Groups the chosen lines that are next to each other.
+fn runs(lines: [Line], is_chosen: [Bool]) -> List<List<Line>> {
+  claim every run in result, line in run {
+    any at in 0..lines.size { is_chosen[at] and lines[at] == line }
+  }
+
+  var found = List<List<Line>>(), run = List<Line>()
+  for at, line in lines {
+    if is_chosen[at] {
+      run.push(line)
+    } else if not run.is_empty() {
+      found.push(replace(edit run, []))
+    }
+  }
+
+  if not run.is_empty() { found.push(run) }
+  found
+}

@@ -1,0 +1,51 @@
+import ./changes { Changes }
+
+// The texts are from oldest to newest, with a slash for each line break.
+fn family(texts: [Str]) -> (Tree, List<Wording>) {
+  wordings = texts.map(text => Wording.of(text.replace("/", "\n")))
+  (Tree.link(List.filled_by(texts.size, at => at), Changes.among(wordings)), wordings)
+}
+
+fn Passage.summary(self) -> Text { "{@member}: {@lines.map(line => line.text).join("/")}" }
+
+fn lost(texts: [Str]) -> List<Text> {
+  (tree, wordings) = family(texts)
+  find_lost(tree, wordings).map(passage => passage.summary())
+}
+
+test "lines that were dropped together are one passage, from the last draft that had them" {
+  expect lost(["a/x//y/b/z", "a/x//y/b/z/c", "a/b/c/d"]) == ["1: x/y", "1: z"]
+}
+
+test "a passage that another branch kept isn't lost" {
+  expect lost(["a/b/x", "a/b/c", "a/b/x/d"]).is_empty()
+}
+
+test "a passage that came back isn't lost" { expect lost(["a/x", "a/b/c", "a/b/c/x"]).is_empty() }
+
+test "a passage that a tip rewrapped, restyled or extended isn't lost" {
+  expect lost(["Ran the night shift/Baked", "* RAN the/night shift./Baked bread"]).is_empty()
+}
+
+test "a line that grew before it was dropped is shown once, in full" {
+  expect lost(["a/rye", "a/b/rye and spelt", "a/b/c"]) == ["1: rye and spelt"]
+}
+
+type Topic = bread | cake | pies | buns | rolls
+
+test "the lost lines are just those that no tip has, each once" (drafts: List<List<Topic>>) {
+  texts = drafts.map(topics => topics.map(topic => topic.name).join("/"))
+  (tree, wordings) = family(texts.map(text => text[..]))
+  reported = find_lost(tree, wordings).flat_map(passage => passage.lines)
+  for topic in Topic.all {
+    var was_written = false, survives = false
+    for at, topics in drafts {
+      if not topics.has(topic) { continue }
+      was_written = true
+      if tree.members.all(member => member.parent != at) { survives = true }
+    }
+
+    expected = if was_written and not survives { 1 } else { 0 }
+    expect reported.count(line => line.text == topic.name) == expected
+  }
+}
