@@ -73,6 +73,23 @@ test "a time that isn't believed is shown with the reason" with scenarios {
   })
 }
 
+test "a line that was only reworded is shown beside its successor" with scenarios {
+  on_machine(() => {
+    put("old/a", start, "2019-01-01")
+    put("old/b", start.replace("Ran", "Led"), "2020-01-01")
+    expect run_command("old/a old").stdout.ends_with("""
+      LOST PASSAGES (in none of the tips)
+      Only the earlier wordings below.
+
+      EARLIER WORDINGS (a tip says nearly the same)
+      Last in #1, old/a, line 3
+          was: Ran the night shift
+          now: Led the night shift
+
+      """)
+  })
+}
+
 test "what can't be read is named, and the exit code is 1" with scenarios {
   on_machine(() => {
     put_family()

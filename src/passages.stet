@@ -1,5 +1,6 @@
 // Finds the passages that were dropped along the way. Here `wordings` always has one item for each
 // position in the tree.
+import ./rewording { Candidates }
 import ./tree { Tree }
 import ./wording { Line, Wording }
 
@@ -42,6 +43,33 @@ spec fn is_in_no_tip(line: Line, tree: Tree, wordings: [Wording]) -> Bool {
     has_child = any member in tree.members { member.parent == at }
     has_child or not draft.words.contains(line.words)
   }
+}
+
+// A lost passage, with the tips' version of each of its lines.
+pub data Reworded { passage: Passage, successors: List<Line> }
+
+// Splits the lost passages into those that are really gone, and those whose every line lives on in
+// other words.
+pub fn set_aside_reworded(
+  lost: [Passage],
+  tree: Tree,
+  wordings: [Wording],
+) -> (List<Passage>, List<Reworded>) {
+  claim every passage in result.0 { lost.has(passage) }
+  claim result.0.size + result.1.size == lost.size
+
+  in_tips = Candidates.of(tree.tips().flat_map(tip => wordings[tip].lines))
+  var gone = List<Passage>(), reworded = List<Reworded>()
+  for passage in lost {
+    successors = passage.lines.filter_map(line => in_tips.successor(line))
+    if successors.size == passage.lines.size {
+      reworded.push(Reworded { passage, successors })
+    } else {
+      gone.push(passage)
+    }
+  }
+
+  (gone, reworded)
 }
 
 // Groups the chosen lines that are next to each other.

@@ -31,6 +31,14 @@ test "a line that grew before it was dropped is shown once, in full" {
   expect lost(["a/rye", "a/b/rye and spelt", "a/b/c"]) == ["1: rye and spelt"]
 }
 
+test "a passage stays whole, and lost, unless all its lines were reworded" {
+  (tree, wordings) =
+    family(["Cook at Ann's/Made soup/a/Led a team of 5", "Cook at Bo's/a/Led a team of 9"])
+  (gone, reworded) = set_aside_reworded(find_lost(tree, wordings), tree, wordings)
+  expect gone.map(passage => passage.summary()) == ["0: Cook at Ann's/Made soup"]
+  expect reworded.map(each => each.successors[0].text) == ["Led a team of 9"]
+}
+
 type Topic = bread | cake | pies | buns | rolls
 
 test "the lost lines are just those that no tip has, each once" (drafts: List<List<Topic>>) {

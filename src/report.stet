@@ -23,6 +23,7 @@ pub fn write(survey: Survey, findings: Findings, local: Zone) -> Text {
     section("FAMILY TREE", report.family_tree()),
     section("BRANCH TIPS", report.tips()),
     section("LOST PASSAGES (in none of the tips)", report.lost()),
+    section("EARLIER WORDINGS (a tip says nearly the same)", report.reworded()),
     section("NEAR MISSES (lower --resemblance to take them in)", near_misses(findings)),
   ].join("")
 }
@@ -61,8 +62,24 @@ fn Report.tips(self) -> List<Text> {
 }
 
 fn Report.lost(self) -> List<Text> {
-  if @survey.lost.is_empty() { return ["None."] }
+  if @survey.lost.is_empty() {
+    return [if @survey.reworded.is_empty() { "None." } else { "Only the earlier wordings below." }]
+  }
+
   @survey.lost.flat_map(passage => ["Last in {@source(passage)}"] + quote(passage))
+}
+
+fn Report.reworded(self) -> List<Text> {
+  var lines = List<Text>()
+  for reworded in @survey.reworded {
+    lines.push("Last in {@source(reworded.passage)}")
+    for at, line in reworded.passage.lines {
+      lines.push("    was: {shown(line)}")
+      lines.push("    now: {shown(reworded.successors[at])}")
+    }
+  }
+
+  lines
 }
 
 fn Report.source(self, passage: Passage) -> Text {

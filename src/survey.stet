@@ -3,12 +3,17 @@ import time
 import ./dating
 import ./drafts { Draft }
 import ./lineage { Lineage }
-import ./passages { Passage }
+import ./passages { Passage, Reworded }
 import ./search { Found }
 import ./wording { Wording }
 
 // `drafts` is indexed by a member's `draft`.
-pub data Survey { drafts: List<Draft>, lineage: Lineage, lost: List<Passage> }
+pub data Survey {
+  drafts: List<Draft>,
+  lineage: Lineage,
+  lost: List<Passage>,
+  reworded: List<Reworded>,
+}
 
 // There has to be at least one file.
 pub fn Survey.of(files: [Found], now: Moment) -> Survey {
@@ -16,6 +21,7 @@ pub fn Survey.of(files: [Found], now: Moment) -> Survey {
   wordings = merged.map(draft => Wording.of(draft.text))
   family = lineage.trace_family(wordings, dating.date_all(merged, now), time.date(now).year)
   by_position = family.tree.members.map(member => wordings[member.draft])
-  lost = passages.find_lost(family.tree, by_position)
-  Survey { drafts: merged, lineage: family, lost }
+  in_no_tip = passages.find_lost(family.tree, by_position)
+  (lost, reworded) = passages.set_aside_reworded(in_no_tip, family.tree, by_position)
+  Survey { drafts: merged, lineage: family, lost, reworded }
 }
