@@ -90,6 +90,24 @@ test "a line that was only reworded is shown beside its successor" with scenario
   })
 }
 
+test "a passage that one branch dropped and another kept isn't called lost" with scenarios {
+  on_machine(() => {
+    put("old/a", second, "2019-01-01")
+    put("old/b", start, "2020-01-01")
+    put("old/c", second + "Kept the books\n", "2021-01-01")
+    expect run_command("old/a old").stdout.ends_with("""
+      LOST PASSAGES (in none of the tips)
+      None.
+
+      DROPPED, BUT STILL IN A TIP
+      Dropped by #2; still in #3
+          Won the county rye prize
+          Judged it the next year
+
+      """)
+  })
+}
+
 test "what can't be read is named, and the exit code is 1" with scenarios {
   on_machine(() => {
     put_family()

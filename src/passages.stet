@@ -72,6 +72,36 @@ pub fn set_aside_reworded(
   (gone, reworded)
 }
 
+// A passage that some drafts dropped, and the tips that still have it.
+pub data Survivor { passage: Passage, dropped_by: List<Size>, kept_by: List<Size> }
+
+// Returns what a draft dropped from its parent, without rewording it, and some tip still has.
+pub fn find_survivors(tree: Tree, wordings: [Wording]) -> List<Survivor> {
+  tips = tree.tips()
+  var survivors = Map<List<Text>, Survivor>()
+  for child, member in tree.members {
+    parent = member.parent else continue
+    before = wordings[parent]
+    after = wordings[child]
+    added = Candidates.of(after.lines.filter(line => not before.has(line)))
+    is_dropped = before.lines.map(line => not after.has(line) and added.successor(line) is none)
+    for run in runs(before.lines, is_dropped) {
+      for lines in run.chunks_by(line => holders(line, tips, wordings)) {
+        kept_by = holders(lines[0], tips, wordings)
+        if kept_by.is_empty() { continue }
+        first = Survivor { passage: Passage { member: parent, lines }, dropped_by: [], kept_by }
+        survivors.get_or_insert(lines.map(line => line.words), first).dropped_by.push_unique(child)
+      }
+    }
+  }
+
+  survivors.values()
+}
+
+fn holders(line: Line, tips: [Size], wordings: [Wording]) -> List<Size> {
+  tips.filter(tip => wordings[tip].has(line))
+}
+
 // Groups the chosen lines that are next to each other.
 fn runs(lines: [Line], is_chosen: [Bool]) -> List<List<Line>> {
   claim every run in result, line in run {

@@ -39,6 +39,21 @@ test "a passage stays whole, and lost, unless all its lines were reworded" {
   expect reworded.map(each => each.successors[0].text) == ["Led a team of 9"]
 }
 
+fn survivors(texts: [Str]) -> List<Text> {
+  (tree, wordings) = family(texts)
+  find_survivors(tree, wordings)
+    .map(each => "{each.passage.summary()} {each.dropped_by} {each.kept_by}")
+}
+
+test "a surviving passage is split where the tips that have it differ" {
+  expect survivors(["a/x/y/z/b", "a/b/c/d/e", "a/x/b/f/g/h/i", "a/x/y/z/b/j"])
+    == ["0: x [1] [2, 3]", "0: y/z [1, 2] [3]"]
+}
+
+test "a line that a branch only reworded wasn't dropped" {
+  expect survivors(["Led a team of 5", "Led a team of 9", "Led a team of 5/b"]).is_empty()
+}
+
 type Topic = bread | cake | pies | buns | rolls
 
 test "the lost lines are just those that no tip has, each once" (drafts: List<List<Topic>>) {

@@ -23,6 +23,7 @@ pub fn write(survey: Survey, findings: Findings, local: Zone) -> Text {
     section("FAMILY TREE", report.family_tree()),
     section("BRANCH TIPS", report.tips()),
     section("LOST PASSAGES (in none of the tips)", report.lost()),
+    section("DROPPED, BUT STILL IN A TIP", report.survivors()),
     section("EARLIER WORDINGS (a tip says nearly the same)", report.reworded()),
     section("NEAR MISSES (lower --resemblance to take them in)", near_misses(findings)),
   ].join("")
@@ -69,6 +70,13 @@ fn Report.lost(self) -> List<Text> {
   @survey.lost.flat_map(passage => ["Last in {@source(passage)}"] + quote(passage))
 }
 
+fn Report.survivors(self) -> List<Text> {
+  @survey.survivors.flat_map(survivor => {
+    heading = "Dropped by {@names(survivor.dropped_by)}; still in {@names(survivor.kept_by)}"
+    [heading] + quote(survivor.passage)
+  })
+}
+
 fn Report.reworded(self) -> List<Text> {
   var lines = List<Text>()
   for reworded in @survey.reworded {
@@ -97,6 +105,10 @@ fn near_misses(findings: Findings) -> List<Text> {
 }
 
 fn Report.name(self, at: Size) -> Text { "#{@numbers[at]}" }
+
+fn Report.names(self, members: [Size]) -> Text {
+  members.sorted_by(at => @numbers[at]).map(at => @name(at)).join(", ")
+}
 
 fn Report.draft(self, at: Size) -> Size { @survey.lineage.tree.members[at].draft }
 

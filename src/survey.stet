@@ -3,7 +3,7 @@ import time
 import ./dating
 import ./drafts { Draft }
 import ./lineage { Lineage }
-import ./passages { Passage, Reworded }
+import ./passages { Passage, Reworded, Survivor }
 import ./search { Found }
 import ./wording { Wording }
 
@@ -13,6 +13,7 @@ pub data Survey {
   lineage: Lineage,
   lost: List<Passage>,
   reworded: List<Reworded>,
+  survivors: List<Survivor>,
 }
 
 // There has to be at least one file.
@@ -23,5 +24,6 @@ pub fn Survey.of(files: [Found], now: Moment) -> Survey {
   by_position = family.tree.members.map(member => wordings[member.draft])
   in_no_tip = passages.find_lost(family.tree, by_position)
   (lost, reworded) = passages.set_aside_reworded(in_no_tip, family.tree, by_position)
-  Survey { drafts: merged, lineage: family, lost, reworded }
+  survivors = passages.find_survivors(family.tree, by_position)
+  Survey { drafts: merged, lineage: family, lost, reworded, survivors }
 }
