@@ -1,0 +1,134 @@
+#!/usr/bin/env python3
+"""Makes up a job seeker's history, scatters it over a real disk with misleading names and times,
+and checks the built program's report against what really happened.
+
+To try another size by hand: PROGRAM=... history.py DRAFTS SEED
+"""
+import os
+import random
+import re
+import subprocess
+import sys
+import tempfile
+from pathlib import Path
+
+DAY = 86_400
+START = 1_420_000_000
+RESTORED = START + 3_500 * DAY
+VERBS = "Led Built Ran Cut Planned Audited Launched Repaired Taught Wrote Moved Tested".split()
+NOUNS = """payroll ovens routes menus stock rotas invoices vans suppliers recipes orders kitchens
+stalls budgets apprentices contracts displays deliveries freezers tills""".split()
+
+
+def bullet(rng):
+    a, b, c, d = rng.sample(NOUNS, 4)
+    return f"- {rng.choice(VERBS)} {rng.randrange(2, 900)} {a} and {b} for {c}, saving {d}"
+
+
+def make_history(rng, count):
+    """Returns each draft's lines and the index of its parent, from oldest to newest."""
+    drafts = [["Zoë Lee", "EXPERIENCE"] + [bullet(rng) for _ in range(40)]]
+    parents = [None]
+    while len(drafts) < count:
+        # Most drafts start from the one before, and the rest go back to an early one.
+        is_branch = rng.random() < 0.25
+        parent = rng.randrange(min(len(drafts), 30)) if is_branch else len(drafts) - 1
+        lines = list(drafts[parent])
+        if rng.random() < 0.3:
+            del lines[rng.randrange(2, len(lines))]
+        if rng.random() < 0.3:
+            at = rng.randrange(2, len(lines))
+            lines[at] = re.sub(r"\d+", str(rng.randrange(2, 900)), lines[at])
+        for _ in range(rng.randrange(1, 3)):
+            lines.insert(rng.randrange(2, len(lines)), bullet(rng))
+        drafts.append(lines)
+        parents.append(parent)
+    return drafts, parents
+
+
+def scatter(rng, drafts):
+    """Returns each file as its draft's index, its bytes and its time."""
+    files = []
+    for index, lines in enumerate(drafts):
+        written = START + index * 3_000 * DAY // len(drafts)
+        times = [rng.choices([written, 0, RESTORED, 4_000_000_000], [14, 1, 4, 1])[0]]
+        if rng.random() < 0.4:
+            times.append(RESTORED)
+        for time in times:
+            ending, encoding = rng.choice([("\n", "utf-8"), ("\r\n", "cp1252"), ("\r\n", "utf-16")])
+            files.append((index, (ending.join(lines) + ending).encode(encoding), time))
+    return files
+
+
+def survey(rng, files):
+    """Saves the files under random names, and returns the report and each path's draft."""
+    with tempfile.TemporaryDirectory(dir=".") as top:
+        owners, finals = {}, rng.sample(range(len(files)), 5)
+        for at, (index, contents, time) in enumerate(files):
+            name = "final" if at in finals else rng.choice(["cv", "résumé", "old", "untitled"])
+            relative = f"disk/{rng.choice(['backup', 'downloads', 'usb/docs'])}/{name} ({at}).txt"
+            path = Path(top, relative)
+            path.parent.mkdir(parents=True, exist_ok=True)
+            path.write_bytes(contents)
+            os.utime(path, (time, time))
+            owners[relative] = index
+        Path(top, "disk/resume final.txt").write_text("Bo Chan\nEXPERIENCE\n- Welded hulls\n")
+
+        def snapshot():
+            return {path: path.stat().st_ctime_ns for path in Path(top).rglob("*")}
+
+        before = snapshot()
+        example = next(path for path, index in owners.items() if index == 3)
+        command = [os.environ["PROGRAM"], example, "disk"]
+        report = subprocess.run(command, cwd=top, check=True, stdout=subprocess.PIPE).stdout
+        assert snapshot() == before, "the disk was changed"
+        return report.decode(), owners
+
+
+def section(report, title):
+    return next(part for part in report.split("\n\n") if part.startswith(title)).splitlines()[1:]
+
+
+def read_tree(report, owners):
+    """Returns each draft's parent, having checked that it's shown once, with all its files."""
+    paths, parents = {}, {}
+    for line in section(report, "FAMILY TREE"):
+        if heading := re.search(r"[○●] (#\d+)  (?:earliest|from (#\d+))", line):
+            number, parent = heading.groups()
+            assert parent is None or parent in paths, f"{number} comes before its parent"
+            paths[number], parents[number] = [], parent
+        else:
+            paths[number].append(line.lstrip("│ "))
+    drafts = {number: owners[listed[0]] for number, listed in paths.items()}
+    assert sorted(drafts.values()) == sorted(set(owners.values()))
+    for number, listed in paths.items():
+        assert sorted(listed) == sorted(path for path in owners if owners[path] == drafts[number])
+    return {drafts[number]: drafts.get(parent) for number, parent in parents.items()}
+
+
+def check(count, seed):
+    """Returns how many drafts were given their true parent."""
+    rng = random.Random(seed)
+    drafts, true_parents = make_history(rng, count)
+    files = scatter(rng, drafts)
+    report, owners = survey(rng, files)
+    parents = read_tree(report, owners)
+    assert read_tree(*survey(rng, files)) == parents, "other names gave another tree"
+
+    tips = set(parents) - set(parents.values())
+    assert {owners[line.split("  ")[1]] for line in section(report, "BRANCH TIPS")} == tips
+    in_tips = {line for tip in tips for line in drafts[tip]}
+    lost = [line.strip() for line in section(report, "LOST") if line.startswith(" ")]
+    reworded = re.findall(r"^    was: (.*)$", report, re.MULTILINE)
+    assert sorted(lost + reworded) == sorted({line for lines in drafts for line in lines} - in_tips)
+    return sum(parents[index] == parent for index, parent in enumerate(true_parents))
+
+
+if len(sys.argv) == 3:
+    runs = [(int(sys.argv[1]), int(sys.argv[2]))]
+else:
+    runs = [(60, seed) for seed in range(20)] + [(1_000, 0)]
+for count, seed in runs:
+    right = check(count, seed)
+    print(f"{count} drafts, seed {seed}: {right} have their true parent")
+    assert right >= 0.9 * count
