@@ -73,6 +73,19 @@ test "a time that isn't believed is shown with the reason" with scenarios {
   })
 }
 
+test "any time that a disk can store is reported" with scenarios {
+  on_machine(() => {
+    write_file("old/a", start)
+    modified = system.FileTime.from_seconds(each(-(1 << 62), -1, 1 << 38, 1 << 62))
+    main_host().run_function(() => {
+      file_details.set_times("old/a", modified, modified) catch e { panic("{e}") }
+    })
+
+    run = run_command("old/a old")
+    expect run.exit_code == 0 and run.stdout.contains("not believed")
+  })
+}
+
 test "a line that was only reworded is shown beside its successor" with scenarios {
   on_machine(() => {
     put("old/a", start, "2019-01-01")

@@ -10,6 +10,9 @@ import ./wording { Percent, Wording }
 // A FAT disk keeps times only to this precision.
 const same_instant = 2s
 
+// A long file with fewer words than this allows is data, such as a genome, and not prose.
+const max_bytes_per_word = 1000
+
 pub data Location {
   path: Text,
   modified: Moment,
@@ -108,14 +111,16 @@ fn Search.examine(edit self, entry: file_trees.WalkEntry, path: Str, real_path: 
 
 fn Search.is_near(self, resemblance: Percent) -> Bool { 2 * resemblance >= @min_resemblance }
 
-// Returns none as soon as the file turns out not to be text, or to have too many words to come near
-// the example. So a video or a huge log costs only its first pieces.
+// Returns none as soon as the file turns out not to be prose, or to have too many words to come
+// near the example. So a video or a huge log costs only its first pieces.
 fn Search.read_if_promising(self, file: io.File) -> Text? {
   var bytes = List<u8>(), next_look = 1 << 16
   while file.read_more(bytes.size, edit bytes) {
     if bytes.size < next_look { continue }
     start = Wording.of(try decoding.decode(bytes))
     if not @is_near(wording.best_resemblance(@example, start)) { return none }
+    words = max(start.word_count(), @example.word_count())
+    if bytes.size > max_bytes_per_word * words { return none }
     next_look = 2 * bytes.size
   }
 

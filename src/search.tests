@@ -69,3 +69,10 @@ test "a location knows how many files beside it were stamped at the same instant
   expect find_drafts("all/cv", ["all"], 30).files[0].location
     == Location { path: "all/cv", modified: Moment.from_seconds(100), stamped_with: 2 }
 }
+
+test "only the start of a large file is read, if that rules it out" {
+  put("cv.txt", resume)
+  put("all/large", each("\u{0}", "a ", "a", " ").repeat(8_000_000))
+  expect find_drafts("cv.txt", ["all"], 30).paths() == ["./cv.txt"]
+  expect 0 < Disk.read_at_yielding.calls.size < 15
+}
