@@ -16,3 +16,33 @@
 5. File times set the direction only where they look believable. Where they're believed, no draft
    descends from a newer one.
 6. My files are only read, and I'm told about any that couldn't be.
+
+## Other rules
+**Finding drafts**
+- Resemblance is the share of pairs of neighboring words that two texts have in common. It's always
+  measured against the example, and a file that gets halfway is listed as a near miss.
+- The example is a draft, even if it's outside the folders.
+- Hidden folders and other mounted disks are searched. Symbolic links are followed only on the
+  command line, and pipes and devices are never opened.
+- A hard link is another location. A file that several operands lead to is listed once.
+- A file isn't text if it has a zero in it, apart from UTF-16 with a byte order mark. A long file is
+  also passed over if it starts with more than 1,000 bytes to a word.
+
+**File times**
+- A draft's time is the earliest modification time among its copies, leaving out any before 1990 or
+  more than a day in the future. Dates are shown in local time.
+- That time isn't believed if it's within a minute of another draft's file, or within two seconds of
+  three other files in the same folder, since that's what a bulk copy leaves.
+
+**The tree**
+- There's always one tree. A draft's parent is the earlier draft that's the fewest lines away. A tie
+  goes to the one that supplies more of its wording, and then to the newer.
+- To say which drafts are earlier, believable times and the latest year that each text mentions
+  count first. Where they're silent, drafts are taken to grow.
+- A draft that differs only in formatting is still a distinct draft, and can be a tip.
+
+**Passages**
+- A passage is a run of lines, apart from any that have no words. A lost line is shown once, in the
+  newest draft that has it, and not at all if a later draft has it as part of a longer line.
+- A passage is an earlier wording if each of its lines is at least 50% like some line in a tip.
+- Control characters, and bytes of a name that aren't UTF-8, are shown as escapes such as `\u{1b}`.
