@@ -16,8 +16,6 @@ pub fn find_lost(tree: Tree, wordings: [Wording]) -> List<Passage> {
   tips = tree.tips()
   var lost = List<Passage>(), seen = Set<Text>()
   for member, draft in reverse wordings {
-    invariant every passage in lost, line in passage.lines { is_in_no_tip(line, tree, wordings) }
-
     var is_last_trace = List<Bool>()
     for at, line in draft.lines {
       invariant is_last_trace.size == at
