@@ -168,3 +168,74 @@ test "an example or a folder that can't be used is refused" with scenarios {
     expect run_command("all/cv all -r 0").exit_code == 2
   })
 }
+
+// Three drafts from one career. Each closes the open range of the one before.
+const junior = """
+  Maya Okafor
+  Junior Analyst, Northgate Retail, 2014-present
+  Built weekly sales reports for 40 stores
+  BSc Economics, University of Leeds
+
+  """
+
+const analyst = """
+  Maya Okafor
+  Data Analyst, Harbour Logistics, 2017-present
+  Designed a route cost model
+  Junior Analyst, Northgate Retail, 2014-2017
+  Built weekly sales reports for 40 stores
+  BSc Economics, University of Leeds
+
+  """
+
+const senior = """
+  Maya Okafor
+  Senior Analyst, Brightwell Health, 2021-present
+  Forecast clinic demand across 22 sites
+  Data Analyst, Harbour Logistics, 2017-2021
+  Designed a route cost model
+  Junior Analyst, Northgate Retail, 2014-2017
+  Built weekly sales reports for 40 stores
+  BSc Economics, University of Leeds
+
+  """
+
+// The family tree of the folder cv, with a line for each draft. Each has to have just one file.
+fn family_tree() -> List<Text> {
+  run = run_command("cv/c cv")
+  rows = run.stdout.split_text("\n\n").get(1) else panic("no tree: {run.stderr}")
+  rows.lines()[1..].chunks(2).map(pair => "{pair[1].last_bytes(1)} {pair[0]}")
+}
+
+test "a time from before an open range began isn't believed" with scenarios {
+  on_machine(() => {
+    put("cv/b", analyst, "2018-06-01")
+    put("cv/c", senior, "2001-01-01")
+    expect family_tree() == [
+      "b ○ #1  earliest  (2018-06-01)",
+      "c ● #2  from #1, +3 -1 lines  (2001-01-01 not believed: at odds with the wording)",
+    ]
+  })
+}
+
+test "a time from before an open range began casts no doubt on the others" with scenarios {
+  on_machine(() => {
+    put("cv/a", junior, "2015-03-01")
+    put("cv/b", analyst, "2018-06-01")
+    put("cv/c", senior, "2016-01-01")
+    expect family_tree() == [
+      "a ○ #1  earliest  (2015-03-01)",
+      "b ○ #2  from #1, +3 -1 lines  (2018-06-01)",
+      "c ● #3  from #2, +3 -1 lines  (2016-01-01 not believed: at odds with the wording)",
+    ]
+  })
+}
+
+test "a time from the year in which an open range began is believed" with scenarios {
+  on_machine(() => {
+    put("cv/b", analyst, "2018-06-01")
+    put("cv/c", senior, "2021-01-02")
+    expect family_tree()
+      == ["b ○ #1  earliest  (2018-06-01)", "c ● #2  from #1, +3 -1 lines  (2021-01-02)"]
+  })
+}
