@@ -29,10 +29,14 @@
   also passed over if it starts with more than 1,000 bytes to a word.
 
 **File times**
-- A draft's time is the earliest modification time among its copies, leaving out any before 1990 or
-  more than a day in the future. Dates are shown in local time.
+- An open range is a year followed on the same line by "present" or "to present". Case, punctuation
+  and bullets are ignored. A year is a number from 1950 to 2099.
+- A draft's time is the earliest modification time among its copies, leaving out any before 1990,
+  more than a day in the future, or before the year in which one of its open ranges starts. Dates
+  are shown, and years begin, in local time.
 - That time isn't believed if it's within a minute of another draft's file, or within two seconds of
   three other files in the same folder, since that's what a bulk copy leaves.
+- A time is shown as "at odds with the wording" only if there's no other reason to doubt it.
 
 **The tree**
 - There's always one tree. A draft's parent is the earlier draft that's the fewest lines away. A tie

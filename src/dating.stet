@@ -1,5 +1,9 @@
 // Decides which file times say when a draft was written, and which only say when it was copied.
+import time { Date }
+import zone { Zone }
 import ./drafts { Draft }
+import ./open_ranges
+import ./wording { Wording }
 
 // A lost time usually becomes 1970, or 1980 in a zip file or on a FAT disk.
 const start_of_1990 = Moment.from_seconds(631_152_000)
@@ -26,20 +30,26 @@ pub fn Dating.believed(self) -> Moment? {
   if @doubt is none { @time } else { none }
 }
 
-// Returns a dating for each draft.
-pub fn date_all(drafts: [Draft], now: Moment) -> List<Dating> {
-  List.filled_by(drafts.size, index => date(drafts, index, now))
+// Takes a wording for each draft, and returns a dating for each.
+pub fn date_all(drafts: [Draft], wordings: [Wording], now: Moment, local: Zone) -> List<Dating> {
+  List.filled_by(drafts.size, index => date(drafts, index, not_before(wordings[index], local), now))
+}
+
+// The earliest that a draft could have been written. A year begins in local time, since that's how
+// the report shows dates.
+fn not_before(draft: Wording, local: Zone) -> Moment {
+  year = open_ranges.latest_start(draft) else return start_of_1990
+  local.start_of_day(Date { year, month: 1, day: 1 })
 }
 
 // Copying only makes a time later, so a draft is dated by its earliest possible one. If that came
 // from a bulk copy, the later ones are from copies too.
-fn date(drafts: [Draft], index: Size, now: Moment) -> Dating {
+fn date(drafts: [Draft], index: Size, written_from: Moment, now: Moment) -> Dating {
   locations = drafts[index].locations
-  earliest = locations.min_by(
-    location => (impossibility(location.modified, now) is not none, location.modified)
-  ) else panic("a draft has a location")
+  times = locations.map(location => location.modified)
+  time = times.min_by(at => (impossibility(at, now) is not none, at < written_from, at))
+    else panic("a draft has a location")
 
-  time = earliest.modified
   if impossibility(time, now) is some(doubt) { return Dating { time, doubt } }
   if locations.any(location => location.modified == time and location.stamped_with >= crowd) {
     return Dating { time, doubt: :bulk_copy }
@@ -51,6 +61,7 @@ fn date(drafts: [Draft], index: Size, now: Moment) -> Dating {
     }
   }
 
+  if time < written_from { return Dating { time, doubt: :contradicted } }
   Dating { time }
 }
 

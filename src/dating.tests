@@ -10,11 +10,15 @@ fn stamped(times: [Moment], stamped_with: Size = 0) -> Draft {
   }
 }
 
-fn doubts(drafts: [Draft]) -> List<Doubt?> { date_all(drafts, now).map(dating => dating.doubt) }
+fn dated(drafts: [Draft], local: Zone = Zone.new_utc()) -> List<Dating> {
+  date_all(drafts, drafts.map(draft => Wording.of(draft.text)), now, local)
+}
+
+fn doubts(drafts: [Draft]) -> List<Doubt?> { dated(drafts).map(dating => dating.doubt) }
 
 test "a draft is dated by its earliest possible time" {
   draft = stamped([now, Moment.epoch(), last_year, now + 999h])
-  expect date_all([draft], now) == [Dating { time: last_year }]
+  expect dated([draft]) == [Dating { time: last_year }]
 }
 
 test "a time before 1990 or after tomorrow isn't believed" {
@@ -39,4 +43,28 @@ test "copies of one draft may share a time" {
 
 test "a draft that was stamped along with its folder isn't believed" {
   expect doubts([stamped([last_year], 2), stamped([now], 3)]) == [none, :bulk_copy]
+}
+
+const start_of_2021 = Moment.from_seconds(1_609_459_200)
+
+fn since_2021(times: [Moment], stamped_with: Size = 0) -> Draft {
+  Draft { ..stamped(times, stamped_with), text: "Baker, 2021-present" }
+}
+
+test "a time from before an open range is passed over for another copy's" {
+  expect dated([since_2021([start_of_2021 - 1s, now, last_year])]) == [Dating { time: last_year }]
+}
+
+test "a time from before an open range keeps any other reason to doubt it" {
+  expect doubts([since_2021([start_of_1990])]) == [:contradicted]
+  expect doubts([since_2021([start_of_1990 - 1s])]) == [:too_old]
+  expect doubts([since_2021([start_of_1990], 3)]) == [:bulk_copy]
+}
+
+test "an open range's year begins in local time" {
+  (rule, offset) = each(("JST-9", 9), ("PST8", -8))
+  local = zone.parse_posix(rule) else panic("not a zone")
+  midnight = start_of_2021 - offset * 1h
+  expect dated([since_2021([midnight])], local)[0].doubt is none
+  expect dated([since_2021([midnight - 1s])], local)[0].doubt == :contradicted
 }

@@ -29,8 +29,9 @@ fn main() -> u8 {
   }
 
   for problem in findings.unreadable { io.print_error("draft-tree: couldn't read {problem}") }
-  survey = Survey.of(findings.files, Clock.now())
-  io.with_stdout(add => add(report.write(survey, findings, local_zone()))) catch e {
+  local = local_zone()
+  survey = Survey.of(findings.files, Clock.now(), local)
+  io.with_stdout(add => add(report.write(survey, findings, local))) catch e {
     return io.report(3, "draft-tree: the report is incomplete: {e}")
   }
 

@@ -1,5 +1,6 @@
 // Everything that's worked out from the files that were found.
 import time
+import zone { Zone }
 import ./dating
 import ./drafts { Draft }
 import ./lineage { Lineage }
@@ -17,10 +18,11 @@ pub data Survey {
 }
 
 // There has to be at least one file.
-pub fn Survey.of(files: [Found], now: Moment) -> Survey {
+pub fn Survey.of(files: [Found], now: Moment, local: Zone) -> Survey {
   merged = drafts.merge_copies(files)
   wordings = merged.map(draft => Wording.of(draft.text))
-  family = lineage.trace_family(wordings, dating.date_all(merged, now), time.date(now).year)
+  datings = dating.date_all(merged, wordings, now, local)
+  family = lineage.trace_family(wordings, datings, time.date(now).year)
   by_position = family.tree.members.map(member => wordings[member.draft])
   in_no_tip = passages.find_lost(family.tree, by_position)
   (lost, reworded) = passages.set_aside_reworded(in_no_tip, family.tree, by_position)

@@ -9,7 +9,7 @@ fn saved(text: Str, modified: Moment) -> Found {
   Found { text, location: Location { path: "", modified } }
 }
 
-fn surveyed(files: [Found]) -> Survey { Survey.of(files, now) }
+fn surveyed(files: [Found]) -> Survey { Survey.of(files, now, Zone.new_utc()) }
 
 table Spelling | ending: Str {
   dash         | "-present"

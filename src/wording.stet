@@ -3,8 +3,8 @@
 import unicode
 import xxh
 
-// A smaller number is more likely a quantity or part of an address.
-const earliest_year = 1950
+// Any other number is more likely a quantity or part of an address.
+pub type Year = Int where 1950 <= it <= 2099
 
 pub type Percent = Int where 0 <= it <= 100
 
@@ -43,8 +43,11 @@ pub fn Wording.has(self, line: Line) -> Bool { @words.contains(line.words) }
 
 // The latest year that the text mentions, leaving out any that hasn't come yet.
 pub fn Wording.latest_year(self, this_year: Int) -> Int? {
-  numbers = @words.words().filter_map(word => if word.size == 4 { word.to_int() } else { none })
-  numbers.filter(number => earliest_year <= number <= this_year).max()
+  @words.words().filter_map(word => year_of(word)).filter(year => year <= this_year).max()
+}
+
+pub fn year_of(word: Str) -> Year? {
+  if word.size == 4 { Year.of(try word.to_int()) } else { none }
 }
 
 // The share of the two texts' word pairs that both of them have. Pairs survive edits and rewrapping
