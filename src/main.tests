@@ -239,3 +239,76 @@ test "a time from the year in which an open range began is believed" with scenar
       == ["b ○ #1  earliest  (2018-06-01)", "c ● #2  from #1, +3 -1 lines  (2021-01-02)"]
   })
 }
+
+test "an old draft that was downloaded again isn't taken for the latest" with scenarios {
+  on_machine(() => {
+    put("cv/a", junior, "2015-03-01")
+    put("cv/b", analyst, "2024-05-05")
+    put("cv/c", senior, "2023-01-10")
+    expect run_command("cv/c cv") == CommandResult {
+      stdout: """
+        Found 3 drafts in 3 files, after searching 3 files.
+
+        FAMILY TREE
+        ○ #1  earliest  (2015-03-01)
+        │   cv/a
+        ○ #2  from #1, +3 -1 lines  (2024-05-05 not believed: at odds with the wording)
+        │   cv/b
+        ● #3  from #2, +3 -1 lines  (2023-01-10)
+            cv/c
+
+        BRANCH TIPS
+        #3  cv/c  (2023-01-10)
+
+        LOST PASSAGES (in none of the tips)
+        Only the earlier wordings below.
+
+        EARLIER WORDINGS (a tip says nearly the same)
+        Last in #2, cv/b, line 2
+            was: Data Analyst, Harbour Logistics, 2017-present
+            now: Data Analyst, Harbour Logistics, 2017-2021
+        Last in #1, cv/a, line 2
+            was: Junior Analyst, Northgate Retail, 2014-present
+            now: Junior Analyst, Northgate Retail, 2014-2017
+
+        """,
+    }
+  })
+}
+
+test "a draft that closes a range comes after the one that left it open" with scenarios {
+  on_machine(() => {
+    (open, closed) =
+      each(("2017-present", "2017-2021"), ("Jun 2017 to Present", "Jun 2017 to Mar 2021"))
+    put("cv/b", analyst.replace("2017-present", open), "2024-05-05")
+    put("cv/c", senior.replace("2017-2021", closed), "2023-01-10")
+    expect family_tree() == [
+      "b ○ #1  earliest  (2024-05-05 not believed: at odds with the wording)",
+      "c ● #2  from #1, +3 -1 lines  (2023-01-10)",
+    ]
+  })
+}
+
+test "a draft that really was trimmed later is still a tip" with scenarios {
+  on_machine(() => {
+    put("cv/d", senior + "Cloud certificate, 2022\n", "2023-01-10")
+    put("cv/c", senior, "2023-02-10")
+    expect family_tree()
+      == ["d ○ #1  earliest  (2023-01-10)", "c ● #2  from #1, +0 -1 lines  (2023-02-10)"]
+    expect run_command("cv/c cv").stdout.ends_with("""
+      LOST PASSAGES (in none of the tips)
+      Last in #1, cv/d, line 9
+          Cloud certificate, 2022
+
+      """)
+  })
+}
+
+test "two drafts that close each other's ranges are left to their times" with scenarios {
+  on_machine(() => {
+    put("cv/b", analyst + "Netball coach, 2016-2018\n", "2024-05-05")
+    put("cv/c", senior + "Netball coach, 2016-present\n", "2023-01-10")
+    expect family_tree()
+      == ["c ○ #1  earliest  (2023-01-10)", "b ● #2  from #1, +2 -4 lines  (2024-05-05)"]
+  })
+}
