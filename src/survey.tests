@@ -38,3 +38,83 @@ test "a draft is dated by its earliest copy that could have held its text" (
     (none, none) => expect dated.doubt == :too_old or dated.doubt == :in_future
   }
 }
+
+type Job = left_out | open | closed
+
+// A made-up draft. Its file time has nothing to do with what it says.
+data Resume { jobs: [Job; 3], skills: [Bool; 3], saved_in: Year }
+
+type Resumes = List<Resume> where 1 <= it.size <= 8
+
+fn Resume.text(self) -> Text {
+  var text = "Ann Lee\n"
+  for at, job in @jobs {
+    match job {
+      :left_out => {}
+      :open => text.add("Baker at shop{at}, {1990 + at}-present\n")
+      :closed => text.add("Baker at shop{at}, {1990 + at}-{1991 + at}\n")
+    }
+  }
+
+  for at, has_skill in @skills {
+    if has_skill { text.add("Learned skill{at} in {1992 + at}\n") }
+  }
+
+  text
+}
+
+// Whether a chain of drafts, each closing a job of the one before, leads from one to the other.
+fn has_chain(resumes: [Resume], from: Size, to: Size) -> Bool {
+  var reached: List<Size> = [from], done = 0
+  while done < reached.size {
+    earlier = resumes[reached[done]]
+    for next, later in resumes {
+      for at, job in earlier.jobs {
+        if job == :open and later.jobs[at] == :closed { reached.push_unique(next) }
+      }
+    }
+
+    done += 1
+  }
+
+  reached.has(to)
+}
+
+fn predates(resumes: [Resume], a: Size, b: Size) -> Bool {
+  has_chain(resumes, a, b) and not has_chain(resumes, b, a)
+}
+
+test "no draft descends from one that it predates, whatever the times" (resumes: Resumes) {
+  // Blank lines keep the texts distinct, and hours keep the times from looking like a bulk copy.
+  files = List.filled_by(resumes.size, at => {
+    saved(resumes[at].text() + "\n".repeat(at), new_year(resumes[at].saved_in) + at * 1h)
+  })
+
+  survey = surveyed(files)
+  by_draft = survey.drafts.map(draft => {
+    resumes[files.find_where(file => file.text == draft.text) else panic("an unknown text")]
+  })
+
+  members = survey.lineage.tree.members
+  for member in members {
+    var next = member.parent
+    while next is some(ancestor) {
+      expect not predates(by_draft, member.draft, members[ancestor].draft)
+      next = members[ancestor].parent
+    }
+  }
+
+  // A time is otherwise believable if it's believed when its file is the only one.
+  alone = survey.drafts.map(draft => {
+    surveyed(files.filter(file => file.text == draft.text)).lineage.datings[0]
+  })
+
+  for a, own in alone {
+    for b, other in alone {
+      is_later = own.doubt is none and other.doubt is none and own.time > other.time
+      if is_later and predates(by_draft, a, b) {
+        expect survey.lineage.datings[a].doubt == :contradicted
+      }
+    }
+  }
+}
