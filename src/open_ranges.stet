@@ -1,13 +1,34 @@
 // An open range is a year followed by "present" or "to present", as in "Baker, 2017-present".
-import ./wording { Wording, Year }
+import ./wording { Line, Wording, Year }
 
-// The latest year in which any of the draft's open ranges starts.
-pub fn latest_start(draft: Wording) -> Year? {
-  draft.lines.flat_map(line => starts(line.words.words().list())).max()
+// A line that has at least one open range.
+pub type OpenLine {
+  pub readonly line: Line,
+  starts: List<Year>,
+  // The line's words, cut at each range's "present", as in [" baker 2017 ", "in leeds "].
+  pieces: List<Text>,
 }
 
-fn starts(words: [Str]) -> List<Year> {
-  List.filled_by(words.size, at => start_of_range(words[..at + 1])).filter_map(year => year)
+pub fn lines_in(draft: Wording) -> List<OpenLine> {
+  draft.lines.filter_map(line => OpenLine.of(line))
+}
+
+// The latest year in which any of the draft's open ranges starts.
+pub fn latest_start(draft: Wording) -> Year? { lines_in(draft).flat_map(open => open.starts).max() }
+
+fn OpenLine.of(line: Line) -> OpenLine? {
+  words = line.words.words().list()
+  var starts = List<Year>(), pieces: List<Text> = [" "]
+  for at, word in words {
+    if start_of_range(words[..at + 1]) is some(year) {
+      starts.push(year)
+      pieces.push("")
+    } else {
+      pieces[pieces.size - 1].add("{word} ")
+    }
+  }
+
+  if starts.is_empty() { none } else { OpenLine { line, starts, pieces } }
 }
 
 // If the words end with an open range, the year in which it starts.
@@ -16,4 +37,47 @@ fn start_of_range(words: [Str]) -> Year? {
     [.., start, "to", "present"] | [.., start, "present"] => wording.year_of(start)
     else => none
   }
+}
+
+// Whether the draft lacks this line, but has its words with an end date in place of "present". If
+// the line has several open ranges, the others may still be open.
+pub fn OpenLine.is_closed_in(self, draft: Wording) -> Bool {
+  if draft.has(@line) { return false }
+
+  // The offsets in the draft's words at which a match of the pieces so far can end.
+  var ends = ends_of(@pieces[0], draft.words)
+  for piece in @pieces[1..] {
+    var next = Set<Size>()
+    for end in ends {
+      for size in ending_sizes(draft.words[end..]) {
+        if draft.words[end + size..].starts_with(piece) { next.add(end + size + piece.size) }
+      }
+    }
+
+    ends = next.keys()
+  }
+
+  not ends.is_empty()
+}
+
+// Where each occurrence of the piece ends, even if they overlap.
+fn ends_of(piece: Str, words: Str) -> List<Size> {
+  var ends = List<Size>(), from = 0
+  while words[from..].find_bytes(piece) is some(at) {
+    ends.push(from + at + piece.size)
+    from += at + 1
+  }
+
+  ends
+}
+
+// The size of each way to read the first words as the end of a range: "present", a year, or a year
+// after one word.
+fn ending_sizes(words: Str) -> List<Size> {
+  var sizes = List<Size>()
+  (first, some(rest)) = words.cut(' ') else return sizes
+  second = rest.cut(' ').0
+  if first == "present" or wording.year_of(first) is not none { sizes.push(first.size + 1) }
+  if wording.year_of(second) is not none { sizes.push(first.size + second.size + 2) }
+  sizes
 }

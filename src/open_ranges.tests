@@ -15,3 +15,43 @@ test "other uses of present aren't open ranges" {
     is none
   expect start_in(each("1200 present", "5000 present", "BA 2017\nPresent address")) is none
 }
+
+fn closes(line: Str, text: Str) -> Bool {
+  lines_in(Wording.of(line))[0].is_closed_in(Wording.of(text))
+}
+
+test "an end date is a year, perhaps after one word" {
+  (from, rest) = (each("Baker, 2017-", "Baker, Jun 2017 to "), each("", ", Leeds"))
+  for end in ["2021", "Mar 2021", "03/2021", "août 2031"] {
+    expect closes("{from}present{rest}", "{from}{end}{rest}")
+  }
+
+  for end in ["present", "", "now", "21", "Mar", "3 Mar 2021", "20210"] {
+    expect not closes("{from}present{rest}", "{from}{end}{rest}")
+  }
+}
+
+test "the line's other words have to be there, however they're laid out" {
+  line = "Baker, 2017-present, Leeds"
+  expect closes(line, "Ann Lee\n• BAKER\n(2017 – 2021) Leeds.")
+  expect closes(line, "Baker, 2017-2018, York\nBaker, 2017-2021, Leeds")
+  expect not closes(line, each("Cook, 2017-2021, Leeds", "Baker, 2018-2021, Leeds"))
+  expect not closes(line, each("", "Baker, 2017-2021", "Baker, 2017-2021, Leedsville"))
+}
+
+test "a draft that still has the line doesn't close it" {
+  expect not closes("Baker, 2017-present", "Baker, 2017-2021\nBaker,\n2017-present")
+  expect not closes("Baker, 2017-present", "Baker, 2017-present\n2021 rye prize")
+}
+
+test "a line with several open ranges is closed when any of them is" {
+  line = "Coach 2016-present, chair 2018-present, at present in York"
+  (first, second) = (each("present", "2019"), each("present", "May 2020"))
+  expect closes(line, "Coach 2016-{first}, chair 2018-{second}, at present in York")
+    == (first != "present" or second != "present")
+  expect not closes(line, "Coach 2016-2019, chair 2018-2020, at 2020 in York")
+}
+
+test "a line that can be matched in very many ways is still quick" {
+  expect not closes("2017-present ".repeat(60) + "end", "2017 ".repeat(200))
+}
