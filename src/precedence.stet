@@ -1,0 +1,57 @@
+// Which drafts are older than which, going only by the open ranges that later drafts have closed.
+import bitset { BitSet }
+import ./open_ranges { OpenLine }
+import ./wording { Wording }
+
+// For each draft, the drafts that close one of its ranges, those that close one of theirs, and so
+// on.
+pub type Precedence { leads_to: List<BitSet> }
+
+pub fn Precedence.among(drafts: [Wording]) -> Precedence { Precedence.of(find_closers(drafts)) }
+
+// A chain leads from one to the other, and they aren't on a circle.
+pub fn Precedence.predates(self, earlier: Size, later: Size) -> Bool {
+  leads(@leads_to, earlier, later) and not leads(@leads_to, later, earlier)
+}
+
+// For each draft, the drafts that close one of its ranges.
+fn find_closers(drafts: [Wording]) -> List<BitSet> {
+  // Most lines are in many drafts, so each distinct one is searched for only once.
+  var by_line = Map<Text, BitSet>()
+  drafts.map(draft => {
+    var closers = BitSet.new()
+    for open in open_ranges.lines_in(draft) {
+      closers.add_all(by_line.get_or_insert_by(open.line.words, () => closers_of(open, drafts)))
+    }
+
+    closers
+  })
+}
+
+fn closers_of(open: OpenLine, drafts: [Wording]) -> BitSet {
+  var closers = BitSet.new()
+  for at, draft in drafts {
+    if open.is_closed_in(draft) { closers.add(at) }
+  }
+
+  closers
+}
+
+// Follows every chain, by Warshall's algorithm.
+fn Precedence.of(closers: [BitSet]) -> Precedence {
+  var leads_to = copy closers
+  for middle in 0..closers.size { join_at(edit leads_to, middle) }
+  Precedence { leads_to }
+}
+
+// Makes whatever leads to `middle` lead to all that it does.
+fn join_at(edit leads_to: [BitSet], middle: Size) {
+  onward = copy leads_to[middle]
+  for edit reached in leads_to {
+    if reached.has(middle) { reached.add_all(onward) }
+  }
+}
+
+fn leads(leads_to: [BitSet], from: Size, to: Size) -> Bool {
+  from < leads_to.size and leads_to[from].has(to)
+}
