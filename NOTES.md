@@ -15,7 +15,8 @@
 4. A file's name carries no weight, even if it says "final".
 5. File times set the direction only where they look believable. Where they're believed, no draft
    descends from a newer one.
-6. My files are only read, and I'm told about any that couldn't be.
+6. A draft never descends from one that it predates, whatever the file times say.
+7. My files are only read, and I'm told about any that couldn't be.
 
 ## Other rules
 **Finding drafts**
@@ -28,21 +29,34 @@
 - A file isn't text if it has a zero in it, apart from UTF-16 with a byte order mark. A long file is
   also passed over if it starts with more than 1,000 bytes to a word.
 
-**File times**
+**Predating**
 - An open range is a year followed on the same line by "present" or "to present". Case, punctuation
   and bullets are ignored. A year is a number from 1950 to 2099.
+- One draft predates another if it has a line with an open range, and the other lacks that line but
+  has its words with an end date in place of "present". An end date is a year, perhaps after one
+  word. If the line has several open ranges, closing one is enough.
+- Predating carries through a chain of drafts. It counts for nothing among the drafts of a circle,
+  but a chain still leads into a circle and out of it.
+
+**File times**
 - A draft's time is the earliest modification time among its copies, leaving out any before 1990,
   more than a day in the future, or before the year in which one of its open ranges starts. Dates
   are shown, and years begin, in local time.
 - That time isn't believed if it's within a minute of another draft's file, or within two seconds of
   three other files in the same folder, since that's what a bulk copy leaves.
+- If a draft predates another, and both times pass the tests above, but its own is the later, its
+  own isn't believed.
+- Of the times that are left, one against one is believed. A time that's out of order with two or
+  more of the draft's relatives isn't. One that predating gave up still counts against an
+  ancestor's that's even later.
 - A time is shown as "at odds with the wording" only if there's no other reason to doubt it.
 
 **The tree**
 - There's always one tree. A draft's parent is the earlier draft that's the fewest lines away. A tie
   goes to the one that supplies more of its wording, and then to the newer.
-- To say which drafts are earlier, believable times and the latest year that each text mentions
-  count first. Where they're silent, drafts are taken to grow.
+- To say which drafts are earlier, predating counts first, and then believable times and the latest
+  year that each text mentions. Where they're silent, drafts are taken to grow.
+- A draft that predates another needn't be its ancestor, and can be the tip of another branch.
 - A draft that differs only in formatting is still a distinct draft, and can be a tip.
 
 **Passages**

@@ -1,6 +1,7 @@
 // Works out the family tree from the drafts' wording and times. It never sees their names.
 import ./changes { Changes }
 import ./dating { Dating }
+import ./precedence { Precedence }
 import ./sketch { Clues, Sketch }
 import ./tree { Tree }
 import ./wording { Wording }
@@ -31,15 +32,17 @@ pub fn trace_family(drafts: [Wording], datings: [Dating], this_year: Int) -> Lin
   }
 
   changes = Changes.among(drafts)
+  precedence = Precedence.among(drafts)
+  standing = doubt_late(datings, precedence)
   clues = List.filled_by(drafts.size, at => Clues {
-    time: datings[at].believed(),
+    time: standing[at].believed(),
     latest_year: drafts[at].latest_year(this_year),
     word_count: drafts[at].word_count(),
   })
 
   outline = sketch.draw(clues, changes)
-  judged = doubt_contradicted(datings, outline)
-  tree = Tree.link(oldest_first(judged, outline), changes)
+  judged = doubt_contradicted(standing, find_conflicts(datings, standing, outline))
+  tree = Tree.link(oldest_first(judged, outline, precedence), changes)
   Lineage { tree, datings: judged, changes }
 }
 
@@ -47,12 +50,25 @@ spec fn in_time_order(first: Dating, second: Dating) -> Bool {
   first.doubt is not none or second.doubt is not none or first.time <= second.time
 }
 
+// Gives up each time that's later than that of a draft which its own predates.
+fn doubt_late(datings: [Dating], precedence: Precedence) -> List<Dating> {
+  List.filled_by(datings.size, draft => {
+    own = datings[draft]
+    is_late = indexes(datings.size)
+      .any(other => precedence.predates(draft, other) and is_believed_newer(own, datings[other]))
+    if is_late { Dating { ..own, doubt: :contradicted } } else { own }
+  })
+}
+
+fn is_believed_newer(dating: Dating, other: Dating) -> Bool {
+  dating.believed() is some(time) and other.believed() is some(other_time) and time > other_time
+}
+
 // Gives up the time that's out of order with the most relatives, until none is outvoted. Of two
 // that tie, it gives up the later, since that's what a copy would have.
-fn doubt_contradicted(datings: [Dating], outline: Sketch) -> List<Dating> {
+fn doubt_contradicted(datings: [Dating], conflicts: [List<Size>]) -> List<Dating> {
   claim result.size == datings.size
 
-  conflicts = find_conflicts(datings, outline)
   var judged = copy datings, votes = conflicts.map(others => Int(others.size))
   loop {
     suspects =
@@ -63,14 +79,16 @@ fn doubt_contradicted(datings: [Dating], outline: Sketch) -> List<Dating> {
   }
 }
 
-// For each draft, the ancestors that seem newer than it and the descendants that seem older.
-fn find_conflicts(datings: [Dating], outline: Sketch) -> List<List<Size>> {
+// For each draft, the ancestors that seem newer than it and the descendants that seem older. A time
+// that's given up in `standing` still counts against an ancestor, since the true one is even
+// earlier.
+fn find_conflicts(datings: [Dating], standing: [Dating], outline: Sketch) -> List<List<Size>> {
   var conflicts = List.filled(datings.size, List<Size>())
   for draft, dating in datings {
     time = dating.believed() else continue
     var next = outline.parents[draft]
     while next is some(ancestor) {
-      if datings[ancestor].believed() is some(ancestor_time) and ancestor_time > time {
+      if standing[ancestor].believed() is some(ancestor_time) and ancestor_time > time {
         conflicts[draft].push(ancestor)
         conflicts[ancestor].push(draft)
       }
@@ -82,8 +100,9 @@ fn find_conflicts(datings: [Dating], outline: Sketch) -> List<List<Size>> {
   conflicts
 }
 
-// Sorts the drafts by their believed times. One that has none follows its parent in the sketch.
-fn oldest_first(datings: [Dating], outline: Sketch) -> List<Size> {
+// Sorts the drafts by their believed times. One that has none follows its parent in the sketch, as
+// far as precedence allows.
+fn oldest_first(datings: [Dating], outline: Sketch, precedence: Precedence) -> List<Size> {
   claim result.size == datings.size
   claim every draft in result { draft < datings.size }
   claim every draft in 0..datings.size { result.count(each => each == draft) == 1 }
@@ -91,13 +110,26 @@ fn oldest_first(datings: [Dating], outline: Sketch) -> List<Size> {
     in_time_order(datings[result[i]], datings[result[j]])
   }
 
-  inherited = outline.inherit(datings.map(dating => dating.believed()))
-  var ranks = List.filled(datings.size, 0)
-  for rank, draft in outline.order { ranks[draft] = rank }
+  times = estimate_times(datings.map(dating => dating.believed()), outline, precedence)
+  order = precedence.arrange(outline.order)
+  ranks =
+    List.filled_by(datings.size, draft => order.find(draft) else panic("a sketch has every draft"))
+  indexes(datings.size).sorted_by(draft => (times[draft], ranks[draft]))
+}
 
-  indexes(datings.size).sorted_by(
-    draft => (datings[draft].believed() else inherited[draft] else Moment.epoch(), ranks[draft])
-  )
+// A time for each draft, which is its own if that's believed.
+fn estimate_times(believed: [Moment?], outline: Sketch, precedence: Precedence) -> List<Moment> {
+  inherited = outline.inherit(believed).map(time => time else Moment.epoch())
+  var guesses = precedence.fit(inherited, believed)
+
+  // A draft that had to be put later takes its descendants along.
+  for draft in outline.order {
+    if believed[draft] is none and outline.parents[draft] is some(parent) {
+      guesses[draft] = max(guesses[draft], guesses[parent])
+    }
+  }
+
+  precedence.fit(guesses, believed)
 }
 
 fn indexes(count: Size) -> List<Size> {

@@ -53,6 +53,32 @@ test "a reformatted draft with no time doesn't become a branch" {
   expect traced([("a", none), ("A.", none), ("a b", none)]).parents() == [none, 0, 1]
 }
 
+test "a closed range sets the direction, against both length and years" {
+  expect traced([("a 2017-2021", none), ("a 2017-present b 2022", each(none, 1))]).parents()
+    == [1, none]
+}
+
+test "a late time is given up through a chain, even if the draft between has no time" {
+  lineage =
+    traced([("a 2014-present", 9), ("a 2014-2017 b 2017-present", none), ("b 2017-2021", 3)])
+  expect lineage.parents() == [none, 0, 1] and lineage.contradicted() == [0]
+}
+
+test "two old drafts that were downloaded again don't outvote the one that they predate" {
+  lineage = traced([("2017-present", 8), ("2017-present a", 9), ("2017-2021 a b", 3)])
+  expect lineage.parents() == [none, 0, 1] and lineage.contradicted() == [0, 1]
+}
+
+test "a late time still helps to outvote an ancestor's that's even later" {
+  lineage = traced([("a 2014", 9), ("a 2014 2017-present b", 8), ("a 2014 2017-2021 b c", 3)])
+  expect lineage.parents() == [none, 0, 1] and lineage.contradicted() == [0, 1]
+}
+
+test "a draft that has to come later takes its descendants along" {
+  lineage = traced([("a 2017-present 2022", 1), ("a 2017-2021 b", none), ("a 2021 b c d", none)])
+  expect lineage.parents() == [none, 0, 1] and lineage.contradicted().is_empty()
+}
+
 // One step of a made-up history: a new draft that adds a line to an earlier one.
 data Edit { parent: u8, drops_a_line: Bool, loses_its_time: Bool }
 

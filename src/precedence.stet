@@ -14,6 +14,45 @@ pub fn Precedence.predates(self, earlier: Size, later: Size) -> Bool {
   leads(@leads_to, earlier, later) and not leads(@leads_to, later, earlier)
 }
 
+// Keeps the order, except that each draft moves up ahead of any that it predates.
+pub fn Precedence.arrange(self, order: [Size]) -> List<Size> {
+  var arranged = List<Size>()
+  for draft in order {
+    at = arranged.find_where(other => @predates(draft, other)) else arranged.size
+    arranged.insert(at, draft)
+  }
+
+  arranged
+}
+
+// Returns each draft's believed time, or else its guess. A guess is moved back to the believed time
+// of any draft that it predates, and then forward to the time of any draft that predates it.
+pub fn Precedence.fit(self, guesses: [Moment], believed: [Moment?]) -> List<Moment> {
+  capped = List.filled_by(
+    believed.size,
+    draft => believed[draft] else @cap(draft, guesses[draft], believed),
+  )
+  List.filled_by(believed.size, draft => @latest_up_to(draft, capped))
+}
+
+fn Precedence.cap(self, draft: Size, guess: Moment, believed: [Moment?]) -> Moment {
+  var capped = guess
+  for other, time in believed {
+    if @predates(draft, other) and time is some(limit) { capped = min(capped, limit) }
+  }
+
+  capped
+}
+
+fn Precedence.latest_up_to(self, draft: Size, times: [Moment]) -> Moment {
+  var latest = times[draft]
+  for other, time in times {
+    if @predates(other, draft) { latest = max(latest, time) }
+  }
+
+  latest
+}
+
 // For each draft, the drafts that close one of its ranges.
 fn find_closers(drafts: [Wording]) -> List<BitSet> {
   // Most lines are in many drafts, so each distinct one is searched for only once.
