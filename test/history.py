@@ -2,7 +2,7 @@
 """Makes up a job seeker's history, scatters it over a real disk with misleading names and times,
 and checks the built program's report against what really happened.
 
-To try another size by hand: PROGRAM=... history.py DRAFTS SEED
+To try another size by hand: PROGRAM=... history.py DRAFTS SEED [jobs]
 """
 import os
 import random
@@ -11,6 +11,7 @@ import subprocess
 import sys
 import tempfile
 from pathlib import Path
+from time import gmtime
 
 DAY = 86_400
 START = 1_420_000_000
@@ -25,7 +26,19 @@ def bullet(rng):
     return f"- {rng.choice(VERBS)} {rng.randrange(2, 900)} {a} and {b} for {c}, saving {d}"
 
 
-def make_history(rng, count):
+def time_written(index, count):
+    return START + index * 3_000 * DAY // count
+
+
+def change_jobs(lines, index, count):
+    year = gmtime(time_written(index, count)).tm_year
+    closed = [line.replace("-present", f"-{year}") for line in lines]
+    # Only the latest jobs are kept, so the older drafts predate this one just through a chain.
+    dropped = [line for line in closed if line.startswith("Baker")][:-2]
+    return [line for line in closed if line not in dropped] + [f"Baker no{index}, {year}-present"]
+
+
+def make_history(rng, count, has_jobs):
     """Returns each draft's lines and the index of its parent, from oldest to newest."""
     drafts = [["Zoë Lee", "EXPERIENCE"] + [bullet(rng) for _ in range(40)]]
     parents = [None]
@@ -41,6 +54,8 @@ def make_history(rng, count):
             lines[at] = re.sub(r"\d+", str(rng.randrange(2, 900)), lines[at])
         for _ in range(rng.randrange(1, 3)):
             lines.insert(rng.randrange(2, len(lines)), bullet(rng))
+        if has_jobs and rng.random() < 0.5:
+            lines = change_jobs(lines, len(drafts), count)
         drafts.append(lines)
         parents.append(parent)
     return drafts, parents
@@ -49,9 +64,14 @@ def make_history(rng, count):
 def scatter(rng, drafts):
     """Returns each file as its draft's index, its bytes and its time."""
     files = []
+    ended = {line[:-4] for lines in drafts for line in lines if re.search(r"-\d{4}$", line)}
     for index, lines in enumerate(drafts):
-        written = START + index * 3_000 * DAY // len(drafts)
+        written = time_written(index, len(drafts))
         times = [rng.choices([written, 0, RESTORED, 4_000_000_000], [14, 1, 4, 1])[0]]
+        if job := next((line for line in lines if line.endswith("-present")), None):
+            # It may come from a slow clock, or have been downloaded again after the job ended.
+            late = RESTORED + (index + 1) * 3_600 if job[: -len("present")] in ended else written
+            times = [rng.choices([times[0], written - 5_000 * DAY, late], [4, 1, 1])[0]]
         if rng.random() < 0.4:
             times.append(RESTORED)
         for time in times:
@@ -106,10 +126,10 @@ def read_tree(report, owners):
     return {drafts[number]: drafts.get(parent) for number, parent in parents.items()}
 
 
-def check(count, seed):
+def check(count, seed, has_jobs):
     """Returns how many drafts were given their true parent."""
     rng = random.Random(seed)
-    drafts, true_parents = make_history(rng, count)
+    drafts, true_parents = make_history(rng, count, has_jobs)
     files = scatter(rng, drafts)
     report, owners = survey(rng, files)
     parents = read_tree(report, owners)
@@ -124,11 +144,12 @@ def check(count, seed):
     return sum(parents[index] == parent for index, parent in enumerate(true_parents))
 
 
-if len(sys.argv) == 3:
-    runs = [(int(sys.argv[1]), int(sys.argv[2]))]
+if len(sys.argv) >= 3:
+    runs = [(int(sys.argv[1]), int(sys.argv[2]), "jobs" in sys.argv)]
 else:
-    runs = [(60, seed) for seed in range(20)] + [(1_000, 0)]
-for count, seed in runs:
-    right = check(count, seed)
-    print(f"{count} drafts, seed {seed}: {right} have their true parent")
+    sizes = [(60, seed) for seed in range(20)] + [(1_000, 0)]
+    runs = [(count, seed, has_jobs) for has_jobs in (False, True) for count, seed in sizes]
+for count, seed, has_jobs in runs:
+    right = check(count, seed, has_jobs)
+    print(f"{count} drafts, seed {seed}, jobs {has_jobs}: {right} have their true parent")
     assert right >= 0.9 * count
