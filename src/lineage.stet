@@ -31,6 +31,14 @@ pub fn trace_family(drafts: [Wording], datings: [Dating], this_year: Int) -> Lin
     }
   }
 
+  // No draft descends from one that it predates, whatever the times.
+  claim every ancestor: Int, descendant: Int {
+    if result.tree.is_ancestor(ancestor, descendant) {
+      not Precedence.among(drafts)
+        .predates(result.tree.members[descendant].draft, result.tree.members[ancestor].draft)
+    }
+  }
+
   changes = Changes.among(drafts)
   precedence = Precedence.among(drafts)
   standing = doubt_late(datings, precedence)
@@ -50,8 +58,17 @@ spec fn in_time_order(first: Dating, second: Dating) -> Bool {
   first.doubt is not none or second.doubt is not none or first.time <= second.time
 }
 
+spec fn agree(datings: [Dating], precedence: Precedence) -> Bool {
+  every a in 0..datings.size, b in 0..datings.size {
+    if precedence.predates(a, b) { in_time_order(datings[a], datings[b]) }
+  }
+}
+
 // Gives up each time that's later than that of a draft which its own predates.
 fn doubt_late(datings: [Dating], precedence: Precedence) -> List<Dating> {
+  claim result.size == datings.size
+  claim agree(result, precedence)
+
   List.filled_by(datings.size, draft => {
     own = datings[draft]
     is_late = indexes(datings.size)
@@ -68,6 +85,7 @@ fn is_believed_newer(dating: Dating, other: Dating) -> Bool {
 // that tie, it gives up the later, since that's what a copy would have.
 fn doubt_contradicted(datings: [Dating], conflicts: [List<Size>]) -> List<Dating> {
   claim result.size == datings.size
+  claim every at, dating in result { dating.doubt is not none or dating == datings[at] }
 
   var judged = copy datings, votes = conflicts.map(others => Int(others.size))
   loop {
@@ -103,11 +121,17 @@ fn find_conflicts(datings: [Dating], standing: [Dating], outline: Sketch) -> Lis
 // Sorts the drafts by their believed times. One that has none follows its parent in the sketch, as
 // far as precedence allows.
 fn oldest_first(datings: [Dating], outline: Sketch, precedence: Precedence) -> List<Size> {
+  proved require agree(datings, precedence)
+
   claim result.size == datings.size
   claim every draft in result { draft < datings.size }
   claim every draft in 0..datings.size { result.count(each => each == draft) == 1 }
   claim every i in 0..result.size, j in i..result.size {
     in_time_order(datings[result[i]], datings[result[j]])
+  }
+
+  claim every i in 0..result.size, j in i..result.size {
+    not precedence.predates(result[j], result[i])
   }
 
   times = estimate_times(datings.map(dating => dating.believed()), outline, precedence)
