@@ -1,12 +1,12 @@
 # Notes
 
 ## Open questions about the spec
-- **What is an exact copy?** Here it's the same text, character for character. The encoding and the
-  kind of line ending may differ, since moving a file between systems changes those.
-- **Does a passage "appear" in a tip if it's only laid out differently?** Here it does. Case,
-  punctuation, bullets and line breaks are ignored, so such a passage isn't called lost.
-- **What if the times look believable, but the wording disagrees?** Here one time against one is
-  believed. A time that's out of order with two or more of the draft's relatives isn't.
+- **Is a time "otherwise believable" if its relatives would outvote it?** Here it is, since predating
+  is applied before the vote. So two old drafts that were downloaded again lose their times, and the
+  newer draft keeps its own. The same happens if it was really the newer draft's clock that was slow.
+- **May a closed range be wrapped over several lines?** Here it may, as a passage may. The risk is
+  with a line that's only a range, such as "2014-present". Any line that ends in 2014 seems to close
+  it, if the next has a year as its first or second word.
 
 ## Rules that must always hold
 1. Each distinct draft appears once, with all its locations.
@@ -22,6 +22,7 @@
 **Finding drafts**
 - Resemblance is the share of pairs of neighboring words that two texts have in common. It's always
   measured against the example, and a file that gets halfway is listed as a near miss.
+- Copies have the same text, character for character, but may differ in encoding and line endings.
 - The example is a draft, even if it's outside the folders.
 - Hidden folders and other mounted disks are searched. Symbolic links are followed only on the
   command line, and pipes and devices are never opened.
@@ -31,7 +32,7 @@
 
 **Predating**
 - An open range is a year followed on the same line by "present" or "to present". Case, punctuation
-  and bullets are ignored. A year is a number from 1950 to 2099.
+  and bullets are ignored. A year is a number from 1950 to 2099, even if it hasn't come yet.
 - One draft predates another if it has a line with an open range, and the other lacks that line but
   has its words with an end date in place of "present". An end date is a year, perhaps after one
   word. If the line has several open ranges, closing one is enough.
@@ -62,5 +63,7 @@
 **Passages**
 - A passage is a run of lines, apart from any that have no words. A lost line is shown once, in the
   newest draft that has it, and not at all if a later draft has it as part of a longer line.
+- A passage appears in a tip however it's laid out. Case, punctuation, bullets and line breaks are
+  ignored.
 - A passage is an earlier wording if each of its lines is at least 50% like some line in a tip.
 - Control characters, and bytes of a name that aren't UTF-8, are shown as escapes such as `\u{1b}`.

@@ -36,6 +36,11 @@ Where there are any, it goes on to list passages that one branch dropped and a t
 that were only reworded, and files that came close to being taken for drafts. The tree is the
 likeliest one, and can't be certain. [NOTES.md](NOTES.md) says how it's chosen.
 
+Open ranges count for more than file times. A draft that says "2017-present" of a job predates one
+that gives it as "2017-2021", and never descends from it. If its file is the newer, that time isn't
+believed, and nor is one from before 2017. Without such a line, an old draft that was downloaded
+again can still pass for the newest.
+
 It exits with 0 after a full survey, 1 if some files couldn't be read (it names them, and reports on
 the rest), 2 if an argument can't be used, and 3 if the report couldn't be written.
 
@@ -47,6 +52,9 @@ seconds for a thousand.
   in the tree once.
 - No draft is its own ancestor.
 - No draft descends from a newer one, where both their times are believed.
+- No draft descends from one that it was found to predate, directly or through a chain, whatever the
+  file times say. Drafts that predate each other in a circle are left out. Finding the open ranges,
+  and the drafts that close them, is only tested.
 - No line of a lost passage has its words, in a row, in any branch tip.
 
 ## What's only tested
