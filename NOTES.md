@@ -62,7 +62,10 @@
 
 **Passages**
 - A passage is a run of lines, apart from any that have no words. A lost line is shown once, in the
-  newest draft that has it, and not at all if a later draft has it as part of a longer line.
+  newest draft that has it, and not at all if a later draft's lost passage already has its words in
+  a row, as part of a longer line or wrapped over several.
+- Each line is judged alone, so a lost passage leaves out a short wrapped line, such as "40%", that
+  a tip happens to have. If an older draft has that sentence on one line, it's shown too, in full.
 - A passage appears in a tip however it's laid out. Case, punctuation, bullets and line breaks are
   ignored.
 - A passage is an earlier wording if each of its lines is at least 50% like some line in a tip.

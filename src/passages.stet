@@ -7,14 +7,15 @@ import ./wording { Line, Wording }
 // Lines that follow each other in one member of the tree.
 pub data Passage { member: Size, lines: List<Line> }
 
-// Returns the lines that no tip has, each in the newest draft that has it. The newest come first.
+// Returns the lines that no tip has, from the newest draft to the oldest. A line is left out if an
+// earlier passage in the result already shows its words.
 pub fn find_lost(tree: Tree, wordings: [Wording]) -> List<Passage> {
   require wordings.size == tree.members.size
 
   claim every passage in result, line in passage.lines { is_in_no_tip(line, tree, wordings) }
 
   tips = tree.tips()
-  var lost = List<Passage>(), seen = Set<Text>()
+  var lost = List<Passage>(), seen = Set<Text>(), shown = List<Text>()
   for member, draft in reverse wordings {
     var is_last_trace = List<Bool>()
     for at, line in draft.lines {
@@ -26,11 +27,14 @@ pub fn find_lost(tree: Tree, wordings: [Wording]) -> List<Passage> {
       is_last_trace.push(
         seen.add(line.words)
           and not tips.any(tip => wordings[tip].has(line))
-          and not wordings[member + 1..].any(later => later.has(line))
+          and not shown.any(words => words.contains(line.words))
       )
     }
 
-    lost.append(runs(draft.lines, is_last_trace).map(lines => Passage { member, lines }))
+    for lines in runs(draft.lines, is_last_trace) {
+      shown.push(wording.words_in(lines))
+      lost.push(Passage { member, lines })
+    }
   }
 
   lost

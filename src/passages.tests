@@ -31,6 +31,17 @@ test "a line that grew before it was dropped is shown once, in full" {
   expect lost(["a/rye", "a/b/rye and spelt", "a/b/c"]) == ["1: rye and spelt"]
 }
 
+test "a line that was rewrapped before it was dropped is shown once" {
+  expect lost(["a/won the prize", "a/b/won the/prize", "a/b/c"]) == ["1: won the/prize"]
+}
+
+test "a line isn't hidden by a later draft that wrapped it into pieces which a tip has" {
+  expect lost(["a/prize for bread", "a/prize/for bread", "a/prize for cakes/known for bread"])
+    == ["0: prize for bread"]
+  expect lost(["a/cut waste by 40%", "a/b/cut waste by/40%", "a/b/40 stores"])
+    == ["1: cut waste by", "0: cut waste by 40%"]
+}
+
 test "a passage stays whole, and lost, unless all its lines were reworded" {
   (tree, wordings) =
     family(["Cook at Ann's/Made soup/a/Led a team of 5", "Cook at Bo's/a/Led a team of 9"])

@@ -24,16 +24,22 @@ pub type Wording {
 }
 
 pub fn Wording.of(text: Str) -> Wording {
-  var lines = List<Line>(), words = " "
+  var lines = List<Line>()
   for index, written in text.lines() {
     line = Line { number: index + 1, text: unicode.trim(written), words: words_of(written) }
-    if line.words == " " { continue }
-    words.add(line.words[1..])
-    lines.push(line)
+    if line.words != " " { lines.push(line) }
   }
 
+  words = words_in(lines)
   pairs = hash_pairs(words)
   Wording { lines, words, pairs }
+}
+
+// The lines' words in a row, in the same form as one line's.
+pub fn words_in(lines: [Line]) -> Text {
+  var words = " "
+  for line in lines { words.add(line.words[1..]) }
+  words
 }
 
 pub fn Wording.word_count(self) -> Size { @pairs.size }
