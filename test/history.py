@@ -110,7 +110,8 @@ def section(report, title):
 
 
 def read_tree(report, owners):
-    """Returns each draft's parent, having checked that it's shown once, with all its files."""
+    """Returns each draft's parent, and the draft that has each number, having checked that each is
+    shown once, with all its files."""
     paths, parents = {}, {}
     for line in section(report, "FAMILY TREE"):
         if heading := re.search(r"[○●] (#\d+)  (?:earliest|from (#\d+))", line):
@@ -123,7 +124,57 @@ def read_tree(report, owners):
     assert sorted(drafts.values()) == sorted(set(owners.values()))
     for number, listed in paths.items():
         assert sorted(listed) == sorted(path for path in owners if owners[path] == drafts[number])
-    return {drafts[number]: drafts.get(parent) for number, parent in parents.items()}
+    return {drafts[number]: drafts.get(parent) for number, parent in parents.items()}, drafts
+
+
+def passages(report, title):
+    """Returns the heading and the lines of each passage in a section, which may be missing."""
+    found = []
+    for line in section(report, title) if f"\n{title}" in report else []:
+        if line.startswith(" "):
+            found[-1][1].append(line.strip())
+        else:
+            found.append((line, []))
+    return [(heading, lines) for heading, lines in found if lines]
+
+
+def words(*lines):
+    return " " + " ".join(re.findall(r"\w+", " ".join(lines).lower())) + " "
+
+
+def check_lost(report, drafts, tips, numbers):
+    """Checks that what's shown as lost or reworded is just what no tip has."""
+    lost = passages(report, "LOST")
+    tip_lines = {line for tip in tips for line in drafts[tip]}
+    for heading, lines in passages(report, "EARLIER"):
+        lost.append((heading, [line.removeprefix("was: ") for line in lines[::2]]))
+        assert {line.removeprefix("now: ") for line in lines[1::2]} <= tip_lines, heading
+
+    for heading, lines in lost:
+        number, start = re.fullmatch(r"Last in (#\d+), .*, line (\d+)", heading).groups()
+        assert drafts[numbers[number]][int(start) - 1 :][: len(lines)] == lines, heading
+
+    in_tips = "\n".join(words(*drafts[tip]) for tip in tips)
+    shown = [words(line) for _, lines in lost for line in lines]
+    assert len(set(shown)) == len(shown), "a line is shown twice"
+    assert not any(line in in_tips for line in shown), "a tip has a line that's called lost"
+
+    in_report = "\n".join(words(*lines) for _, lines in lost)
+    for line in {line for lines in drafts for line in lines} - tip_lines:
+        assert words(line) in in_report or words(line) in in_tips, f"{line} isn't shown"
+
+
+def check_survivors(report, drafts, tips, numbers, parents):
+    """Checks the drafts that are named for each passage that's still in a tip."""
+    texts = [words(*lines) for lines in drafts]
+    for heading, lines in passages(report, "DROPPED"):
+        dropped_by, kept_by = (
+            [numbers[number] for number in re.findall(r"#\d+", part)] for part in heading.split(";")
+        )
+        assert dropped_by and kept_by, heading
+        for line in map(words, lines):
+            assert sorted(kept_by) == sorted(tip for tip in tips if line in texts[tip]), heading
+            assert all(line in texts[parents[at]] and line not in texts[at] for at in dropped_by)
 
 
 def check(count, seed, has_jobs):
@@ -132,11 +183,13 @@ def check(count, seed, has_jobs):
     drafts, true_parents = make_history(rng, count, has_jobs)
     files = scatter(rng, drafts)
     report, owners = survey(rng, files)
-    parents = read_tree(report, owners)
-    assert read_tree(*survey(rng, files)) == parents, "other names gave another tree"
+    parents, numbers = read_tree(report, owners)
+    assert read_tree(*survey(rng, files)) == (parents, numbers), "other names gave another tree"
 
     tips = set(parents) - set(parents.values())
     assert {owners[line.split("  ")[1]] for line in section(report, "BRANCH TIPS")} == tips
+    check_lost(report, drafts, tips, numbers)
+    check_survivors(report, drafts, tips, numbers, parents)
     in_tips = {line for tip in tips for line in drafts[tip]}
     lost = [line.strip() for line in section(report, "LOST") if line.startswith(" ")]
     reworded = re.findall(r"^    was: (.*)$", report, re.MULTILINE)
