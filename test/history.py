@@ -2,7 +2,8 @@
 """Makes up a job seeker's history, scatters it over a real disk with misleading names and times,
 and checks the built program's report against what really happened.
 
-To try another size by hand: PROGRAM=... history.py DRAFTS SEED [jobs]
+To try another size by hand: PROGRAM=... history.py DRAFTS SEED [HABIT...]
+The habits are jobs, dates-apart, trims, tailors and rewraps.
 """
 import os
 import random
@@ -10,12 +11,15 @@ import re
 import subprocess
 import sys
 import tempfile
+import textwrap
 from pathlib import Path
 from time import gmtime
 
 DAY = 86_400
 START = 1_420_000_000
 RESTORED = START + 3_500 * DAY
+PAGE = 28  # lines
+WIDE = 200  # columns, which no line fills
 VERBS = "Led Built Ran Cut Planned Audited Launched Repaired Taught Wrote Moved Tested".split()
 NOUNS = """payroll ovens routes menus stock rotas invoices vans suppliers recipes orders kitchens
 stalls budgets apprentices contracts displays deliveries freezers tills""".split()
@@ -38,26 +42,59 @@ def change_jobs(lines, index, count):
     return [line for line in closed if line not in dropped] + [f"Baker no{index}, {year}-present"]
 
 
-def make_history(rng, count, has_jobs):
+def revise(rng, lines):
+    lines = list(lines)
+    if rng.random() < 0.3:
+        del lines[rng.randrange(2, len(lines))]
+    if rng.random() < 0.3:
+        at = rng.randrange(2, len(lines))
+        lines[at] = re.sub(r"\d+", str(rng.randrange(2, 900)), lines[at])
+    for _ in range(rng.randrange(1, 3)):
+        lines.insert(rng.randrange(2, len(lines)), bullet(rng))
+    return lines
+
+
+def trim(rng, lines):
+    """Cuts bullets until the rest fits on a page."""
+    cut = rng.sample([line for line in lines if line.startswith("-")], len(lines) - PAGE)
+    return [line for line in lines if line not in cut]
+
+
+def lay_out(lines, width, has_dates_apart):
+    shown = []
+    for line in lines:
+        is_split = has_dates_apart and line.startswith("Baker")
+        shown += line.split(", ") if is_split else textwrap.wrap(line, width)
+    return shown
+
+
+def make_history(rng, count, habits):
     """Returns each draft's lines and the index of its parent, from oldest to newest."""
-    drafts = [["Zoë Lee", "EXPERIENCE"] + [bullet(rng) for _ in range(40)]]
-    parents = [None]
+    heading = "Seeking work at shop0" if "tailors" in habits else "EXPERIENCE"
+    contents, widths = [["Zoë Lee", heading] + [bullet(rng) for _ in range(40)]], [WIDE]
+    drafts, parents = [contents[0]], [None]
     while len(drafts) < count:
         # Most drafts start from the one before, and the rest go back to an early one.
         is_branch = rng.random() < 0.25
         parent = rng.randrange(min(len(drafts), 30)) if is_branch else len(drafts) - 1
-        lines = list(drafts[parent])
-        if rng.random() < 0.3:
-            del lines[rng.randrange(2, len(lines))]
-        if rng.random() < 0.3:
-            at = rng.randrange(2, len(lines))
-            lines[at] = re.sub(r"\d+", str(rng.randrange(2, 900)), lines[at])
-        for _ in range(rng.randrange(1, 3)):
-            lines.insert(rng.randrange(2, len(lines)), bullet(rng))
-        if has_jobs and rng.random() < 0.5:
-            lines = change_jobs(lines, len(drafts), count)
-        drafts.append(lines)
-        parents.append(parent)
+        lines, width = contents[parent], widths[parent]
+        if "trims" in habits and len(lines) > PAGE + 10 and rng.random() < 0.15:
+            lines = trim(rng, lines)
+        elif "tailors" in habits and rng.random() < 0.25:
+            lines = [lines[0], f"Seeking work at shop{len(drafts)}"] + lines[2:]
+        elif "rewraps" in habits and rng.random() < 0.2:
+            width = rng.choice([30, 40, 50, WIDE])
+            lines = revise(rng, lines) if rng.random() < 0.5 else lines
+        else:
+            lines = revise(rng, lines)
+            if "jobs" in habits and rng.random() < 0.5:
+                lines = change_jobs(lines, len(drafts), count)
+        draft = lay_out(lines, width, "dates-apart" in habits)
+        if draft not in drafts:
+            contents.append(lines)
+            widths.append(width)
+            drafts.append(draft)
+            parents.append(parent)
     return drafts, parents
 
 
@@ -177,10 +214,10 @@ def check_survivors(report, drafts, tips, numbers, parents):
             assert all(line in texts[parents[at]] and line not in texts[at] for at in dropped_by)
 
 
-def check(count, seed, has_jobs):
+def check(count, seed, habits):
     """Returns how many drafts were given their true parent."""
     rng = random.Random(seed)
-    drafts, true_parents = make_history(rng, count, has_jobs)
+    drafts, true_parents = make_history(rng, count, habits)
     files = scatter(rng, drafts)
     report, owners = survey(rng, files)
     parents, numbers = read_tree(report, owners)
@@ -190,19 +227,34 @@ def check(count, seed, has_jobs):
     assert {owners[line.split("  ")[1]] for line in section(report, "BRANCH TIPS")} == tips
     check_lost(report, drafts, tips, numbers)
     check_survivors(report, drafts, tips, numbers, parents)
-    in_tips = {line for tip in tips for line in drafts[tip]}
-    lost = [line.strip() for line in section(report, "LOST") if line.startswith(" ")]
-    reworded = re.findall(r"^    was: (.*)$", report, re.MULTILINE)
-    assert sorted(lost + reworded) == sorted({line for lines in drafts for line in lines} - in_tips)
+    if "rewraps" not in habits:
+        in_tips = {line for tip in tips for line in drafts[tip]}
+        lost = [line.strip() for line in section(report, "LOST") if line.startswith(" ")]
+        reworded = re.findall(r"^    was: (.*)$", report, re.MULTILINE)
+        written = {line for lines in drafts for line in lines}
+        assert sorted(lost + reworded) == sorted(written - in_tips)
     return sum(parents[index] == parent for index, parent in enumerate(true_parents))
 
 
+def check_all(count, seeds, habits):
+    """Returns the share of drafts that were given their true parent."""
+    right = [check(count, seed, habits) for seed in seeds]
+    print(f"Of {count} drafts with habits {habits}, these have their true parent: {right}")
+    return sum(right) / (count * len(right))
+
+
 if len(sys.argv) >= 3:
-    runs = [(int(sys.argv[1]), int(sys.argv[2]), "jobs" in sys.argv)]
-else:
-    sizes = [(60, seed) for seed in range(20)] + [(1_000, 0)]
-    runs = [(count, seed, has_jobs) for has_jobs in (False, True) for count, seed in sizes]
-for count, seed, has_jobs in runs:
-    right = check(count, seed, has_jobs)
-    print(f"{count} drafts, seed {seed}, jobs {has_jobs}: {right} have their true parent")
-    assert right >= 0.9 * count
+    check_all(int(sys.argv[1]), [int(sys.argv[2])], sys.argv[3:])
+    sys.exit()
+
+for habits in [], ["jobs"]:
+    for count, seed in [(60, seed) for seed in range(20)] + [(1_000, 0)]:
+        assert check_all(count, [seed], habits) >= 0.9
+
+# These often leave two parents equally likely, so they're judged over all their histories.
+for habits in ["trims"], ["tailors"], ["rewraps"], ["jobs", "dates-apart"]:
+    assert check_all(60, range(20), habits) >= 0.9
+
+# Two thirds of the misses here are among copies that differ only in their layout or their tailored
+# line. No wording can say which of those a draft was made from.
+assert check_all(60, range(20), ["trims", "tailors", "rewraps", "jobs", "dates-apart"]) >= 0.85
