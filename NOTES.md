@@ -1,6 +1,14 @@
 # Notes
 
 ## Open questions about the spec
+- **Should a range on a line of its own be closed by another job's?** By the rule for predating it
+  is, and that can show a stale draft as the latest. Say that a draft has a job with "2014-2017"
+  below it, and the next adds a club with "2014-present" below it. The newer is taken to predate the
+  older, its true time isn't believed, and the club is called lost. The rule is kept as it was given.
+  One cure is that a draft which has both the open line and the closed one isn't closed by it.
+- **Should cutting a line count for as much as adding one?** Here it does. So a draft that was
+  trimmed to one page often hangs from an earlier, shorter relative of its true parent, which may
+  then be shown as a tip. Where times aren't believed, it can even be taken for the earliest.
 - **Is a time "otherwise believable" if its relatives would outvote it?** Here it is, since predating
   is applied before the vote. So two old drafts that were downloaded again lose their times, and the
   newer draft keeps its own. The same happens if it was really the newer draft's clock that was slow.

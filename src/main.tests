@@ -312,3 +312,82 @@ test "two drafts that close each other's ranges are left to their times" with sc
       == ["c ○ #1  earliest  (2023-01-10)", "b ● #2  from #1, +2 -4 lines  (2024-05-05)"]
   })
 }
+
+test "a draft that was trimmed to one page is a tip, and what it cut is lost" with scenarios {
+  on_machine(() => {
+    put("cv/b", senior, "2022-01-10")
+    put("cv/c", senior.lines()[..4].join("\n"), "2023-01-10")
+    expect family_tree()
+      == ["b ○ #1  earliest  (2022-01-10)", "c ● #2  from #1, +0 -4 lines  (2023-01-10)"]
+    expect run_command("cv/c cv").stdout.ends_with("""
+      LOST PASSAGES (in none of the tips)
+      Last in #1, cv/b, line 5
+          Designed a route cost model
+          Junior Analyst, Northgate Retail, 2014-2017
+          Built weekly sales reports for 40 stores
+          BSc Economics, University of Leeds
+
+      """)
+  })
+}
+
+test "a copy that was only tailored is a side branch" with scenarios {
+  on_machine(() => {
+    put("cv/a", senior + "Open to any role\n", "2022-01-10")
+    put("cv/b", senior + "Keen to join Acme\n", "2022-06-10")
+    put("cv/c", senior + "Open to any role\nCloud certificate\n", "2023-01-10")
+    expect family_tree() == [
+      "a ○ #1  earliest  (2022-01-10)",
+      "b ├─● #2  from #1, +1 -1 lines  (2022-06-10)",
+      "c ● #3  from #1, +1 -0 lines  (2023-01-10)",
+    ]
+    expect run_command("cv/c cv").stdout.ends_with("""
+      LOST PASSAGES (in none of the tips)
+      None.
+
+      DROPPED, BUT STILL IN A TIP
+      Dropped by #2; still in #3
+          Open to any role
+
+      """)
+  })
+}
+
+test "a draft that was only rewrapped has lost nothing" with scenarios {
+  on_machine(() => {
+    rewrapped = each(senior.replace(", ", "\n"), senior.replace("\n", " "))
+    (before, after) = each((senior, rewrapped[..]), (rewrapped[..], senior))
+    put("cv/b", before, "2022-01-10")
+    put("cv/c", after, "2023-01-10")
+    expect family_tree() == [
+      "b ○ #1  earliest  (2022-01-10)",
+      "c ● #2  from #1, only rearranged or reformatted  (2023-01-10)",
+    ]
+    expect run_command("cv/c cv").stdout.ends_with("(in none of the tips)\nNone.\n")
+  })
+}
+
+fn with_dates_apart(text: Str) -> Text { text.replace(", 20", "\n20") }
+
+test "a range is closed whether or not the dates are on lines of their own" with scenarios {
+  on_machine(() => {
+    put("cv/b", each(Text(analyst), with_dates_apart(analyst)), "2024-05-05")
+    put("cv/c", each(Text(senior), with_dates_apart(senior)), "2023-01-10")
+    tree = family_tree()
+    expect tree[0] == "b ○ #1  earliest  (2024-05-05 not believed: at odds with the wording)"
+    expect tree[1].starts_with("c ● #2  from #1") and tree[1].ends_with("(2023-01-10)")
+  })
+}
+
+// This is what the rule for predating says, though it's probably not what happened. See the first
+// open question in NOTES.md.
+test "a range on its own line is closed by any other from the same year" with scenarios {
+  on_machine(() => {
+    put("cv/b", with_dates_apart(senior), "2022-01-10")
+    put("cv/c", with_dates_apart(senior + "Netball coach, 2014-present\n"), "2023-01-10")
+    expect family_tree() == [
+      "c ○ #1  earliest  (2023-01-10 not believed: at odds with the wording)",
+      "b ● #2  from #1, +0 -2 lines  (2022-01-10)",
+    ]
+  })
+}

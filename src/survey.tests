@@ -42,17 +42,18 @@ test "a draft is dated by its earliest copy that could have held its text" (
 type Job = left_out | open | closed
 
 // A made-up draft. Its file time has nothing to do with what it says.
-data Resume { jobs: [Job; 3], skills: [Bool; 3], saved_in: Year }
+data Resume { jobs: [Job; 3], skills: [Bool; 3], has_dates_apart: Bool, saved_in: Year }
 
 type Resumes = List<Resume> where 1 <= it.size <= 8
 
 fn Resume.text(self) -> Text {
   var text = "Ann Lee\n"
+  gap = if @has_dates_apart { "\n" } else { ", " }
   for at, job in @jobs {
     match job {
       :left_out => {}
-      :open => text.add("Baker at shop{at}, {1990 + at}-present\n")
-      :closed => text.add("Baker at shop{at}, {1990 + at}-{1991 + at}\n")
+      :open => text.add("Baker at shop{at}{gap}{1990 + at}-present\n")
+      :closed => text.add("Baker at shop{at}{gap}{1990 + at}-{1991 + at}\n")
     }
   }
 
