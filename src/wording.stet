@@ -8,22 +8,38 @@ pub type Year = Int where 1950 <= it <= 2099
 
 pub type Percent = Int where 0 <= it <= 100
 
+// Words with a space on each side of each, as in " led a team ", so that only whole ones can match.
+pub type Words = Text where it.starts_with(" ") and it.ends_with(" ")
+
 // A line that has at least one word.
 pub data Line {
   number: Size,  // its position in the text, from 1
   text: Text,    // as it was written
-  words: Text,   // with a space on each side of each word, as in " led a team "
+  words: Words,
 }
 
 pub type Wording {
   pub readonly lines: List<Line>,
-  // All the lines' words, in the same form as a line's.
-  pub readonly words: Text,
+  pub readonly words: Words,  // of all the lines
   // A hash of each word together with the word before it, in ascending order.
   pairs: List<u64>,
 }
+  claim every line in @lines { @words.contains(line.words) }
 
 pub fn Wording.of(text: Str) -> Wording {
+  // Its lines are just those of the text that have words.
+  claim every line in result.lines {
+    text.lines().get(line.number - 1) is some(written)
+      and line.text == unicode.trim(written)
+      and line.words == words_of(written)
+  }
+
+  claim every index, written in text.lines() {
+    words_of(written) == " " or any line in result.lines { line.number == index + 1 }
+  }
+
+  claim result.words.bytes == in_a_row(result.lines)
+
   var lines = List<Line>()
   for index, written in text.lines() {
     line = Line { number: index + 1, text: unicode.trim(written), words: words_of(written) }
@@ -35,11 +51,41 @@ pub fn Wording.of(text: Str) -> Wording {
   Wording { lines, words, pairs }
 }
 
-// The lines' words in a row, in the same form as one line's.
-pub fn words_in(lines: [Line]) -> Text {
+// The lines' words in a row.
+pub fn words_in(lines: [Line]) -> Words {
+  claim result.bytes == in_a_row(lines)
+  claim every line in lines { result.contains(line.words) }
+
   var words = " "
-  for line in lines { words.add(line.words[1..]) }
+  for at, line in lines {
+    invariant words.ends_with(" ")
+    invariant every earlier in lines[..at] { words.contains(earlier.words) }
+
+    prove every earlier in lines[..at] {
+      (words.bytes + line.words.bytes[1..]).contains(earlier.words)
+    } by {
+      stays_in(words, line.words.bytes[1..], earlier.words)
+    }
+
+    prove appears_at(words.bytes + line.words.bytes[1..], line.words, words.size - 1)
+    words.add(line.words[1..])
+  }
+
   words
+}
+
+pub spec fn in_a_row(lines: [Line]) -> [u8] {
+  [' '] + lines.flat_map(line => line.words.bytes[1..])
+}
+
+proof fn stays_in(text: [u8], more: [u8], part: [u8]) {
+  require text.contains(part)
+
+  claim (text + more).contains(part)
+
+  prove every at in 0..=text.size {
+    if appears_at(text, part, at) { appears_at(text + more, part, at) }
+  }
 }
 
 pub fn Wording.word_count(self) -> Size { @pairs.size }
@@ -101,7 +147,7 @@ fn hash_pairs(words: Str) -> List<u64> {
   pairs
 }
 
-fn words_of(line: Str) -> Text {
+fn words_of(line: Str) -> Words {
   folded = if line.is_ascii() { line.lower_ascii() } else { unicode.fold_full(unicode.nfkc(line)) }
   var words = " "
   for char in folded.chars {
