@@ -12,16 +12,41 @@ pub data Passage { member: Size, lines: List<Line> }
 pub fn find_lost(tree: Tree, wordings: [Wording]) -> List<Passage> {
   require wordings.size == tree.members.size
 
-  claim every passage in result, line in passage.lines { is_in_no_tip(line, tree, wordings) }
+  claim every passage in result { is_lost(passage, tree, wordings) }
+
+  // Every line that no tip has is shown.
+  claim every draft in wordings, line in draft.lines {
+    if is_in_no_tip(line.words, tree, wordings) { is_shown(line.words, result) }
+  }
 
   tips = tree.tips()
   var lost = List<Passage>(), seen = Set<Text>(), shown = List<Text>()
   for member, draft in reverse wordings {
+    invariant every passage in lost { is_lost(passage, tree, wordings) }
+    invariant shown.size == lost.size
+    invariant every i, passage in lost { shown[i].bytes == wording.in_a_row(passage.lines) }
+    invariant every later in wordings[member..], line in later.lines { seen.has(line.words) }
+    invariant every words in seen {
+      if is_in_no_tip(words, tree, wordings) { is_shown(words, lost) }
+    }
+
     var is_last_trace = List<Bool>()
     for at, line in draft.lines {
       invariant is_last_trace.size == at
       invariant every i in 0..at {
-        if is_last_trace[i] { is_in_no_tip(draft.lines[i], tree, wordings) }
+        if is_last_trace[i] { is_in_no_tip(draft.lines[i].words, tree, wordings) }
+      }
+
+      invariant every later in wordings[member + 1..], other in later.lines {
+        seen.has(other.words)
+      }
+
+      invariant every i in 0..at { seen.has(draft.lines[i].words) }
+      invariant every words in seen {
+        if is_in_no_tip(words, tree, wordings) {
+          is_shown(words, lost)
+            or any i in 0..at { is_last_trace[i] and draft.lines[i].words == words }
+        }
       }
 
       is_last_trace.push(
@@ -31,7 +56,18 @@ pub fn find_lost(tree: Tree, wordings: [Wording]) -> List<Passage> {
       )
     }
 
-    for lines in runs(draft.lines, is_last_trace) {
+    found = runs(draft.lines, is_last_trace)
+    spec before = lost
+    for at, lines in found {
+      invariant every passage in lost { is_lost(passage, tree, wordings) }
+      invariant shown.size == lost.size
+      invariant every i, passage in lost { shown[i].bytes == wording.in_a_row(passage.lines) }
+      invariant every words in seen {
+        if is_shown(words, before) { is_shown(words, lost) }
+      }
+
+      invariant every run in found[..at], line in run { is_shown(line.words, lost) }
+
       shown.push(wording.words_in(lines))
       lost.push(Passage { member, lines })
     }
@@ -40,11 +76,27 @@ pub fn find_lost(tree: Tree, wordings: [Wording]) -> List<Passage> {
   lost
 }
 
-spec fn is_in_no_tip(line: Line, tree: Tree, wordings: [Wording]) -> Bool {
+// The passage's lines are in the member that it names, and in no tip.
+pub spec fn is_lost(passage: Passage, tree: Tree, wordings: [Wording]) -> Bool {
+  is_quoted(passage, wordings)
+    and every line in passage.lines { is_in_no_tip(line.words, tree, wordings) }
+}
+
+pub spec fn is_quoted(passage: Passage, wordings: [Wording]) -> Bool {
+  wordings.get(passage.member) is some(source)
+    and passage.lines.size > 0
+    and every line in passage.lines { source.lines.has(line) }
+}
+
+pub spec fn is_in_no_tip(words: [u8], tree: Tree, wordings: [Wording]) -> Bool {
   every at, draft in wordings {
     has_child = any member in tree.members { member.parent == at }
-    has_child or not draft.words.contains(line.words)
+    has_child or not draft.words.bytes.contains(words)
   }
+}
+
+pub spec fn is_shown(words: [u8], passages: [Passage]) -> Bool {
+  any passage in passages { wording.in_a_row(passage.lines).contains(words) }
 }
 
 // A lost passage, with the tips' version of each of its lines.
@@ -108,6 +160,13 @@ fn holders(line: Line, tips: [Size], wordings: [Wording]) -> List<Size> {
 fn runs(lines: [Line], is_chosen: [Bool]) -> List<List<Line>> {
   claim every run in result, line in run {
     any at in 0..lines.size { is_chosen[at] and lines[at] == line }
+  }
+
+  claim every run in result { run.size > 0 }
+  claim every at, line in lines {
+    if is_chosen[at] {
+      any run in result { run.has(line) }
+    }
   }
 
   var found = List<List<Line>>(), run = List<Line>()
