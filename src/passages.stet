@@ -89,10 +89,11 @@ pub spec fn is_quoted(passage: Passage, wordings: [Wording]) -> Bool {
 }
 
 pub spec fn is_in_no_tip(words: [u8], tree: Tree, wordings: [Wording]) -> Bool {
-  every at, draft in wordings {
-    has_child = any member in tree.members { member.parent == at }
-    has_child or not draft.words.bytes.contains(words)
-  }
+  every at, draft in wordings { not (is_tip(at, tree) and draft.words.bytes.contains(words)) }
+}
+
+pub spec fn is_tip(at: Int, tree: Tree) -> Bool {
+  0 <= at < tree.members.size and every member in tree.members { member.parent != at }
 }
 
 pub spec fn is_shown(words: [u8], passages: [Passage]) -> Bool {
@@ -109,13 +110,27 @@ pub fn set_aside_reworded(
   tree: Tree,
   wordings: [Wording],
 ) -> (List<Passage>, List<Reworded>) {
+  require wordings.size == tree.members.size
+
+  // Each passage goes to one side or the other, unchanged.
   claim every passage in result.0 { lost.has(passage) }
+  claim every each in result.1 { lost.has(each.passage) }
+  claim every passage in lost {
+    result.0.has(passage) or result.1.any(each => each.passage == passage)
+  }
+
   claim result.0.size + result.1.size == lost.size
 
-  in_tips = Candidates.of(tree.tips().flat_map(tip => wordings[tip].lines))
+  claim every each in result.1 { lives_on(each, tree, wordings) }
+
+  in_tips = Candidates.of(lines_of_tips(tree, wordings))
   var gone = List<Passage>(), reworded = List<Reworded>()
   for passage in lost {
+    invariant every each in reworded { lives_on(each, tree, wordings) }
+
     successors = passage.lines.filter_map(line => in_tips.successor(line))
+    prove every line in successors { in_tips.has(line) }
+    prove every line in successors { is_line_of_tip(line, tree, wordings) }
     if successors.size == passage.lines.size {
       reworded.push(Reworded { passage, successors })
     } else {
@@ -126,30 +141,121 @@ pub fn set_aside_reworded(
   (gone, reworded)
 }
 
+// Each of the passage's lines has a successor, which is a line of a tip.
+pub spec fn lives_on(reworded: Reworded, tree: Tree, wordings: [Wording]) -> Bool {
+  reworded.successors.size == reworded.passage.lines.size
+    and every line in reworded.successors { is_line_of_tip(line, tree, wordings) }
+}
+
+spec fn is_line_of_tip(line: Line, tree: Tree, wordings: [Wording]) -> Bool {
+  any at, draft in wordings { is_tip(at, tree) and draft.lines.has(line) }
+}
+
+fn lines_of_tips(tree: Tree, wordings: [Wording]) -> List<Line> {
+  claim every line in result { is_line_of_tip(line, tree, wordings) }
+
+  var lines = List<Line>()
+  for tip in tree.tips() {
+    invariant every line in lines { is_line_of_tip(line, tree, wordings) }
+
+    prove is_tip(tip, tree)
+    lines.extend(wordings[tip].lines)
+  }
+
+  lines
+}
+
 // A passage that some drafts dropped, and the tips that still have it.
 pub data Survivor { passage: Passage, dropped_by: List<Size>, kept_by: List<Size> }
 
 // Returns what a draft dropped from its parent, without rewording it, and some tip still has.
 pub fn find_survivors(tree: Tree, wordings: [Wording]) -> List<Survivor> {
+  require wordings.size == tree.members.size
+
+  claim every survivor in result { survives(survivor, tree, wordings) }
+
   tips = tree.tips()
   var survivors = Map<List<Text>, Survivor>()
   for child, member in tree.members {
+    invariant are_survivors(survivors, tree, wordings)
+
     parent = member.parent else continue
-    before = wordings[parent]
-    after = wordings[child]
-    added = Candidates.of(after.lines.filter(line => not before.has(line)))
-    is_dropped = before.lines.map(line => not after.has(line) and added.successor(line) is none)
-    for run in runs(before.lines, is_dropped) {
+    for run in dropped_runs(wordings[parent], wordings[child]) {
+      invariant are_survivors(survivors, tree, wordings)
+
       for lines in run.chunks_by(line => holders(line, tips, wordings)) {
+        invariant are_survivors(survivors, tree, wordings)
+
         kept_by = holders(lines[0], tips, wordings)
         if kept_by.is_empty() { continue }
+        prove every line in lines { run.has(line) }
+        prove every line in lines { holders(line, tips, wordings) == kept_by }
+        prove every line in lines { are_holders(kept_by, line.words, tree, wordings) }
+        prove every line in lines { has_dropped(child, line.words, tree, wordings) }
         first = Survivor { passage: Passage { member: parent, lines }, dropped_by: [], kept_by }
-        survivors.get_or_insert(lines.map(line => line.words), first).dropped_by.push_unique(child)
+        prove is_quoted(first.passage, wordings)
+        key = lines.map(line => line.words)
+        prove if survivors.get(key) is some(known) {
+          known.passage.lines.size == lines.size
+            and every i, line in known.passage.lines { line.words == lines[i].words }
+        }
+
+        survivors.get_or_insert(key, first).dropped_by.push_unique(child)
+        prove survivors.get(key) is some(noted) and survives(noted, tree, wordings)
       }
     }
   }
 
   survivors.values()
+}
+
+// The runs of lines that `after` has neither kept nor reworded.
+fn dropped_runs(before: Wording, after: Wording) -> List<List<Line>> {
+  claim every run in result, line in run { before.lines.has(line) and not after.has(line) }
+
+  added = Candidates.of(after.lines.filter(line => not before.has(line)))
+  is_dropped = before.lines.map(line => not after.has(line) and added.successor(line) is none)
+  runs(before.lines, is_dropped)
+}
+
+spec fn are_survivors(
+  by_words: Map<List<Text>, Survivor>,
+  tree: Tree,
+  wordings: [Wording],
+) -> Bool {
+  every key, survivor in by_words {
+    key.size == survivor.passage.lines.size
+      and (every i, line in survivor.passage.lines { key[i] == line.words })
+      and survives(survivor, tree, wordings)
+  }
+}
+
+pub spec fn survives(survivor: Survivor, tree: Tree, wordings: [Wording]) -> Bool {
+  is_quoted(survivor.passage, wordings)
+    and survivor.kept_by.size > 0
+    and survivor.dropped_by.size > 0
+    and every line in survivor.passage.lines {
+      are_holders(survivor.kept_by, line.words, tree, wordings)
+        and every child in survivor.dropped_by { has_dropped(child, line.words, tree, wordings) }
+    }
+}
+
+// They're just the tips that have the words.
+spec fn are_holders(named: [Size], words: [u8], tree: Tree, wordings: [Wording]) -> Bool {
+  every at: Size {
+    named.has(at) == (is_tip(at, tree) and has_words(at, words, wordings))
+  }
+}
+
+// Its parent has the words, and it doesn't.
+spec fn has_dropped(child: Size, words: [u8], tree: Tree, wordings: [Wording]) -> Bool {
+  tree.members.get(child)?.parent is some(parent)
+    and has_words(parent, words, wordings)
+    and not has_words(child, words, wordings)
+}
+
+spec fn has_words(at: Size, words: [u8], wordings: [Wording]) -> Bool {
+  wordings.get(at) is some(draft) and draft.words.bytes.contains(words)
 }
 
 fn holders(line: Line, tips: [Size], wordings: [Wording]) -> List<Size> {

@@ -83,3 +83,21 @@ test "the lost lines are just those that no tip has, each once" (drafts: List<Li
     expect reported.count(line => line.text == topic.name) == expected
   }
 }
+
+test "whatever a draft dropped and a tip still has is shown" (drafts: List<List<Topic>>) {
+  texts = drafts.map(topics => topics.map(topic => topic.name).join("/"))
+  (tree, wordings) = family(texts.map(text => text[..]))
+  reported = find_survivors(tree, wordings)
+  for child, member in tree.members {
+    parent = member.parent else continue
+    for topic in Topic.all {
+      was_dropped = drafts[parent].has(topic) and not drafts[child].has(topic)
+      is_kept = tree.tips().any(tip => drafts[tip].has(topic))
+      is_listed = reported.any(each => {
+        each.dropped_by.has(child) and each.passage.lines.any(line => line.text == topic.name)
+      })
+
+      expect is_listed == (was_dropped and is_kept)
+    }
+  }
+}
