@@ -32,7 +32,26 @@ pub fn Dating.believed(self) -> Moment? {
 
 // Takes a wording for each draft, and returns a dating for each.
 pub fn date_all(drafts: [Draft], wordings: [Wording], now: Moment, local: Zone) -> List<Dating> {
+  claim result.size == drafts.size
+  claim every at, dating in result { is_fair(dating, at, drafts, now) }
+
   List.filled_by(drafts.size, index => date(drafts, index, not_before(wordings[index], local), now))
+}
+
+// The time is that of one of the draft's own files. If it's believed, it's from 1990 to a day from
+// now, and shows no sign of a bulk copy. The limits are written out again, so that a slip in one of
+// the constants above is caught.
+pub spec fn is_fair(dating: Dating, at: Int, drafts: [Draft], now: Moment) -> Bool {
+  draft = drafts.get(at) else return false
+  own_files = draft.locations.filter(file => file.modified == dating.time)
+  is_possible = Moment.from_seconds(631_152_000) <= dating.time <= now + 24h
+  is_alone = every other in 0..drafts.size, file in drafts[other].locations {
+    other == at or file.modified <= dating.time - 1m or dating.time + 1m <= file.modified
+  }
+
+  own_files.size > 0
+    and (dating.doubt is not none
+      or (is_possible and is_alone and every file in own_files { file.stamped_with < 3 }))
 }
 
 // The earliest that a draft could have been written. A year begins in local time, since that's how
@@ -45,6 +64,8 @@ fn not_before(draft: Wording, local: Zone) -> Moment {
 // Copying only makes a time later, so a draft is dated by its earliest possible one. If that came
 // from a bulk copy, the later ones are from copies too.
 fn date(drafts: [Draft], index: Size, written_from: Moment, now: Moment) -> Dating {
+  claim is_fair(result, index, drafts, now)
+
   locations = drafts[index].locations
   times = locations.map(location => location.modified)
   time = times.min_by(at => (impossibility(at, now) is not none, at < written_from, at))

@@ -21,6 +21,10 @@ pub fn trace_family(drafts: [Wording], datings: [Dating], this_year: Int) -> Lin
     result.tree.members.count(member => member.draft == draft) == 1
   }
 
+  // The wording can cast doubt on a time, but never changes one or clears it of doubt.
+  claim result.datings.size == datings.size
+  claim every at, dating in result.datings { is_kept_or_doubted(datings[at], dating) }
+
   // No draft descends from one that's believed to be newer.
   claim every ancestor: Int, descendant: Int {
     if result.tree.is_ancestor(ancestor, descendant) {
@@ -54,7 +58,11 @@ pub fn trace_family(drafts: [Wording], datings: [Dating], this_year: Int) -> Lin
   Lineage { tree, datings: judged, changes }
 }
 
-spec fn in_time_order(first: Dating, second: Dating) -> Bool {
+spec fn is_kept_or_doubted(before: Dating, after: Dating) -> Bool {
+  after.time == before.time and (after.doubt == before.doubt or after.doubt == :contradicted)
+}
+
+pub spec fn in_time_order(first: Dating, second: Dating) -> Bool {
   first.doubt is not none or second.doubt is not none or first.time <= second.time
 }
 
@@ -67,6 +75,7 @@ spec fn agree(datings: [Dating], precedence: Precedence) -> Bool {
 // Gives up each time that's later than that of a draft which its own predates.
 fn doubt_late(datings: [Dating], precedence: Precedence) -> List<Dating> {
   claim result.size == datings.size
+  claim every at, dating in result { is_kept_or_doubted(datings[at], dating) }
   claim agree(result, precedence)
 
   List.filled_by(datings.size, draft => {
@@ -85,7 +94,7 @@ fn is_believed_newer(dating: Dating, other: Dating) -> Bool {
 // that tie, it gives up the later, since that's what a copy would have.
 fn doubt_contradicted(datings: [Dating], conflicts: [List<Size>]) -> List<Dating> {
   claim result.size == datings.size
-  claim every at, dating in result { dating.doubt is not none or dating == datings[at] }
+  claim every at, dating in result { is_kept_or_doubted(datings[at], dating) }
 
   var judged = copy datings, votes = conflicts.map(others => Int(others.size))
   loop {

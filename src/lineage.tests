@@ -104,3 +104,26 @@ test "a made-up history is recovered, whatever order its drafts come in" (
     == made.map(n => parents[n].map(parent => Size((parent + shift) % count)))
   expect lineage.contradicted().is_empty()
 }
+
+type Word = a | b | c | d
+
+data Drawn { words: List<Word>, day: u8, is_believed: Bool, other_day: u8 }
+
+test "a time that isn't believed has no say in the tree" (first: Drawn, rest: List<Drawn>) {
+  drawn = [first] + rest
+  wordings = drawn.map(each => Wording.of(each.words.map(word => word.name).join("\n")))
+  datings = drawn.map(each => Dating {
+    time: dated(each.day).time,
+    doubt: if each.is_believed { none } else { :bulk_copy },
+  })
+
+  moved = drawn.map(each => {
+    if each.is_believed {
+      dated(each.day)
+    } else {
+      Dating { time: dated(each.other_day).time, doubt: :bulk_copy }
+    }
+  })
+
+  expect trace_family(wordings, moved, 2027).tree == trace_family(wordings, datings, 2027).tree
+}
