@@ -13,6 +13,10 @@ pub fn merge_copies(files: [Found]) -> List<Draft> {
     any draft in result { is_listed(file, draft) }
   }
 
+  claim every draft in result, location in draft.locations {
+    any file in files { file.text == draft.text and file.location == location }
+  }
+
   claim result.sum(draft => draft.locations.size) == files.size
   claim every draft in result { draft.locations.size > 0 }
 
@@ -28,6 +32,6 @@ pub fn merge_copies(files: [Found]) -> List<Draft> {
   drafts
 }
 
-spec fn is_listed(file: Found, draft: Draft) -> Bool {
+pub spec fn is_listed(file: Found, draft: Draft) -> Bool {
   draft.text == file.text and draft.locations.has(file.location)
 }

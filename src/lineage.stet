@@ -17,6 +17,7 @@ pub fn trace_family(drafts: [Wording], datings: [Dating], this_year: Int) -> Lin
 
   // Each draft is in the tree once.
   claim result.tree.members.size == drafts.size
+  claim every member in result.tree.members { member.draft < drafts.size }
   claim every draft in 0..drafts.size {
     result.tree.members.count(member => member.draft == draft) == 1
   }
@@ -25,23 +26,8 @@ pub fn trace_family(drafts: [Wording], datings: [Dating], this_year: Int) -> Lin
   claim result.datings.size == datings.size
   claim every at, dating in result.datings { is_kept_or_doubted(datings[at], dating) }
 
-  // No draft descends from one that's believed to be newer.
-  claim every ancestor: Int, descendant: Int {
-    if result.tree.is_ancestor(ancestor, descendant) {
-      in_time_order(
-        result.datings[result.tree.members[ancestor].draft],
-        result.datings[result.tree.members[descendant].draft],
-      )
-    }
-  }
-
-  // No draft descends from one that it predates, whatever the times.
-  claim every ancestor: Int, descendant: Int {
-    if result.tree.is_ancestor(ancestor, descendant) {
-      not Precedence.among(drafts)
-        .predates(result.tree.members[descendant].draft, result.tree.members[ancestor].draft)
-    }
-  }
+  claim result.keeps_time_order()
+  claim result.keeps_precedence(Precedence.among(drafts))
 
   changes = Changes.among(drafts)
   precedence = Precedence.among(drafts)
@@ -58,11 +44,31 @@ pub fn trace_family(drafts: [Wording], datings: [Dating], this_year: Int) -> Lin
   Lineage { tree, datings: judged, changes }
 }
 
+// No draft descends from one that's believed to be newer.
+pub spec fn Lineage.keeps_time_order(self) -> Bool {
+  every ancestor: Int, descendant: Int {
+    if @tree.is_ancestor(ancestor, descendant) {
+      @datings.get(@tree.members[ancestor].draft) is some(first)
+        and @datings.get(@tree.members[descendant].draft) is some(second)
+        and in_time_order(first, second)
+    }
+  }
+}
+
+// No draft descends from one that it predates, whatever the times.
+pub spec fn Lineage.keeps_precedence(self, precedence: Precedence) -> Bool {
+  every ancestor: Int, descendant: Int {
+    if @tree.is_ancestor(ancestor, descendant) {
+      not precedence.predates(@tree.members[descendant].draft, @tree.members[ancestor].draft)
+    }
+  }
+}
+
 spec fn is_kept_or_doubted(before: Dating, after: Dating) -> Bool {
   after.time == before.time and (after.doubt == before.doubt or after.doubt == :contradicted)
 }
 
-pub spec fn in_time_order(first: Dating, second: Dating) -> Bool {
+spec fn in_time_order(first: Dating, second: Dating) -> Bool {
   first.doubt is not none or second.doubt is not none or first.time <= second.time
 }
 

@@ -5,7 +5,9 @@ import ./dating
 import ./drafts { Draft }
 import ./lineage { Lineage }
 import ./passages { Passage, Reworded, Survivor }
+import ./precedence { Precedence }
 import ./search { Found }
+import ./tree { Tree }
 import ./wording { Wording }
 
 // `drafts` is indexed by a member's `draft`.
@@ -17,15 +19,88 @@ pub data Survey {
   survivors: List<Survivor>,
 }
 
-// There has to be at least one file.
+// The claims here are the program's rules, from the files that were found to what's reported.
 pub fn Survey.of(files: [Found], now: Moment, local: Zone) -> Survey {
+  require files.size > 0
+
+  // Each distinct text is one draft, which has all the files with that text and no others.
+  claim every draft in result.drafts { result.drafts.count(other => other.text == draft.text) == 1 }
+  claim every file in files {
+    any draft in result.drafts { drafts.is_listed(file, draft) }
+  }
+
+  claim every draft in result.drafts, location in draft.locations {
+    any file in files { file.text == draft.text and file.location == location }
+  }
+
+  claim every draft in result.drafts { draft.locations.size > 0 }
+  claim result.drafts.sum(draft => draft.locations.size) == files.size
+
+  // Each draft is in the tree once, and the tree has nothing else.
+  claim result.lineage.tree.members.size == result.drafts.size
+  claim every member in result.lineage.tree.members { member.draft < result.drafts.size }
+  claim every draft in 0..result.drafts.size {
+    result.lineage.tree.members.count(member => member.draft == draft) == 1
+  }
+
+  // A draft's time is that of one of its files, and is believed only if it looks believable.
+  claim result.lineage.datings.size == result.drafts.size
+  claim every draft, dated in result.lineage.datings {
+    dating.is_fair(dated, draft, result.drafts, now)
+  }
+
+  // No draft descends from one that's believed to be newer, or from one that it predates.
+  claim result.lineage.keeps_time_order()
+  claim result.lineage.keeps_precedence(Precedence.among(wordings_of(result.drafts)))
+
+  // Lost passages and earlier wordings are in no tip.
+  claim every passage in result.lost {
+    passages.is_lost(passage, result.lineage.tree, result.wordings())
+  }
+
+  claim every each in result.reworded {
+    passages.is_lost(each.passage, result.lineage.tree, result.wordings())
+      and passages.lives_on(each, result.lineage.tree, result.wordings())
+  }
+
+  // Every line that no tip has is shown as one or the other.
+  claim every draft in result.wordings(), line in draft.lines {
+    if passages.is_in_no_tip(line.words, result.lineage.tree, result.wordings()) {
+      passages.is_shown(line.words, result.lost + result.reworded.map(each => each.passage))
+    }
+  }
+
+  // A passage that's still in a tip is in just the tips that are named for it.
+  claim every survivor in result.survivors {
+    passages.survives(survivor, result.lineage.tree, result.wordings())
+  }
+
   merged = drafts.merge_copies(files)
-  wordings = merged.map(draft => Wording.of(draft.text))
+  wordings = wordings_of(merged)
   datings = dating.date_all(merged, wordings, now, local)
   family = lineage.trace_family(wordings, datings, time.date(now).year)
-  by_position = family.tree.members.map(member => wordings[member.draft])
+  by_position = in_tree_order(wordings, family.tree)
   in_no_tip = passages.find_lost(family.tree, by_position)
   (lost, reworded) = passages.set_aside_reworded(in_no_tip, family.tree, by_position)
   survivors = passages.find_survivors(family.tree, by_position)
+  spec reported = lost + reworded.map(each => each.passage)
+  prove every passage in in_no_tip { reported.has(passage) }
   Survey { drafts: merged, lineage: family, lost, reworded, survivors }
 }
+
+fn wordings_of(merged: [Draft]) -> List<Wording> {
+  claim result.size == merged.size
+  claim every at, draft in merged { identical(result[at], Wording.of(draft.text)) }
+
+  merged.map(draft => Wording.of(draft.text))
+}
+
+fn in_tree_order(wordings: [Wording], tree: Tree) -> List<Wording> {
+  claim result.size == tree.members.size
+  claim every at, member in tree.members { identical(result[at], wordings[member.draft]) }
+
+  tree.members.map(member => wordings[member.draft])
+}
+
+// For each position in the tree, the wording of the text that's there. Only the claims use this.
+fn Survey.wordings(self) -> List<Wording> { in_tree_order(wordings_of(@drafts), @lineage.tree) }
