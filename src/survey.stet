@@ -8,7 +8,7 @@ import ./passages { Passage, Reworded, Survivor }
 import ./precedence { Precedence }
 import ./search { Found }
 import ./tree { Tree }
-import ./wording { Wording }
+import ./wording { Line, Wording }
 
 // `drafts` is indexed by a member's `draft`.
 pub data Survey {
@@ -104,3 +104,22 @@ fn in_tree_order(wordings: [Wording], tree: Tree) -> List<Wording> {
 
 // For each position in the tree, the wording of the text that's there. Only the claims use this.
 fn Survey.wordings(self) -> List<Wording> { in_tree_order(wordings_of(@drafts), @lineage.tree) }
+
+// No tip's text has a line that's called lost, just as it was written. Unlike the claims above,
+// this would hold even if texts were split into words wrongly.
+pub proof fn no_tip_repeats_a_lost_line(survey: Survey, passage: Passage, line: Line, tip: Size) {
+  require every member in survey.lineage.tree.members { member.draft < survey.drafts.size }
+
+  claim if passages.is_lost(passage, survey.lineage.tree, survey.wordings())
+      and passage.lines.has(line)
+      and passages.is_tip(tip, survey.lineage.tree) {
+    not wording.is_repeated(line, survey.text_at(passage.member), survey.text_at(tip))
+  }
+
+  wording.has_repeated_line(survey.text_at(passage.member), line, survey.text_at(tip))
+}
+
+spec fn Survey.text_at(self, at: Size) -> Str {
+  member = @lineage.tree.members.get(at) else return ""
+  @drafts.get(member.draft)?.text else ""
+}

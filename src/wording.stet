@@ -32,6 +32,7 @@ pub fn Wording.of(text: Str) -> Wording {
     text.lines().get(line.number - 1) is some(written)
       and line.text == unicode.trim(written)
       and line.words == words_of(written)
+      and line.words != " "
   }
 
   claim every index, written in text.lines() {
@@ -49,6 +50,17 @@ pub fn Wording.of(text: Str) -> Wording {
   words = words_in(lines)
   pairs = hash_pairs(words)
   Wording { lines, words, pairs }
+}
+
+// However words are told apart, a text has any line that it repeats letter for letter.
+pub proof fn has_repeated_line(source: Str, line: Line, other: Str) {
+  claim if Wording.of(source).lines.has(line) and is_repeated(line, source, other) {
+    Wording.of(other).has(line)
+  }
+}
+
+pub spec fn is_repeated(line: Line, source: Str, other: Str) -> Bool {
+  source.lines().get(line.number - 1) is some(written) and other.lines().has(written)
 }
 
 // The lines' words in a row.
