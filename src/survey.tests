@@ -119,3 +119,31 @@ test "no draft descends from one that it predates, whatever the times" (resumes:
     }
   }
 }
+
+type Name = final | really_final | cv | old | zzz
+
+// A file that holds one of the drafts.
+data Saved { resume: u8, year: Year, name: Name, other_name: Name }
+
+test "other names, found in another order, give the same survey" (
+  resumes: Resumes,
+  first: Saved,
+  rest: List<Saved>,
+  shift: u8,
+) {
+  copies = [first] + rest
+  files = copies.map(each => Found {
+    text: resumes[each.resume % resumes.size].text(),
+    location: Location { path: each.name.name, modified: new_year(each.year) },
+  })
+
+  renamed = List.filled_by(files.size, at => {
+    from = (shift - at).floor_mod(files.size)
+    location = Location { ..files[from].location, path: copies[from].other_name.name }
+    Found { ..files[from], location }
+  })
+
+  (before, after) = (surveyed(files), surveyed(renamed))
+  expect after.drafts.map(draft => draft.text) == before.drafts.map(draft => draft.text)
+  expect Survey { ..after, drafts: before.drafts } == before
+}
