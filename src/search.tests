@@ -76,3 +76,21 @@ test "only the start of a large file is read, if that rules it out" {
   expect find_drafts("cv.txt", ["all"], 30).paths() == ["./cv.txt"]
   expect 0 < Disk.read_at_yielding.calls.size < 15
 }
+
+test "whatever fails, each draft is found in full or is said to be unreadable" {
+  put("cv.txt", resume)
+  paths = ["all/a", "all/sub/b", "all/z"]
+  for path in paths { put(path, resume + path) }
+
+  // It may refuse to start, if the fault is in opening the example or the folder.
+  findings = simulate(() => find_drafts("cv.txt", ["all"], 30)) catch _ { return }
+  for path in paths {
+    is_found = findings.files.any(file => file.location.path == path and file.text == resume + path)
+    is_named = findings.unreadable.any(message => {
+      place = message.cut(':').0.trim_suffix("/")
+      path == place or path.starts_with("{place}/")
+    })
+
+    expect is_found != is_named
+  }
+}

@@ -28,3 +28,9 @@ BRANCH TIPS
 LOST PASSAGES (in none of the tips)
 None.
 END
+
+# A report that can't be written isn't taken for a full one.
+status=0
+"$PROGRAM" downloads/cv.txt downloads > /dev/full 2> err || status=$?
+test "$status" = 3
+grep -q 'the report is incomplete' err
