@@ -13,7 +13,7 @@ import sys
 import tempfile
 import textwrap
 from pathlib import Path
-from time import gmtime
+from time import gmtime, localtime, strftime
 
 DAY = 86_400
 START = 1_420_000_000
@@ -164,6 +164,22 @@ def read_tree(report, owners):
     return {drafts[number]: drafts.get(parent) for number, parent in parents.items()}, drafts
 
 
+def check_headings(report, files, parents, numbers):
+    """Checks each draft's mark and date, and that none descends from one believed to be newer."""
+    believed = {}
+    heading = r"([○●]) (#\d+)  .*  \(([\d-]{10})( not believed.*)?\)$"
+    headings = re.findall(heading, report, re.MULTILINE)
+    assert len(headings) == len(parents)
+    for mark, number, day, doubt in headings:
+        draft = ancestor = numbers[number]
+        assert (mark == "○") == (draft in parents.values()), f"{number} has the wrong mark"
+        assert day in [strftime("%F", localtime(time)) for at, _, time in files if at == draft]
+        if not doubt:
+            believed[draft] = day
+            while (ancestor := parents[ancestor]) is not None:
+                assert believed.get(ancestor, day) <= day, f"{number} is older than an ancestor"
+
+
 def passages(report, title):
     """Returns the heading and the lines of each passage in a section, which may be missing."""
     found = []
@@ -225,6 +241,7 @@ def check(count, seed, habits):
 
     tips = set(parents) - set(parents.values())
     assert {owners[line.split("  ")[1]] for line in section(report, "BRANCH TIPS")} == tips
+    check_headings(report, files, parents, numbers)
     check_lost(report, drafts, tips, numbers)
     check_survivors(report, drafts, tips, numbers, parents)
     if "rewraps" not in habits:
