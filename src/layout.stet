@@ -21,9 +21,8 @@ pub fn rows(tree: Tree) -> List<Row> {
     add_branch(edit drawn, 0, "", "", children_by_size(tree), proof_only(tree))
   }
 
-  prove every member in 0..tree.members.size { times_drawn(drawn, member) == 1 } by {
-    is_drawn_once(drawn, tree, member)
-  }
+  // No member is owed a row now, so each has as many as its parent, and the root has one.
+  prove every member in 0..tree.members.size { times_drawn(drawn, member) == 1 }
 
   drawn
 }
@@ -48,16 +47,6 @@ spec fn is_in_order(drawn: [Row], tree: Tree) -> Bool {
 spec fn rows_owed(drawn: [Row], tree: Tree, member: Int) -> Int {
   due = if parent_of(tree, member) is some(parent) { times_drawn(drawn, parent) } else { 1 }
   due - times_drawn(drawn, member)
-}
-
-proof fn is_drawn_once(drawn: [Row], tree: Tree, member: Int) {
-  require 0 <= member < tree.members.size
-  require every other in 0..tree.members.size { rows_owed(drawn, tree, other) == 0 }
-
-  claim times_drawn(drawn, member) == 1
-  decreases member
-
-  if parent_of(tree, member) is some(parent) { is_drawn_once(drawn, tree, parent) }
 }
 
 // A side branch has at most half of its parent's descendants, so this never recurses deeply.

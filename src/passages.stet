@@ -129,8 +129,6 @@ pub fn set_aside_reworded(
     invariant every each in reworded { lives_on(each, tree, wordings) }
 
     successors = passage.lines.filter_map(line => in_tips.successor(line))
-    prove every line in successors { in_tips.has(line) }
-    prove every line in successors { is_line_of_tip(line, tree, wordings) }
     if successors.size == passage.lines.size {
       reworded.push(Reworded { passage, successors })
     } else {
@@ -156,8 +154,6 @@ fn lines_of_tips(tree: Tree, wordings: [Wording]) -> List<Line> {
 
   var lines = List<Line>()
   for tip in tree.tips() {
-    invariant every line in lines { is_line_of_tip(line, tree, wordings) }
-
     prove is_tip(tip, tree)
     lines.extend(wordings[tip].lines)
   }

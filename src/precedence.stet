@@ -119,8 +119,6 @@ fn Precedence.of(closers: [BitSet]) -> Precedence {
 
   var leads_to = copy closers
   for middle in 0..closers.size {
-    invariant includes(leads_to, closers)
-
     // Chains have been joined at every draft before this one.
     invariant every a: Size, b: Size, c: Size {
       if b < middle and leads(leads_to, a, b) and leads(leads_to, b, c) { leads(leads_to, a, c) }

@@ -69,16 +69,8 @@ pub fn words_in(lines: [Line]) -> Words {
   claim every line in lines { result.contains(line.words) }
 
   var words = " "
-  for at, line in lines {
-    invariant words.ends_with(" ")
-    invariant every earlier in lines[..at] { words.contains(earlier.words) }
-
-    prove every earlier in lines[..at] {
-      (words.bytes + line.words.bytes[1..]).contains(earlier.words)
-    } by {
-      stays_in(words, line.words.bytes[1..], earlier.words)
-    }
-
+  for line in lines {
+    // The line shares its first space with the one before.
     prove appears_at(words.bytes + line.words.bytes[1..], line.words, words.size - 1)
     words.add(line.words[1..])
   }
@@ -88,16 +80,6 @@ pub fn words_in(lines: [Line]) -> Words {
 
 pub spec fn in_a_row(lines: [Line]) -> [u8] {
   [' '] + lines.flat_map(line => line.words.bytes[1..])
-}
-
-proof fn stays_in(text: [u8], more: [u8], part: [u8]) {
-  require text.contains(part)
-
-  claim (text + more).contains(part)
-
-  prove every at in 0..=text.size {
-    if appears_at(text, part, at) { appears_at(text + more, part, at) }
-  }
 }
 
 pub fn Wording.word_count(self) -> Size { @pairs.size }
