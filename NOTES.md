@@ -52,7 +52,8 @@
   more than a day in the future, or before the year in which one of its open ranges starts. Dates
   are shown, and years begin, in local time.
 - That time isn't believed if it's within a minute of another draft's file, or within two seconds of
-  three other files in the same folder, since that's what a bulk copy leaves.
+  three other files in the same folder, since that's what a bulk copy leaves. If the example is
+  outside the folders, the files beside it can't be looked at, so they don't count.
 - If a draft predates another, and both times pass the tests above, but its own is the later, its
   own isn't believed.
 - Of the times that are left, one against one is believed. A time that's out of order with two or

@@ -39,7 +39,8 @@ likeliest one, and can't be certain. [NOTES.md](NOTES.md) says how it's chosen.
 Open ranges count for more than file times. A draft that says "2017-present" of a job predates one
 that gives it as "2017-2021", and never descends from it. If its file is the newer, that time isn't
 believed, and nor is one from before 2017. Without such a line, an old draft that was downloaded
-again can still pass for the newest.
+again can still pass for the newest. And where dates are on lines of their own, a new "2014-present"
+is taken to be closed by any other job's "2014-2017", which can put the newer draft first.
 
 It exits with 0 after a full survey, 1 if some files couldn't be read (it names them, and reports on
 the rest), 2 if an argument can't be used, and 3 if the report couldn't be written.
@@ -48,21 +49,46 @@ Sixty drafts take well under a second. The time grows with the square of their n
 seconds for a thousand.
 
 ## What's proved
-- Every file that was found is listed under its own text, no text is listed twice, and each draft is
-  in the tree once.
-- No draft is its own ancestor.
+The proofs start from the files that were found, with their texts and times, and end at the survey
+that the report is printed from. Most are stated on `Survey.of`, in src/survey.stet. They say what
+a run gives if it finishes, and not that it can't crash.
+
+**Drafts and the tree**
+- Each distinct text is one draft, which has all the files with that text and no others.
+- Each draft is in the tree once, and is never its own ancestor.
+- The tree's layout has exactly one row for each draft, below its parent's.
+- A draft's time is that of one of its own files. It's believed only if it's from 1990 to a day from
+  now, and isn't within a minute of another draft's file or marked as stamped along with its folder.
+  Marking those, and believing every time that should be, are only tested.
 - No draft descends from a newer one, where both their times are believed.
 - No draft descends from one that it was found to predate, directly or through a chain, whatever the
   file times say. Drafts that predate each other in a circle are left out. Finding the open ranges,
   and the drafts that close them, is only tested.
-- No line of a lost passage has its words, in a row, in any branch tip.
+
+**Passages**
+
+A text has a line if it has that line's words in a row. Splitting a line into words is only tested.
+- Each line of a lost passage or an earlier wording is from the draft that's named, and no tip's
+  text has it. However words are split, no tip repeats that line letter for letter.
+- Nothing is lost silently. If any draft has a line with words that no tip has, a lost passage or an
+  earlier wording has it.
+- What an earlier wording became is a line of a tip.
+- Each line of a passage that's still in a tip is in every tip that's named, and in no other tip.
+  Each draft that's said to have dropped it lacks it, and has a parent that has it.
 
 ## What's only tested
-- Finding and decoding the files, splitting them into words, passing each step's result to the next,
-  and printing the report.
-- Which times are believed, and which parent is the likeliest. On made-up histories with misleading
-  names and times, at least nine drafts in ten have to get their true parent.
-- That dropped lines are reported, and which of them count as reworded.
-- That names carry no weight. The code that builds the tree is never given them.
+- Finding and decoding the files, and naming each one that couldn't be read, even on a failing disk.
+- Printing the survey and its rows as a report. The built program's reports on made-up histories are
+  checked against what really happened.
+- Which times are at odds with the wording, and that a time which isn't believed has no say.
+- Which parent is the likeliest. The made-up histories have misleading names and times. In each one
+  that mostly grows, at least nine drafts in ten have to get their true parent. Where drafts are also
+  trimmed, tailored, rewrapped or have dates on lines of their own, that's asked of 20 histories
+  together. With all of those at once, it's 85%.
+- That a lost line is shown only once, that a passage's lines follow each other, which passages
+  count as reworded, and that every dropped passage which a tip still has is listed.
+- That names, and the order in which files are found, carry no weight.
 
-That it can't change a file or use the network is enforced by the limits in package.stet.
+## What's enforced as it runs
+That it can't change a file or use the network is enforced by the limits in package.stet. An index
+or a sum that isn't proved to be in range is checked, and stops the program if it's wrong.
