@@ -391,3 +391,11 @@ test "a range on its own line is closed by any other from the same year" with sc
     ]
   })
 }
+
+test "a copy in Windows-1252 is merged, even with punctuation after an accent" with scenarios {
+  on_machine(() => {
+    put("cv/b", concat([senior, "JOS", [0xc9, 0x92], "S CAF", [0xc9]]), "2022-01-10")
+    put("cv/c", senior + "JOSÉ’S CAFÉ", "2023-01-10")
+    expect run_command("cv/c cv").stdout.starts_with("Found 1 draft in 2 files")
+  })
+}
