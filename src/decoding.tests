@@ -25,3 +25,20 @@ test "a file with a zero in it isn't text" {
 test "any bytes can be tried" (bytes: List<u8>) {
   if decode(bytes) is some(text) { expect not text.has('\r') }
 }
+
+const letters: List<Char> = "aZÀÂÃÄÅÆÇÉËÐÑÓÖØÚÜßàáâãäåçèéíïñòóôöüŠŒŽšœžŸ".char_list()
+const marks: List<Char> = " ,\n‘’‚“”„‹›«»–—…•·™®\u{a0}\u{ad}".char_list()
+
+fn in_windows_1252(text: Str) -> List<u8> {
+  text.char_list().map(char => u8(windows_1252.find(char).map(at => 0x80 + at) else Int(char)))
+}
+
+test "any letters and punctuation read the same in Windows-1252" (picks: List<(u8, List<u8>)>) {
+  var text = "• "  // This can't be UTF-8, so the encoding is never in doubt.
+  for (letter, following) in picks {
+    text.push_char(letters[letter % letters.size])
+    for mark in following { text.push_char(marks[mark % marks.size]) }
+  }
+
+  expect decode(in_windows_1252(text)) == text
+}
