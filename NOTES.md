@@ -31,6 +31,8 @@
 - Resemblance is the share of pairs of neighboring words that two texts have in common. It's always
   measured against the example, and a file that gets halfway is listed as a near miss.
 - Copies have the same text, character for character, but may differ in encoding and line endings.
+- A file that isn't valid UTF-8 is Windows-1252. It's read as a mix of the two only if it has a UTF-8
+  character that can't pass for an accented letter and what follows one in prose.
 - The example is a draft, even if it's outside the folders.
 - Hidden folders and other mounted disks are searched. Symbolic links are followed only on the
   command line, and pipes and devices are never opened.

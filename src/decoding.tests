@@ -17,6 +17,11 @@ test "bytes that aren't UTF-8 are Windows-1252" {
   expect decode([0xc3, 0xa9, 0x96]) == "é–"
 }
 
+test "a stray byte doesn't spoil a text in UTF-8" {
+  text = each("Ann’s", "à Liège", "Пекарь", "面包师")
+  expect decode(concat([text, [0x95]])) == "{text}•"
+}
+
 test "a file with a zero in it isn't text" {
   expect decode([0x89, 'P', 'N', 'G', 0]) is none
   expect decode([0xff, 0xfe, 'a', 0, 0, 0]) is none
