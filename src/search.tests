@@ -77,6 +77,12 @@ test "only the start of a large file is read, if that rules it out" {
   expect 0 < Disk.read_at_yielding.calls.size < 15
 }
 
+test "a disk image that's given as the example is refused without being read in full" {
+  put("all/disk.iso", "\u{0}".repeat(8_000_000))
+  expect find_drafts("all/disk.iso", ["all"], 30) fails UnusableExample { .. }
+  expect 0 < Disk.read_at_yielding.calls.size < 15
+}
+
 test "whatever fails, each draft is found in full or is said to be unreadable" {
   put("cv.txt", resume)
   paths = ["all/a", "all/sub/b", "all/z"]
