@@ -83,6 +83,13 @@ test "a disk image that's given as the example is refused without being read in 
   expect 0 < Disk.read_at_yielding.calls.size < 15
 }
 
+test "no file is read far past the point where it stops being text, whatever its role" {
+  put("all/cv.txt", resume)
+  put("all/large", resume.repeat(each(0, 1, 4000)) + "\u{0}".repeat(8_000_000))
+  _ = find_drafts("all/{each("cv.txt", "large")}", ["all"], 30) catch UnusableExample(_) {}
+  expect 0 < Disk.read_at_yielding.calls.size < 15
+}
+
 test "whatever fails, each draft is found in full or is said to be unreadable" {
   put("cv.txt", resume)
   paths = ["all/a", "all/sub/b", "all/z"]
