@@ -52,7 +52,7 @@ type Search {
 // listed in the findings.
 pub fn find_drafts(example: Path, folders: [Path], min_resemblance: Percent) -> Findings {
   file = file_details.open_regular_file(example)
-  text = decoding.decode(file.read_all()) else fail UnusableExample { path: file.name }
+  text = read_text(file, (_, _) => true) else fail UnusableExample { path: file.name }
   var search = Search { example: Wording.of(text), min_resemblance }
   if search.example.word_count() == 0 { fail UnusableExample { path: file.name } }
 
@@ -114,13 +114,20 @@ fn Search.is_near(self, resemblance: Percent) -> Bool { 2 * resemblance >= @min_
 // Returns none as soon as the file turns out not to be prose, or to have too many words to come
 // near the example. So a video or a huge log costs only its first pieces.
 fn Search.read_if_promising(self, file: io.File) -> Text? {
+  read_text(file, (text, byte_count) => {
+    start = Wording.of(text)
+    words = max(start.word_count(), @example.word_count())
+    @is_near(wording.best_resemblance(@example, start)) and byte_count <= max_bytes_per_word * words
+  })
+}
+
+// Returns none as soon as the file turns out not to be text, or `is_promising` rejects its start.
+// That's given the text so far, and how many bytes it came from.
+fn read_text(file: io.File, is_promising: fn(Str, Size) -> Bool) -> Text? {
   var bytes = List<u8>(), next_look = 1 << 16
   while file.read_more(bytes.size, edit bytes) {
     if bytes.size < next_look { continue }
-    start = Wording.of(try decoding.decode(bytes))
-    if not @is_near(wording.best_resemblance(@example, start)) { return none }
-    words = max(start.word_count(), @example.word_count())
-    if bytes.size > max_bytes_per_word * words { return none }
+    if not is_promising(try decoding.decode(bytes), bytes.size) { return none }
     next_look = 2 * bytes.size
   }
 
