@@ -399,3 +399,23 @@ test "a copy in Windows-1252 is merged, even with punctuation after an accent" w
     expect run_command("cv/c cv").stdout.starts_with("Found 1 draft in 2 files")
   })
 }
+
+// The report on two drafts from its lost passages on. Each is `senior` with some more lines.
+fn passages_between(before: Str, after: Str) -> Text {
+  put("cv/b", senior + before, "2022-01-10")
+  put("cv/c", senior + after, "2023-01-10")
+  run = run_command("cv/c cv")
+  run.stdout.cut_text("(in none of the tips)\n").1 else panic("no report: {run.stderr}")
+}
+
+test "a line isn't lost if a tip only punctuates its words differently" with scenarios {
+  on_machine(() => {
+    (before, after) = each(
+      ("Ph.D., York", "PhD, York"),
+      ("Email marketing", "E-mail marketing"),
+      ("Project manage\u{ad}ment", "Project management"),
+      ("Project management", "Project manage-\nment"),
+    )
+    expect passages_between(before, after) == "None.\n"
+  })
+}
