@@ -147,3 +147,34 @@ test "other names, found in another order, give the same survey" (
   expect after.drafts.map(draft => draft.text) == before.drafts.map(draft => draft.text)
   expect Survey { ..after, drafts: before.drafts } == before
 }
+
+table Joint   | mark: Str {
+  closed_up   | ""
+  space       | " "
+  hyphen      | "-"
+  dot         | "."
+  apostrophe  | "’"
+  soft_hyphen | "\u{ad}"
+  zero_width  | "\u{200b}"
+}
+
+type Syllable = co | op | e | mail
+
+test "however a draft's words are punctuated, nothing is lost and its range is closed" (
+  pieces: List<(Syllable, Joint, Joint)>,
+) {
+  before = pieces.map(((syllable, joint, _)) => "{syllable.name}{joint.mark}").join("")
+  after = pieces.map(((syllable, _, joint)) => "{syllable.name}{joint.mark}").join("")
+  survey = surveyed([
+    saved("Ran {before}\nAt {before} 2017-present {before} end", new_year(2024)),
+    saved("Ran {after}\nAt {after} 2017-2021 {after} end", new_year(2023)),
+  ])
+
+  expect survey.lines_in_no_tip() == ["At {before} 2017-present {before} end"]
+}
+
+fn Survey.lines_in_no_tip(self) -> List<Text> {
+  (@lost + @reworded.map(each => each.passage)).flat_map(
+    passage => passage.lines.map(line => line.text)
+  )
+}
