@@ -78,6 +78,7 @@
 - Each line is judged alone, so a lost passage leaves out a short wrapped line, such as "40%", that
   a tip happens to have. If an older draft has that sentence on one line, it's shown too, in full.
 - A passage appears in a tip however it's laid out. Case, punctuation, bullets and line breaks are
-  ignored.
+  ignored. That goes for punctuation inside a word too, so "Ph.D." is "PhD", but not between digits,
+  so "1.5" isn't "15" and "10,000" isn't "10000".
 - A passage is an earlier wording if each of its lines is at least 50% like some line in a tip.
 - Control characters, and bytes of a name that aren't UTF-8, are shown as escapes such as `\u{1b}`.

@@ -1,5 +1,6 @@
 // An open range is a year followed by "present" or "to present", as in "Baker, 2017-present".
 import ./wording { Line, Wording, Year }
+import ./phrases
 
 // A line that has at least one open range.
 pub type OpenLine {
@@ -45,12 +46,13 @@ pub fn OpenLine.is_closed_in(self, draft: Wording) -> Bool {
   if draft.has(@line) { return false }
 
   // The offsets in the draft's words at which a match of the pieces so far can end.
-  var ends = ends_of(@pieces[0], draft.words)
+  var ends = draft.ends_of(@pieces[0])
   for piece in @pieces[1..] {
     var next = Set<Size>()
     for end in ends {
       for size in ending_sizes(draft.words[end..]) {
-        if draft.words[end + size..].starts_with(piece) { next.add(end + size + piece.size) }
+        matched = phrases.size_at_start(draft.words[end + size..], piece) else continue
+        next.add(end + size + matched)
       }
     }
 
@@ -58,17 +60,6 @@ pub fn OpenLine.is_closed_in(self, draft: Wording) -> Bool {
   }
 
   not ends.is_empty()
-}
-
-// Where each occurrence of the piece ends, even if they overlap.
-fn ends_of(piece: Str, words: Str) -> List<Size> {
-  var ends = List<Size>(), from = 0
-  while words[from..].find_bytes(piece) is some(at) {
-    ends.push(from + at + piece.size)
-    from += at + 1
-  }
-
-  ends
 }
 
 // The size of each way to read the first words as the end of a range: "present", a year, or a year

@@ -89,7 +89,7 @@ pub spec fn is_quoted(passage: Passage, wordings: [Wording]) -> Bool {
 }
 
 pub spec fn is_in_no_tip(words: [u8], tree: Tree, wordings: [Wording]) -> Bool {
-  every at, draft in wordings { not (is_tip(at, tree) and draft.words.bytes.contains(words)) }
+  every at, draft in wordings { not (is_tip(at, tree) and draft.has_words(words)) }
 }
 
 pub spec fn is_tip(at: Int, tree: Tree) -> Bool {
@@ -251,7 +251,7 @@ spec fn has_dropped(child: Size, words: [u8], tree: Tree, wordings: [Wording]) -
 }
 
 spec fn has_words(at: Size, words: [u8], wordings: [Wording]) -> Bool {
-  wordings.get(at) is some(draft) and draft.words.bytes.contains(words)
+  wordings.get(at) is some(draft) and draft.has_words(words)
 }
 
 fn holders(line: Line, tips: [Size], wordings: [Wording]) -> List<Size> {

@@ -2,6 +2,7 @@
 // out, so that reformatting a draft doesn't look like rewriting it.
 import unicode
 import xxh
+import ./phrases
 
 // Any other number is more likely a quantity or part of an address.
 pub type Year = Int where 1950 <= it <= 2099
@@ -21,10 +22,14 @@ pub data Line {
 pub type Wording {
   pub readonly lines: List<Line>,
   pub readonly words: Words,  // of all the lines
+  letters: List<u8>,          // the words with no spaces
   // A hash of each word together with the word before it, in ascending order.
   pairs: List<u64>,
 }
   claim every line in @lines { @words.contains(line.words) }
+  claim @letters == letters_in(@words)
+
+spec fn letters_in(words: [u8]) -> [u8] { words.filter(byte => byte != ' ') }
 
 pub fn Wording.of(text: Str) -> Wording {
   // Its lines are just those of the text that have words.
@@ -49,7 +54,7 @@ pub fn Wording.of(text: Str) -> Wording {
 
   words = words_in(lines)
   pairs = hash_pairs(words)
-  Wording { lines, words, pairs }
+  Wording { lines, words, letters: phrases.without_spaces(words), pairs }
 }
 
 // However words are told apart, a text has any line that it repeats letter for letter.
@@ -84,8 +89,29 @@ pub spec fn in_a_row(lines: [Line]) -> [u8] {
 
 pub fn Wording.word_count(self) -> Size { @pairs.size }
 
-// Whether the line's words appear here in a row, even if a line break falls among them.
-pub fn Wording.has(self, line: Line) -> Bool { @words.contains(line.words) }
+pub fn Wording.has(self, line: Line) -> Bool { @has_words(line.words) }
+
+// Whether the words appear here in a row, even if a line break falls among them or they're divided
+// differently.
+pub fn Wording.has_words(self, words: [u8]) -> Bool {
+  claim if @words.bytes.contains(words) { result }
+  claim if result {
+    @words.bytes.contains(words) or letters_in(@words).contains(letters_in(words))
+  }
+
+  @words.bytes.contains(words) or not @ends_of(words).is_empty()
+}
+
+// The offsets in `words` at which each occurrence of the phrase ends, even if they overlap.
+pub fn Wording.ends_of(self, phrase: [u8]) -> List<Size> {
+  var ends = List<Size>()
+  if not @letters.contains(phrases.without_spaces(phrase)) { return ends }
+  for at in 0..@words.size {
+    if phrases.size_at_start(@words.bytes[at..], phrase) is some(size) { ends.push(at + size) }
+  }
+
+  ends
+}
 
 // The latest year that the text mentions, leaving out any that hasn't come yet.
 pub fn Wording.latest_year(self, this_year: Int) -> Int? {

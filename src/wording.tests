@@ -21,6 +21,28 @@ test "a line appears in a text as whole words, across line breaks" {
   expect not appears("led a team", "led a small team")
 }
 
+test "words may be divided differently, but numbers may not" {
+  expect appears("B.Sc.", "a BSc in art") and appears("B2B", "B-2-B sales")
+  expect not appears("mail", "email") and not appears("e", "email")
+  expect not appears("saved 1.5", "saved 15") and not appears("35 years", "3-5 years")
+}
+
+type Word = a | b | ab | ba
+
+test "a line appears just where a run of whole words has its letters" (
+  first: Word,
+  second: Word?,
+  text: List<Word>,
+) {
+  line = "{first.name} {second?.name else ""}"
+  var runs = Set<Text>()
+  for from in 0..text.size {
+    for to in from..text.size { runs.add(text[from..to + 1].map(word => word.name).join("")) }
+  }
+
+  expect appears(line, text.map(word => word.name).join(" ")) == runs.has(line.replace(" ", ""))
+}
+
 test "resemblance is the share of word pairs in common" {
   expect resemblance_of("a b c d", "A b\nc d.") == 100
   expect resemblance_of("a b c d", "a b c e") == 75
