@@ -419,3 +419,10 @@ test "a line isn't lost if a tip only punctuates its words differently" with sce
     expect passages_between(before, after) == "None.\n"
   })
 }
+
+test "a list isn't lost if a tip renumbers it or has other bullets" with scenarios {
+  on_machine(() => {
+    before = each("1. Python\n2. Tableau\n", "o\tPython\no\tTableau\n")
+    expect passages_between(before, "1. Rust\n2. Python\n3. Tableau\n") == "None.\n"
+  })
+}
