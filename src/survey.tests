@@ -173,6 +173,33 @@ test "however a draft's words are punctuated, nothing is lost and its range is c
   expect survey.lines_in_no_tip() == ["At {before} 2017-present {before} end"]
 }
 
+const bullets: List<Text> = [
+  "",
+  "- ",
+  "•\t",
+  "  o ",
+  "1. ",
+  "12)\t",
+  "(3) ",
+  "[4] ",
+  "a) ",
+  "B) ",
+  "c. ",
+  "iv. ",
+  "5.\u{a0}",
+]
+
+test "whatever bullets two drafts use, nothing is lost and a range is closed" {
+  (before, after) = (each(bullets), each(bullets))
+  survey = surveyed([
+    saved("{before}Rye\n{before}Baker, 2017-present", new_year(2024)),
+    saved("{after}Rye\n{after}Baker, 2017-2021", new_year(2023)),
+  ])
+
+  expect survey.lost.is_empty()
+  expect survey.lines_in_no_tip() == ["{before.trim_start()}Baker, 2017-present"]
+}
+
 fn Survey.lines_in_no_tip(self) -> List<Text> {
   (@lost + @reworded.map(each => each.passage)).flat_map(
     passage => passage.lines.map(line => line.text)
