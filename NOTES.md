@@ -80,5 +80,7 @@
 - A passage appears in a tip however it's laid out. Case, punctuation, bullets and line breaks are
   ignored. That goes for punctuation inside a word too, so "Ph.D." is "PhD", but not between digits,
   so "1.5" isn't "15" and "10,000" isn't "10000".
+- A line's first word is a bullet if it's "o", or a counter such as "12.", "b.", "B)", "(iv)" or "[3]",
+  and other words follow it after a space. A change in that word alone isn't reported as a loss.
 - A passage is an earlier wording if each of its lines is at least 50% like some line in a tip.
 - Control characters, and bytes of a name that aren't UTF-8, are shown as escapes such as `\u{1b}`.

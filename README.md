@@ -68,7 +68,8 @@ a run gives if it finishes, and not that it can't crash.
 **Passages**
 
 A text has a line if it has that line's words in a row, and never unless it has their letters in a
-row. What lies between, such as "Ph.D." and "PhD", is only tested, as is splitting a line into words.
+row. What lies between, such as "Ph.D." and "PhD", is only tested, as is splitting a line into its
+bullet and its words.
 - Each line of a lost passage or an earlier wording is from the draft that's named, and no tip's
   text has it. However words are split, no tip repeats that line letter for letter.
 - Nothing is lost silently. If any draft has a line with words that no tip has, a lost passage or an

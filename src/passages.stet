@@ -171,6 +171,7 @@ pub fn find_survivors(tree: Tree, wordings: [Wording]) -> List<Survivor> {
   claim every survivor in result { survives(survivor, tree, wordings) }
 
   tips = tree.tips()
+  prove every at: Size { tips.has(at) == is_tip(at, tree) }
   var survivors = Map<List<Text>, Survivor>()
   for child, member in tree.members {
     invariant are_survivors(survivors, tree, wordings)
@@ -255,6 +256,10 @@ spec fn has_words(at: Size, words: [u8], wordings: [Wording]) -> Bool {
 }
 
 fn holders(line: Line, tips: [Size], wordings: [Wording]) -> List<Size> {
+  claim every at: Size {
+    result.has(at) == (tips.has(at) and has_words(at, line.words, wordings))
+  }
+
   tips.filter(tip => wordings[tip].has(line))
 }
 

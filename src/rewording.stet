@@ -13,7 +13,7 @@ pub fn Candidates.of(lines: [Line]) -> Candidates {
 
   var seen = Set<Text>(), distinct = List<(Line, Wording)>()
   for line in lines {
-    if seen.add(line.words) { distinct.push((line, Wording.of(line.text))) }
+    if seen.add(line.words) { distinct.push((line, Wording.of(line.words))) }
   }
 
   Candidates { lines: distinct }
@@ -27,7 +27,7 @@ pub spec fn Candidates.has(self, line: Line) -> Bool {
 pub fn Candidates.successor(self, line: Line) -> Line? {
   claim if result is some(found) { @has(found) }
 
-  before = Wording.of(line.text)
+  before = Wording.of(line.words)
   (closest, after) = try @lines.max_by(((_, candidate)) => wording.resemblance(before, candidate))
   if wording.resemblance(before, after) >= min_resemblance { closest } else { none }
 }

@@ -2,6 +2,7 @@
 // out, so that reformatting a draft doesn't look like rewriting it.
 import unicode
 import xxh
+import ./bullets
 import ./phrases
 
 // Any other number is more likely a quantity or part of an address.
@@ -14,15 +15,17 @@ pub type Words = Text where it.starts_with(" ") and it.ends_with(" ")
 
 // A line that has at least one word.
 pub data Line {
-  number: Size,  // its position in the text, from 1
-  text: Text,    // as it was written
-  words: Words,
+  number: Size,   // its position in the text, from 1
+  text: Text,     // as it was written
+  bullet: Words,  // such as " 2 " for "2.", or else " "
+  words: Words,   // apart from the bullet
 }
 
 pub type Wording {
   pub readonly lines: List<Line>,
-  pub readonly words: Words,  // of all the lines
-  letters: List<u8>,          // the words with no spaces
+  // Those of all the lines. It has their bullets too, since "40." may end a wrapped sentence.
+  pub readonly words: Words,
+  letters: List<u8>,  // the words with no spaces
   // A hash of each word together with the word before it, in ascending order.
   pairs: List<u64>,
 }
@@ -36,7 +39,7 @@ pub fn Wording.of(text: Str) -> Wording {
   claim every line in result.lines {
     text.lines().get(line.number - 1) is some(written)
       and line.text == unicode.trim(written)
-      and line.words == words_of(written)
+      and (line.bullet, line.words) == bullet_and_words(written)
       and line.words != " "
   }
 
@@ -48,7 +51,8 @@ pub fn Wording.of(text: Str) -> Wording {
 
   var lines = List<Line>()
   for index, written in text.lines() {
-    line = Line { number: index + 1, text: unicode.trim(written), words: words_of(written) }
+    (bullet, rest) = bullet_and_words(written)
+    line = Line { number: index + 1, text: unicode.trim(written), bullet, words: rest }
     if line.words != " " { lines.push(line) }
   }
 
@@ -68,13 +72,15 @@ pub spec fn is_repeated(line: Line, source: Str, other: Str) -> Bool {
   source.lines().get(line.number - 1) is some(written) and other.lines().has(written)
 }
 
-// The lines' words in a row.
+// The lines' bullets and words in a row.
 pub fn words_in(lines: [Line]) -> Words {
   claim result.bytes == in_a_row(lines)
   claim every line in lines { result.contains(line.words) }
 
   var words = " "
   for line in lines {
+    words.add(line.bullet[1..])
+
     // The line shares its first space with the one before.
     prove appears_at(words.bytes + line.words.bytes[1..], line.words, words.size - 1)
     words.add(line.words[1..])
@@ -84,7 +90,7 @@ pub fn words_in(lines: [Line]) -> Words {
 }
 
 pub spec fn in_a_row(lines: [Line]) -> [u8] {
-  [' '] + lines.flat_map(line => line.words.bytes[1..])
+  [' '] + lines.flat_map(line => line.bullet.bytes[1..] + line.words.bytes[1..])
 }
 
 pub fn Wording.word_count(self) -> Size { @pairs.size }
@@ -165,6 +171,18 @@ fn hash_pairs(words: Str) -> List<u64> {
 
   pairs.sort()
   pairs
+}
+
+fn bullet_and_words(line: Str) -> (Words, Words) {
+  claim (result.1 == " ") == (words_of(line) == " ")
+
+  whole = words_of(line)
+  if whole != " " and bullets.cut(line) is some((bullet, rest)) {
+    words = words_of(rest)
+    if words != " " { return (words_of(bullet), words) }
+  }
+
+  (" ", whole)
 }
 
 fn words_of(line: Str) -> Words {

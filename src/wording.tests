@@ -27,6 +27,16 @@ test "words may be divided differently, but numbers may not" {
   expect not appears("saved 1.5", "saved 15") and not appears("35 years", "3-5 years")
 }
 
+test "a quantity, a year or an initial isn't taken for a bullet" {
+  expect not appears("{each("40", "1.5", "2019.", "(2019)", "A.", "O", "Dr.", "10%")} Lee", "Lee")
+  expect not appears("où", "ù") and not appears("40. ---", "41.")
+}
+
+test "a sentence is found even if it's wrapped just before what looks like a bullet" {
+  expect appears("Led a team of 40. Baked bread", "Led a team of\n40. Baked bread")
+  expect appears("pan o tortas", "pan\no tortas")
+}
+
 type Word = a | b | ab | ba
 
 test "a line appears just where a run of whole words has its letters" (
