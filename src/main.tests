@@ -426,3 +426,10 @@ test "a list isn't lost if a tip renumbers it or has other bullets" with scenari
     expect passages_between(before, "1. Rust\n2. Python\n3. Tableau\n") == "None.\n"
   })
 }
+
+test "a dropped line is lost, even if it's like one that was beside it" with scenarios {
+  on_machine(() => {
+    expect passages_between("Fluent in French\nFluent in German\n", "Fluent in German\n")
+      == "Last in #1, cv/b, line 9\n    Fluent in French\n"
+  })
+}
