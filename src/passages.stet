@@ -139,10 +139,15 @@ pub fn set_aside_reworded(
   (gone, reworded)
 }
 
-// Each of the passage's lines has a successor, which is a line of a tip.
+// Each of the passage's lines has a successor, which is a line of a tip. The passage's own draft
+// didn't have that already, except as part of the line, which was then cut short.
 pub spec fn lives_on(reworded: Reworded, tree: Tree, wordings: [Wording]) -> Bool {
   reworded.successors.size == reworded.passage.lines.size
-    and every line in reworded.successors { is_line_of_tip(line, tree, wordings) }
+    and every at, successor in reworded.successors {
+      is_line_of_tip(successor, tree, wordings)
+        and (not has_words(reworded.passage.member, successor.words, wordings)
+          or reworded.passage.lines[at].words.contains(successor.words))
+    }
 }
 
 spec fn is_line_of_tip(line: Line, tree: Tree, wordings: [Wording]) -> Bool {
