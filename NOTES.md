@@ -82,5 +82,6 @@
   so "1.5" isn't "15" and "10,000" isn't "10000".
 - A line's first word is a bullet if it's "o", or a counter such as "12.", "b.", "B)", "(iv)" or "[3]",
   and other words follow it after a space. A change in that word alone isn't reported as a loss.
-- A passage is an earlier wording if each of its lines is at least 50% like some line in a tip.
+- A passage is an earlier wording if each of its lines is at least 50% like some line in a tip
+  that its own draft lacks, or that it was cut down to.
 - Control characters, and bytes of a name that aren't UTF-8, are shown as escapes such as `\u{1b}`.

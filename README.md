@@ -74,7 +74,8 @@ bullet and its words.
   text has it. However words are split, no tip repeats that line letter for letter.
 - Nothing is lost silently. If any draft has a line with words that no tip has, a lost passage or an
   earlier wording has it.
-- What an earlier wording became is a line of a tip.
+- What an earlier wording became is a line of a tip. The draft that's named didn't have that line
+  already, unless it's a part of the earlier wording.
 - Each line of a passage that's still in a tip is in every tip that's named, and in no other tip.
   Each draft that's said to have dropped it lacks it, and has a parent that has it.
 

@@ -128,8 +128,7 @@ pub fn set_aside_reworded(
   for passage in lost {
     invariant every each in reworded { lives_on(each, tree, wordings) }
 
-    successors = passage.lines.filter_map(line => in_tips.successor(line))
-    if successors.size == passage.lines.size {
+    if in_tips.successors(passage.lines, wordings[passage.member]) is some(successors) {
       reworded.push(Reworded { passage, successors })
     } else {
       gone.push(passage)
@@ -216,7 +215,8 @@ fn dropped_runs(before: Wording, after: Wording) -> List<List<Line>> {
   claim every run in result, line in run { before.lines.has(line) and not after.has(line) }
 
   added = Candidates.of(after.lines.filter(line => not before.has(line)))
-  is_dropped = before.lines.map(line => not after.has(line) and added.successor(line) is none)
+  is_dropped =
+    before.lines.map(line => not after.has(line) and added.successor(line, before) is none)
   runs(before.lines, is_dropped)
 }
 

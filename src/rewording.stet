@@ -23,11 +23,37 @@ pub spec fn Candidates.has(self, line: Line) -> Bool {
   any candidate in @lines { candidate.0 == line }
 }
 
-// Returns the candidate that's most like the line, if any is close enough to be a rewording of it.
-pub fn Candidates.successor(self, line: Line) -> Line? {
-  claim if result is some(found) { @has(found) }
+// Returns a successor for each of these lines of `source`, or none unless they all have one.
+pub fn Candidates.successors(self, lines: [Line], source: Wording) -> List<Line>? {
+  claim if result is some(found) {
+    found.size == lines.size
+      and every at, next in found { @has(next) and could_become(lines[at], next, source) }
+  }
+
+  var found = List<Line>()
+  for line in lines { found.push(try @successor(line, source)) }
+  found
+}
+
+// Returns the candidate that's most like this line of `source`, if any is close enough to be a
+// rewording of it.
+pub fn Candidates.successor(self, line: Line, source: Wording) -> Line? {
+  claim if result is some(found) { @has(found) and could_become(line, found, source) }
 
   before = Wording.of(line.words)
-  (closest, after) = try @lines.max_by(((_, candidate)) => wording.resemblance(before, candidate))
-  if wording.resemblance(before, after) >= min_resemblance { closest } else { none }
+  var closest: Line? = none, best = min_resemblance - 1
+  for (candidate, after) in @lines {
+    resemblance = wording.resemblance(before, after)
+    if resemblance > best and could_become(line, candidate, source) {
+      closest = candidate
+      best = resemblance
+    }
+  }
+
+  closest
+}
+
+// What the draft already had isn't a new wording of its line, unless the line was cut down to it.
+fn could_become(line: Line, next: Line, source: Wording) -> Bool {
+  line.words.contains(next.words) or not source.has(next)
 }

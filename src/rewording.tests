@@ -1,6 +1,7 @@
-fn successor_of(line: Str, text: Str) -> Text? {
+// What the first line of `source` became in the text.
+fn successor_of(source: Str, text: Str) -> Text? {
   Candidates.of(Wording.of(text).lines)
-    .successor(Wording.of(line).lines[0])
+    .successor(Wording.of(source).lines[0], Wording.of(source))
     .map(after => after.text)
 }
 
@@ -9,4 +10,11 @@ test "a line's successor is the closest one that keeps half its wording" {
     == "Led a team of 9"
   expect successor_of("Led a team of 5", "Led the choir") is none
   expect successor_of("Led a team of 5", "") is none
+}
+
+test "a line doesn't become one that its draft had, but may be cut short" {
+  source = "Led a team of 5\nLed a team of 9"
+  expect successor_of(source, "Led a team of 9") is none
+  expect successor_of(source, "Led a team of 9\nLed a team of 6 cooks") == "Led a team of 6 cooks"
+  expect successor_of(source, "Led a team") == "Led a team"
 }
