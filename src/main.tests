@@ -433,3 +433,11 @@ test "a dropped line is lost, even if it's like one that was beside it" with sce
       == "Last in #1, cv/b, line 9\n    Fluent in French\n"
   })
 }
+
+test "a draft that lists another skill wasn't only rearranged" with scenarios {
+  on_machine(() => {
+    put("cv/b", senior + "Skills\nExcel\n", "2022-01-10")
+    put("cv/c", senior + "Skills\nExcel\nLogistics\n", "2023-01-10")
+    expect family_tree()[1] == "c ● #2  from #1, differs only in what it repeats  (2023-01-10)"
+  })
+}
