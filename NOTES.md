@@ -70,6 +70,8 @@
   year that each text mentions. Where they're silent, drafts are taken to grow.
 - A draft that predates another needn't be its ancestor, and can be the tip of another branch.
 - A draft that differs only in formatting is still a distinct draft, and can be a tip.
+- If a draft and its parent have all of each other's lines, it's "only rearranged or reformatted" if
+  it has each letter as often. Otherwise it "differs only in what it repeats".
 
 **Passages**
 - A passage is a run of lines, apart from any that have no words. A lost line is shown once, in the

@@ -6,7 +6,7 @@ import ./layout { Row }
 import ./passages { Passage }
 import ./search { Findings }
 import ./survey { Survey }
-import ./wording { Line }
+import ./wording { Line, Wording }
 
 // Drafts are numbered from 1 in the order in which they're drawn. `numbers` has one for each
 // position in the tree.
@@ -112,6 +112,8 @@ fn Report.names(self, members: [Size]) -> Text {
 
 fn Report.draft(self, at: Size) -> Size { @survey.lineage.tree.members[at].draft }
 
+fn Report.wording(self, at: Size) -> Wording { Wording.of(@survey.drafts[@draft(at)].text) }
+
 // From the oldest file to the newest.
 fn Report.paths(self, at: Size) -> List<Text> {
   @survey.drafts[@draft(at)].locations
@@ -123,7 +125,9 @@ fn Report.origin(self, at: Size) -> Text {
   parent = @survey.lineage.tree.members[at].parent else return "earliest"
   change = @survey.lineage.changes.between(@draft(parent), @draft(at))
   if change.lines() == 0 {
-    return "from {@name(parent)}, only rearranged or reformatted"
+    is_same = wording.has_same_letters(@wording(parent), @wording(at))
+    how = if is_same { "only rearranged or reformatted" } else { "differs only in what it repeats" }
+    return "from {@name(parent)}, {how}"
   }
 
   "from {@name(parent)}, +{change.added_lines} -{change.dropped_lines} lines"

@@ -128,6 +128,16 @@ pub fn year_of(word: Str) -> Year? {
   if word.size == 4 { Year.of(try word.to_int()) } else { none }
 }
 
+// Whether the two have each letter equally often, either with their bullets or without.
+pub fn has_same_letters(a: Wording, b: Wording) -> Bool {
+  a.letters.sorted() == b.letters.sorted()
+    or a.letters_without_bullets().sorted() == b.letters_without_bullets().sorted()
+}
+
+fn Wording.letters_without_bullets(self) -> List<u8> {
+  @lines.flat_map(line => phrases.without_spaces(line.words))
+}
+
 // The share of the two texts' word pairs that both of them have. Pairs survive edits and rewrapping
 // better than whole lines do, and unlike single words they seldom match by chance.
 pub fn resemblance(a: Wording, b: Wording) -> Percent {
