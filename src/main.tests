@@ -441,3 +441,9 @@ test "a draft that lists another skill wasn't only rearranged" with scenarios {
     expect family_tree()[1] == "c ● #2  from #1, differs only in what it repeats  (2023-01-10)"
   })
 }
+
+test "lines that split a word with a hyphen aren't lost if a tip has it whole" with scenarios {
+  on_machine(() => {
+    expect passages_between("Ran manage-\nment courses\n", "Ran management courses\n") == "None.\n"
+  })
+}
