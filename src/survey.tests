@@ -1,3 +1,4 @@
+import unicode
 import ./dating { Dating }
 import ./search { Location }
 
@@ -198,6 +199,32 @@ test "whatever bullets two drafts use, nothing is lost and a range is closed" {
 
   expect survey.lost.is_empty()
   expect survey.lines_in_no_tip() == ["{before.trim_start()}Baker, 2017-present"]
+}
+
+// Breaks the line at each of these characters, with a hyphen if that's between two letters.
+fn wrapped(line: Str, breaks: [u8]) -> Text {
+  chars = line.char_list()
+  var text = ""
+  for at, char in chars {
+    if at > 0 and breaks.any(each => each % chars.size == at) {
+      if char == ' ' { text.add("\n") }
+      if unicode.is_letter(chars[at - 1]) and unicode.is_letter(char) { text.add("-\n  ") }
+    }
+
+    text.push_char(char)
+  }
+
+  text
+}
+
+test "wherever two drafts break their lines, nothing is lost" (before: List<u8>, after: List<u8>) {
+  line = "Managed the café, and trained four apprentices"
+  survey = surveyed([
+    saved(wrapped(line, before), new_year(2022)),
+    saved(wrapped(line, after), new_year(2023)),
+  ])
+
+  expect survey.lines_in_no_tip().is_empty()
 }
 
 fn Survey.lines_in_no_tip(self) -> List<Text> {
