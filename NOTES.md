@@ -82,6 +82,8 @@
 - A passage appears in a tip however it's laid out. Case, punctuation, bullets and line breaks are
   ignored. That goes for punctuation inside a word too, so "Ph.D." is "PhD", but not between digits,
   so "1.5" isn't "15" and "10,000" isn't "10000".
+- If a line ends with a letter and a hyphen, and the next begins with a small letter, each half of
+  that word can match part of a word.
 - A line's first word is a bullet if it's "o", or a counter such as "12.", "b.", "B)", "(iv)" or "[3]",
   and other words follow it after a space. A change in that word alone isn't reported as a loss.
 - A passage is an earlier wording if each of its lines is at least 50% like some line in a tip

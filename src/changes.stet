@@ -17,12 +17,12 @@ pub fn Changes.among(drafts: [Wording]) -> Changes {
   // in each draft.
   var ids = Map<Text, Size>(), distinct = List<Line>()
   line_ids = drafts.map(draft => draft.lines.map(line => {
-    if not ids.has(line.words) {
-      ids[line.words] = distinct.size
+    if not ids.has(line.phrase) {
+      ids[line.phrase] = distinct.size
       distinct.push(line)
     }
 
-    ids[line.words]
+    ids[line.phrase]
   }))
 
   surplus = drafts.map(base => {

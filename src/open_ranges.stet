@@ -6,7 +6,7 @@ import ./phrases
 pub type OpenLine {
   pub readonly line: Line,
   starts: List<Year>,
-  // The line's words, cut at each range's "present", as in [" baker 2017 ", "in leeds "].
+  // The line's phrase, cut at each range's "present", as in [" baker 2017 ", "in leeds "].
   pieces: List<Text>,
 }
 
@@ -19,7 +19,8 @@ pub fn latest_start(draft: Wording) -> Year? { lines_in(draft).flat_map(open => 
 
 fn OpenLine.of(line: Line) -> OpenLine? {
   words = line.words.words().list()
-  var starts = List<Year>(), pieces: List<Text> = [" "]
+  var starts = List<Year>(), pieces: List<Text> = [""]
+  if line.phrase.starts_with(" ") { pieces[0].push(' ') }
   for at, word in words {
     if start_of_range(words[..at + 1]) is some(year) {
       starts.push(year)
@@ -29,6 +30,7 @@ fn OpenLine.of(line: Line) -> OpenLine? {
     }
   }
 
+  if not line.phrase.ends_with(" ") { _ = pieces[pieces.size - 1].pop() }
   if starts.is_empty() { none } else { OpenLine { line, starts, pieces } }
 }
 

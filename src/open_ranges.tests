@@ -39,6 +39,11 @@ test "the line's other words have to be there, however they're laid out" {
   expect not closes(line, each("", "Baker, 2017-2021", "Baker, 2017-2021, Leedsville"))
 }
 
+test "a line may begin or end with part of a word" {
+  line = "Head of manage-\nment, 2017-present, Man-\nchester"
+  expect closes(line, "Head of management, 2017-2021, Manchester")
+}
+
 test "a draft that still has the line doesn't close it" {
   expect not closes("Baker, 2017-present", "Baker, 2017-2021\nBaker,\n2017-present")
   expect not closes("Baker, 2017-present", "Baker, 2017-present\n2021 rye prize")

@@ -16,7 +16,7 @@ pub fn find_lost(tree: Tree, wordings: [Wording]) -> List<Passage> {
 
   // Every line that no tip has is shown.
   claim every draft in wordings, line in draft.lines {
-    if is_in_no_tip(line.words, tree, wordings) { is_shown(line.words, result) }
+    if is_in_no_tip(line.phrase, tree, wordings) { is_shown(line.phrase, result) }
   }
 
   tips = tree.tips()
@@ -25,7 +25,7 @@ pub fn find_lost(tree: Tree, wordings: [Wording]) -> List<Passage> {
     invariant every passage in lost { is_lost(passage, tree, wordings) }
     invariant shown.size == lost.size
     invariant every i, passage in lost { shown[i].bytes == wording.in_a_row(passage.lines) }
-    invariant every later in wordings[member..], line in later.lines { seen.has(line.words) }
+    invariant every later in wordings[member..], line in later.lines { seen.has(line.phrase) }
     invariant every words in seen {
       if is_in_no_tip(words, tree, wordings) { is_shown(words, lost) }
     }
@@ -34,25 +34,25 @@ pub fn find_lost(tree: Tree, wordings: [Wording]) -> List<Passage> {
     for at, line in draft.lines {
       invariant is_last_trace.size == at
       invariant every i in 0..at {
-        if is_last_trace[i] { is_in_no_tip(draft.lines[i].words, tree, wordings) }
+        if is_last_trace[i] { is_in_no_tip(draft.lines[i].phrase, tree, wordings) }
       }
 
       invariant every later in wordings[member + 1..], other in later.lines {
-        seen.has(other.words)
+        seen.has(other.phrase)
       }
 
-      invariant every i in 0..at { seen.has(draft.lines[i].words) }
+      invariant every i in 0..at { seen.has(draft.lines[i].phrase) }
       invariant every words in seen {
         if is_in_no_tip(words, tree, wordings) {
           is_shown(words, lost)
-            or any i in 0..at { is_last_trace[i] and draft.lines[i].words == words }
+            or any i in 0..at { is_last_trace[i] and draft.lines[i].phrase == words }
         }
       }
 
       is_last_trace.push(
-        seen.add(line.words)
+        seen.add(line.phrase)
           and not tips.any(tip => wordings[tip].has(line))
-          and not shown.any(words => words.contains(line.words))
+          and not shown.any(words => words.contains(line.phrase))
       )
     }
 
@@ -66,7 +66,7 @@ pub fn find_lost(tree: Tree, wordings: [Wording]) -> List<Passage> {
         if is_shown(words, before) { is_shown(words, lost) }
       }
 
-      invariant every run in found[..at], line in run { is_shown(line.words, lost) }
+      invariant every run in found[..at], line in run { is_shown(line.phrase, lost) }
 
       shown.push(wording.words_in(lines))
       lost.push(Passage { member, lines })
@@ -79,7 +79,7 @@ pub fn find_lost(tree: Tree, wordings: [Wording]) -> List<Passage> {
 // The passage's lines are in the member that it names, and in no tip.
 pub spec fn is_lost(passage: Passage, tree: Tree, wordings: [Wording]) -> Bool {
   is_quoted(passage, wordings)
-    and every line in passage.lines { is_in_no_tip(line.words, tree, wordings) }
+    and every line in passage.lines { is_in_no_tip(line.phrase, tree, wordings) }
 }
 
 pub spec fn is_quoted(passage: Passage, wordings: [Wording]) -> Bool {
@@ -144,7 +144,7 @@ pub spec fn lives_on(reworded: Reworded, tree: Tree, wordings: [Wording]) -> Boo
   reworded.successors.size == reworded.passage.lines.size
     and every at, successor in reworded.successors {
       is_line_of_tip(successor, tree, wordings)
-        and (not has_words(reworded.passage.member, successor.words, wordings)
+        and (not has_words(reworded.passage.member, successor.phrase, wordings)
           or reworded.passage.lines[at].words.contains(successor.words))
     }
 }
@@ -191,14 +191,14 @@ pub fn find_survivors(tree: Tree, wordings: [Wording]) -> List<Survivor> {
         if kept_by.is_empty() { continue }
         prove every line in lines { run.has(line) }
         prove every line in lines { holders(line, tips, wordings) == kept_by }
-        prove every line in lines { are_holders(kept_by, line.words, tree, wordings) }
-        prove every line in lines { has_dropped(child, line.words, tree, wordings) }
+        prove every line in lines { are_holders(kept_by, line.phrase, tree, wordings) }
+        prove every line in lines { has_dropped(child, line.phrase, tree, wordings) }
         first = Survivor { passage: Passage { member: parent, lines }, dropped_by: [], kept_by }
         prove is_quoted(first.passage, wordings)
-        key = lines.map(line => line.words)
+        key = lines.map(line => line.phrase)
         prove if survivors.get(key) is some(known) {
           known.passage.lines.size == lines.size
-            and every i, line in known.passage.lines { line.words == lines[i].words }
+            and every i, line in known.passage.lines { line.phrase == lines[i].phrase }
         }
 
         survivors.get_or_insert(key, first).dropped_by.push_unique(child)
@@ -227,7 +227,7 @@ spec fn are_survivors(
 ) -> Bool {
   every key, survivor in by_words {
     key.size == survivor.passage.lines.size
-      and (every i, line in survivor.passage.lines { key[i] == line.words })
+      and (every i, line in survivor.passage.lines { key[i] == line.phrase })
       and survives(survivor, tree, wordings)
   }
 }
@@ -237,8 +237,8 @@ pub spec fn survives(survivor: Survivor, tree: Tree, wordings: [Wording]) -> Boo
     and survivor.kept_by.size > 0
     and survivor.dropped_by.size > 0
     and every line in survivor.passage.lines {
-      are_holders(survivor.kept_by, line.words, tree, wordings)
-        and every child in survivor.dropped_by { has_dropped(child, line.words, tree, wordings) }
+      are_holders(survivor.kept_by, line.phrase, tree, wordings)
+        and every child in survivor.dropped_by { has_dropped(child, line.phrase, tree, wordings) }
     }
 }
 
@@ -262,7 +262,7 @@ spec fn has_words(at: Size, words: [u8], wordings: [Wording]) -> Bool {
 
 fn holders(line: Line, tips: [Size], wordings: [Wording]) -> List<Size> {
   claim every at: Size {
-    result.has(at) == (tips.has(at) and has_words(at, line.words, wordings))
+    result.has(at) == (tips.has(at) and has_words(at, line.phrase, wordings))
   }
 
   tips.filter(tip => wordings[tip].has(line))

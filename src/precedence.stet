@@ -93,7 +93,7 @@ fn find_closers(drafts: [Wording]) -> List<BitSet> {
   drafts.map(draft => {
     var closers = BitSet.new()
     for open in open_ranges.lines_in(draft) {
-      closers.add_all(by_line.get_or_insert_by(open.line.words, () => closers_of(open, drafts)))
+      closers.add_all(by_line.get_or_insert_by(open.line.phrase, () => closers_of(open, drafts)))
     }
 
     closers

@@ -65,8 +65,8 @@ pub fn Survey.of(files: [Found], now: Moment, local: Zone) -> Survey {
 
   // Every line that no tip has is shown as one or the other.
   claim every draft in result.wordings(), line in draft.lines {
-    if passages.is_in_no_tip(line.words, result.lineage.tree, result.wordings()) {
-      passages.is_shown(line.words, result.lost + result.reworded.map(each => each.passage))
+    if passages.is_in_no_tip(line.phrase, result.lineage.tree, result.wordings()) {
+      passages.is_shown(line.phrase, result.lost + result.reworded.map(each => each.passage))
     }
   }
 

@@ -14,11 +14,20 @@ pub type Percent = Int where 0 <= it <= 100
 pub type Words = Text where it.starts_with(" ") and it.ends_with(" ")
 
 // A line that has at least one word.
-pub data Line {
-  number: Size,   // its position in the text, from 1
-  text: Text,     // as it was written
-  bullet: Words,  // such as " 2 " for "2.", or else " "
-  words: Words,   // apart from the bullet
+pub type Line {
+  pub readonly number: Size,   // its position in the text, from 1
+  pub readonly text: Text,     // as it was written
+  pub readonly bullet: Words,  // such as " 2 " for "2.", or else " "
+  pub readonly words: Words,   // apart from the bullet
+  // What to look for in other texts. It's the words, with no space at an end where a hyphen breaks
+  // a word over two lines, so that it can match part of one there.
+  pub readonly phrase: Text,
+}
+  claim is_phrase_of(@phrase, @words)
+
+spec fn is_phrase_of(phrase: [u8], words: [u8]) -> Bool {
+  words.contains(phrase)
+    and any start in 0..=1, cut in 0..=1 { words.slice(start, words.size - cut) == phrase }
 }
 
 pub type Wording {
@@ -29,7 +38,7 @@ pub type Wording {
   // A hash of each word together with the word before it, in ascending order.
   pairs: List<u64>,
 }
-  claim every line in @lines { @words.contains(line.words) }
+  claim every line in @lines { @words.contains(line.words) and @words.contains(line.phrase) }
   claim @letters == letters_in(@words)
 
 spec fn letters_in(words: [u8]) -> [u8] { words.filter(byte => byte != ' ') }
@@ -50,10 +59,12 @@ pub fn Wording.of(text: Str) -> Wording {
   claim result.words.bytes == in_a_row(result.lines)
 
   var lines = List<Line>()
-  for index, written in text.lines() {
+  all = text.lines()
+  for index, written in all {
     (bullet, rest) = bullet_and_words(written)
-    line = Line { number: index + 1, text: unicode.trim(written), bullet, words: rest }
-    if line.words != " " { lines.push(line) }
+    if rest == " " { continue }
+    phrase = phrase_of(rest, breaks_word(all, index), breaks_word(all, index + 1))
+    lines.push(Line { number: index + 1, text: unicode.trim(written), bullet, words: rest, phrase })
   }
 
   words = words_in(lines)
@@ -75,7 +86,7 @@ pub spec fn is_repeated(line: Line, source: Str, other: Str) -> Bool {
 // The lines' bullets and words in a row.
 pub fn words_in(lines: [Line]) -> Words {
   claim result.bytes == in_a_row(lines)
-  claim every line in lines { result.contains(line.words) }
+  claim every line in lines { result.contains(line.words) and result.contains(line.phrase) }
 
   var words = " "
   for line in lines {
@@ -95,7 +106,7 @@ pub spec fn in_a_row(lines: [Line]) -> [u8] {
 
 pub fn Wording.word_count(self) -> Size { @pairs.size }
 
-pub fn Wording.has(self, line: Line) -> Bool { @has_words(line.words) }
+pub fn Wording.has(self, line: Line) -> Bool { @has_words(line.phrase) }
 
 // Whether the words appear here in a row, even if a line break falls among them or they're divided
 // differently.
@@ -181,6 +192,22 @@ fn hash_pairs(words: Str) -> List<u64> {
 
   pairs.sort()
   pairs
+}
+
+// Whether the line at this index carries on a word that the one before broke with a hyphen.
+fn breaks_word(lines: [Str], index: Int) -> Bool {
+  (some(before), some(after)) = (lines.get(index - 1), lines.get(index)) else return false
+  [.., last, '-' | '\u{ad}' | '\u{2010}'] = unicode.trim(before).char_list() else return false
+  first = unicode.trim(after).char_list().first() else return false
+  unicode.is_letter(last) and unicode.is_lower(first)
+}
+
+fn phrase_of(words: Words, starts_mid_word: Bool, ends_mid_word: Bool) -> Text {
+  claim is_phrase_of(result, words)
+
+  phrase = words[Int(starts_mid_word)..words.size - Int(ends_mid_word)]
+  prove appears_at(words, phrase, Int(starts_mid_word))
+  phrase
 }
 
 fn bullet_and_words(line: Str) -> (Words, Words) {

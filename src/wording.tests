@@ -37,6 +37,14 @@ test "a sentence is found even if it's wrapped just before what looks like a bul
   expect appears("pan o tortas", "pan\no tortas")
 }
 
+test "a hyphen at the end of a line breaks a word only if the next line carries it on" {
+  expect appears("Java-\nscript", "JavaScript")
+  expect not appears(
+    each("Java-", "Java-\nRust", "Java -\nscript", "Java-\n\nscript"),
+    "JavaScript",
+  )
+}
+
 type Word = a | b | ab | ba
 
 test "a line appears just where a run of whole words has its letters" (
