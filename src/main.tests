@@ -447,3 +447,55 @@ test "lines that split a word with a hyphen aren't lost if a tip has it whole" w
     expect passages_between("Ran manage-\nment courses\n", "Ran management courses\n") == "None.\n"
   })
 }
+
+test "a draft shares 30% of the example's wording, unless the option says otherwise"
+    with scenarios {
+  on_machine(() => {
+    for shared in [100, 30, 29] {
+      words = List.filled_by(100, at => if at < shared { "w{at}" } else { "x{shared}y{at}" })
+      put("cv/{shared}", words.join(" "), "2022-01-10")
+    }
+
+    for (option, count) in [
+      ("", "2 drafts"),
+      ("-r 29", "3 drafts"),
+      ("--resemblance 31", "1 draft"),
+    ] {
+      expect run_command("cv/100 cv {option}").stdout.starts_with("Found {count} ")
+    }
+  })
+}
+
+test "no passage, near miss or complaint can move the cursor" with scenarios {
+  on_machine(() => {
+    put("cv/b", second + "Kept \u{1b}[2J bees\n", "2022-01-10")
+    put("cv/c", second, "2023-01-10")
+    put(
+      "cv/near\u{1b}",
+      "Ann Lee, baker\nDear Sir or Madam, please give me the job\n",
+      "2020-01-01",
+    )
+    put("cv/shut\u{1b}", second, "2021-01-01")
+    main_host().run_function(() => file_details.chmod("cv/shut\u{1b}", 0) catch e { panic("{e}") })
+    run = run_command("cv/c cv")
+    expect run.stdout.contains(`Kept \u{1b}[2J bees`) and run.stdout.contains(`cv/near\u{1b}`)
+    expect run.stderr.contains(`cv/shut\u{1b}`)
+    expect not (run.stdout + run.stderr).has('\u{1b}')
+  })
+}
+
+test "a time is judged in the zone that it's shown in" with scenarios {
+  on_machine(() => {
+    put("cv/c", senior, "2020-12-31")
+    expect run_command("TZ=NZDT-13 cv/c cv").stdout.contains("(2021-01-01)")
+    expect run_command("TZ=UTC0 cv/c cv").stdout.contains("(2020-12-31 not believed")
+  })
+}
+
+test "without times, the years that have come set the direction" with scenarios {
+  on_machine(() => {
+    put("cv/b", second + "Licensed until 2099\n", "1980-01-01")
+    put("cv/c", start + "Prize, 2020\n", "1980-01-01")
+    expect family_tree()[0].starts_with("b ○ #1  earliest")
+  })
+}
