@@ -126,8 +126,6 @@ pub fn set_aside_reworded(
   in_tips = Candidates.of(lines_of_tips(tree, wordings))
   var gone = List<Passage>(), reworded = List<Reworded>()
   for passage in lost {
-    invariant every each in reworded { lives_on(each, tree, wordings) }
-
     if in_tips.successors(passage.lines, wordings[passage.member]) is some(successors) {
       reworded.push(Reworded { passage, successors })
     } else {
@@ -157,10 +155,7 @@ fn lines_of_tips(tree: Tree, wordings: [Wording]) -> List<Line> {
   claim every line in result { is_line_of_tip(line, tree, wordings) }
 
   var lines = List<Line>()
-  for tip in tree.tips() {
-    prove is_tip(tip, tree)
-    lines.extend(wordings[tip].lines)
-  }
+  for tip in tree.tips() { lines.extend(wordings[tip].lines) }
 
   lines
 }
@@ -182,15 +177,9 @@ pub fn find_survivors(tree: Tree, wordings: [Wording]) -> List<Survivor> {
 
     parent = member.parent else continue
     for run in dropped_runs(wordings[parent], wordings[child]) {
-      invariant are_survivors(survivors, tree, wordings)
-
       for lines in run.chunks_by(line => holders(line, tips, wordings)) {
-        invariant are_survivors(survivors, tree, wordings)
-
         kept_by = holders(lines[0], tips, wordings)
         if kept_by.is_empty() { continue }
-        prove every line in lines { run.has(line) }
-        prove every line in lines { holders(line, tips, wordings) == kept_by }
         prove every line in lines { are_holders(kept_by, line.phrase, tree, wordings) }
         prove every line in lines { has_dropped(child, line.phrase, tree, wordings) }
         first = Survivor { passage: Passage { member: parent, lines }, dropped_by: [], kept_by }
