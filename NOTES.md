@@ -6,6 +6,14 @@
   below it, and the next adds a club with "2014-present" below it. The newer is taken to predate the
   older, its true time isn't believed, and the club is called lost. The rule is kept as it was given.
   One cure is that a draft which has both the open line and the closed one isn't closed by it.
+- **Should "2018 to present" be closed by "2018-2021"?** By the rule it isn't, since the word "to" is
+  missing, so the stale draft can still be the tip. The alternative is to ignore that "to".
+- **Should a missing year outweigh a believable time?** Here it can. If the newest draft cuts
+  "Cloud certificate, 2022" and two older ones have it, it can be taken for the earliest, downloaded
+  again. The alternative is to believe its time, which would also believe such a download's.
+- **May the program look in the example's own folder?** It may read only what the command line names.
+  So an example outside the folders keeps a time from a bulk copy, and can pass for the newest. The
+  alternatives are to widen that limit, or never to believe such an example's time.
 - **Should cutting a line count for as much as adding one?** Here it does. So a draft that was
   trimmed to one page often hangs from an earlier, shorter relative of its true parent, which may
   then be shown as a tip. Where times aren't believed, it can even be taken for the earliest.
@@ -15,6 +23,11 @@
 - **May a closed range be wrapped over several lines?** Here it may, as a passage may. The risk is
   with a line that's only a range, such as "2014-present". Any line that ends in 2014 seems to close
   it, if the next has a year as its first or second word.
+- **Do a draft's own copies make it a bulk copy?** Here they do, so three copies beside it that kept
+  its time cost it that time. The alternative is to count only files with other contents.
+- **Is a line reworded if a tip has its older wording?** Here it is. If "team of 5" became "team of 9"
+  and was then cut, while a side branch kept the first, the report says that it was 9 and is now 5.
+  The alternative is to call it lost.
 
 ## Rules that must always hold
 1. Each distinct draft appears once, with all its locations.

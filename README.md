@@ -9,7 +9,8 @@ were dropped along the way. It only reads your files.
 
 The first operand is any one draft, and the rest are folders to search. A file is a draft if it
 shares 30% of its wording with that example, which `--resemblance PERCENT` changes. Drafts have to
-be plain text, in UTF-8, UTF-16 or Windows-1252. Word and PDF files aren't understood.
+be plain text, in UTF-8, UTF-16 or Windows-1252. Word and PDF files aren't understood. Include the
+example's own folder, or a time that it got from a bulk copy may be believed.
 
     Found 4 drafts in 5 files, after searching 6 files.
 
@@ -43,7 +44,8 @@ again can still pass for the newest. And where dates are on lines of their own, 
 is taken to be closed by any other job's "2014-2017", which can put the newer draft first.
 
 It exits with 0 after a full survey, 1 if some files couldn't be read (it names them, and reports on
-the rest), 2 if an argument can't be used, and 3 if the report couldn't be written.
+the rest), 2 if an argument can't be used, and 3 if the report couldn't be written, or 141 if
+that's because a pipe was closed.
 
 Sixty drafts take well under a second. The time grows with the square of their number, to a few
 seconds for a thousand.
@@ -68,8 +70,8 @@ a run gives if it finishes, and not that it can't crash.
 **Passages**
 
 A text has a line if it has that line's words in a row, and never unless it has their letters in a
-row. What lies between, such as "Ph.D." and "PhD", is only tested, as is splitting a line into its
-bullet and its words.
+row. What lies between, such as "Ph.D." and "PhD" or half of a hyphenated word, is only tested. So
+is splitting a line into its words and its bullet, such as "2.", which isn't one of them.
 - Each line of a lost passage or an earlier wording is from the draft that's named, and no tip's
   text has it. However words are split, no tip repeats that line letter for letter.
 - Nothing is lost silently. If any draft has a line with words that no tip has, a lost passage or an
@@ -81,8 +83,8 @@ bullet and its words.
 
 ## What's only tested
 - Finding and decoding the files, and naming each one that couldn't be read, even on a failing disk.
-- Printing the survey and its rows as a report. The built program's reports on made-up histories are
-  checked against what really happened.
+- Printing the survey and its rows as a report, and saying how a draft differs from its parent. The
+  built program's reports on made-up histories are checked against what really happened.
 - Which times are at odds with the wording, and that a time which isn't believed has no say.
 - Which parent is the likeliest. The made-up histories have misleading names and times. In each one
   that mostly grows, at least nine drafts in ten have to get their true parent. Where drafts are also
