@@ -201,8 +201,8 @@ const senior = """
   """
 
 // The family tree of the folder cv, with a line for each draft. Each has to have just one file.
-fn family_tree() -> List<Text> {
-  run = run_command("cv/c cv")
+fn family_tree(example: Str = "c") -> List<Text> {
+  run = run_command("cv/{example} cv")
   rows = run.stdout.split_text("\n\n").get(1) else panic("no tree: {run.stderr}")
   rows.lines()[1..].chunks(2).map(pair => "{pair[1].last_bytes(1)} {pair[0]}")
 }
@@ -379,16 +379,12 @@ test "a range is closed whether or not the dates are on lines of their own" with
   })
 }
 
-// This is what the rule for predating says, though it's probably not what happened. See the first
-// open question in NOTES.md.
-test "a range on its own line is closed by any other from the same year" with scenarios {
+test "a range on its own line isn't closed by another that its draft has" with scenarios {
   on_machine(() => {
     put("cv/b", with_dates_apart(senior), "2022-01-10")
     put("cv/c", with_dates_apart(senior + "Netball coach, 2014-present\n"), "2023-01-10")
-    expect family_tree() == [
-      "c ○ #1  earliest  (2023-01-10 not believed: at odds with the wording)",
-      "b ● #2  from #1, +0 -2 lines  (2022-01-10)",
-    ]
+    expect family_tree()
+      == ["b ○ #1  earliest  (2022-01-10)", "c ● #2  from #1, +2 -0 lines  (2023-01-10)"]
   })
 }
 
@@ -400,12 +396,17 @@ test "a copy in Windows-1252 is merged, even with punctuation after an accent" w
   })
 }
 
-// The report on two drafts from its lost passages on. Each is `senior` with some more lines.
+// The report on the folder cv, from its lost passages on.
+fn passage_sections(example: Str) -> Text {
+  run = run_command("cv/{example} cv")
+  run.stdout.cut_text("(in none of the tips)\n").1 else panic("no report: {run.stderr}")
+}
+
+// The same for two drafts, each of which is `senior` with some more lines.
 fn passages_between(before: Str, after: Str) -> Text {
   put("cv/b", senior + before, "2022-01-10")
   put("cv/c", senior + after, "2023-01-10")
-  run = run_command("cv/c cv")
-  run.stdout.cut_text("(in none of the tips)\n").1 else panic("no report: {run.stderr}")
+  passage_sections("c")
 }
 
 test "a line isn't lost if a tip only punctuates its words differently" with scenarios {
@@ -497,5 +498,53 @@ test "without times, the years that have come set the direction" with scenarios 
     put("cv/b", second + "Licensed until 2099\n", "1980-01-01")
     put("cv/c", start + "Prize, 2020\n", "1980-01-01")
     expect family_tree()[0].starts_with("b ○ #1  earliest")
+  })
+}
+
+const team_of_5 = "Led a team of 5 analysts through a warehouse migration"
+
+const harbour = """
+  Maya Okafor
+  Data Analyst, Harbour Logistics
+  2017-2021
+  {team_of_5}
+  Designed a route cost model
+  BSc Economics, University of Leeds
+
+  """
+
+const coaching = harbour + "Netball coach\n2017-present\n"
+
+test "a new role isn't ended by the dates of a job that both drafts have" with scenarios {
+  on_machine(() => {
+    put("cv/a", harbour, "2022-01-10")
+    put("cv/b", coaching, "2023-01-10")
+    expect family_tree("a")
+      == ["a ○ #1  earliest  (2022-01-10)", "b ● #2  from #1, +2 -0 lines  (2023-01-10)"]
+    expect passage_sections("a") == "None.\n"
+  })
+}
+
+test "a role is still ended by an end date that its draft doesn't have" with scenarios {
+  on_machine(() => {
+    put("cv/a", harbour, "2022-01-10")
+    put("cv/b", coaching, "2025-05-05")
+    put("cv/c", coaching.replace("2017-present", "2017-2024"), "2024-06-01")
+    expect family_tree("a") == [
+      "a ○ #1  earliest  (2022-01-10)",
+      "b ○ #2  from #1, +2 -0 lines  (2025-05-05 not believed: at odds with the wording)",
+      "c ● #3  from #2, +1 -1 lines  (2024-06-01)",
+    ]
+  })
+}
+
+test "a range on its own line is still closed in a draft with no other job" with scenarios {
+  on_machine(() => {
+    put("cv/a", harbour, "2022-01-10")
+    put("cv/o", harbour.replace("2017-2021", "2017-present"), "2024-05-05")
+    expect family_tree("a") == [
+      "o ○ #1  earliest  (2024-05-05 not believed: at odds with the wording)",
+      "a ● #2  from #1, +1 -1 lines  (2022-01-10)",
+    ]
   })
 }
