@@ -33,3 +33,49 @@ test "a circle counts for nothing among its own drafts" {
 test "a chain still leads into a circle and out of it" {
   expect pairs(["x", "x. a b.", "a. b y", "y."]) == "0<1 0<2 0<3 1<3 2<3"
 }
+
+type Title = baker | coach
+type Start = Int where 2016 <= it <= 2017
+
+table End  | text: Str {
+  open     | "present"
+  early    | "2021"
+  in_march | "Mar 2021"
+  late     | "2024"
+}
+
+table Dash | text: Str {
+  plain    | "-"
+  spaced   | " – "
+  wrapped  | " -\n"
+}
+
+data Job { title: Title?, start: Start, end: End, has_dates_apart: Bool, dash: Dash }
+
+fn Job.text(self) -> Text {
+  gap = if @has_dates_apart { "\n" } else { ", " }
+  "{@title?.name else ""}{gap}{@start}{@dash.text}{@end.text}\n"
+}
+
+// The ends of those jobs that have the other words of this one's line of dates.
+fn Job.ends_in(self, jobs: [Job]) -> List<End> {
+  jobs
+    .filter(job => job.start == @start)
+    .filter(job => @has_dates_apart or @title is none or job.title == @title)
+    .map(job => job.end)
+}
+
+test "a range is closed by just the end dates that its own draft lacks" (drafts: [List<Job>; 4]) {
+  closers = find_closers(drafts.map(jobs => Wording.of(jobs.map(job => job.text()).join(""))))
+  for a, own in drafts {
+    open_jobs = own.filter(job => job.end == :open and job.dash != :wrapped)
+    for b, other in drafts {
+      is_closed = open_jobs.any(job => {
+        ends = job.ends_in(other)
+        not ends.has(:open) and ends.any(end => not job.ends_in(own).has(end))
+      })
+
+      expect closers[a].has(b) == is_closed
+    }
+  }
+}
