@@ -1,11 +1,6 @@
 # Notes
 
 ## Open questions about the spec
-- **Should a range on a line of its own be closed by another job's?** By the rule for predating it
-  is, and that can show a stale draft as the latest. Say that a draft has a job with "2014-2017"
-  below it, and the next adds a club with "2014-present" below it. The newer is taken to predate the
-  older, its true time isn't believed, and the club is called lost. The rule is kept as it was given.
-  One cure is that a draft which has both the open line and the closed one isn't closed by it.
 - **Should "2018 to present" be closed by "2018-2021"?** By the rule it isn't, since the word "to" is
   missing, so the stale draft can still be the tip. The alternative is to ignore that "to".
 - **Should a missing year outweigh a believable time?** Here it can. If the newest draft cuts
@@ -38,6 +33,7 @@
    descends from a newer one.
 6. A draft never descends from one that it predates, whatever the file times say.
 7. My files are only read, and I'm told about any that couldn't be.
+8. A draft's open range is never closed by words that the draft itself has.
 
 ## Other rules
 **Finding drafts**
@@ -59,6 +55,9 @@
 - One draft predates another if it has a line with an open range, and the other lacks that line but
   has its words with an end date in place of "present". An end date is a year, perhaps after one
   word. If the line has several open ranges, closing one is enough.
+- Those words don't close the line if its own draft has them too, however they're laid out. Words
+  with another end date still do. A year that follows them isn't part of the date, so "2017-2021"
+  above "2019 prize" ends in 2021, and not in "2021 2019".
 - Predating carries through a chain of drafts. It counts for nothing among the drafts of a circle,
   but a chain still leads into a circle and out of it.
 

@@ -40,8 +40,11 @@ likeliest one, and can't be certain. [NOTES.md](NOTES.md) says how it's chosen.
 Open ranges count for more than file times. A draft that says "2017-present" of a job predates one
 that gives it as "2017-2021", and never descends from it. If its file is the newer, that time isn't
 believed, and nor is one from before 2017. Without such a line, an old draft that was downloaded
-again can still pass for the newest. And where dates are on lines of their own, a new "2014-present"
-is taken to be closed by any other job's "2014-2017", which can put the newer draft first.
+again can still pass for the newest.
+
+A range is never closed by words that its own draft has, so a new role's "2017-present" isn't ended
+by the "2017-2021" of another job that's still listed. But where dates are on lines of their own, a
+draft that cut the other job can still be misjudged, and put before an older draft that has it.
 
 It exits with 0 after a full survey, 1 if some files couldn't be read (it names them, and reports on
 the rest), 2 if an argument can't be used, and 3 if the report couldn't be written, or 141 if

@@ -42,18 +42,30 @@ fn start_of_range(words: [Str]) -> Year? {
   }
 }
 
-// Whether the draft lacks this line, but has its words with an end date in place of "present". If
-// the line has several open ranges, the others may still be open.
-pub fn OpenLine.is_closed_in(self, draft: Wording) -> Bool {
-  if draft.has(@line) { return false }
+// The words in the draft that would close this line, which are its own with an end date in place of
+// "present". If the line has several open ranges, the others may still be open. There are none if
+// the draft still has the line.
+pub fn OpenLine.closings_in(self, draft: Wording) -> List<Text> {
+  var closings = List<Text>()
+  if draft.has(@line) { return closings }
+  for (start, end) in draft.spans_of(@pieces[0]) {
+    size = @size_of_rest(draft.words[end..]) else continue
+    closings.push(draft.words[start..end + size])
+  }
 
-  // The offsets in the draft's words at which a match of the pieces so far can end.
-  var ends = draft.ends_of(@pieces[0])
+  closings
+}
+
+// If the words begin with a match of what follows the first piece, the size of the shortest. So a
+// year that happens to follow "2017-2021" doesn't make that another end date.
+fn OpenLine.size_of_rest(self, words: Str) -> Size? {
+  // The offsets in the words at which a match of the pieces so far can end.
+  var ends: List<Size> = [0]
   for piece in @pieces[1..] {
     var next = Set<Size>()
     for end in ends {
-      for size in ending_sizes(draft.words[end..]) {
-        matched = phrases.size_at_start(draft.words[end + size..], piece) else continue
+      for size in ending_sizes(words[end..]) {
+        matched = phrases.size_at_start(words[end + size..], piece) else continue
         next.add(end + size + matched)
       }
     }
@@ -61,7 +73,7 @@ pub fn OpenLine.is_closed_in(self, draft: Wording) -> Bool {
     ends = next.keys()
   }
 
-  not ends.is_empty()
+  ends.min()
 }
 
 // The size of each way to read the first words as the end of a range: "present", a year, or a year

@@ -16,8 +16,17 @@ test "other uses of present aren't open ranges" {
   expect start_in(each("1200 present", "5000 present", "BA 2017\nPresent address")) is none
 }
 
-fn closes(line: Str, text: Str) -> Bool {
-  lines_in(Wording.of(line))[0].is_closed_in(Wording.of(text))
+fn closings(line: Str, text: Str) -> List<Text> {
+  lines_in(Wording.of(line))[0].closings_in(Wording.of(text))
+}
+
+fn closes(line: Str, text: Str) -> Bool { not closings(line, text).is_empty() }
+
+test "the closing words are those of the whole line, and no more" {
+  expect closings("Baker, 2017-present, Leeds", "Head baker\n2017-Mar 2021\nLeeds, UK")
+    == [" baker 2017 mar 2021 leeds "]
+  expect closings("2017-present", "2017-2021\n2019 rye prize\n2017-2024")
+    == [" 2017 2021 ", " 2017 2024 "]
 }
 
 test "an end date is a year, perhaps after one word" {

@@ -89,24 +89,29 @@ fn Precedence.latest_up_to(self, draft: Size, times: [Moment]) -> Moment {
 // For each draft, the drafts that close one of its ranges.
 fn find_closers(drafts: [Wording]) -> List<BitSet> {
   // Most lines are in many drafts, so each distinct one is searched for only once.
-  var by_line = Map<Text, BitSet>()
+  var by_line = Map<Text, Map<Text, BitSet>>()
   drafts.map(draft => {
     var closers = BitSet.new()
     for open in open_ranges.lines_in(draft) {
-      closers.add_all(by_line.get_or_insert_by(open.line.phrase, () => closers_of(open, drafts)))
+      closings = by_line.get_or_insert_by(open.line.phrase, () => closings_of(open, drafts))
+      for words, holders in closings {
+        // If the draft has these words beside its open line, they're about another job.
+        if not draft.has_words(words) { closers.add_all(holders) }
+      }
     }
 
     closers
   })
 }
 
-fn closers_of(open: OpenLine, drafts: [Wording]) -> BitSet {
-  var closers = BitSet.new()
+// All the words that would close the line, each with the drafts that it was found in.
+fn closings_of(open: OpenLine, drafts: [Wording]) -> Map<Text, BitSet> {
+  var closings = Map<Text, BitSet>()
   for at, draft in drafts {
-    if open.is_closed_in(draft) { closers.add(at) }
+    for words in open.closings_in(draft) { closings.get_or_insert(words, BitSet.new()).add(at) }
   }
 
-  closers
+  closings
 }
 
 // Follows every chain, by Warshall's algorithm.

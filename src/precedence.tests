@@ -34,6 +34,18 @@ test "a chain still leads into a circle and out of it" {
   expect pairs(["x", "x. a b.", "a. b y", "y."]) == "0<1 0<2 0<3 1<3 2<3"
 }
 
+test "a draft's own words don't close its line, however either draft lays them out" {
+  line = "Co-op coach 2016-present, chair 2018-present, Manchester\n"
+  layouts = [
+    "Co-op coach 2016-2019, chair 2018-present, Manchester",
+    "2. COOP COACH\n(2016 – 2019)\nChair, 2018 – present, Man-\nchester",
+  ]
+
+  (own, other) = (line + each(layouts), each(layouts))
+  closers = find_closers([own, other, other.replace("2019", "2020")].map(text => Wording.of(text)))
+  expect not closers[0].has(1) and closers[0].has(2)
+}
+
 type Title = baker | coach
 type Start = Int where 2016 <= it <= 2017
 

@@ -116,18 +116,20 @@ pub fn Wording.has_words(self, words: [u8]) -> Bool {
     @words.bytes.contains(words) or letters_in(@words).contains(letters_in(words))
   }
 
-  @words.bytes.contains(words) or not @ends_of(words).is_empty()
+  @words.bytes.contains(words) or not @spans_of(words).is_empty()
 }
 
-// The offsets in `words` at which each occurrence of the phrase ends, even if they overlap.
-pub fn Wording.ends_of(self, phrase: [u8]) -> List<Size> {
-  var ends = List<Size>()
-  if not @letters.contains(phrases.without_spaces(phrase)) { return ends }
+// The offsets in `words` at which each occurrence of the phrase starts and ends, even if they
+// overlap.
+pub fn Wording.spans_of(self, phrase: [u8]) -> List<(Size, Size)> {
+  var spans = List<(Size, Size)>()
+  if not @letters.contains(phrases.without_spaces(phrase)) { return spans }
   for at in 0..@words.size {
-    if phrases.size_at_start(@words.bytes[at..], phrase) is some(size) { ends.push(at + size) }
+    size = phrases.size_at_start(@words.bytes[at..], phrase) else continue
+    spans.push((at, at + size))
   }
 
-  ends
+  spans
 }
 
 // The latest year that the text mentions, leaving out any that hasn't come yet.
