@@ -548,3 +548,52 @@ test "a range on its own line is still closed in a draft with no other job" with
     ]
   })
 }
+
+const trimmed = harbour.replace("Designed a route cost model\n", "")
+
+// Four copies of the trimmed draft and some unrelated files, all with the same time.
+fn put_copies(unrelated: Size) {
+  put("cv/a", harbour, "2022-01-10")
+  for name in ["t1", "t2", "t3"] { put("cv/{name}", trimmed, "2023-01-10") }
+
+  var utf16: List<u8> = [0xff, 0xfe]
+  for byte in trimmed.bytes { utf16.put_le16(byte) }
+  put("cv/t4", utf16, "2023-01-10")
+  for at in 0..unrelated { put("cv/receipt{at}", "Paid {at} pounds", "2023-01-10") }
+}
+
+test "a draft's own copies don't make it a bulk copy" with scenarios {
+  on_machine(() => {
+    put_copies(unrelated: 2)
+    expect run_command("cv/a cv") == CommandResult {
+      stdout: """
+        Found 2 drafts in 5 files, after searching 7 files.
+
+        FAMILY TREE
+        ○ #1  earliest  (2022-01-10)
+        │   cv/a
+        ● #2  from #1, +0 -1 lines  (2023-01-10)
+            cv/t1
+            cv/t2
+            cv/t3
+            cv/t4
+
+        BRANCH TIPS
+        #2  cv/t1  (2023-01-10)
+
+        LOST PASSAGES (in none of the tips)
+        Last in #1, cv/a, line 5
+            Designed a route cost model
+
+        """,
+    }
+  })
+}
+
+test "three unrelated files beside a draft's copies still mark a bulk copy" with scenarios {
+  on_machine(() => {
+    put_copies(unrelated: 3)
+    run = run_command("cv/a cv")
+    expect run.stdout.contains("(2023-01-10 not believed: stamped along with other files)")
+  })
+}
