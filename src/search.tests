@@ -1,4 +1,7 @@
 import system { FakeDisk }
+import zone { Zone }
+import ./dating { Dating }
+import ./survey { Survey }
 
 with Fs, Disk, FileInfo, FileControl = FakeDisk.new()
 
@@ -68,6 +71,80 @@ test "a location knows how many files beside it were stamped at the same instant
 
   expect find_drafts("all/cv", ["all"], 30).files[0].location
     == Location { path: "all/cv", modified: Moment.from_seconds(100), stamped_with: 2 }
+}
+
+table Contents | text: Str {
+  draft        | resume
+  revised      | "Ann Lee\nBaker at Crumb and Co\nRan the day shift\n"
+  unrelated    | "Paid in full\n"
+}
+
+type Form = plain | crlf | utf16 | hard_linked
+type Second = Int where 0 <= it <= 5
+
+data Stamped { contents: Contents, form: Form, is_in_subfolder: Bool, second: Second }
+
+type StampedFiles = List<Stamped> where it.size <= 12
+
+const saved_at = Moment.from_seconds(1_700_000_000)
+
+fn Stamped.path(self, name: Int) -> Text {
+  if @is_in_subfolder { "all/sub/{name}" } else { "all/{name}" }
+}
+
+fn Stamped.save(self, name: Int) {
+  (path, text) = (@path(name), @contents.text)
+  match @form {
+    :plain => put(path, text)
+    :crlf => put(path, text.replace("\n", "\r\n"))
+    :utf16 => put(path, concat([[0xff, 0xfe], text.bytes.flat_map(byte => [byte, 0])]))
+    :hard_linked => {
+      put(path, text)
+      file_details.make_hard_link(system.any_path(path), system.any_path("{path}.link"))
+    }
+  }
+
+  time = system.FileTime.of(saved_at + @second * 1s)
+  file_details.set_times(system.any_path(path), time, time)
+}
+
+// Saves each file under its position in the list, with an example that's a draft of its own.
+fn put_stamped(files: [Stamped]) {
+  put("all/example/cv", resume + "Kept bees\n")
+  for at, file in files { file.save(at) }
+}
+
+test "a draft is stamped with just the files that aren't copies of it" (files: StampedFiles) {
+  put_stamped(files)
+  findings = find_drafts("all/example/cv", ["all"], 30)
+  for at, own in files {
+    if own.contents == :unrelated { continue }
+    others = files
+      .filter(file => file.contents != own.contents and file.is_in_subfolder == own.is_in_subfolder)
+      .filter(file => (file.second - own.second).abs() <= 2)
+      .sum(file => if file.form == :hard_linked { 2 } else { 1 })
+    found = findings.files.first_where(file => file.location.path == own.path(at))
+    expect found?.location.stamped_with == others
+  }
+}
+
+fn datings_on_disk() -> List<Dating> {
+  findings = find_drafts("all/example/cv", ["all"], 30)
+  Survey.of(findings.files, saved_at + 24h, Zone.new_utc()).lineage.datings
+}
+
+test "another copy beside a draft, with its time, never changes what's believed" (
+  files: StampedFiles,
+  original: Stamped,
+  forms: [Form; 3],
+) {
+  draft = Stamped { ..original, contents: :draft }
+  put_stamped([draft] + files)
+  before = datings_on_disk()
+  for at, form in forms {
+    Stamped { ..draft, form }.save(files.size + 1 + at)
+    expect datings_on_disk() == before
+  }
 }
 
 test "only the start of a large file is read, if that rules it out" {
