@@ -18,8 +18,6 @@
 - **May a closed range be wrapped over several lines?** Here it may, as a passage may. The risk is
   with a line that's only a range, such as "2014-present". Any line that ends in 2014 seems to close
   it, if the next has a year as its first or second word.
-- **Do a draft's own copies make it a bulk copy?** Here they do, so three copies beside it that kept
-  its time cost it that time. The alternative is to count only files with other contents.
 - **Is a line reworded if a tip has its older wording?** Here it is. If "team of 5" became "team of 9"
   and was then cut, while a side branch kept the first, the report says that it was 9 and is now 5.
   The alternative is to call it lost.
@@ -34,6 +32,8 @@
 6. A draft never descends from one that it predates, whatever the file times say.
 7. My files are only read, and I'm told about any that couldn't be.
 8. A draft's open range is never closed by words that the draft itself has.
+9. Another copy of a draft, in the same folder and with the same time, never changes whether that
+   draft's time is believed.
 
 ## Other rules
 **Finding drafts**
@@ -66,8 +66,10 @@
   more than a day in the future, or before the year in which one of its open ranges starts. Dates
   are shown, and years begin, in local time.
 - That time isn't believed if it's within a minute of another draft's file, or within two seconds of
-  three other files in the same folder, since that's what a bulk copy leaves. If the example is
-  outside the folders, the files beside it can't be looked at, so they don't count.
+  three other files in the same folder, since that's what a bulk copy leaves. The draft's own
+  locations aren't among those three, whatever their encoding or line endings, and even if they're
+  hard links. If the example is outside the folders, the files beside it can't be looked at, so they
+  don't count.
 - If a draft predates another, and both times pass the tests above, but its own is the later, its
   own isn't believed.
 - Of the times that are left, one against one is believed. A time that's out of order with two or

@@ -14,7 +14,8 @@ const clock_slack = 24h
 // Two drafts that are closer together than this were more likely fetched than written.
 const quickest_revision = 1m
 
-// A file that was stamped along with this many others in its folder was copied with them.
+// A file that was stamped along with this many others in its folder, apart from its own copies, was
+// copied with them.
 const crowd = 3
 
 pub table Doubt | explanation: Str {

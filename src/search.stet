@@ -16,7 +16,8 @@ const max_bytes_per_word = 1000
 pub data Location {
   path: Text,
   modified: Moment,
-  stamped_with: Size = 0,  // how many other files in its folder were modified at the same instant
+  // How many files in its folder were modified at the same instant, apart from its own draft's.
+  stamped_with: Size = 0,
 }
 
 pub data Found { text: Text, location: Location }
@@ -135,13 +136,24 @@ fn read_text(file: io.File, is_promising: fn(Str, Size) -> Bool) -> Text? {
 }
 
 fn Search.count_shared_stamps(edit self) {
+  var times_of_copies = Map<(Text, Text), List<Moment>>()
+  for file in @findings.files {
+    times_of_copies.get_or_insert(file.folder_and_text(), []).push(file.location.modified)
+  }
+
   for edit file in @findings.files {
     times =
       @times_by_folder.get(folder_of(file.location.path)) else panic("examine notes each time")
+    copies = times_of_copies.get(file.folder_and_text()) else panic("each file was noted above")
     own = file.location.modified
-    file.location.stamped_with =
-      times.count(time => own - same_instant <= time <= own + same_instant) - 1
+    file.location.stamped_with = count_at_instant(times, own) - count_at_instant(copies, own)
   }
+}
+
+fn Found.folder_and_text(self) -> (Text, Text) { (folder_of(@location.path), @text) }
+
+fn count_at_instant(times: [Moment], instant: Moment) -> Size {
+  times.count(time => instant - same_instant <= time <= instant + same_instant)
 }
 
 fn Search.note_unreadable(edit self, path: Str, reason: system.FsError) {
