@@ -501,13 +501,15 @@ test "without times, the years that have come set the direction" with scenarios 
   })
 }
 
-const team_of_5 = "Led a team of 5 analysts through a warehouse migration"
+fn team_of(size: Int) -> Text {
+  "Led a team of {size} analysts through a warehouse migration"
+}
 
 const harbour = """
   Maya Okafor
   Data Analyst, Harbour Logistics
   2017-2021
-  {team_of_5}
+  {team_of(5)}
   Designed a route cost model
   BSc Economics, University of Leeds
 
@@ -595,5 +597,58 @@ test "three unrelated files beside a draft's copies still mark a bulk copy" with
     put_copies(unrelated: 3)
     run = run_command("cv/a cv")
     expect run.stdout.contains("(2023-01-10 not believed: stamped along with other files)")
+  })
+}
+
+const promoted =
+  harbour.replace(team_of(5), team_of(9)) + "Clean driving licence\nFirst aider\nSchool governor\n"
+
+// A side branch keeps the team of 5. The other has 9, and then `last_wording` in its place.
+fn put_branches(last_wording: Str) {
+  put("cv/a", harbour, "2022-01-10")
+  put("cv/s", harbour + "Fluent in French\n", "2022-02-10")
+  put("cv/n", promoted, "2022-03-10")
+  put("cv/k", promoted.replace("{team_of(9)}\n", last_wording), "2022-04-10")
+}
+
+fn team_reworded(last_in: Str, now: Int) -> Text {
+  """
+    Only the earlier wordings below.
+
+    EARLIER WORDINGS (a tip says nearly the same)
+    Last in {last_in}, cv/n, line 4
+        was: {team_of(9)}
+        now: {team_of(now)}
+
+    """
+}
+
+test "a line that was changed and then cut is lost, though a side branch has its old wording"
+    with scenarios {
+  on_machine(() => {
+    put_branches("")
+    expect family_tree("a") == [
+      "a ○ #1  earliest  (2022-01-10)",
+      "s ├─● #2  from #1, +1 -0 lines  (2022-02-10)",
+      "n ○ #3  from #1, +4 -1 lines  (2022-03-10)",
+      "k ● #4  from #3, +0 -1 lines  (2022-04-10)",
+    ]
+    expect passage_sections("a") == "Last in #3, cv/n, line 4\n    {team_of(9)}\n"
+  })
+}
+
+test "a line that really was changed back is an earlier wording" with scenarios {
+  on_machine(() => {
+    put_branches("{team_of(5)}\n")
+    expect passage_sections("a") == team_reworded("#3", now: 5)
+  })
+}
+
+test "a side branch's own wording can still be what a cut line became" with scenarios {
+  on_machine(() => {
+    put_branches("")
+    put("cv/r", harbour.replace(team_of(5), team_of(7)) + "Fluent in German\n", "2022-02-20")
+    expect family_tree("a")[2] == "r ├─● #3  from #1, +2 -1 lines  (2022-02-20)"
+    expect passage_sections("a") == team_reworded("#4", now: 7)
   })
 }
