@@ -122,6 +122,9 @@ pub fn set_aside_reworded(
   claim result.0.size + result.1.size == lost.size
 
   claim every each in result.1 { lives_on(each, tree, wordings) }
+  claim every each in result.1, successor in each.successors {
+    runs_forward(each.passage.member, successor.phrase, tree, wordings)
+  }
 
   in_tips = Candidates.of(lines_of_tips(tree, wordings))
   var gone = List<Passage>(), reworded = List<Reworded>()
@@ -144,6 +147,16 @@ pub spec fn lives_on(reworded: Reworded, tree: Tree, wordings: [Wording]) -> Boo
       is_line_of_tip(successor, tree, wordings)
         and (not has_words(reworded.passage.member, successor.phrase, wordings)
           or reworded.passage.lines[at].words.contains(successor.words))
+    }
+}
+
+// If an ancestor of the member had the words, so does a tip that descends from the member.
+pub spec fn runs_forward(member: Size, words: [u8], tree: Tree, wordings: [Wording]) -> Bool {
+  (every at: Size {
+    not (tree.is_ancestor(at, member) and has_words(at, words, wordings))
+  })
+    or any at: Size {
+      is_tip(at, tree) and tree.is_ancestor(member, at) and has_words(at, words, wordings)
     }
 }
 

@@ -101,3 +101,43 @@ test "whatever a draft dropped and a tip still has is shown" (drafts: List<List<
     }
   }
 }
+
+type TeamSize = Int where 1 <= it <= 4
+
+// A made-up draft, which may have one wording of a line about a team.
+data Revision { parent: u8, team: TeamSize? }
+
+type Revisions = List<Revision> where it.size <= 8
+
+fn team_line(size: TeamSize) -> Text { "Led a team of {size}" }
+
+test "a lost line is reworded just if a tip's wording doesn't run backward" (drafts: Revisions) {
+  // For each draft, its ancestors and then itself.
+  var descents = List<List<Size>>()
+  for at, draft in drafts {
+    descents.push(if at == 0 { [at] } else { descents[draft.parent % at] + [at] })
+  }
+
+  // Each draft adds enough lines to settle who its parent is.
+  texts = List.filled_by(drafts.size, at => {
+    added = descents[at].map(step => "a{step}/b{step}/c{step}/").join("")
+    added + (drafts[at].team.map(size => team_line(size)) else "")
+  })
+
+  (tree, wordings) = family(texts.map(text => text[..]))
+  in_no_tip = find_lost(tree, wordings)
+  (_, reworded) = set_aside_reworded(in_no_tip, tree, wordings)
+  for passage in in_no_tip {
+    var allowed = List<Text>()
+    for tip in tree.tips() {
+      size = drafts[tip].team else continue
+      is_older = descents[passage.member].any(at => drafts[at].team == size)
+      if not is_older or descents[tip].has(passage.member) { allowed.push(team_line(size)) }
+    }
+
+    match reworded.first_where(each => each.passage == passage) {
+      some(each) => expect allowed.has(each.successors[0].text)
+      none => expect allowed.is_empty()
+    }
+  }
+}
