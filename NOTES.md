@@ -18,9 +18,6 @@
 - **May a closed range be wrapped over several lines?** Here it may, as a passage may. The risk is
   with a line that's only a range, such as "2014-present". Any line that ends in 2014 seems to close
   it, if the next has a year as its first or second word.
-- **Is a line reworded if a tip has its older wording?** Here it is. If "team of 5" became "team of 9"
-  and was then cut, while a side branch kept the first, the report says that it was 9 and is now 5.
-  The alternative is to call it lost.
 
 ## Rules that must always hold
 1. Each distinct draft appears once, with all its locations.
@@ -34,6 +31,8 @@
 8. A draft's open range is never closed by words that the draft itself has.
 9. Another copy of a draft, in the same folder and with the same time, never changes whether that
    draft's time is believed.
+10. An ancestor's line is never shown as what a later line became, unless a tip that descends from
+    that later draft has it.
 
 ## Other rules
 **Finding drafts**
@@ -101,5 +100,8 @@
 - A line's first word is a bullet if it's "o", or a counter such as "12.", "b.", "B)", "(iv)" or "[3]",
   and other words follow it after a space. A change in that word alone isn't reported as a loss.
 - A passage is an earlier wording if each of its lines is at least 50% like some line in a tip
-  that its own draft lacks, or that it was cut down to.
+  that its own draft lacks, or that it was cut down to. The closest is shown as "now".
+- If an ancestor of that draft already had the tip's line, it counts only when a tip that has it
+  descends from that draft. Either may have it in any layout. If that leaves one of a passage's lines
+  with none, the passage is lost. This has no say in the dropped passages that a tip still has.
 - Control characters, and bytes of a name that aren't UTF-8, are shown as escapes such as `\u{1b}`.

@@ -80,7 +80,8 @@ is splitting a line into its words and its bullet, such as "2.", which isn't one
 - Nothing is lost silently. If any draft has a line with words that no tip has, a lost passage or an
   earlier wording has it.
 - What an earlier wording became is a line of a tip. The draft that's named didn't have that line
-  already, unless it's a part of the earlier wording.
+  already, unless it's a part of the earlier wording. If one of its ancestors had that line, so does
+  a tip that descends from the named draft.
 - Each line of a passage that's still in a tip is in every tip that's named, and in no other tip.
   Each draft that's said to have dropped it lacks it, and has a parent that has it.
 

@@ -126,10 +126,10 @@ pub fn set_aside_reworded(
     runs_forward(each.passage.member, successor.phrase, tree, wordings)
   }
 
-  in_tips = Candidates.of(lines_of_tips(tree, wordings))
+  var in_tips = TipLines.of(tree, wordings)
   var gone = List<Passage>(), reworded = List<Reworded>()
   for passage in lost {
-    if in_tips.successors(passage.lines, wordings[passage.member]) is some(successors) {
+    if in_tips.successors(passage) is some(successors) {
       reworded.push(Reworded { passage, successors })
     } else {
       gone.push(passage)
@@ -162,6 +162,78 @@ pub spec fn runs_forward(member: Size, words: [u8], tree: Tree, wordings: [Wordi
 
 spec fn is_line_of_tip(line: Line, tree: Tree, wordings: [Wording]) -> Bool {
   any at, draft in wordings { is_tip(at, tree) and draft.lines.has(line) }
+}
+
+// The lines that a lost one may have turned into.
+type TipLines {
+  tree: read Tree,
+  wordings: [Wording],
+  tips: List<Size>,
+  candidates: Candidates,
+  // By a line's phrase. Many lost lines may be close to one, so it's searched for only once.
+  known_steps_back: Map<Text, List<Bool>> = Map(),
+}
+  claim @wordings.size == @tree.members.size
+  claim every at: Size { @tips.has(at) == is_tip(at, @tree) }
+  claim every line: Line {
+    if @candidates.has(line) { is_line_of_tip(line, @tree, @wordings) }
+  }
+
+  claim every words, marks in @known_steps_back { are_steps_back(marks, words, @tree, @wordings) }
+
+fn TipLines.of(tree: Tree, wordings: [Wording]) -> TipLines {
+  require wordings.size == tree.members.size
+
+  candidates = Candidates.of(lines_of_tips(tree, wordings))
+  TipLines { tree, wordings, tips: tree.tips(), candidates }
+}
+
+// Returns a successor for each of the passage's lines, or none unless they all have one.
+fn TipLines.successors(edit self, passage: Passage) -> List<Line>? {
+  claim if result is some(successors) {
+    lives_on(Reworded { passage, successors }, @tree, @wordings)
+      and every next in successors { runs_forward(passage.member, next.phrase, @tree, @wordings) }
+  }
+
+  var found = List<Line>()
+  for line in passage.lines { found.push(try @successor(line, passage.member)) }
+  found
+}
+
+fn TipLines.successor(edit self, line: Line, member: Size) -> Line? {
+  claim if result is some(next) {
+    is_line_of_tip(next, @tree, @wordings)
+      and rewording.could_become(line, next, @wordings[member])
+      and runs_forward(member, next.phrase, @tree, @wordings)
+  }
+
+  for next in @candidates.close_to(line) {
+    if not rewording.could_become(line, next, @wordings[member]) { continue }
+    is_step_back = @known_steps_back.get_or_insert_by(next.phrase, () => {
+      steps_back(next, @tips, @tree, @wordings)
+    })
+
+    if not is_step_back[member] { return next }
+  }
+
+  none
+}
+
+// For each member, whether an ancestor already had the line, and no tip below the member has it.
+fn steps_back(line: Line, tips: [Size], tree: Tree, wordings: [Wording]) -> List<Bool> {
+  proved require wordings.size == tree.members.size
+  proved require every at: Size { tips.has(at) == is_tip(at, tree) }
+
+  claim are_steps_back(result, line.phrase, tree, wordings)
+
+  has_line = wordings.map(draft => draft.has(line))
+  was_earlier = tree.below_any(has_line)
+  is_later = tree.above_any(tips.filter(tip => has_line[tip]))
+  List.filled_by(wordings.size, member => was_earlier[member] and not is_later[member])
+}
+
+spec fn are_steps_back(marks: [Bool], words: [u8], tree: Tree, wordings: [Wording]) -> Bool {
+  every member, is_marked in marks { is_marked != runs_forward(member, words, tree, wordings) }
 }
 
 fn lines_of_tips(tree: Tree, wordings: [Wording]) -> List<Line> {

@@ -50,6 +50,44 @@ test "a passage stays whole, and lost, unless all its lines were reworded" {
   expect reworded.map(each => each.successors[0].text) == ["Led a team of 9"]
 }
 
+// What the lines of `named` are said to have become. It's a grandchild of `root`, and the
+// grandparent of the tip `last`. The other tip, `side`, is a child of the root.
+fn successors_in(root: Str, side: Str, named: Str, last: Str) -> List<Text> {
+  added = List.filled_by(5, step => List.filled_by(9, at => "line{step}x{at}/").join(""))
+  (tree, wordings) = family([
+    root,
+    added[4] + side,
+    added[0],
+    added[..2].join("") + named,
+    added[..3].join(""),
+    added[..4].join("") + last,
+  ])
+
+  expect tree.members.map(member => member.parent) == [none, 0, 0, 2, 3, 4]
+  (_, reworded) = set_aside_reworded(find_lost(tree, wordings), tree, wordings)
+  reworded
+    .filter(each => each.passage.member == 3)
+    .flat_map(each => each.successors.map(line => line.text))
+}
+
+test "an ancestor or a tip has an older wording however it's laid out" {
+  (five, nine) = ("Led a team of 5", "Led a team of 9")
+  (root, last) = (each(five, "* LED/a team/of 5."), each(five, "Led/a team/of 5"))
+  expect successors_in(root, side: five, named: nine, last: "").is_empty()
+  expect successors_in(root, side: five, named: nine, last: last) == [five]
+}
+
+test "a line that grew and was cut wasn't cut down to its older wording" {
+  short = "Led a team"
+  expect successors_in(short, side: short, named: "Led a team of 9", last: "").is_empty()
+}
+
+test "a passage is lost if one of its lines could only have become an older wording" {
+  (side, named) = ("Cook at Bo's/Led a team of 5", "Cook at Ann's/Led a team of 9")
+  expect successors_in("Led a team of 4", side, named, last: "").join("/") == side
+  expect successors_in("Led a team of 5", side, named, last: "").is_empty()
+}
+
 fn survivors(texts: [Str]) -> List<Text> {
   (tree, wordings) = family(texts)
   find_survivors(tree, wordings)
@@ -63,6 +101,12 @@ test "a surviving passage is split where the tips that have it differ" {
 
 test "a line that a branch only reworded wasn't dropped" {
   expect survivors(["Led a team of 5", "Led a team of 9", "Led a team of 5/b"]).is_empty()
+}
+
+test "a line that a branch changed back wasn't dropped, even if the branch then cut it" {
+  (five, nine) = ("Led a team of 5", "Led a team of 9")
+  texts = [five, "a/b/c/{nine}", "a/b/c/d/{nine}", "a/b/c/e/f/{five}", "a/b/c/e/f/g"]
+  expect survivors(texts.map(text => text[..])).is_empty()
 }
 
 type Topic = bread | cake | pies | buns | rolls

@@ -1,5 +1,5 @@
 // Tells a line that was reworded from one that was dropped.
-import ./wording { Line, Wording }
+import ./wording { Line, Percent, Wording }
 
 const min_resemblance = 50
 
@@ -23,37 +23,29 @@ pub spec fn Candidates.has(self, line: Line) -> Bool {
   any candidate in @lines { candidate.0 == line }
 }
 
-// Returns a successor for each of these lines of `source`, or none unless they all have one.
-pub fn Candidates.successors(self, lines: [Line], source: Wording) -> List<Line>? {
-  claim if result is some(found) {
-    found.size == lines.size
-      and every at, next in found { @has(next) and could_become(lines[at], next, source) }
+// Returns the candidates that are close enough to be rewordings of the line, closest first.
+pub fn Candidates.close_to(self, line: Line) -> List<read Line> {
+  claim every next in result { @has(next) }
+
+  before = Wording.of(line.words)
+  var close = List<(Percent, read Line)>()
+  for (candidate, after) in @lines {
+    resemblance = wording.resemblance(before, after)
+    if resemblance >= min_resemblance { close.push((resemblance, candidate)) }
   }
 
-  var found = List<Line>()
-  for line in lines { found.push(try @successor(line, source)) }
-  found
+  close.sort_by_int(each => -each.0)
+  close.map(each => each.1)
 }
 
-// Returns the candidate that's most like this line of `source`, if any is close enough to be a
-// rewording of it.
+// Returns the closest candidate that this line of `source` could have become.
 pub fn Candidates.successor(self, line: Line, source: Wording) -> Line? {
   claim if result is some(found) { @has(found) and could_become(line, found, source) }
 
-  before = Wording.of(line.words)
-  var closest: Line? = none, best = min_resemblance - 1
-  for (candidate, after) in @lines {
-    resemblance = wording.resemblance(before, after)
-    if resemblance > best and could_become(line, candidate, source) {
-      closest = candidate
-      best = resemblance
-    }
-  }
-
-  closest
+  @close_to(line).first_where(next => could_become(line, next, source))
 }
 
 // What the draft already had isn't a new wording of its line, unless the line was cut down to it.
-fn could_become(line: Line, next: Line, source: Wording) -> Bool {
+pub fn could_become(line: Line, next: Line, source: Wording) -> Bool {
   line.words.contains(next.words) or not source.has(next)
 }

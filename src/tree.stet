@@ -50,6 +50,60 @@ pub fn Tree.tips(self) -> List<Size> {
   List<Size>.filled_by(@members.size, at => at).filter(at => @is_tip(at))
 }
 
+// For each member, whether it's an ancestor of any of these.
+pub fn Tree.above_any(self, descendants: [Size]) -> List<Bool> {
+  claim result.size == @members.size
+  claim every at, is_above in result { is_above == @is_above_any(at, descendants) }
+
+  var is_above = List.filled(@members.size, false)
+  for done, descendant in descendants {
+    invariant every at, is_found in is_above { is_found == @is_above_any(at, descendants[..done]) }
+
+    for ancestor in @ancestors(descendant) { is_above[ancestor] = true }
+  }
+
+  is_above
+}
+
+pub spec fn Tree.is_above_any(self, member: Int, descendants: [Size]) -> Bool {
+  any descendant in descendants { @is_ancestor(member, descendant) }
+}
+
+fn Tree.ancestors(self, member: Size) -> List<Size> {
+  claim every at: Size { result.has(at) == @is_ancestor(at, member) }
+
+  var found = List<Size>(), oldest = member
+  while @members[oldest].parent is some(parent) {
+    invariant every at: Size {
+      @is_ancestor(at, member) == (found.has(at) or @is_ancestor(at, oldest))
+    }
+
+    found.push(parent)
+    oldest = parent
+  }
+
+  found
+}
+
+// For each member, whether any of its ancestors is marked.
+pub fn Tree.below_any(self, is_marked: [Bool]) -> List<Bool> {
+  require is_marked.size == @members.size
+
+  claim result.size == @members.size
+  claim every member, is_below in result { is_below == @has_marked_ancestor(member, is_marked) }
+
+  var is_below = List<Bool>()
+  for member in @members {
+    is_below.push(member.parent is some(parent) and (is_marked[parent] or is_below[parent]))
+  }
+
+  is_below
+}
+
+pub spec fn Tree.has_marked_ancestor(self, member: Int, is_marked: [Bool]) -> Bool {
+  any at in 0..is_marked.size { is_marked[at] and @is_ancestor(at, member) }
+}
+
 pub spec fn Tree.is_ancestor(self, ancestor: Int, descendant: Int) -> Bool {
   claim if result { 0 <= ancestor < descendant < @members.size }
   decreases max(descendant, 0)
