@@ -1,23 +1,7 @@
 # Notes
 
 ## Open questions about the spec
-- **Should "2018 to present" be closed by "2018-2021"?** By the rule it isn't, since the word "to" is
-  missing, so the stale draft can still be the tip. The alternative is to ignore that "to".
-- **Should a missing year outweigh a believable time?** Here it can. If the newest draft cuts
-  "Cloud certificate, 2022" and two older ones have it, it can be taken for the earliest, downloaded
-  again. The alternative is to believe its time, which would also believe such a download's.
-- **May the program look in the example's own folder?** It may read only what the command line names.
-  So an example outside the folders keeps a time from a bulk copy, and can pass for the newest. The
-  alternatives are to widen that limit, or never to believe such an example's time.
-- **Should cutting a line count for as much as adding one?** Here it does. So a draft that was
-  trimmed to one page often hangs from an earlier, shorter relative of its true parent, which may
-  then be shown as a tip. Where times aren't believed, it can even be taken for the earliest.
-- **Is a time "otherwise believable" if its relatives would outvote it?** Here it is, since predating
-  is applied before the vote. So two old drafts that were downloaded again lose their times, and the
-  newer draft keeps its own. The same happens if it was really the newer draft's clock that was slow.
-- **May a closed range be wrapped over several lines?** Here it may, as a passage may. The risk is
-  with a line that's only a range, such as "2014-present". Any line that ends in 2014 seems to close
-  it, if the next has a year as its first or second word.
+None.
 
 ## Rules that must always hold
 1. Each distinct draft appears once, with all its locations.
@@ -41,7 +25,8 @@
 - Copies have the same text, character for character, but may differ in encoding and line endings.
 - A file that isn't valid UTF-8 is Windows-1252. It's read as a mix of the two only if it has a UTF-8
   character that can't pass for an accented letter and what follows one in prose.
-- The example is a draft, even if it's outside the folders.
+- The example is a draft, even if it's outside the folders. Its own folder isn't searched unless the
+  command line names it.
 - Hidden folders and other mounted disks are searched. Symbolic links are followed only on the
   command line, and pipes and devices are never opened.
 - A hard link is another location. A file that several operands lead to is listed once.
@@ -53,7 +38,9 @@
   and bullets are ignored. A year is a number from 1950 to 2099, even if it hasn't come yet.
 - One draft predates another if it has a line with an open range, and the other lacks that line but
   has its words with an end date in place of "present". An end date is a year, perhaps after one
-  word. If the line has several open ranges, closing one is enough.
+  word. If the line has several open ranges, closing one is enough. The closed range may be wrapped
+  over several lines, so a lone "2014-present" can be closed by a line that ends in 2014, if the next
+  has a year as its first or second word.
 - Those words don't close the line if its own draft has them too, however they're laid out. Words
   with another end date still do. A year that follows them isn't part of the date, so "2017-2021"
   above "2019 prize" ends in 2021, and not in "2021 2019".
@@ -70,7 +57,7 @@
   hard links. If the example is outside the folders, the files beside it can't be looked at, so they
   don't count.
 - If a draft predates another, and both times pass the tests above, but its own is the later, its
-  own isn't believed.
+  own isn't believed. That's applied before the vote below, even if the other's would be outvoted.
 - Of the times that are left, one against one is believed. A time that's out of order with two or
   more of the draft's relatives isn't. One that predating gave up still counts against an
   ancestor's that's even later.

@@ -46,6 +46,13 @@ A range is never closed by words that its own draft has, so a new role's "2017-p
 by the "2017-2021" of another job that's still listed. But where dates are on lines of their own, a
 draft that cut the other job can still be misjudged, and put before an older draft that has it.
 
+A range has to be written the same way in both drafts, apart from case and punctuation, so
+"2018 to present" is closed by "2018 to 2021" and not by "2018-2021".
+
+A trimmed draft can get the wrong parent or pass for the earliest, even with a true time. Cutting a
+line counts for as much as adding one, so the draft may hang from an earlier, shorter relative. And
+if it cut the latest year that its relatives mention, that can outweigh a believable time.
+
 It exits with 0 after a full survey, 1 if some files couldn't be read (it names them, and reports on
 the rest), 2 if an argument can't be used, and 3 if the report couldn't be written, or 141 if
 that's because a pipe was closed.
@@ -64,11 +71,12 @@ a run gives if it finishes, and not that it can't crash.
 - The tree's layout has exactly one row for each draft, below its parent's.
 - A draft's time is that of one of its own files. It's believed only if it's from 1990 to a day from
   now, and isn't within a minute of another draft's file or marked as stamped along with its folder.
-  Marking those, and believing every time that should be, are only tested.
+  Marking those, which leaves out the draft's own copies, is only tested. So is believing every time
+  that should be.
 - No draft descends from a newer one, where both their times are believed.
 - No draft descends from one that it was found to predate, directly or through a chain, whatever the
   file times say. Drafts that predate each other in a circle are left out. Finding the open ranges,
-  and the drafts that close them, is only tested.
+  and the drafts that close them, is only tested. So is that a draft's own words never close one.
 
 **Passages**
 

@@ -48,6 +48,15 @@ test "the line's other words have to be there, however they're laid out" {
   expect not closes(line, each("", "Baker, 2017-2021", "Baker, 2017-2021, Leedsville"))
 }
 
+test "a range has to be written with the same words in both drafts" {
+  expect closes("2018 to present", "2018 to 2021")
+  expect not closes("2018 to present", "2018-2021")
+}
+
+test "a closed range may be wrapped over several lines" {
+  expect closes("2014-present", each("2014-\n2017", "BA 2014\nMA 2016"))
+}
+
 test "a line may begin or end with part of a word" {
   line = "Head of manage-\nment, 2017-present, Man-\nchester"
   expect closes(line, "Head of management, 2017-2021, Manchester")
