@@ -1,7 +1,9 @@
 # Notes
 
 ## Open questions about the spec
-None.
+- **Is a year that follows a closed range part of its end date?** Here it isn't, though an end date
+  may be a year after any one word. Otherwise "2017-2021" above "2019 prize" would have "another end
+  date", and would close a new "2017-present" in a draft that has that job but moved the prize.
 
 ## Rules that must always hold
 1. Each distinct draft appears once, with all its locations.
@@ -39,8 +41,8 @@ None.
 - One draft predates another if it has a line with an open range, and the other lacks that line but
   has its words with an end date in place of "present". An end date is a year, perhaps after one
   word. If the line has several open ranges, closing one is enough. The closed range may be wrapped
-  over several lines, so a lone "2014-present" can be closed by a line that ends in 2014, if the next
-  has a year as its first or second word.
+  over several lines, so a lone "2014-present" can be closed by a line that ends in 2014, if the
+  next has a year as its first or second word.
 - Those words don't close the line if its own draft has them too, however they're laid out. Words
   with another end date still do. A year that follows them isn't part of the date, so "2017-2021"
   above "2019 prize" ends in 2021, and not in "2021 2019".
@@ -89,6 +91,6 @@ None.
 - A passage is an earlier wording if each of its lines is at least 50% like some line in a tip
   that its own draft lacks, or that it was cut down to. The closest is shown as "now".
 - If an ancestor of that draft already had the tip's line, it counts only when a tip that has it
-  descends from that draft. Either may have it in any layout. If that leaves one of a passage's lines
-  with none, the passage is lost. This has no say in the dropped passages that a tip still has.
+  descends from that draft. Either may have it in any layout. If that leaves one of a passage's
+  lines with none, the passage is lost. The dropped passages that a tip still has aren't affected.
 - Control characters, and bytes of a name that aren't UTF-8, are shown as escapes such as `\u{1b}`.
