@@ -1,9 +1,9 @@
 # Notes
 
 ## Open questions about the spec
-- **Is a year that follows a closed range part of its end date?** Here it isn't, though an end date
-  may be a year after any one word. Otherwise "2017-2021" above "2019 prize" would have "another end
-  date", and would close a new "2017-present" in a draft that has that job but moved the prize.
+- **Which reason is shown for a time that a stated link makes too late, if it wasn't believed without
+  corrections either?** Here it's "at odds with a correction", unless open ranges that still count
+  make it too late by themselves. The vote comes afterward, so it isn't asked.
 
 ## Rules that must always hold
 1. Each distinct draft appears once, with all its locations.
@@ -19,6 +19,7 @@
    draft's time is believed.
 10. An ancestor's line is never shown as what a later line became, unless a tip that descends from
     that later draft has it.
+11. Either every correction holds in the report, or the run is refused.
 
 ## Other rules
 **Finding drafts**
@@ -35,6 +36,21 @@
 - A file isn't text if it has a zero in it, apart from UTF-16 with a byte order mark. A long file is
   also passed over if it starts with more than 1,000 bytes to a word.
 
+**Corrections**
+- A file stands for its text, so naming one copy covers the others, and repeating a correction is
+  harmless. The first `--child` goes with the first `--parent`, and so on.
+- A text that `--child`, `--parent` or `--tip` names is a draft, however little it resembles the
+  example, and none of its copies is passed over. A named file that's outside the folders is listed
+  once, and dated as an example there would be.
+- The tree has each stated link, whatever the wording and times say.
+- A draft that's still in use is a tip in every rule about passages. That changes no link and no
+  belief in a time, if its file would have been found anyway.
+- A file whose text is left out counts as an unrelated one: as searched, and toward a bulk copy.
+  LEFT OUT lists each that's in the folders, even if it wouldn't have been taken for a draft.
+- A run is refused for a named file that couldn't be an example, a `--child` or `--parent` with no
+  partner, two parents for one draft, a circle of stated links, or leaving out the text of the
+  example or of another correction. The message is about the first such fault that's found.
+
 **Predating**
 - An open range is a year followed on the same line by "present" or "to present". Case, punctuation
   and bullets are ignored. A year is a number from 1950 to 2099, even if it hasn't come yet.
@@ -48,6 +64,8 @@
   above "2019 prize" ends in 2021, and not in "2021 2019".
 - Predating carries through a chain of drafts. It counts for nothing among the drafts of a circle,
   but a chain still leads into a circle and out of it.
+- A stated parent predates its child, and a chain may mix stated links with open ranges. Stated
+  links, and chains of them alone, count even among the drafts of a circle.
 
 **File times**
 - A draft's time is the earliest modification time among its copies, leaving out any before 1990,
@@ -63,11 +81,12 @@
 - Of the times that are left, one against one is believed. A time that's out of order with two or
   more of the draft's relatives isn't. One that predating gave up still counts against an
   ancestor's that's even later.
+- A time that's too late only because of a stated link is "at odds with a correction".
 - A time is shown as "at odds with the wording" only if there's no other reason to doubt it.
 
 **The tree**
-- There's always one tree. A draft's parent is the earlier draft that's the fewest lines away. A tie
-  goes to the one that supplies more of its wording, and then to the newer.
+- There's always one tree. Unless it's stated, a draft's parent is the earlier draft that's the
+  fewest lines away. A tie goes to the one that supplies more of its wording, and then to the newer.
 - To say which drafts are earlier, predating counts first, and then believable times and the latest
   year that each text mentions. Where they're silent, drafts are taken to grow.
 - A draft that predates another needn't be its ancestor, and can be the tip of another branch.
