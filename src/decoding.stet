@@ -23,6 +23,9 @@ pub fn decode(bytes: [u8]) -> Text? {
   text.replace("\r\n", "\n").replace("\r", "\n")
 }
 
+// The size of the largest file that could hold the text. In UTF-16, a CR LF takes four bytes.
+pub fn max_bytes_for(text: Str) -> Int { "\u{feff}".size + 4 * text.size }
+
 // A last unit that's cut short becomes the replacement character.
 fn from_utf16(bytes: [u8], read_unit: fn([u8]) -> u16?) -> Text {
   Text.from_utf16(bytes.chunks(2).map(unit => read_unit(unit) else 0xfffd))

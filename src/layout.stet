@@ -18,7 +18,7 @@ pub fn rows(tree: Tree) -> List<Row> {
 
   var drawn = List<Row>()
   if tree.members.size > 0 {
-    add_branch(edit drawn, 0, "", "", children_by_size(tree), proof_only(tree))
+    add_branch(edit drawn, 0, "", "", children_by_size(tree), tree)
   }
 
   // No member is owed a row now, so each has as many as its parent, and the root has one.
@@ -56,7 +56,7 @@ fn add_branch(
   joint: Str,
   indent: Str,
   children: [List<Size>],
-  tree: ProofOnly<Tree>,
+  tree: Tree,
 ) {
   proved require are_children(children, tree) and start < children.size
   proved require is_in_order(out, tree) and has_parent_in(out, tree, start)
@@ -76,7 +76,8 @@ fn add_branch(
       rows_owed(out, tree, m) - Int(m == member) == rows_owed(old out, tree, m) - Int(m == start)
     }
 
-    out.push(Row { member, heading: "{lead}○", margin: "{indent}│" })
+    mark = if tree.members[member].is_in_use { "●" } else { "○" }
+    out.push(Row { member, heading: "{lead}{mark}", margin: "{indent}│" })
     for at, side in children[member][..children[member].size - 1] {
       invariant is_in_order(out, tree) and times_drawn(out, member) > 0
       invariant every m in 0..children.size { times_drawn(out, m) >= times_drawn(old out, m) }

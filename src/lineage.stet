@@ -1,5 +1,6 @@
 // Works out the family tree from the drafts' wording and times. It never sees their names.
 import ./changes { Changes }
+import ./corrections { Stated }
 import ./dating { Dating }
 import ./precedence { Precedence }
 import ./sketch { Clues, Sketch }
@@ -12,7 +13,12 @@ const outvoted = 2
 // `datings` has one item for each draft, and includes the doubts that the wording raised.
 pub data Lineage { tree: Tree, datings: List<Dating>, changes: Changes }
 
-pub fn trace_family(drafts: [Wording], datings: [Dating], this_year: Int) -> Lineage {
+pub fn trace_family(
+  drafts: [Wording],
+  datings: [Dating],
+  this_year: Int,
+  stated: Stated = Stated {},
+) -> Lineage {
   require drafts.size == datings.size > 0
 
   // Each draft is in the tree once.
@@ -40,7 +46,7 @@ pub fn trace_family(drafts: [Wording], datings: [Dating], this_year: Int) -> Lin
 
   outline = sketch.draw(clues, changes)
   judged = doubt_contradicted(standing, find_conflicts(datings, standing, outline))
-  tree = Tree.link(oldest_first(judged, outline, precedence), changes)
+  tree = Tree.link(oldest_first(judged, outline, precedence), changes, stated)
   Lineage { tree, datings: judged, changes }
 }
 

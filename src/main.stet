@@ -4,7 +4,7 @@ import io
 import system
 import zone { Zone }
 import ./report
-import ./search
+import ./search { Argument, Requests }
 import ./survey { Survey }
 
 // Finds the drafts that resemble EXAMPLE in the folders, and works out which came from which.
@@ -12,30 +12,40 @@ data Options {
   example: cli.File,            // any one of the drafts
   folders: Folders,             // where to look, at any depth
   resemblance: Threshold = 30,  // how much wording a draft has to share with EXAMPLE
+  tip: List<cli.File>,          // a draft that you still use, so it's a branch tip
 }
 
 type Folders = List<cli.File> where it.size > 0
 type Threshold = Int where 1 <= it <= 100
 
 Options is cli.Cli {
-  example as "EXAMPLE", folders as "FOLDER", resemblance as "-r --resemblance PERCENT"
+  example as "EXAMPLE",
+  folders as "FOLDER",
+  resemblance as "-r --resemblance PERCENT",
+  tip as "--tip FILE"
 }
 
 fn main() -> u8 {
   options = cli.read<Options>("draft-tree") catch e { return cli.report(e) }
   folders = options.folders.map(folder => folder.path())
-  findings = search.find_drafts(options.example.path(), folders, options.resemblance) catch e {
+  example = options.example.path()
+  requests = Requests { tips: arguments(options.tip) }
+  findings = search.find_drafts(example, folders, options.resemblance, requests) catch e {
     return io.report(2, "draft-tree: {e}")
   }
 
   for problem in findings.unreadable { io.print_error("draft-tree: couldn't read {problem}") }
   local = local_zone()
-  survey = Survey.of(findings.files, Clock.now(), local)
+  survey = Survey.of(findings.files, Clock.now(), local, findings.corrections)
   io.with_stdout(add => add(report.write(survey, findings, local))) catch e {
     return io.report(3, "draft-tree: the report is incomplete: {e}")
   }
 
   if findings.unreadable.is_empty() { 0 } else { 1 }
+}
+
+fn arguments(files: [cli.File]) -> List<Argument> {
+  files.map(file => Argument { name: file.text(), path: file.path() })
 }
 
 fn local_zone() -> Zone {

@@ -201,8 +201,8 @@ const senior = """
   """
 
 // The family tree of the folder cv, with a line for each draft. Each has to have just one file.
-fn family_tree(example: Str = "c") -> List<Text> {
-  run = run_command("cv/{example} cv")
+fn family_tree(example: Str = "c", options: Str = "") -> List<Text> {
+  run = run_command("cv/{example} cv {options}")
   rows = run.stdout.split_text("\n\n").get(1) else panic("no tree: {run.stderr}")
   rows.lines()[1..].chunks(2).map(pair => "{pair[1].last_bytes(1)} {pair[0]}")
 }
@@ -553,14 +553,17 @@ test "a range on its own line is still closed in a draft with no other job" with
 
 const trimmed = harbour.replace("Designed a route cost model\n", "")
 
+fn in_utf16(ascii: Str) -> List<u8> {
+  var utf16: List<u8> = [0xff, 0xfe]
+  for byte in ascii.bytes { utf16.put_le16(byte) }
+  utf16
+}
+
 // Four copies of the trimmed draft and some unrelated files, all with the same time.
 fn put_copies(unrelated: Size) {
   put("cv/a", harbour, "2022-01-10")
   for name in ["t1", "t2", "t3"] { put("cv/{name}", trimmed, "2023-01-10") }
-
-  var utf16: List<u8> = [0xff, 0xfe]
-  for byte in trimmed.bytes { utf16.put_le16(byte) }
-  put("cv/t4", utf16, "2023-01-10")
+  put("cv/t4", in_utf16(trimmed), "2023-01-10")
   for at in 0..unrelated { put("cv/receipt{at}", "Paid {at} pounds", "2023-01-10") }
 }
 
@@ -650,5 +653,63 @@ test "a side branch's own wording can still be what a cut line became" with scen
     put("cv/r", harbour.replace(team_of(5), team_of(7)) + "Fluent in German\n", "2022-02-20")
     expect family_tree("a")[2] == "r ├─● #3  from #1, +2 -1 lines  (2022-02-20)"
     expect passage_sections("a") == team_reworded("#4", now: 7)
+  })
+}
+
+const summary = "Seasoned analyst open to offers"
+
+const master = """
+  Maya Okafor
+  {summary}
+  Data Analyst, Harbour Logistics, 2017-2021
+  {team_of(5)}
+  Designed a route cost model
+  BSc Economics, University of Leeds
+
+  """
+
+const for_banks = master.replace(summary, "Seeking a credit risk role")
+
+test "a draft that's still in use is a tip, so what its child dropped isn't lost" with scenarios {
+  on_machine(() => {
+    put("cv/m", master, "2022-01-10")
+    put("cv/b", for_banks, "2022-02-10")
+    expect run_command("--tip cv/m --tip cv/b --tip ./cv/m cv/m cv") == CommandResult {
+      stdout: """
+        Found 2 drafts in 2 files, after searching 2 files.
+
+        FAMILY TREE
+        ● #1  earliest  (2022-01-10)
+        │   cv/m
+        ● #2  from #1, +1 -1 lines  (2022-02-10)
+            cv/b
+
+        BRANCH TIPS
+        #1  cv/m  (2022-01-10)  still in use
+        #2  cv/b  (2022-02-10)  still in use
+
+        LOST PASSAGES (in none of the tips)
+        None.
+
+        DROPPED, BUT STILL IN A TIP
+        Dropped by #2; still in #1
+            {summary}
+
+        """,
+    }
+  })
+}
+
+test "a correction's file is refused if it couldn't be the example" with scenarios {
+  files: List<(Str, [u8])> = [("all/cv", "Ann Lee"), ("blank", "---\n"), ("photo", "PNG\u{0}")]
+  scenarios.run(main, autostart: false, files: files, () => {
+    for (name, problem) in [
+      ("all/./résumé", "no such file or folder"),
+      ("all", "it's a folder"),
+      ("blank", "it has to be plain text, with some words in it"),
+      ("photo", "it has to be plain text, with some words in it"),
+    ] {
+      expect run_command("all/cv all --tip {name}") == refusal("{name}: {problem}")
+    }
   })
 }

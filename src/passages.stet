@@ -93,7 +93,8 @@ pub spec fn is_in_no_tip(words: [u8], tree: Tree, wordings: [Wording]) -> Bool {
 }
 
 pub spec fn is_tip(at: Int, tree: Tree) -> Bool {
-  0 <= at < tree.members.size and every member in tree.members { member.parent != at }
+  0 <= at < tree.members.size
+    and (tree.members[at].is_in_use or every member in tree.members { member.parent != at })
 }
 
 pub spec fn is_shown(words: [u8], passages: [Passage]) -> Bool {

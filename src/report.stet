@@ -57,9 +57,12 @@ fn Report.family_tree(self) -> List<Text> {
 }
 
 fn Report.tips(self) -> List<Text> {
-  @rows
-    .filter(row => @survey.lineage.tree.is_tip(row.member))
-    .map(row => "{@name(row.member)}  {@paths(row.member)[0]}  {@date(row.member)}")
+  @rows.filter(row => @survey.lineage.tree.is_tip(row.member)).map(row => @tip(row.member))
+}
+
+fn Report.tip(self, at: Size) -> Text {
+  note = if @survey.lineage.tree.members[at].is_in_use { "  still in use" } else { "" }
+  "{@name(at)}  {@paths(at)[0]}  {@date(at)}{note}"
 }
 
 fn Report.lost(self) -> List<Text> {

@@ -1,9 +1,10 @@
-// Walks the folders, and finds the files that resemble the example.
+// Walks the folders, and finds the files that resemble the example or that a correction is about.
 import error
 import file_details
 import file_trees
 import io
 import system
+import ./corrections { Corrections, Named, Refusal }
 import ./decoding
 import ./wording { Percent, Wording }
 
@@ -12,6 +13,12 @@ const same_instant = 2s
 
 // A long file with fewer words than this allows is data, such as a genome, and not prose.
 const max_bytes_per_word = 1000
+
+// A file on the command line, with its name just as it was typed.
+pub data Argument { name: Text, path: Path }
+
+// The corrections, before their files are read.
+pub data Requests { tips: List<Argument> = [] }
 
 pub data Location {
   path: Text,
@@ -30,6 +37,7 @@ pub data Findings {
   near_misses: List<NearMiss> = [],
   unreadable: List<Text> = [],  // a message for each file or folder
   files_seen: Size = 0,
+  corrections: Corrections = Corrections {},
 }
 
 pub data UnusableExample { path: Text }
@@ -43,30 +51,72 @@ UnusableExample is Shown {
 type Search {
   example: Wording,
   min_resemblance: Percent,
-  findings: Findings = Findings {},
+  findings: Findings,
+  named_texts: Set<Text>,  // those that the corrections are about
   // The real paths of the folders entered and the drafts found, since the operands may overlap.
   visited: Set<Text> = Set(),
   times_by_folder: Map<Text, List<Moment>> = Map(),  // of every file, whether it's a draft or not
 }
 
-// Fails if the example or one of the folders can't be opened. What can't be read further down is
-// listed in the findings.
-pub fn find_drafts(example: Path, folders: [Path], min_resemblance: Percent) -> Findings {
-  file = file_details.open_regular_file(example)
-  text = read_text(file, (_, _) => true) else fail UnusableExample { path: file.name }
-  var search = Search { example: Wording.of(text), min_resemblance }
-  if search.example.word_count() == 0 { fail UnusableExample { path: file.name } }
+// A file that the command line names, once it has been read.
+data Given { named: Named, real_path: Text, location: Location }
+
+// Fails if the example or one of the folders can't be opened, or a correction is refused. What
+// can't be read further down is listed in the findings.
+pub fn find_drafts(
+  example: Path,
+  folders: [Path],
+  min_resemblance: Percent,
+  requests: Requests = Requests {},
+) -> Findings {
+  given = Given.read(Argument { name: example.display(), path: example })
+  tips = read_all(requests.tips)
+  var search = Search {
+    example: Wording.of(given.named.text),
+    min_resemblance,
+    findings: Findings { corrections: Corrections { tips: tips.map(tip => tip.named) } },
+    named_texts: Set.of(tips.map(file => file.named.text)),
+  }
 
   for folder in folders { search.walk(folder) }
   search.count_shared_stamps()
-
-  // The example is a draft too, even if it's outside the folders.
-  if not search.visited.has(io.real_path(example)) {
-    location = Location { path: file.name, modified: file.stat().modified.moment() }
-    search.findings.files.push(Found { text, location })
-  }
+  for draft in [given] + tips { search.take_in(draft) }
 
   search.findings
+}
+
+// Fails unless the file could serve as the example.
+fn Given.read(argument: Argument) -> Given {
+  file = file_details.open_regular_file(argument.path)
+  text = read_text(file, (_, _) => true) else fail UnusableExample { path: file.name }
+  if Wording.of(text).word_count() == 0 { fail UnusableExample { path: file.name } }
+
+  Given {
+    named: Named { name: argument.name, text },
+    real_path: io.real_path(argument.path),
+    location: Location { path: file.name, modified: file.stat().modified.moment() },
+  }
+}
+
+// Reads the files that one kind of correction names.
+fn read_all(arguments: [Argument]) -> List<Given> {
+  arguments.map(argument => Given.read(argument) catch e {
+    problem = match e {
+      UnusableExample(_) => "it has to be plain text, with some words in it"
+      io.Error(failure) => "{failure.reason}"
+    }
+
+    fail Refusal { message: "{argument.name}: {problem}" }
+  })
+}
+
+// A draft that the command line names counts even if the walk didn't find it. It may be outside
+// the folders, or have been changed since it was read.
+fn Search.take_in(edit self, draft: Given) {
+  text = draft.named.text
+  if @visited.add(draft.real_path) or not @findings.files.any(file => file.text == text) {
+    @findings.files.push(Found { text, location: draft.location })
+  }
 }
 
 fn Search.walk(edit self, path: Path) {
@@ -100,9 +150,9 @@ fn Search.examine(edit self, entry: file_trees.WalkEntry, path: Str, real_path: 
   // The files in /proc also have a size of 0, and reading some of those would never end.
   if stat.size == 0 { return }
 
-  text = @read_if_promising(file) else return
+  text = @read_if_promising(file) else @read_if_named(file, stat.size) else return
   resemblance = wording.resemblance(@example, Wording.of(text))
-  if resemblance >= @min_resemblance {
+  if resemblance >= @min_resemblance or @named_texts.has(text) {
     @findings.files.push(Found { text, location: Location { path, modified } })
     _ = @visited.add(real_path)
   } else if @is_near(resemblance) {
@@ -120,6 +170,13 @@ fn Search.read_if_promising(self, file: io.File) -> Text? {
     words = max(start.word_count(), @example.word_count())
     @is_near(wording.best_resemblance(@example, start)) and byte_count <= max_bytes_per_word * words
   })
+}
+
+// A copy of a named text is never passed over, however unpromising its start.
+fn Search.read_if_named(self, file: io.File, byte_count: Int) -> Text? {
+  if not @named_texts.any(named => byte_count <= decoding.max_bytes_for(named)) { return none }
+  text = try read_text(file, (_, _) => true)
+  if @named_texts.has(text) { text } else { none }
 }
 
 // Returns none as soon as the file turns out not to be text, or `is_promising` rejects its start.

@@ -184,3 +184,46 @@ test "whatever fails, each draft is found in full or is said to be unreadable" {
     expect is_found != is_named
   }
 }
+
+const barista = "Ann Lee\nMade coffee on weekends at the station café\n"
+
+fn arguments(names: [Str]) -> List<Argument> {
+  names.map(name => Argument { name, path: system.any_path(name) })
+}
+
+test "a named text is a draft with all its copies, and what only resembles it isn't" {
+  put("all/cv", resume)
+  put("all/copy", barista.replace("\n", "\r\n"))
+  put("all/other", barista.replace("Ann", "Bo"))
+  put("outside", barista)
+  requests = Requests { tips: arguments(["outside", "all/../outside", "./all/copy"]) }
+  findings = find_drafts("all/cv", ["all"], 30, requests)
+  expect findings.paths() == ["all/copy", "all/cv", "./outside"]
+  expect findings.files_seen == 3 and findings.near_misses.is_empty()
+  expect findings.files.map(file => file.location.stamped_with) == [2, 2, 0]
+}
+
+test "an example outside the folders is listed once, even if it's named again" {
+  put("cv", resume)
+  put("all/copy", resume)
+  expect find_drafts("cv", ["all"], 30, Requests { tips: arguments(["all/../cv"]) }).paths()
+    == ["all/copy", "./cv"]
+}
+
+test "a long copy of a named text is found, and other long files are still passed over" {
+  long = "a" + each("\n", " a").repeat(200_000)
+  put("cv", resume)
+  put("long", long)
+  with_crlf = long.replace("\n", "\r\n")
+  put("all/copy", concat([[0xff, 0xfe], with_crlf.bytes.flat_map(byte => [byte, 0])]))
+  put("all/padded", resume + " ".repeat(200_000))
+  expect find_drafts("cv", ["all"], 30, Requests { tips: arguments(["long"]) }).paths()
+    == ["all/copy", "./cv", "./long"]
+}
+
+test "a correction doesn't make the search read all of a large file" {
+  put("cv", resume)
+  put("all/large", each("\u{0}", "a ").repeat(8_000_000))
+  _ = find_drafts("cv", ["all"], 30, Requests { tips: arguments(["cv"]) })
+  expect 0 < Disk.read_at_yielding.calls.size < 15
+}

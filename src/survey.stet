@@ -1,6 +1,7 @@
 // Everything that's worked out from the files that were found.
 import time
 import zone { Zone }
+import ./corrections { Corrections }
 import ./dating
 import ./drafts { Draft }
 import ./lineage { Lineage }
@@ -20,7 +21,12 @@ pub data Survey {
 }
 
 // The claims here are the program's rules, from the files that were found to what's reported.
-pub fn Survey.of(files: [Found], now: Moment, local: Zone) -> Survey {
+pub fn Survey.of(
+  files: [Found],
+  now: Moment,
+  local: Zone,
+  told: Corrections = Corrections {},
+) -> Survey {
   require files.size > 0
 
   // Each distinct text is one draft, which has all the files with that text and no others.
@@ -88,7 +94,8 @@ pub fn Survey.of(files: [Found], now: Moment, local: Zone) -> Survey {
   merged = drafts.merge_copies(files)
   wordings = wordings_of(merged)
   datings = dating.date_all(merged, wordings, now, local)
-  family = lineage.trace_family(wordings, datings, time.date(now).year)
+  stated = told.among(merged.map(draft => draft.text))
+  family = lineage.trace_family(wordings, datings, time.date(now).year, stated)
   by_position = in_tree_order(wordings, family.tree)
   in_no_tip = passages.find_lost(family.tree, by_position)
   (lost, reworded) = passages.set_aside_reworded(in_no_tip, family.tree, by_position)

@@ -1,9 +1,11 @@
 // The family tree. Every member comes after its parent, which is what rules out a cycle.
 import ./changes { Changes }
+import ./corrections { Stated }
 
 pub data Member {
   draft: Size,    // an index into the drafts
   parent: Size?,  // a position in the tree
+  is_in_use: Bool,
 }
 
 pub type Tree { pub readonly members: List<Member> = [] }
@@ -15,13 +17,14 @@ pub type Tree { pub readonly members: List<Member> = [] }
 // Takes the drafts from oldest to newest, and makes each the child of the earlier one that's the
 // fewest lines away. A tie goes to the one that supplies more of its wording, and then to the
 // newer.
-pub fn Tree.link(order: [Size], changes: Changes) -> Tree {
+pub fn Tree.link(order: [Size], changes: Changes, stated: Stated = Stated {}) -> Tree {
   claim result.members.size == order.size
   claim every at, member in result.members { member.draft == order[at] }
 
   var members = List<Member>()
   for at, draft in order {
-    members.push(Member { draft, parent: closest(order[..at], draft, changes) })
+    parent = closest(order[..at], draft, changes)
+    members.push(Member { draft, parent, is_in_use: stated.in_use.has(draft) })
   }
 
   Tree { members }
@@ -39,9 +42,9 @@ fn closest(earlier: [Size], draft: Size, changes: Changes) -> Size? {
 }
 
 pub fn Tree.is_tip(self, at: Size) -> Bool {
-  claim result == every member in @members { member.parent != at }
+  claim result == (@members[at].is_in_use or every member in @members { member.parent != at })
 
-  not @members.any(member => member.parent == at)
+  @members[at].is_in_use or not @members.any(member => member.parent == at)
 }
 
 pub fn Tree.tips(self) -> List<Size> {
