@@ -13,6 +13,7 @@ data Options {
   folders: Folders,             // where to look, at any depth
   resemblance: Threshold = 30,  // how much wording a draft has to share with EXAMPLE
   tip: List<cli.File>,          // a draft that you still use, so it's a branch tip
+  leave_out: List<cli.File>,    // a text that isn't a draft, wherever it's found
 }
 
 type Folders = List<cli.File> where it.size > 0
@@ -22,14 +23,15 @@ Options is cli.Cli {
   example as "EXAMPLE",
   folders as "FOLDER",
   resemblance as "-r --resemblance PERCENT",
-  tip as "--tip FILE"
+  tip as "--tip FILE",
+  leave_out as "--leave-out FILE"
 }
 
 fn main() -> u8 {
   options = cli.read<Options>("draft-tree") catch e { return cli.report(e) }
   folders = options.folders.map(folder => folder.path())
   example = options.example.path()
-  requests = Requests { tips: arguments(options.tip) }
+  requests = Requests { tips: arguments(options.tip), left_out: arguments(options.leave_out) }
   findings = search.find_drafts(example, folders, options.resemblance, requests) catch e {
     return io.report(2, "draft-tree: {e}")
   }

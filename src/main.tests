@@ -703,13 +703,60 @@ test "a draft that's still in use is a tip, so what its child dropped isn't lost
 test "a correction's file is refused if it couldn't be the example" with scenarios {
   files: List<(Str, [u8])> = [("all/cv", "Ann Lee"), ("blank", "---\n"), ("photo", "PNG\u{0}")]
   scenarios.run(main, autostart: false, files: files, () => {
+    option = each("--tip", "--leave-out")
     for (name, problem) in [
       ("all/./résumé", "no such file or folder"),
       ("all", "it's a folder"),
       ("blank", "it has to be plain text, with some words in it"),
       ("photo", "it has to be plain text, with some words in it"),
     ] {
-      expect run_command("all/cv all --tip {name}") == refusal("{name}: {problem}")
+      expect run_command("all/cv all {option} {name}") == refusal("{name}: {problem}")
     }
+  })
+}
+
+const letter = "Dear hiring manager\n{team_of(5)}\nDesigned a route cost model\n"
+
+test "the files that were left out are listed last, by path, if they're in the folders"
+    with scenarios {
+  on_machine(() => {
+    put("cv/m", master, "2022-01-10")
+    put("cv/near", "Maya Okafor\n{summary}\n", "2022-02-10")
+    for path in ["sent/a", "cv/z\u{1b}", "outside"] { put(path, letter, "2023-01-10") }
+    put("cv/receipt", "Paid in full", "2023-02-10")
+    run = run_command(
+      "-r 50 --leave-out outside --leave-out cv/receipt --leave-out sent/a cv/m sent cv"
+    )
+    expect run.stdout.starts_with("Found 1 draft in 1 file, after searching 5 files.")
+    expect run.stdout.ends_with("""
+      NEAR MISSES (lower --resemblance to take them in)
+      35%  cv/near
+
+      LEFT OUT
+      cv/receipt
+      cv/z\\u\{1b}
+      sent/a
+
+      """)
+  })
+}
+
+const for_hospitals = master.replace(summary, "Keen on hospital demand planning")
+
+fn put_tailored() {
+  put("cv/master.txt", master, "2022-01-10")
+  put("cv/backup.txt", master.replace("\n", "\r\n"), "2022-01-10")
+  put("cv/bank.txt", for_banks, "2022-02-10")
+  put("cv/hospital.txt", for_hospitals, "2022-03-10")
+}
+
+test "the example's text can't be left out, and nor can one that's named as a draft"
+    with scenarios {
+  on_machine(() => {
+    put_tailored()
+    expect run_command("--leave-out cv/backup.txt cv/master.txt cv")
+      == refusal("can't leave out cv/backup.txt: it has the text of the example, cv/master.txt")
+    expect run_command("--leave-out ./cv/bank.txt --tip cv/bank.txt cv/master.txt cv")
+      == refusal("can't leave out ./cv/bank.txt: a correction makes cv/bank.txt a draft")
   })
 }

@@ -26,6 +26,7 @@ pub fn write(survey: Survey, findings: Findings, local: Zone) -> Text {
     section("DROPPED, BUT STILL IN A TIP", report.survivors()),
     section("EARLIER WORDINGS (a tip says nearly the same)", report.reworded()),
     section("NEAR MISSES (lower --resemblance to take them in)", near_misses(findings)),
+    section("LEFT OUT", findings.left_out.sorted().map(path => printable(path))),
   ].join("")
 }
 

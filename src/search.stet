@@ -18,7 +18,7 @@ const max_bytes_per_word = 1000
 pub data Argument { name: Text, path: Path }
 
 // The corrections, before their files are read.
-pub data Requests { tips: List<Argument> = [] }
+pub data Requests { tips: List<Argument> = [], left_out: List<Argument> = [] }
 
 pub data Location {
   path: Text,
@@ -35,6 +35,7 @@ pub data NearMiss { path: Text, resemblance: Percent }
 pub data Findings {
   files: List<Found> = [],
   near_misses: List<NearMiss> = [],
+  left_out: List<Text> = [],    // paths
   unreadable: List<Text> = [],  // a message for each file or folder
   files_seen: Size = 0,
   corrections: Corrections = Corrections {},
@@ -70,12 +71,15 @@ pub fn find_drafts(
   requests: Requests = Requests {},
 ) -> Findings {
   given = Given.read(Argument { name: example.display(), path: example })
-  tips = read_all(requests.tips)
+  (tips, left_out) = (read_all(requests.tips), read_all(requests.left_out))
+  told = Corrections { tips: as_named(tips), left_out: as_named(left_out) }
+  told.check(given.named)
+
   var search = Search {
     example: Wording.of(given.named.text),
     min_resemblance,
-    findings: Findings { corrections: Corrections { tips: tips.map(tip => tip.named) } },
-    named_texts: Set.of(tips.map(file => file.named.text)),
+    findings: Findings { corrections: told },
+    named_texts: Set.of((tips + left_out).map(file => file.named.text)),
   }
 
   for folder in folders { search.walk(folder) }
@@ -109,6 +113,8 @@ fn read_all(arguments: [Argument]) -> List<Given> {
     fail Refusal { message: "{argument.name}: {problem}" }
   })
 }
+
+fn as_named(files: [Given]) -> List<Named> { files.map(file => file.named) }
 
 // A draft that the command line names counts even if the walk didn't find it. It may be outside
 // the folders, or have been changed since it was read.
@@ -152,7 +158,9 @@ fn Search.examine(edit self, entry: file_trees.WalkEntry, path: Str, real_path: 
 
   text = @read_if_promising(file) else @read_if_named(file, stat.size) else return
   resemblance = wording.resemblance(@example, Wording.of(text))
-  if resemblance >= @min_resemblance or @named_texts.has(text) {
+  if @findings.corrections.leaves_out(text) {
+    @findings.left_out.push(path)
+  } else if resemblance >= @min_resemblance or @named_texts.has(text) {
     @findings.files.push(Found { text, location: Location { path, modified } })
     _ = @visited.add(real_path)
   } else if @is_near(resemblance) {

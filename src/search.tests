@@ -227,3 +227,32 @@ test "a correction doesn't make the search read all of a large file" {
   _ = find_drafts("cv", ["all"], 30, Requests { tips: arguments(["cv"]) })
   expect 0 < Disk.read_at_yielding.calls.size < 15
 }
+
+test "a text that's left out counts as if its files held something unrelated" (
+  files: StampedFiles,
+) {
+  put("revised", Contents.revised.text)
+  put_stamped(files)
+
+  // The text would be a draft, and then a near miss.
+  min_resemblance = each(30, 80)
+  requests = Requests { left_out: arguments(["revised"]) }
+  findings = find_drafts("all/example/cv", ["all"], min_resemblance, requests)
+
+  var paths = List<Text>()
+  for at, file in files {
+    if file.contents != :revised { continue }
+    paths.push(file.path(at))
+    if file.form == :hard_linked { paths.push("{file.path(at)}.link") }
+  }
+
+  expect findings.left_out.sorted() == paths.sorted()
+
+  for path in paths { io.remove(system.any_path(path)) }
+  for at, file in files {
+    if file.contents == :revised { Stamped { ..file, contents: :unrelated }.save(at) }
+  }
+
+  expect Findings { ..findings, left_out: [], corrections: Corrections {} }
+    == find_drafts("all/example/cv", ["all"], min_resemblance)
+}
