@@ -1,20 +1,18 @@
 // Which drafts are older than which, going only by the open ranges that later drafts have closed.
 import bitset { BitSet }
+import ./chains { Chains }
 import ./open_ranges { OpenLine }
 import ./wording { Wording }
 
-// For each draft, the drafts that close one of its ranges, those that close one of theirs, and so
-// on.
-pub type Precedence { leads_to: List<BitSet> }
-  claim every a: Size, b: Size, c: Size {
-    if leads(@leads_to, a, b) and leads(@leads_to, b, c) { leads(@leads_to, a, c) }
-  }
+// Each draft is linked to those that close one of its ranges.
+pub type Precedence { ranges: Chains }
 
-pub fn Precedence.among(drafts: [Wording]) -> Precedence { Precedence.of(find_closers(drafts)) }
+pub fn Precedence.among(drafts: [Wording]) -> Precedence {
+  Precedence { ranges: Chains.of(find_closers(drafts)) }
+}
 
-// A chain leads from one to the other, and they aren't on a circle.
 pub fn Precedence.predates(self, earlier: Size, later: Size) -> Bool {
-  leads(@leads_to, earlier, later) and not leads(@leads_to, later, earlier)
+  @ranges.lead_one_way(earlier, later)
 }
 
 // Keeps the order, except that each draft moves up ahead of any that it predates.
@@ -112,54 +110,4 @@ fn closings_of(open: OpenLine, drafts: [Wording]) -> Map<Text, BitSet> {
   }
 
   closings
-}
-
-// Follows every chain, by Warshall's algorithm.
-fn Precedence.of(closers: [BitSet]) -> Precedence {
-  // It has every link, and nothing but what follows from them.
-  claim includes(result.leads_to, closers)
-  claim every other: Precedence {
-    if includes(other.leads_to, closers) { includes(other.leads_to, result.leads_to) }
-  }
-
-  var leads_to = copy closers
-  for middle in 0..closers.size {
-    // Chains have been joined at every draft before this one.
-    invariant every a: Size, b: Size, c: Size {
-      if b < middle and leads(leads_to, a, b) and leads(leads_to, b, c) { leads(leads_to, a, c) }
-    }
-
-    join_at(edit leads_to, middle)
-  }
-
-  Precedence { leads_to }
-}
-
-// Makes whatever leads to `middle` lead to all that it does.
-fn join_at(edit leads_to: [BitSet], middle: Size) {
-  claim every a: Size, b: Size {
-    leads(leads_to, a, b)
-      == (leads(old leads_to, a, b)
-        or (leads(old leads_to, a, middle) and leads(old leads_to, middle, b)))
-  }
-
-  onward = copy leads_to[middle]
-  for at, edit reached in leads_to {
-    invariant every a: Size, b: Size {
-      is_joined = a < at and leads(old leads_to, a, middle) and onward.has(b)
-      leads(leads_to, a, b) == (leads(old leads_to, a, b) or is_joined)
-    }
-
-    if reached.has(middle) { reached.add_all(onward) }
-  }
-}
-
-spec fn includes(whole: [BitSet], part: [BitSet]) -> Bool {
-  every a: Size, b: Size {
-    if leads(part, a, b) { leads(whole, a, b) }
-  }
-}
-
-fn leads(leads_to: [BitSet], from: Size, to: Size) -> Bool {
-  from < leads_to.size and leads_to[from].has(to)
 }
