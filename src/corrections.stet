@@ -33,7 +33,10 @@ pub fn Corrections.check(self, example: Named) {
 pub fn Corrections.leaves_out(self, text: Str) -> Bool { @left_out.any(out => out.text == text) }
 
 // The corrections to the tree, with an index into the drafts in place of each file.
-pub data Stated { in_use: Set<Size> = Set() }
+pub data Stated {
+  parents: Map<Size, Size> = Map(),  // by child
+  in_use: Set<Size> = Set(),
+}
 
 // Takes the text of each draft.
 pub fn Corrections.among(self, texts: [Text]) -> Stated {

@@ -23,6 +23,7 @@ pub table Doubt | explanation: Str {
   in_future     | "in the future"
   bulk_copy     | "stamped along with other files"
   contradicted  | "at odds with the wording"
+  corrected     | "at odds with a correction"
 }
 
 pub data Dating { time: Moment, doubt: Doubt? = none }

@@ -1,4 +1,5 @@
-// Works out the family tree from the drafts' wording and times. It never sees their names.
+// Works out the family tree from the drafts' wording and times, and what the user stated. It never
+// sees their names.
 import ./changes { Changes }
 import ./corrections { Stated }
 import ./dating { Dating }
@@ -10,7 +11,8 @@ import ./wording { Wording }
 // A time is given up once it's out of order with this many of the draft's relatives.
 const outvoted = 2
 
-// `datings` has one item for each draft, and includes the doubts that the wording raised.
+// `datings` has one item for each draft, and includes the doubts that the wording or a stated
+// link raised.
 pub data Lineage { tree: Tree, datings: List<Dating>, changes: Changes }
 
 pub fn trace_family(
@@ -28,15 +30,15 @@ pub fn trace_family(
     result.tree.members.count(member => member.draft == draft) == 1
   }
 
-  // The wording can cast doubt on a time, but never changes one or clears it of doubt.
+  // Doubt can be cast on a time, but none is ever changed or cleared of doubt.
   claim result.datings.size == datings.size
   claim every at, dating in result.datings { is_kept_or_doubted(datings[at], dating) }
 
   claim result.keeps_time_order()
-  claim result.keeps_precedence(Precedence.among(drafts))
+  claim result.keeps_precedence(Precedence.among(drafts, stated))
 
   changes = Changes.among(drafts)
-  precedence = Precedence.among(drafts)
+  precedence = Precedence.among(drafts, stated)
   standing = doubt_late(datings, precedence)
   clues = List.filled_by(drafts.size, at => Clues {
     time: standing[at].believed(),
@@ -71,7 +73,8 @@ pub spec fn Lineage.keeps_precedence(self, precedence: Precedence) -> Bool {
 }
 
 spec fn is_kept_or_doubted(before: Dating, after: Dating) -> Bool {
-  after.time == before.time and (after.doubt == before.doubt or after.doubt == :contradicted)
+  after.time == before.time
+    and (after.doubt == before.doubt or after.doubt is some(:contradicted | :corrected))
 }
 
 spec fn in_time_order(first: Dating, second: Dating) -> Bool {
@@ -92,9 +95,12 @@ fn doubt_late(datings: [Dating], precedence: Precedence) -> List<Dating> {
 
   List.filled_by(datings.size, draft => {
     own = datings[draft]
-    is_late = indexes(datings.size)
-      .any(other => precedence.predates(draft, other) and is_believed_newer(own, datings[other]))
-    if is_late { Dating { ..own, doubt: :contradicted } } else { own }
+    seem_older = indexes(datings.size)
+      .filter(other => precedence.predates(draft, other) and is_believed_newer(own, datings[other]))
+    if seem_older.is_empty() { return own }
+
+    is_by_wording = seem_older.any(other => precedence.predates_by_wording(draft, other))
+    Dating { ..own, doubt: if is_by_wording { :contradicted } else { :corrected } }
   })
 }
 

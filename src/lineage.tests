@@ -1,8 +1,10 @@
 // Each draft is a text, with a word for each line, and the day of its file time if that's
-// believable.
-fn traced(drafts: [(Str, Int?)]) -> Lineage {
+// believable. Each link is a child and its stated parent.
+fn traced(drafts: [(Str, Int?)], links: List<(Size, Size)> = []) -> Lineage {
   wordings = drafts.map(((text, _)) => Wording.of(text.replace(" ", "\n")))
-  trace_family(wordings, drafts.map(((_, day)) => dated(day)), 2027)
+  trace_family(wordings, drafts.map(((_, day)) => dated(day)), 2027, Stated {
+    parents: Map.of_pairs(links),
+  })
 }
 
 fn dated(day: Int?) -> Dating {
@@ -77,6 +79,30 @@ test "a late time still helps to outvote an ancestor's that's even later" {
 test "a draft that has to come later takes its descendants along" {
   lineage = traced([("a 2017-present 2022", 1), ("a 2017-2021 b", none), ("a 2021 b c d", none)])
   expect lineage.parents() == [none, 0, 1] and lineage.contradicted().is_empty()
+}
+
+fn Lineage.doubts(self) -> List<dating.Doubt?> { @datings.map(dating => dating.doubt) }
+
+test "a stated link is followed, and the other drafts keep their parents" {
+  lineage = traced([("a", 1), ("a b", 2), ("a b c", 3), ("a b c d", 4), ("a b c d e", 5)], [(3, 0)])
+  expect lineage.parents() == [none, 0, 1, 0, 3] and lineage.doubts().all(doubt => doubt is none)
+}
+
+test "giving the earliest draft a parent makes another the earliest" {
+  lineage = traced([("a", 1), ("a b", 2), ("a c", 3)], [(0, 2)])
+  expect lineage.parents() == [2, 0, none] and lineage.doubts() == [none, none, :corrected]
+}
+
+test "a late time is blamed on a correction only if no chain of open ranges is enough" {
+  drafts: List<(Str, Int?)> = [("a 2017-present", 5), ("a 2017-2021", each(3, 7)), ("b", 1)]
+  expected = if drafts[1].1 == 3 { dating.Doubt.contradicted } else { :corrected }
+  expect traced(drafts, [(1, 0), (2, 1)]).doubts() == [expected, :corrected, none]
+  expect traced(drafts, [(2, 1)]).doubts() == [expected, :corrected, none]
+}
+
+test "on a circle, a chain of stated links counts and an open range doesn't" {
+  lineage = traced([("a 2017-2021", 5), ("a", none), ("a 2017-present", 1)], [(1, 0), (2, 1)])
+  expect lineage.parents() == [none, 0, 1] and lineage.doubts() == [:corrected, :bulk_copy, none]
 }
 
 // One step of a made-up history: a new draft that adds a line to an earlier one.

@@ -1,18 +1,39 @@
-// Which drafts are older than which, going only by the open ranges that later drafts have closed.
+// Which drafts are older than which, going only by the open ranges that later drafts have closed,
+// and the links that the user stated.
 import bitset { BitSet }
 import ./chains { Chains }
+import ./corrections { Stated }
 import ./open_ranges { OpenLine }
 import ./wording { Wording }
 
-// Each draft is linked to those that close one of its ranges.
-pub type Precedence { ranges: Chains }
+pub type Precedence {
+  ranges: Chains,  // from each draft to those that close one of its ranges
+  stated: Chains,  // from each stated parent to its children
+  mixed: Chains,   // of both kinds of link
+}
+  claim every a: Size, b: Size {
+    if @stated.lead(a, b) { @mixed.lead(a, b) }
+  }
 
-pub fn Precedence.among(drafts: [Wording]) -> Precedence {
-  Precedence { ranges: Chains.of(find_closers(drafts)) }
+pub fn Precedence.among(drafts: [Wording], stated: Stated = Stated {}) -> Precedence {
+  closers = find_closers(drafts)
+  var children = List.filled(drafts.size, BitSet.new()), both = copy closers
+  for child, parent in stated.parents {
+    children[parent].add(child)
+    both[parent].add(child)
+  }
+
+  Precedence { ranges: Chains.of(closers), stated: Chains.of(children), mixed: Chains.of(both) }
 }
 
+// Among the drafts of a circle, only stated links count.
 pub fn Precedence.predates(self, earlier: Size, later: Size) -> Bool {
-  @ranges.lead_one_way(earlier, later)
+  @mixed.lead_one_way(earlier, later) or @stated.lead_one_way(earlier, later)
+}
+
+// Whether open ranges that still count are enough, with no stated link in the chain.
+pub fn Precedence.predates_by_wording(self, earlier: Size, later: Size) -> Bool {
+  @ranges.lead(earlier, later) and @mixed.lead_one_way(earlier, later)
 }
 
 // Keeps the order, except that each draft moves up ahead of any that it predates.

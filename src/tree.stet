@@ -5,6 +5,7 @@ import ./corrections { Stated }
 pub data Member {
   draft: Size,    // an index into the drafts
   parent: Size?,  // a position in the tree
+  is_parent_stated: Bool,
   is_in_use: Bool,
 }
 
@@ -14,22 +15,29 @@ pub type Tree { pub readonly members: List<Member> = [] }
     if member.parent is some(parent) { parent < at } else { at == 0 }
   }
 
-// Takes the drafts from oldest to newest, and makes each the child of the earlier one that's the
-// fewest lines away. A tie goes to the one that supplies more of its wording, and then to the
-// newer.
+// Takes the drafts from oldest to newest, and makes each the child of its stated parent, or else of
+// the closest earlier draft.
 pub fn Tree.link(order: [Size], changes: Changes, stated: Stated = Stated {}) -> Tree {
   claim result.members.size == order.size
   claim every at, member in result.members { member.draft == order[at] }
 
   var members = List<Member>()
   for at, draft in order {
-    parent = closest(order[..at], draft, changes)
-    members.push(Member { draft, parent, is_in_use: stated.in_use.has(draft) })
+    parent = if stated.parents.get(draft) is some(wanted) {
+      some(order[..at].find(wanted) else panic("a stated parent predates its child"))
+    } else {
+      closest(order[..at], draft, changes)
+    }
+
+    is_parent_stated = stated.parents.has(draft)
+    members.push(Member { draft, parent, is_parent_stated, is_in_use: stated.in_use.has(draft) })
   }
 
   Tree { members }
 }
 
+// The one that's the fewest lines away. A tie goes to the one that supplies more of the draft's
+// wording, and then to the newer.
 fn closest(earlier: [Size], draft: Size, changes: Changes) -> Size? {
   claim if result is some(at) { at < earlier.size } else { earlier.is_empty() }
 
