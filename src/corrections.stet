@@ -1,10 +1,14 @@
 // What the user knows better than the survey. A file stands for its text.
+import bitset { BitSet }
 import system
+import ./chains { Chains }
 
 // A file's name, as the command line gave it, and its text.
 pub data Named { name: Text, text: Text }
 
-pub data Corrections { tips: List<Named> = [], left_out: List<Named> = [] }
+pub data Link { child: Named, parent: Named }
+
+pub data Corrections { links: List<Link> = [], tips: List<Named> = [], left_out: List<Named> = [] }
 
 // Why a correction can't be followed.
 pub data Refusal { message: Text }
@@ -13,8 +17,36 @@ Refusal is Shown {
   fn text(self) -> LogLine { system.unquoted_line(@message) }
 }
 
+// Puts the first child with the first parent, and so on.
+pub fn pair(children: [Named], parents: [Named]) -> List<Link> {
+  if children.size > parents.size {
+    fail Refusal { message: "there's no --parent for {names(children[parents.size..])}" }
+  }
+
+  if parents.size > children.size {
+    fail Refusal { message: "there's no --child for {names(parents[children.size..])}" }
+  }
+
+  List.filled_by(children.size, at => Link { child: children[at], parent: parents[at] })
+}
+
+fn names(files: [Named]) -> Text { files.map(file => file.name).join(", ") }
+
 // Fails unless all the corrections can hold together.
 pub fn Corrections.check(self, example: Named) {
+  for link in @links {
+    rivals = @links.filter(other => other.child.text == link.child.text)
+    if rivals.any(other => other.parent.text != link.parent.text) {
+      fail Refusal { message: "a draft can't have two parents: {describe(rivals)}" }
+    }
+  }
+
+  circular = on_circles(@links)
+  if not circular.is_empty() {
+    fail Refusal { message: "a draft can't be its own ancestor: {describe(circular)}" }
+  }
+
+  drafts = @links.flat_map(link => [link.child, link.parent]) + @tips
   for out in @left_out {
     if out.text == example.text {
       fail Refusal {
@@ -22,12 +54,28 @@ pub fn Corrections.check(self, example: Named) {
       }
     }
 
-    if @tips.first_where(draft => draft.text == out.text) is some(draft) {
+    if drafts.first_where(draft => draft.text == out.text) is some(draft) {
       fail Refusal {
         message: "can't leave out {out.name}: a correction makes {draft.name} a draft",
       }
     }
   }
+}
+
+// The links whose child is also an ancestor of their parent.
+fn on_circles(links: [Link]) -> List<Link> {
+  texts = Set.of(links.flat_map(link => [link.child.text, link.parent.text])).keys()
+  var children = List.filled(texts.size, BitSet.new())
+  for link in links {
+    children[link.parent.index_in(texts)].add(link.child.index_in(texts))
+  }
+
+  descent = Chains.of(children)
+  links.filter(link => descent.lead(link.child.index_in(texts), link.parent.index_in(texts)))
+}
+
+fn describe(links: [Link]) -> Text {
+  links.map(link => "{link.child.name} from {link.parent.name}").join(", ")
 }
 
 pub fn Corrections.leaves_out(self, text: Str) -> Bool { @left_out.any(out => out.text == text) }
@@ -41,10 +89,14 @@ pub data Stated {
 // Takes the text of each draft.
 pub fn Corrections.among(self, texts: [Text]) -> Stated {
   var stated = Stated {}
+  for link in @links {
+    stated.parents[link.child.index_in(texts)] = link.parent.index_in(texts)
+  }
+
   for tip in @tips { stated.in_use.add(tip.index_in(texts)) }
   stated
 }
 
 fn Named.index_in(self, texts: [Text]) -> Size {
-  texts.find(@text) else panic("the search takes in every draft that's named")
+  texts.find(@text) else panic("every named draft is among the texts")
 }

@@ -12,6 +12,8 @@ data Options {
   example: cli.File,            // any one of the drafts
   folders: Folders,             // where to look, at any depth
   resemblance: Threshold = 30,  // how much wording a draft has to share with EXAMPLE
+  child: List<cli.File>,        // a draft that came directly from the matching --parent
+  parent: List<cli.File>,       // the first goes with the first --child, and so on
   tip: List<cli.File>,          // a draft that you still use, so it's a branch tip
   leave_out: List<cli.File>,    // a text that isn't a draft, wherever it's found
 }
@@ -23,6 +25,8 @@ Options is cli.Cli {
   example as "EXAMPLE",
   folders as "FOLDER",
   resemblance as "-r --resemblance PERCENT",
+  child as "--child FILE",
+  parent as "--parent FILE",
   tip as "--tip FILE",
   leave_out as "--leave-out FILE"
 }
@@ -31,7 +35,13 @@ fn main() -> u8 {
   options = cli.read<Options>("draft-tree") catch e { return cli.report(e) }
   folders = options.folders.map(folder => folder.path())
   example = options.example.path()
-  requests = Requests { tips: arguments(options.tip), left_out: arguments(options.leave_out) }
+  requests = Requests {
+    children: arguments(options.child),
+    parents: arguments(options.parent),
+    tips: arguments(options.tip),
+    left_out: arguments(options.leave_out),
+  }
+
   findings = search.find_drafts(example, folders, options.resemblance, requests) catch e {
     return io.report(2, "draft-tree: {e}")
   }

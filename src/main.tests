@@ -703,7 +703,7 @@ test "a draft that's still in use is a tip, so what its child dropped isn't lost
 test "a correction's file is refused if it couldn't be the example" with scenarios {
   files: List<(Str, [u8])> = [("all/cv", "Ann Lee"), ("blank", "---\n"), ("photo", "PNG\u{0}")]
   scenarios.run(main, autostart: false, files: files, () => {
-    option = each("--tip", "--leave-out")
+    option = each("--tip", "--leave-out", "--parent all/cv --child", "--child all/cv --parent")
     for (name, problem) in [
       ("all/./résumé", "no such file or folder"),
       ("all", "it's a folder"),
@@ -756,7 +756,166 @@ test "the example's text can't be left out, and nor can one that's named as a dr
     put_tailored()
     expect run_command("--leave-out cv/backup.txt cv/master.txt cv")
       == refusal("can't leave out cv/backup.txt: it has the text of the example, cv/master.txt")
-    expect run_command("--leave-out ./cv/bank.txt --tip cv/bank.txt cv/master.txt cv")
+    option = each("--tip", "--parent cv/master.txt --child", "--child cv/master.txt --parent")
+    expect run_command("--leave-out ./cv/bank.txt {option} cv/bank.txt cv/master.txt cv")
       == refusal("can't leave out ./cv/bank.txt: a correction makes cv/bank.txt a draft")
+  })
+}
+
+test "links that can't all hold are refused, with the files at fault" with scenarios {
+  on_machine(() => {
+    put_tailored()
+    (original, backup) = ("cv/master.txt", "cv/backup.txt")
+    (bank, hospital) = ("cv/bank.txt", "cv/hospital.txt")
+    for (options, message) in [
+      (
+        "--child {bank} --parent {original} --child {backup} --parent {bank}",
+        "a draft can't be its own ancestor: {bank} from {original}, {backup} from {bank}",
+      ),
+      (
+        "--child {bank} --parent {original} --child {backup} --parent {original}",
+        "a draft can't be its own ancestor: {backup} from {original}",
+      ),
+      (
+        "--child {hospital} --parent {original} --child {hospital} --parent {bank}",
+        "a draft can't have two parents: {hospital} from {original}, {hospital} from {bank}",
+      ),
+      (
+        "--child {bank} --parent {original} --child {hospital}",
+        "there's no --parent for {hospital}",
+      ),
+      ("--parent {bank} --parent {hospital}", "there's no --child for {bank}, {hospital}"),
+    ] {
+      expect run_command("{options} {original} cv") == refusal(message)
+    }
+  })
+}
+
+test "stating a link again, even through a copy, changes nothing" with scenarios {
+  on_machine(() => {
+    put_tailored()
+    once = "cv/master.txt cv --child cv/hospital.txt --parent cv/master.txt"
+    run = run_command("{once} --child cv/hospital.txt --parent cv/{each("master", "backup")}.txt")
+    expect run.exit_code == 0 and run == run_command(once)
+  })
+}
+
+test "copies that were tailored from one master can be made its children" with scenarios {
+  on_machine(() => {
+    put("cv/m", master, "2022-01-10")
+    put("cv/b", for_banks, "2022-02-10")
+    put("cv/h", for_hospitals, "2022-03-10")
+    expect family_tree("m")[2] == "h ● #3  from #2, +1 -1 lines  (2022-03-10)"
+
+    link = "--child cv/h --parent cv/m"
+    expect family_tree("m", link) == [
+      "m ○ #1  earliest  (2022-01-10)",
+      "b ├─● #2  from #1, +1 -1 lines  (2022-02-10)",
+      "h ● #3  from #1 as stated, +1 -1 lines  (2022-03-10)",
+    ]
+    expect run_command("cv/m cv {link}").stdout.ends_with("""
+      BRANCH TIPS
+      #2  cv/b  (2022-02-10)
+      #3  cv/h  (2022-03-10)
+
+      LOST PASSAGES (in none of the tips)
+      Last in #1, cv/m, line 2
+          {summary}
+
+      """)
+    expect run_command("cv/m cv {link} --tip cv/m").stdout.ends_with("""
+      BRANCH TIPS
+      #1  cv/m  (2022-01-10)  still in use
+      #2  cv/b  (2022-02-10)
+      #3  cv/h  (2022-03-10)
+
+      LOST PASSAGES (in none of the tips)
+      None.
+
+      DROPPED, BUT STILL IN A TIP
+      Dropped by #2, #3; still in #1
+          {summary}
+
+      """)
+  })
+}
+
+test "a chain of stated links gives up the times that are too late" with scenarios {
+  on_machine(() => {
+    shorter = master.replace("Designed a route cost model\n", "")
+    put("cv/m", master, "2022-01-10")
+    put("cv/x", shorter, "2024-05-05")
+    put("cv/w", shorter.replace("BSc Economics, University of Leeds\n", ""), "2023-01-10")
+    links = each(
+      "--child cv/m --parent cv/x --child cv/x --parent cv/w",
+      "--parent cv/w --parent cv/x --child cv/x --child cv/m",
+    )
+    expect family_tree("m", links) == [
+      "w ○ #1  earliest  (2023-01-10 not believed: at odds with a correction)",
+      "x ○ #2  from #1 as stated, +1 -0 lines  (2024-05-05 not believed: at odds with a correction)",
+      "m ● #3  from #2 as stated, +1 -0 lines  (2022-01-10)",
+    ]
+    expect run_command("cv/m cv {links}").stdout.ends_with("(in none of the tips)\nNone.\n")
+  })
+}
+
+test "a stated link outweighs an open range" with scenarios {
+  on_machine(() => {
+    put("cv/m", master, "2022-01-10")
+    put("cv/o", master.replace("2017-2021", "2017-present"), "2024-05-05")
+    expect family_tree("m") == [
+      "o ○ #1  earliest  (2024-05-05 not believed: at odds with the wording)",
+      "m ● #2  from #1, +1 -1 lines  (2022-01-10)",
+    ]
+    expect family_tree("m", "--child cv/o --parent cv/m")
+      == ["m ○ #1  earliest  (2022-01-10)", "o ● #2  from #1 as stated, +1 -1 lines  (2024-05-05)"]
+  })
+}
+
+test "a stated link is marked even if no line changed" with scenarios {
+  on_machine(() => {
+    put("cv/m", master, "2022-01-10")
+    put("cv/u", master.upper_ascii(), "2023-01-10")
+    expect family_tree("m", "--child cv/u --parent cv/m")[1]
+      == "u ● #2  from #1 as stated, only rearranged or reformatted  (2023-01-10)"
+  })
+}
+
+test "a letter can be left out, and a draft that's unlike the example taken in" with scenarios {
+  on_machine(() => {
+    first = "Maya Okafor\nBarista at Cafe Uno on weekends\n"
+    put("cv/m", master, "2022-01-10")
+    put("cv/l", letter, "2023-01-10")
+    put("cv/l2", in_utf16(letter), "2023-01-10")
+    put("cv/s", first, "2014-05-01")
+    put("cv/s2", in_utf16(first), "2014-05-01")
+    uncorrected = run_command("cv/m cv").stdout
+    tree = uncorrected.cut_text("BRANCH TIPS").0
+    expect tree.contains("cv/l") and not tree.contains("cv/s")
+
+    expect run_command("--leave-out cv/l2 --child cv/m --parent cv/s cv/m cv") == CommandResult {
+      stdout: """
+        Found 2 drafts in 3 files, after searching 5 files.
+
+        FAMILY TREE
+        ○ #1  earliest  (2014-05-01)
+        │   cv/s
+        │   cv/s2
+        ● #2  from #1 as stated, +5 -1 lines  (2022-01-10)
+            cv/m
+
+        BRANCH TIPS
+        #2  cv/m  (2022-01-10)
+
+        LOST PASSAGES (in none of the tips)
+        Last in #1, cv/s, line 2
+            Barista at Cafe Uno on weekends
+
+        LEFT OUT
+        cv/l
+        cv/l2
+
+        """,
+    }
   })
 }

@@ -126,15 +126,24 @@ fn Report.paths(self, at: Size) -> List<Text> {
 }
 
 fn Report.origin(self, at: Size) -> Text {
-  parent = @survey.lineage.tree.members[at].parent else return "earliest"
+  member = @survey.lineage.tree.members[at]
+  parent = member.parent else return "earliest"
+  note = if member.is_parent_stated { " as stated" } else { "" }
+  "from {@name(parent)}{note}, {@difference(parent, at)}"
+}
+
+fn Report.difference(self, parent: Size, at: Size) -> Text {
   change = @survey.lineage.changes.between(@draft(parent), @draft(at))
   if change.lines() == 0 {
     is_same = wording.has_same_letters(@wording(parent), @wording(at))
-    how = if is_same { "only rearranged or reformatted" } else { "differs only in what it repeats" }
-    return "from {@name(parent)}, {how}"
+    return if is_same {
+      "only rearranged or reformatted"
+    } else {
+      "differs only in what it repeats"
+    }
   }
 
-  "from {@name(parent)}, +{change.added_lines} -{change.dropped_lines} lines"
+  "+{change.added_lines} -{change.dropped_lines} lines"
 }
 
 fn Report.date(self, at: Size) -> Text {

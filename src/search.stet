@@ -18,7 +18,12 @@ const max_bytes_per_word = 1000
 pub data Argument { name: Text, path: Path }
 
 // The corrections, before their files are read.
-pub data Requests { tips: List<Argument> = [], left_out: List<Argument> = [] }
+pub data Requests {
+  children: List<Argument> = [],
+  parents: List<Argument> = [],
+  tips: List<Argument> = [],
+  left_out: List<Argument> = [],
+}
 
 pub data Location {
   path: Text,
@@ -71,20 +76,23 @@ pub fn find_drafts(
   requests: Requests = Requests {},
 ) -> Findings {
   given = Given.read(Argument { name: example.display(), path: example })
+  (children, parents) = (read_all(requests.children), read_all(requests.parents))
   (tips, left_out) = (read_all(requests.tips), read_all(requests.left_out))
-  told = Corrections { tips: as_named(tips), left_out: as_named(left_out) }
+  links = corrections.pair(as_named(children), as_named(parents))
+  told = Corrections { links, tips: as_named(tips), left_out: as_named(left_out) }
   told.check(given.named)
 
+  drafts = children + parents + tips
   var search = Search {
     example: Wording.of(given.named.text),
     min_resemblance,
     findings: Findings { corrections: told },
-    named_texts: Set.of((tips + left_out).map(file => file.named.text)),
+    named_texts: Set.of((drafts + left_out).map(file => file.named.text)),
   }
 
   for folder in folders { search.walk(folder) }
   search.count_shared_stamps()
-  for draft in [given] + tips { search.take_in(draft) }
+  for draft in [given] + drafts { search.take_in(draft) }
 
   search.findings
 }
