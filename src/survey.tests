@@ -1,4 +1,5 @@
 import unicode
+import ./corrections { Link, Named }
 import ./dating { Dating }
 import ./search { Location }
 
@@ -65,12 +66,17 @@ fn Resume.text(self) -> Text {
   text
 }
 
-// Whether a chain of drafts, each closing a job of the one before, leads from one to the other.
-fn has_chain(resumes: [Resume], from: Size, to: Size) -> Bool {
+// Each is a child and its stated parent, by their positions among the résumés.
+type Links = List<(Size, Size)>
+
+// Whether a chain of drafts leads from one to the other, each closing a job of the one before or
+// being its stated child.
+fn has_chain(resumes: [Resume], links: Links, from: Size, to: Size) -> Bool {
   var reached: List<Size> = [from], done = 0
   while done < reached.size {
     earlier = resumes[reached[done]]
     for next, later in resumes {
+      if links.has((next, reached[done])) { reached.push_unique(next) }
       for at, job in earlier.jobs {
         if job == :open and later.jobs[at] == :closed { reached.push_unique(next) }
       }
@@ -82,43 +88,112 @@ fn has_chain(resumes: [Resume], from: Size, to: Size) -> Bool {
   reached.has(to)
 }
 
-fn predates(resumes: [Resume], a: Size, b: Size) -> Bool {
-  has_chain(resumes, a, b) and not has_chain(resumes, b, a)
+fn is_stated_ancestor(links: Links, a: Size, b: Size) -> Bool {
+  links.any(
+    ((child, parent)) => child == b and (parent == a or is_stated_ancestor(links, a, parent))
+  )
 }
 
-test "no draft descends from one that it predates, whatever the times" (resumes: Resumes) {
-  // Blank lines keep the texts distinct, and hours keep the times from looking like a bulk copy.
-  files = List.filled_by(resumes.size, at => {
+fn predates(resumes: [Resume], links: Links, a: Size, b: Size) -> Bool {
+  is_stated_ancestor(links, a, b)
+    or (has_chain(resumes, links, a, b) and not has_chain(resumes, links, b, a))
+}
+
+// Blank lines keep the texts distinct, and hours keep the times from looking like a bulk copy.
+fn files_of(resumes: [Resume]) -> List<Found> {
+  List.filled_by(resumes.size, at => {
     saved(resumes[at].text() + "\n".repeat(at), new_year(resumes[at].saved_in) + at * 1h)
   })
+}
 
-  survey = surveyed(files)
-  by_draft = survey.drafts.map(draft => {
-    resumes[files.find_where(file => file.text == draft.text) else panic("an unknown text")]
+fn corrected(files: [Found], links: Links, tips: [Size] = []) -> Survey {
+  named = files.map(file => Named { name: "", text: file.text })
+  Survey.of(files, now, Zone.new_utc(), Corrections {
+    links: links.map(((child, parent)) => Link { child: named[child], parent: named[parent] }),
+    tips: tips.map(tip => named[tip]),
+  })
+}
+
+fn check_descent(resumes: [Resume], links: Links) {
+  files = files_of(resumes)
+  survey = corrected(files, links)
+
+  // For each draft, its position among the résumés.
+  sources = survey.drafts.map(draft => {
+    files.find_where(file => file.text == draft.text) else panic("an unknown text")
   })
 
   members = survey.lineage.tree.members
+  var as_stated: Links = []
   for member in members {
+    if member.is_parent_stated and member.parent is some(parent) {
+      as_stated.push((sources[member.draft], sources[members[parent].draft]))
+    }
+
     var next = member.parent
     while next is some(ancestor) {
-      expect not predates(by_draft, member.draft, members[ancestor].draft)
+      expect not predates(resumes, links, sources[member.draft], sources[members[ancestor].draft])
       next = members[ancestor].parent
     }
   }
 
-  // A time is otherwise believable if it's believed when its file is the only one.
-  alone = survey.drafts.map(draft => {
-    surveyed(files.filter(file => file.text == draft.text)).lineage.datings[0]
-  })
+  expect as_stated.sorted() == links.sorted()
 
-  for a, own in alone {
+  // A time is otherwise believable if it's believed when its file is the only one.
+  alone = files.map(file => surveyed([file]).lineage.datings[0])
+  for draft, a in sources {
+    var is_late = false, is_late_by_wording = false
     for b, other in alone {
-      is_later = own.doubt is none and other.doubt is none and own.time > other.time
-      if is_later and predates(by_draft, a, b) {
-        expect survey.lineage.datings[a].doubt == :contradicted
+      is_later = alone[a].doubt is none and other.doubt is none and alone[a].time > other.time
+      if not (is_later and predates(resumes, links, a, b)) { continue }
+      is_late = true
+      if predates(resumes, [], a, b) and not has_chain(resumes, links, b, a) {
+        is_late_by_wording = true
       }
     }
+
+    doubt = survey.lineage.datings[draft].doubt
+    if is_late_by_wording { expect doubt == :contradicted }
+    expect (doubt == :corrected) == (is_late and not is_late_by_wording)
   }
+}
+
+test "no draft descends from one that it predates, whatever the times" (resumes: Resumes) {
+  check_descent(resumes, [])
+}
+
+// Leaves out each link that would be refused, for a second parent or a circle.
+fn allowed_links(drawn: [(u8, u8)], count: Size) -> Links {
+  var links: Links = []
+  for (a, b) in drawn {
+    (child, parent) = (Size(a % count), Size(b % count))
+    is_circle = child == parent or is_stated_ancestor(links, child, parent)
+    if not is_circle and not links.any(link => link.0 == child) { links.push((child, parent)) }
+  }
+
+  links
+}
+
+test "every stated link is in the tree, and counts as predating" (
+  resumes: Resumes,
+  drawn: List<(u8, u8)>,
+) {
+  links = allowed_links(drawn, resumes.size)
+  for count in 1..=links.size { check_descent(resumes, links[..count]) }
+}
+
+test "neither a tip nor the order of the links changes a link or a belief" (
+  resumes: Resumes,
+  drawn: List<(u8, u8)>,
+  tips: List<u8>,
+) {
+  (files, links) = (files_of(resumes), allowed_links(drawn.first_items(3), resumes.size))
+  before = corrected(files, links).lineage
+  after =
+    corrected(files, links.reversed() + links, tips.map(tip => Size(tip % files.size))).lineage
+  expect after.datings == before.datings
+  expect after.tree.members.map(member => tree.Member { ..member, is_in_use: false })
+    == before.tree.members
 }
 
 type Name = final | really_final | cv | old | zzz
