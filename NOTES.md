@@ -89,6 +89,8 @@
   fewest lines away. A tie goes to the one that supplies more of its wording, and then to the newer.
 - To say which drafts are earlier, predating counts first, and then believable times and the latest
   year that each text mentions. Where they're silent, drafts are taken to grow.
+- Where times don't decide, a stated parent that has to move ahead of its child takes along the
+  drafts that its wording seems to come from.
 - A draft that predates another needn't be its ancestor, and can be the tip of another branch.
 - A draft that differs only in formatting is still a distinct draft, and can be a tip.
 - If a draft and its parent have all of each other's lines, it's "only rearranged or reformatted" if

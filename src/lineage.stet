@@ -48,7 +48,7 @@ pub fn trace_family(
 
   outline = sketch.draw(clues, changes)
   judged = doubt_contradicted(standing, find_conflicts(datings, standing, outline))
-  tree = Tree.link(oldest_first(judged, outline, precedence), changes, stated)
+  tree = Tree.link(oldest_first(judged, outline, precedence, stated), changes, stated)
   Lineage { tree, datings: judged, changes }
 }
 
@@ -147,7 +147,12 @@ fn find_conflicts(datings: [Dating], standing: [Dating], outline: Sketch) -> Lis
 
 // Sorts the drafts by their believed times. One that has none follows its parent in the sketch, as
 // far as precedence allows.
-fn oldest_first(datings: [Dating], outline: Sketch, precedence: Precedence) -> List<Size> {
+fn oldest_first(
+  datings: [Dating],
+  outline: Sketch,
+  precedence: Precedence,
+  stated: Stated,
+) -> List<Size> {
   proved require agree(datings, precedence)
 
   claim result.size == datings.size
@@ -162,7 +167,7 @@ fn oldest_first(datings: [Dating], outline: Sketch, precedence: Precedence) -> L
   }
 
   times = estimate_times(datings.map(dating => dating.believed()), outline, precedence)
-  order = precedence.arrange(outline.order)
+  order = precedence.arrange(outline.corrected_order(stated))
   ranks =
     List.filled_by(datings.size, draft => order.find(draft) else panic("a sketch has every draft"))
   indexes(datings.size).sorted_by(draft => (times[draft], ranks[draft]))

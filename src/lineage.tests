@@ -93,6 +93,13 @@ test "giving the earliest draft a parent makes another the earliest" {
   expect lineage.parents() == [2, 0, none] and lineage.doubts() == [none, none, :corrected]
 }
 
+test "without times, a stated parent doesn't get ahead of its own ancestors" {
+  // The first draft was cut down from the last, and passes for the earliest.
+  drafts: List<(Str, Int?)> = [("a", none), ("a b", none), ("a b c", none), ("a b c d", none)]
+  expect traced(drafts).parents() == [none, 0, 1, 2]
+  expect traced(drafts, [(0, 3)]).parents() == [3, none, 1, 2]
+}
+
 test "a late time is blamed on a correction only if no chain of open ranges is enough" {
   drafts: List<(Str, Int?)> = [("a 2017-present", 5), ("a 2017-2021", each(3, 7)), ("b", 1)]
   expected = if drafts[1].1 == 3 { dating.Doubt.contradicted } else { :corrected }

@@ -1,6 +1,7 @@
 // A first sketch of the family, whose shape comes from the wording. It says which drafts are next
 // to each other. Choosing a root then gives every link its direction.
 import ./changes { Changes }
+import ./corrections { Stated }
 
 // What one draft says about its own age. Its names aren't here, so they can't carry any weight.
 pub data Clues { time: Moment?, latest_year: Int?, word_count: Size }
@@ -59,6 +60,22 @@ fn hang_from(root: Size, neighbors: [List<Size>]) -> Sketch {
   }
 
   Sketch { order, parents }
+}
+
+// The sketch's order, except that a stated parent moves up ahead of its child. It takes its own
+// ancestors along, so that it doesn't pass them and seem to be theirs.
+pub fn Sketch.corrected_order(self, stated: Stated) -> List<Size> {
+  var order = List<Size>(), seen = Set<Size>()
+  for draft in @order {
+    at = order.size
+    var next: Size? = draft
+    while next is some(forebear) and seen.add(forebear) {
+      order.insert(at, forebear)
+      next = stated.parents.get(forebear) else @parents[forebear]
+    }
+  }
+
+  order
 }
 
 // For each draft, its own time, or else that of its closest ancestor that has one.
