@@ -116,8 +116,9 @@ def scatter(rng, drafts):
     return files
 
 
-def survey(rng, files):
-    """Saves the files under random names, and returns the report and each path's draft."""
+def survey(rng, files, corrections=()):
+    """Saves the files under random names, and returns the report and each path's draft. Each
+    correction is an option and a draft, which is named by any one of its files."""
     with tempfile.TemporaryDirectory(dir=".") as top:
         owners, finals = {}, rng.sample(range(len(files)), 5)
         for at, (index, contents, time) in enumerate(files):
@@ -136,6 +137,8 @@ def survey(rng, files):
         before = snapshot()
         example = next(path for path, index in owners.items() if index == 3)
         command = [os.environ["PROGRAM"], example, "disk"]
+        for option, draft in corrections:
+            command += [option, rng.choice([path for path in owners if owners[path] == draft])]
         report = subprocess.run(command, cwd=top, check=True, stdout=subprocess.PIPE).stdout
         assert snapshot() == before, "the disk was changed"
         return report.decode(), owners
@@ -163,7 +166,7 @@ def read_tree(report, owners):
     return {drafts[number]: drafts.get(parent) for number, parent in parents.items()}, drafts
 
 
-def check_headings(report, files, parents, numbers):
+def check_headings(report, files, parents, tips, numbers):
     """Checks each draft's mark and date, and that none descends from one believed to be newer."""
     believed = {}
     heading = r"([○●]) (#\d+)  .*  \(([\d-]{10})( not believed.*)?\)$"
@@ -171,7 +174,7 @@ def check_headings(report, files, parents, numbers):
     assert len(headings) == len(parents)
     for mark, number, day, doubt in headings:
         draft = ancestor = numbers[number]
-        assert (mark == "○") == (draft in parents.values()), f"{number} has the wrong mark"
+        assert (mark == "●") == (draft in tips), f"{number} has the wrong mark"
         assert day in [strftime("%F", localtime(time)) for at, _, time in files if at == draft]
         if not doubt:
             believed[draft] = day
@@ -240,7 +243,7 @@ def check(count, seed, habits):
 
     tips = set(parents) - set(parents.values())
     assert {owners[line.split("  ")[1]] for line in section(report, "BRANCH TIPS")} == tips
-    check_headings(report, files, parents, numbers)
+    check_headings(report, files, parents, tips, numbers)
     check_lost(report, drafts, tips, numbers)
     check_survivors(report, drafts, tips, numbers, parents)
     if "rewraps" not in habits:

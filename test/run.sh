@@ -34,3 +34,44 @@ status=0
 "$PROGRAM" downloads/cv.txt downloads > /dev/full 2> err || status=$?
 test "$status" = 3
 grep -q 'the report is incomplete' err
+
+# A correction may name a file outside the folders, even through a link, but not a pipe.
+mkdir elsewhere
+printf 'Made coffee on weekends\n' > elsewhere/first
+ln -s elsewhere/first link
+TZ=UTC touch -d '2014-05-01 12:00' elsewhere/first
+printf 'Dear Sir\nRan the night shift\n' | tee elsewhere/letter > downloads/letter
+
+TZ=UTC timeout 20 "$PROGRAM" downloads/cv.txt downloads --leave-out elsewhere/letter \
+  --child "$(printf 'downloads/r\351sum\351')" --parent link --tip elsewhere/first > out
+diff - out <<'END'
+Found 2 drafts in 4 files, after searching 5 files.
+
+FAMILY TREE
+● #1  earliest  (2014-05-01)
+│   link
+● #2  from #1 as stated, +3 -1 lines  (2019-03-02)
+    downloads/cv.txt
+    downloads/old/copy
+    downloads/r\x{e9}sum\x{e9}
+
+BRANCH TIPS
+#1  link  (2014-05-01)  still in use
+#2  downloads/cv.txt  (2019-03-02)
+
+LOST PASSAGES (in none of the tips)
+None.
+
+DROPPED, BUT STILL IN A TIP
+Dropped by #2; still in #1
+    Made coffee on weekends
+
+LEFT OUT
+downloads/letter
+END
+
+status=0
+timeout 20 "$PROGRAM" downloads/cv.txt downloads --tip downloads/pipe > out 2> err || status=$?
+test "$status" = 2
+test ! -s out
+grep -q downloads/pipe err
