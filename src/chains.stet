@@ -28,6 +28,21 @@ pub fn Chains.of(links: [BitSet]) -> Chains {
   Chains { leads_to }
 }
 
+// The chains that may use the links of either.
+pub fn Chains.mixed_with(self, other: Chains) -> Chains {
+  claim every a: Size, b: Size {
+    if @lead(a, b) { result.lead(a, b) }
+  }
+
+  links = List.filled_by(@leads_to.size, at => {
+    var both = @leads_to[at]
+    both.add_all(other.leads_to[at])
+    both
+  })
+
+  Chains.of(links)
+}
+
 pub fn Chains.lead(self, from: Size, to: Size) -> Bool { leads(@leads_to, from, to) }
 
 // A chain leads from one to the other, and they aren't on a circle.

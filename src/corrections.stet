@@ -8,7 +8,17 @@ pub data Named { name: Text, text: Text }
 
 pub data Link { child: Named, parent: Named }
 
-pub data Corrections { links: List<Link> = [], tips: List<Named> = [], left_out: List<Named> = [] }
+pub type Corrections {
+  pub readonly links: List<Link> = [],
+  pub readonly tips: List<Named> = [],
+  left_out: List<Named> = [],
+}
+  // No draft has two parents.
+  claim every a in @links, b in @links {
+    if a.child.text == b.child.text { a.parent.text == b.parent.text }
+  }
+
+pub fn Corrections.empty() -> Corrections { Corrections {} }
 
 // Why a correction can't be followed.
 pub data Refusal { message: Text }
@@ -33,21 +43,26 @@ pub fn pair(children: [Named], parents: [Named]) -> List<Link> {
 fn names(files: [Named]) -> Text { files.map(file => file.name).join(", ") }
 
 // Fails unless all the corrections can hold together.
-pub fn Corrections.check(self, example: Named) {
-  for link in @links {
-    rivals = @links.filter(other => other.child.text == link.child.text)
+pub fn Corrections.of(
+  example: Named,
+  links: [Link],
+  tips: [Named],
+  left_out: [Named],
+) -> Corrections {
+  for link in links {
+    rivals = links.filter(other => other.child.text == link.child.text)
     if rivals.any(other => other.parent.text != link.parent.text) {
       fail Refusal { message: "a draft can't have two parents: {describe(rivals)}" }
     }
   }
 
-  circular = on_circles(@links)
+  circular = on_circles(links)
   if not circular.is_empty() {
     fail Refusal { message: "a draft can't be its own ancestor: {describe(circular)}" }
   }
 
-  drafts = @links.flat_map(link => [link.child, link.parent]) + @tips
-  for out in @left_out {
+  drafts = links.flat_map(link => [link.child, link.parent]) + tips
+  for out in left_out {
     if out.text == example.text {
       fail Refusal {
         message: "can't leave out {out.name}: it has the text of the example, {example.name}",
@@ -60,6 +75,8 @@ pub fn Corrections.check(self, example: Named) {
       }
     }
   }
+
+  Corrections { links, tips, left_out }
 }
 
 // The links whose child is also an ancestor of their parent.
@@ -88,6 +105,27 @@ pub data Stated {
 
 // Takes the text of each draft.
 pub fn Corrections.among(self, texts: [Text]) -> Stated {
+  claim every link in @links {
+    texts.find(link.child.text) is some(child)
+      and texts.find(link.parent.text) is some(parent)
+      and result.parents.get(child) == parent
+  }
+
+  claim every tip in @tips { texts.find(tip.text) is some(at) and result.in_use.has(at) }
+
+  // Nothing else is stated.
+  claim every at, text in texts {
+    if result.parents.has(at) {
+      any link in @links { link.child.text == text }
+    }
+  }
+
+  claim every at, text in texts {
+    if result.in_use.has(at) {
+      any tip in @tips { tip.text == text }
+    }
+  }
+
   var stated = Stated {}
   for link in @links {
     stated.parents[link.child.index_in(texts)] = link.parent.index_in(texts)

@@ -3,7 +3,7 @@ type Draft = a | b | c | d | e | f
 // Each is a child and its parent.
 type Links = List<(Draft, Draft)> where it.size <= 5
 
-fn Draft.named(self, role: Str) -> Named { Named { name: "{role}_{@name}", text: @name } }
+fn Draft.named(self) -> Named { Named { name: @name, text: @name } }
 
 fn is_own_ancestor(draft: Draft, links: Links) -> Bool {
   var ancestors = List<Draft>()
@@ -21,23 +21,20 @@ test "corrections are refused just if they can't all hold" (
   tip: Draft?,
   left_out: Draft?,
 ) {
-  told = Corrections {
-    links: links.map(((child, parent)) => {
-      Link { child: child.named("child"), parent: parent.named("parent") }
-    }),
-    tips: [tip].filter_map(draft => draft?.named("tip")),
-    left_out: [left_out].filter_map(draft => draft?.named("out")),
-  }
+  stated = links.map(link => Link { child: link.0.named(), parent: link.1.named() })
+  tips = [tip].filter_map(draft => draft?.named())
+  outs = [left_out].filter_map(draft => draft?.named())
 
   has_two_parents = links.any(link => links.any(other => other.0 == link.0 and other != link))
   has_circle = Draft.all.any(draft => is_own_ancestor(draft, links))
   is_draft_left_out = left_out is some(out)
     and (out == :a or tip == out or links.any(link => link.0 == out or link.1 == out))
-  example = Draft.a.named("example")
+  example = Draft.a.named()
   if has_two_parents or has_circle or is_draft_left_out {
-    expect told.check(example) fails Refusal { .. }
+    expect Corrections.of(example, stated, tips, outs) fails Refusal { .. }
   } else {
-    told.check(example)
+    expect Corrections.of(example, stated, tips, outs)
+      == Corrections { links: stated, tips, left_out: outs }
   }
 }
 

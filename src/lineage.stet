@@ -34,6 +34,7 @@ pub fn trace_family(
   claim result.datings.size == datings.size
   claim every at, dating in result.datings { is_kept_or_doubted(datings[at], dating) }
 
+  claim result.tree.follows(stated)
   claim result.keeps_time_order()
   claim result.keeps_precedence(Precedence.among(drafts, stated))
 

@@ -16,14 +16,12 @@ pub type Precedence {
   }
 
 pub fn Precedence.among(drafts: [Wording], stated: Stated = Stated {}) -> Precedence {
-  closers = find_closers(drafts)
-  var children = List.filled(drafts.size, BitSet.new()), both = copy closers
-  for child, parent in stated.parents {
-    children[parent].add(child)
-    both[parent].add(child)
-  }
+  var children = List.filled(drafts.size, BitSet.new())
+  for child, parent in stated.parents { children[parent].add(child) }
 
-  Precedence { ranges: Chains.of(closers), stated: Chains.of(children), mixed: Chains.of(both) }
+  (ranges, links) = (Chains.of(find_closers(drafts)), Chains.of(children))
+  mixed = links.mixed_with(ranges)
+  Precedence { ranges, stated: links, mixed }
 }
 
 // Among the drafts of a circle, only stated links count.

@@ -43,7 +43,7 @@ pub data Findings {
   left_out: List<Text> = [],    // paths
   unreadable: List<Text> = [],  // a message for each file or folder
   files_seen: Size = 0,
-  corrections: Corrections = Corrections {},
+  corrections: Corrections = Corrections.empty(),
 }
 
 pub data UnusableExample { path: Text }
@@ -79,8 +79,7 @@ pub fn find_drafts(
   (children, parents) = (read_all(requests.children), read_all(requests.parents))
   (tips, left_out) = (read_all(requests.tips), read_all(requests.left_out))
   links = corrections.pair(as_named(children), as_named(parents))
-  told = Corrections { links, tips: as_named(tips), left_out: as_named(left_out) }
-  told.check(given.named)
+  told = Corrections.of(given.named, links, as_named(tips), as_named(left_out))
 
   drafts = children + parents + tips
   var search = Search {

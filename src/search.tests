@@ -253,6 +253,6 @@ test "a text that's left out counts as if its files held something unrelated" (
     if file.contents == :revised { Stamped { ..file, contents: :unrelated }.save(at) }
   }
 
-  expect Findings { ..findings, left_out: [], corrections: Corrections {} }
+  expect Findings { ..findings, left_out: [], corrections: Corrections.empty() }
     == find_drafts("all/example/cv", ["all"], min_resemblance)
 }

@@ -25,7 +25,7 @@ pub fn Survey.of(
   files: [Found],
   now: Moment,
   local: Zone,
-  told: Corrections = Corrections {},
+  told: Corrections = Corrections.empty(),
 ) -> Survey {
   require files.size > 0
 
@@ -49,6 +49,26 @@ pub fn Survey.of(
     result.lineage.tree.members.count(member => member.draft == draft) == 1
   }
 
+  // No correction is ignored for want of its draft.
+  claim every link in told.links { texts_of(result.drafts).has(link.child.text) }
+  claim every tip in told.tips { texts_of(result.drafts).has(tip.text) }
+
+  // The tree has every stated link, and no other is marked as stated.
+  claim every at, member in result.lineage.tree.members, link in told.links {
+    if result.text_at(at) == link.child.text {
+      member.parent is some(parent) and result.text_at(parent) == link.parent.text
+    }
+  }
+
+  claim every at, member in result.lineage.tree.members {
+    member.is_parent_stated == any link in told.links { link.child.text == result.text_at(at) }
+  }
+
+  // Just the drafts that were said to be in use are marked so, which makes them tips below.
+  claim every at, member in result.lineage.tree.members {
+    member.is_in_use == any tip in told.tips { tip.text == result.text_at(at) }
+  }
+
   // A draft's time is that of one of its files, and is believed only if it looks believable.
   claim result.lineage.datings.size == result.drafts.size
   claim every draft, dated in result.lineage.datings {
@@ -57,7 +77,9 @@ pub fn Survey.of(
 
   // No draft descends from one that's believed to be newer, or from one that it predates.
   claim result.lineage.keeps_time_order()
-  claim result.lineage.keeps_precedence(Precedence.among(wordings_of(result.drafts)))
+  claim result.lineage.keeps_precedence(
+    Precedence.among(wordings_of(result.drafts), told.among(texts_of(result.drafts)))
+  )
 
   // Lost passages and earlier wordings are in no tip.
   claim every passage in result.lost {
@@ -94,7 +116,7 @@ pub fn Survey.of(
   merged = drafts.merge_copies(files)
   wordings = wordings_of(merged)
   datings = dating.date_all(merged, wordings, now, local)
-  stated = told.among(merged.map(draft => draft.text))
+  stated = told.among(texts_of(merged))
   family = lineage.trace_family(wordings, datings, time.date(now).year, stated)
   by_position = in_tree_order(wordings, family.tree)
   in_no_tip = passages.find_lost(family.tree, by_position)
@@ -104,6 +126,8 @@ pub fn Survey.of(
   prove every passage in in_no_tip { reported.has(passage) }
   Survey { drafts: merged, lineage: family, lost, reworded, survivors }
 }
+
+fn texts_of(merged: [Draft]) -> List<Text> { merged.map(draft => draft.text) }
 
 fn wordings_of(merged: [Draft]) -> List<Wording> {
   claim result.size == merged.size

@@ -108,10 +108,9 @@ fn files_of(resumes: [Resume]) -> List<Found> {
 
 fn corrected(files: [Found], links: Links, tips: [Size] = []) -> Survey {
   named = files.map(file => Named { name: "", text: file.text })
-  Survey.of(files, now, Zone.new_utc(), Corrections {
-    links: links.map(((child, parent)) => Link { child: named[child], parent: named[parent] }),
-    tips: tips.map(tip => named[tip]),
-  })
+  stated = links.map(((child, parent)) => Link { child: named[child], parent: named[parent] })
+  told = Corrections.of(named[0], stated, tips.map(tip => named[tip]), left_out: [])
+  Survey.of(files, now, Zone.new_utc(), told)
 }
 
 fn check_descent(resumes: [Resume], links: Links) {

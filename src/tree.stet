@@ -20,6 +20,7 @@ pub type Tree { pub readonly members: List<Member> = [] }
 pub fn Tree.link(order: [Size], changes: Changes, stated: Stated = Stated {}) -> Tree {
   claim result.members.size == order.size
   claim every at, member in result.members { member.draft == order[at] }
+  claim result.follows(stated)
 
   var members = List<Member>()
   for at, draft in order {
@@ -34,6 +35,18 @@ pub fn Tree.link(order: [Size], changes: Changes, stated: Stated = Stated {}) ->
   }
 
   Tree { members }
+}
+
+pub spec fn Tree.follows(self, stated: Stated) -> Bool {
+  every member in @members {
+    member.is_in_use == stated.in_use.has(member.draft)
+      and member.is_parent_stated == stated.parents.has(member.draft)
+      and if stated.parents.get(member.draft) is some(wanted) {
+        member.parent is some(parent) and @members.get(parent)?.draft == wanted
+      } else {
+        true
+      }
+  }
 }
 
 // The one that's the fewest lines away. A tie goes to the one that supplies more of the draft's
