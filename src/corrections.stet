@@ -50,8 +50,9 @@ pub fn Corrections.of(
   left_out: [Named],
 ) -> Corrections {
   for link in links {
-    rivals = links.filter(other => other.child.text == link.child.text)
-    if rivals.any(other => other.parent.text != link.parent.text) {
+    first = links.first_where(other => other.child.text == link.child.text)
+    if first?.parent.text != link.parent.text {
+      rivals = links.filter(other => other.child.text == link.child.text)
       fail Refusal { message: "a draft can't have two parents: {describe(rivals)}" }
     }
   }
