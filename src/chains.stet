@@ -30,8 +30,10 @@ pub fn Chains.of(links: [BitSet]) -> Chains {
 
 // The chains that may use the links of either.
 pub fn Chains.mixed_with(self, other: Chains) -> Chains {
+  require @leads_to.size == other.leads_to.size
+
   claim every a: Size, b: Size {
-    if @lead(a, b) { result.lead(a, b) }
+    if @lead(a, b) or other.lead(a, b) { result.lead(a, b) }
   }
 
   links = List.filled_by(@leads_to.size, at => {
