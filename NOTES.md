@@ -4,6 +4,9 @@
 - **Which reason is shown for a time that a stated link makes too late, if it wasn't believed without
   corrections either?** Here it's "at odds with a correction", unless open ranges that still count
   make it too late by themselves. The vote comes afterward, so it isn't asked.
+- **Should a stated link overrule the vote on a time?** Here it doesn't, since the ticket only makes
+  it count as predating. The vote goes by the relatives that the wording suggests, so a time can
+  agree with every stated link and still be "at odds with the wording".
 
 ## Rules that must always hold
 1. Each distinct draft appears once, with all its locations.

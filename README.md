@@ -35,7 +35,8 @@ example's own folder, or a time that it got from a bulk copy may be believed.
 
 Where there are any, it goes on to list passages that one branch dropped and a tip still has, lines
 that were only reworded, and files that came close to being taken for drafts. The tree is the
-likeliest one, and can't be certain. [NOTES.md](NOTES.md) says how it's chosen.
+likeliest one, and can't be certain. [NOTES.md](NOTES.md) says how it's chosen, and you can
+[correct it](#correcting-the-survey).
 
 Open ranges count for more than file times. A draft that says "2017-present" of a job predates one
 that gives it as "2017-2021", and never descends from it. If its file is the newer, that time isn't
@@ -54,16 +55,64 @@ line counts for as much as adding one, so the draft may hang from an earlier, sh
 if it cut the latest year that its relatives mention, that can outweigh a believable time.
 
 It exits with 0 after a full survey, 1 if some files couldn't be read (it names them, and reports on
-the rest), 2 if an argument can't be used, and 3 if the report couldn't be written, or 141 if
-that's because a pipe was closed.
+the rest), 2 if an argument can't be used or a correction is refused, and 3 if the report couldn't
+be written, or 141 if that's because a pipe was closed.
 
 Sixty drafts take well under a second. The time grows with the square of their number, to a few
 seconds for a thousand.
 
+## Correcting the survey
+Each correction may be given many times. A file stands for its text, so naming one copy covers the
+others. Nothing is saved between runs.
+
+- `--child FILE --parent FILE` says that one draft came directly from the other, whatever the
+  wording and times say. The first `--child` goes with the first `--parent`, and so on. A time that
+  this makes too late is "at odds with a correction".
+- `--tip FILE` says that you still use a draft, so it's a branch tip even if it has children.
+- `--leave-out FILE` says that a text isn't a draft.
+
+Here two copies that were tailored from one master would pass for a chain, and a letter for a draft:
+
+    out/draft-tree cv/master.txt cv --child cv/hospital.txt --parent cv/master.txt \
+        --tip cv/master.txt --leave-out cv/letter.txt
+
+    Found 3 drafts in 3 files, after searching 4 files.
+
+    FAMILY TREE
+    ● #1  earliest  (2022-01-10)
+    │   cv/master.txt
+    ├─● #2  from #1, +1 -1 lines  (2022-02-10)
+    │     cv/bank.txt
+    ● #3  from #1 as stated, +1 -1 lines  (2022-03-10)
+        cv/hospital.txt
+
+    BRANCH TIPS
+    #1  cv/master.txt  (2022-01-10)  still in use
+    #2  cv/bank.txt  (2022-02-10)
+    #3  cv/hospital.txt  (2022-03-10)
+
+    LOST PASSAGES (in none of the tips)
+    None.
+
+    DROPPED, BUT STILL IN A TIP
+    Dropped by #2, #3; still in #1
+        Seasoned analyst open to offers
+
+    LEFT OUT
+    cv/letter.txt
+
+A child, a parent or a tip is a draft however little it resembles the example, even if it's outside
+the folders. A stated link can change which drafts count as earlier, and so another draft's parent.
+
+The run is refused if a named file couldn't be the example, a `--child` or `--parent` has no
+partner, or the stated links give a draft two parents or make it its own ancestor. Nor can you leave
+out the example's text, or one that another kind of correction names.
+
 ## What's proved
-The proofs start from the files that were found, with their texts and times, and end at the survey
-that the report is printed from. Most are stated on `Survey.of`, in src/survey.stet. They say what
-a run gives if it finishes, and not that it can't crash.
+The proofs start from the files that were found, with their texts and times, and the corrections
+that were accepted. They end at the survey that the report is printed from. Most are stated on
+`Survey.of`, in src/survey.stet. They say what a run gives if it finishes, and not that it can't
+crash.
 
 **Drafts and the tree**
 - Each distinct text is one draft, which has all the files with that text and no others.
@@ -75,8 +124,14 @@ a run gives if it finishes, and not that it can't crash.
   that should be.
 - No draft descends from a newer one, where both their times are believed.
 - No draft descends from one that it was found to predate, directly or through a chain, whatever the
-  file times say. Drafts that predate each other in a circle are left out. Finding the open ranges,
-  and the drafts that close them, is only tested. So is that a draft's own words never close one.
+  file times say. Among the drafts of a circle, that's only said of stated links. Finding the open
+  ranges, and the drafts that close them, is only tested. So is that a draft's own words never close
+  one, and that a chain may mix them with stated links.
+
+**Corrections**
+- The tree has every stated link, and just those are marked as stated.
+- Just the drafts that `--tip` names are marked as still in use. They're tips in all that's below.
+- Corrections that give a draft two parents are never accepted.
 
 **Passages**
 
@@ -97,7 +152,11 @@ is splitting a line into its words and its bullet, such as "2.", which isn't one
 - Finding and decoding the files, and naming each one that couldn't be read, even on a failing disk.
 - Printing the survey and its rows as a report, and saying how a draft differs from its parent. The
   built program's reports on made-up histories are checked against what really happened.
-- Which times are at odds with the wording, and that a time which isn't believed has no say.
+- Pairing `--child` with `--parent`, finding the copies of a named text, and all of `--leave-out`.
+- The other refusals, their messages, and that corrections which can all hold aren't refused.
+- That `--tip` changes no link and no belief in a time, and that repeating a correction is harmless.
+- Which times are at odds with the wording or a correction, and that a time which isn't believed has
+  no say.
 - Which parent is the likeliest. The made-up histories have misleading names and times. In each one
   that mostly grows, at least nine drafts in ten have to get their true parent. Where drafts are also
   trimmed, tailored, rewrapped or have dates on lines of their own, that's asked of 20 histories
@@ -108,4 +167,5 @@ is splitting a line into its words and its bullet, such as "2.", which isn't one
 
 ## What's enforced as it runs
 That it can't change a file or use the network is enforced by the limits in package.stet. An index
-or a sum that isn't proved to be in range is checked, and stops the program if it's wrong.
+or a sum that isn't proved to be in range is checked, and stops the program if it's wrong. So is that
+each named draft was found, and that a stated parent was put before its child.
