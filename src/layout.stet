@@ -69,7 +69,6 @@ fn add_branch(
 
   var member = start, lead = joint
   while children[member].last() is some(largest) {
-    invariant member < children.size
     invariant is_in_order(out, tree) and has_parent_in(out, tree, member)
     invariant every m in 0..children.size { times_drawn(out, m) >= times_drawn(old out, m) }
     invariant every m in 0..children.size {
@@ -80,7 +79,6 @@ fn add_branch(
     out.push(Row { member, heading: "{lead}{mark}", margin: "{indent}│" })
     for at, side in children[member][..children[member].size - 1] {
       invariant is_in_order(out, tree) and times_drawn(out, member) > 0
-      invariant every m in 0..children.size { times_drawn(out, m) >= times_drawn(old out, m) }
       invariant every m in 0..children.size {
         still_to_come = children[member][at..].count_of(m)
         rows_owed(out, tree, m) - still_to_come == rows_owed(old out, tree, m) - Int(m == start)
