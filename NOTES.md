@@ -1,9 +1,9 @@
 # Notes
 
 ## Open questions about the spec
-- **Which reason is shown for a time that a stated link makes too late, if it wasn't believed without
-  corrections either?** Here it's "at odds with a correction", unless open ranges that still count
-  make it too late by themselves. The vote comes afterward, so it isn't asked.
+- **Which reason is shown for a time that a stated link makes too late, if it wasn't believed
+  without corrections either?** Here it's "at odds with a correction", unless open ranges that still
+  count make it too late by themselves. The vote comes afterward, so it isn't asked.
 - **Should a stated link overrule the vote on a time?** Here it doesn't, since the ticket only makes
   it count as predating. The vote goes by the relatives that the wording suggests, so a time can
   agree with every stated link and still be "at odds with the wording".
@@ -29,8 +29,8 @@
 - Resemblance is the share of pairs of neighboring words that two texts have in common. It's always
   measured against the example, and a file that gets halfway is listed as a near miss.
 - Copies have the same text, character for character, but may differ in encoding and line endings.
-- A file that isn't valid UTF-8 is Windows-1252. It's read as a mix of the two only if it has a UTF-8
-  character that can't pass for an accented letter and what follows one in prose.
+- A file that isn't valid UTF-8 is Windows-1252. It's read as a mix of the two only if it has a
+  UTF-8 character that can't pass for an accented letter and what follows one in prose.
 - The example is a draft, even if it's outside the folders. Its own folder isn't searched unless the
   command line names it.
 - Hidden folders and other mounted disks are searched. Symbolic links are followed only on the
@@ -110,8 +110,9 @@
   so "1.5" isn't "15" and "10,000" isn't "10000".
 - If a line ends with a letter and a hyphen, and the next begins with a small letter, each half of
   that word can match part of a word.
-- A line's first word is a bullet if it's "o", or a counter such as "12.", "b.", "B)", "(iv)" or "[3]",
-  and other words follow it after a space. A change in that word alone isn't reported as a loss.
+- A line's first word is a bullet if it's "o", or a counter such as "12.", "b.", "B)", "(iv)" or
+  "[3]", and other words follow it after a space. A change in that word alone isn't reported as a
+  loss.
 - A passage is an earlier wording if each of its lines is at least 50% like some line in a tip
   that its own draft lacks, or that it was cut down to. The closest is shown as "now".
 - If an ancestor of that draft already had the tip's line, it counts only when a tip that has it

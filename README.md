@@ -158,14 +158,14 @@ is splitting a line into its words and its bullet, such as "2.", which isn't one
 - Which times are at odds with the wording or a correction, and that a time which isn't believed has
   no say.
 - Which parent is the likeliest. The made-up histories have misleading names and times. In each one
-  that mostly grows, at least nine drafts in ten have to get their true parent. Where drafts are also
-  trimmed, tailored, rewrapped or have dates on lines of their own, that's asked of 20 histories
-  together. With all of those at once, it's 85%.
+  that mostly grows, at least nine drafts in ten have to get their true parent. Where drafts are
+  also trimmed, tailored, rewrapped or have dates on lines of their own, that's asked of 20
+  histories together. With all of those at once, it's 85%.
 - That a lost line is shown only once, that a passage's lines follow each other, which passages
   count as reworded, and that every dropped passage which a tip still has is listed.
 - That names, and the order in which files are found, carry no weight.
 
 ## What's enforced as it runs
 That it can't change a file or use the network is enforced by the limits in package.stet. An index
-or a sum that isn't proved to be in range is checked, and stops the program if it's wrong. So is that
-each named draft was found, and that a stated parent was put before its child.
+or a sum that isn't proved to be in range is checked, and stops the program if it's wrong. So is
+that each named draft was found, and that a stated parent was put before its child.
