@@ -1,12 +1,9 @@
 # Notes
 
 ## Open questions about the spec
-- **Which reason is shown for a time that a stated link makes too late, if it wasn't believed
-  without corrections either?** Here it's "at odds with a correction", unless open ranges that still
-  count make it too late by themselves. The vote comes afterward, so it isn't asked.
-- **Should a stated link overrule the vote on a time?** Here it doesn't, since the ticket only makes
-  it count as predating. The vote goes by the relatives that the wording suggests, so a time can
-  agree with every stated link and still be "at odds with the wording".
+- **Should `--since` hide a draft that `--tip` names, if it's dated before that day?** Here it
+  doesn't. The ticket makes no exception for one, but that correction is shown by the draft's line
+  under BRANCH TIPS, which ends with "still in use". Hiding the line would break rule 11.
 
 ## Rules that must always hold
 1. Each distinct draft appears once, with all its locations.
@@ -23,6 +20,8 @@
 10. An ancestor's line is never shown as what a later line became, unless a tip that descends from
     that later draft has it.
 11. Either every correction holds in the report, or the run is refused.
+12. Every tip is either listed under BRANCH TIPS or counted there, and never both.
+13. `--since` changes no link, no draft's number and no belief in a time.
 
 ## Other rules
 **Finding drafts**
@@ -84,7 +83,10 @@
 - Of the times that are left, one against one is believed. A time that's out of order with two or
   more of the draft's relatives isn't. One that predating gave up still counts against an
   ancestor's that's even later.
-- A time that's too late only because of a stated link is "at odds with a correction".
+- A time that's too late only because of a stated link is "at odds with a correction". That's so
+  even if the vote would have given it up anyway.
+- A stated link doesn't overrule the vote, which goes by the relatives that the wording suggests. So
+  a time can agree with every stated link and still be "at odds with the wording".
 - A time is shown as "at odds with the wording" only if there's no other reason to doubt it.
 
 **The tree**
@@ -98,6 +100,14 @@
 - A draft that differs only in formatting is still a distinct draft, and can be a tip.
 - If a draft and its parent have all of each other's lines, it's "only rearranged or reformatted" if
   it has each letter as often. Otherwise it "differs only in what it repeats".
+
+**Old tips**
+- With `--since DATE`, a tip is old if the date that the report shows for it is before that day.
+  It's never old if its time isn't believed, or if it's still in use.
+- BRANCH TIPS leaves out the old tips, and ends with their count if there are any. "Still in" counts
+  those that have the passage, in place of naming them. Everywhere else they're tips like any other.
+- A date is refused unless it's written as YYYY-MM-DD and is on the calendar. It may be in the
+  future. If `--since` is repeated, only the last is looked at, even if an earlier one is bad.
 
 **Passages**
 - A passage is a run of lines, apart from any that have no words. A lost line is shown once, in the
