@@ -2,6 +2,7 @@
 import cli
 import io
 import system
+import time { Date }
 import zone { Zone }
 import ./report
 import ./search { Argument, Requests }
@@ -16,6 +17,7 @@ data Options {
   parent: List<cli.File>,       // the first goes with the first --child, and so on
   tip: List<cli.File>,          // a draft that you still use, so it's a branch tip
   leave_out: List<cli.File>,    // a text that isn't a draft, wherever it's found
+  since: cli.AnyText?,          // a day, as YYYY-MM-DD: older tips are counted and not listed
 }
 
 type Folders = List<cli.File> where it.size > 0
@@ -28,11 +30,13 @@ Options is cli.Cli {
   child as "--child FILE",
   parent as "--parent FILE",
   tip as "--tip FILE",
-  leave_out as "--leave-out FILE"
+  leave_out as "--leave-out FILE",
+  since as "--since DATE"
 }
 
 fn main() -> u8 {
   options = cli.read<Options>("draft-tree") catch e { return cli.report(e) }
+  since = first_day(options.since) catch e { return cli.report(e) }
   folders = options.folders.map(folder => folder.path())
   example = options.example.path()
   requests = Requests {
@@ -49,11 +53,18 @@ fn main() -> u8 {
   for problem in findings.unreadable { io.print_error("draft-tree: couldn't read {problem}") }
   local = local_zone()
   survey = Survey.of(findings.files, Clock.now(), local, findings.corrections)
-  io.with_stdout(add => add(report.write(survey, findings, local))) catch e {
+  io.with_stdout(add => add(report.write(survey, findings, local, since))) catch e {
     return io.report(3, "draft-tree: the report is incomplete: {e}")
   }
 
   if findings.unreadable.is_empty() { 0 } else { 1 }
+}
+
+// The option isn't declared as a Date, since cli's own message wouldn't quote a bad one.
+fn first_day(since: cli.AnyText?) -> Date? {
+  given = (try since).text()
+  problem = "--since takes a real date, as YYYY-MM-DD, and not \"{given}\""
+  Date.parse(given) else fail cli.invalid("draft-tree", system.unquoted_line(problem))
 }
 
 fn arguments(files: [cli.File]) -> List<Argument> {

@@ -1,23 +1,31 @@
 // Words the survey for the person who ran it.
 import error
 import system
+import time { Date }
 import zone { Zone }
 import ./layout { Row }
 import ./passages { Passage }
 import ./search { Findings }
+import ./shortlist { Shortlist }
 import ./survey { Survey }
 import ./wording { Line, Wording }
 
 // Drafts are numbered from 1 in the order in which they're drawn. `numbers` has one for each
 // position in the tree.
-type Report { survey: read Survey, local: read Zone, rows: List<Row>, numbers: List<Int> }
+type Report {
+  survey: read Survey,
+  local: read Zone,
+  since: Date?,
+  rows: List<Row>,
+  numbers: List<Int>,
+}
 
-pub fn write(survey: Survey, findings: Findings, local: Zone) -> Text {
+pub fn write(survey: Survey, findings: Findings, local: Zone, since: Date? = none) -> Text {
   rows = layout.rows(survey.lineage.tree)
   var numbers = List.filled(rows.size, 0)
   for index, row in rows { numbers[row.member] = index + 1 }
 
-  report = Report { survey, local, rows, numbers }
+  report = Report { survey, local, since, rows, numbers }
   [
     summary(survey, findings),
     section("FAMILY TREE", report.family_tree()),
@@ -58,8 +66,15 @@ fn Report.family_tree(self) -> List<Text> {
 }
 
 fn Report.tips(self) -> List<Text> {
-  @rows.filter(row => @survey.lineage.tree.is_tip(row.member)).map(row => @tip(row.member))
+  tips = @shortlist(@rows.map(row => row.member).filter(at => @survey.lineage.tree.is_tip(at)))
+  var lines = tips.named.map(at => @tip(at))
+  if tips.old_count > 0 { lines.push("{older_tips(tips.old_count)} not shown.") }
+  lines
 }
+
+fn Report.shortlist(self, tips: [Size]) -> Shortlist { Shortlist.of(tips, @survey, @since, @local) }
+
+fn older_tips(count: Size) -> Text { count.with_noun("older tip", "older tips") }
 
 fn Report.tip(self, at: Size) -> Text {
   note = if @survey.lineage.tree.members[at].is_in_use { "  still in use" } else { "" }
