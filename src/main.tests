@@ -940,6 +940,13 @@ fn branch_tips(options: Str) -> List<Text> {
   section.lines()[1..].map(line => Text(line))
 }
 
+// The heading of the line that #4 dropped from the master.
+fn dropped_heading(options: Str) -> Text {
+  lines = run_command("{options} cv/m cv").stdout.lines().map(line => Text(line))
+  expect lines.last() == "    Designed a route cost model"
+  lines[lines.size - 2]
+}
+
 test "tips from before --since are counted, and one from that day is listed" with scenarios {
   on_machine(() => {
     put_three_tips()
@@ -951,6 +958,18 @@ test "tips from before --since are counted, and one from that day is listed" wit
   })
 }
 
+test "the old tips that have a dropped passage are counted, and not named" with scenarios {
+  on_machine(() => {
+    put_three_tips()
+    expect dropped_heading("") == "Dropped by #4; still in #2, #3"
+    expect dropped_heading("--since 2023-03-10") == "Dropped by #4; still in #3 and 1 older tip"
+    expect dropped_heading("--since 2023-03-11") == "Dropped by #4; still in 2 older tips"
+    expect dropped_heading("--since 2099-01-01") == "Dropped by #4; still in 2 older tips"
+    expect dropped_heading("--since 2023-03-10 --tip cv/m")
+      == "Dropped by #4; still in #1, #3 and 1 older tip"
+  })
+}
+
 test "a time that isn't believed is never old, and a later copy doesn't renew a tip"
     with scenarios {
   on_machine(() => {
@@ -958,6 +977,7 @@ test "a time that isn't believed is never old, and a later copy doesn't renew a 
     put("cv/h2", master + "First aider\n", "2025-06-01")
     expect branch_tips("--since 2024-01-01")
       == ["#2  cv/b  (1980-01-01 not believed: too long ago)", "2 older tips not shown."]
+    expect dropped_heading("--since 2024-01-01") == "Dropped by #4; still in #2 and 1 older tip"
   })
 }
 

@@ -91,9 +91,16 @@ fn Report.lost(self) -> List<Text> {
 
 fn Report.survivors(self) -> List<Text> {
   @survey.survivors.flat_map(survivor => {
-    heading = "Dropped by {@names(survivor.dropped_by)}; still in {@names(survivor.kept_by)}"
+    heading = "Dropped by {@names(survivor.dropped_by)}; still in {@keepers(survivor.kept_by)}"
     [heading] + quote(survivor.passage)
   })
+}
+
+fn Report.keepers(self, kept_by: [Size]) -> Text {
+  tips = @shortlist(kept_by)
+  if tips.old_count == 0 { return @names(tips.named) }
+  if tips.named.is_empty() { return older_tips(tips.old_count) }
+  "{@names(tips.named)} and {older_tips(tips.old_count)}"
 }
 
 fn Report.reworded(self) -> List<Text> {
