@@ -116,7 +116,7 @@ def scatter(rng, drafts):
     return files
 
 
-def survey(rng, files, corrections=()):
+def survey(rng, files, corrections=(), options=()):
     """Saves the files under random names, and returns the report and each path's draft. Each
     correction is an option and a draft, which is named by any one of its files."""
     with tempfile.TemporaryDirectory(dir=".") as top:
@@ -136,7 +136,7 @@ def survey(rng, files, corrections=()):
 
         before = snapshot()
         example = next(path for path, index in owners.items() if index == 3)
-        command = [os.environ["PROGRAM"], example, "disk"]
+        command = [os.environ["PROGRAM"], example, "disk", *options]
         for option, draft in corrections:
             command += [option, rng.choice([path for path in owners if owners[path] == draft])]
         report = subprocess.run(command, cwd=top, check=True, stdout=subprocess.PIPE).stdout
