@@ -108,11 +108,34 @@ The run is refused if a named file couldn't be the example, a `--child` or `--pa
 partner, or the stated links give a draft two parents or make it its own ancestor. Nor can you leave
 out the example's text, or one that another kind of correction names.
 
+## Keeping old tips out of the way
+`--since DATE`, written as YYYY-MM-DD, counts the tips that are dated before that day, in place of
+naming them. It goes by the date that the report shows. A tip is never old if its time isn't
+believed, or if `--tip` says that it's still in use.
+
+    out/draft-tree cv/master.txt cv --since 2023-03-10
+
+    BRANCH TIPS
+    #3  cv/hospital.txt  (2023-03-10)
+    #4  cv/short.txt  (2023-04-10)
+    1 older tip not shown.
+
+    LOST PASSAGES (in none of the tips)
+    None.
+
+    DROPPED, BUT STILL IN A TIP
+    Dropped by #4; still in #3 and 1 older tip
+        Designed a route cost model
+
+The rest of the report stays as it is. An old tip keeps its ● in the tree, and what it has isn't
+lost. A date that's in another form or isn't on the calendar is refused. If you give the option
+twice, the last one counts.
+
 ## What's proved
 The proofs start from the files that were found, with their texts and times, and the corrections
-that were accepted. They end at the survey that the report is printed from. Most are stated on
-`Survey.of`, in src/survey.stet. They say what a run gives if it finishes, and not that it can't
-crash.
+that were accepted. They end at the survey that the report is printed from, and the choice of which
+tips to name. Most are stated on `Survey.of`, in src/survey.stet. They say what a run gives if it
+finishes, and not that it can't crash.
 
 **Drafts and the tree**
 - Each distinct text is one draft, which has all the files with that text and no others.
@@ -133,6 +156,12 @@ crash.
 - Just the drafts that `--tip` names are marked as still in use. They're tips in all that's below.
 - Corrections that give a draft two parents are never accepted.
 
+**Old tips**
+- When a list of tips is shortened, each is either named or counted, and never both. Handing over
+  the right list, and printing the answer, is only tested.
+- Just those whose local date is before the `--since` day are counted, apart from any whose time
+  isn't believed or that's still in use. Without the option, all are named.
+
 **Passages**
 
 A text has a line if it has that line's words in a row, and never unless it has their letters in a
@@ -145,8 +174,8 @@ is splitting a line into its words and its bullet, such as "2.", which isn't one
 - What an earlier wording became is a line of a tip. The draft that's named didn't have that line
   already, unless it's a part of the earlier wording. If one of its ancestors had that line, so does
   a tip that descends from the named draft.
-- Each line of a passage that's still in a tip is in every tip that's named, and in no other tip.
-  Each draft that's said to have dropped it lacks it, and has a parent that has it.
+- Each line of a passage that's still in a tip is in every tip that the survey gives for it, and in
+  no other tip. Each draft that's said to have dropped it lacks it, and has a parent that has it.
 
 ## What's only tested
 - Finding and decoding the files, and naming each one that couldn't be read, even on a failing disk.
@@ -155,6 +184,8 @@ is splitting a line into its words and its bullet, such as "2.", which isn't one
 - Pairing `--child` with `--parent`, finding the copies of a named text, and all of `--leave-out`.
 - The other refusals, their messages, and that corrections which can all hold aren't refused.
 - That `--tip` changes no link and no belief in a time, and that repeating a correction is harmless.
+- Reading the date for `--since`, that a tip is judged by the same date that's printed for it, and
+  that the option changes nothing else in the report, such as a link, a number or a belief.
 - Which times are at odds with the wording or a correction, and that a time which isn't believed has
   no say.
 - Which parent is the likeliest. The made-up histories have misleading names and times. In each one
