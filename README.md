@@ -132,50 +132,50 @@ lost. A date that's in another form or isn't on the calendar is refused. If you 
 twice, the last one counts.
 
 ## What's proved
-The proofs start from the files that were found, with their texts and times, and the corrections
-that were accepted. They end at the survey that the report is printed from, and the choice of which
-tips to name. Most are stated on `Survey.of`, in src/survey.stet. They say what a run gives if it
-finishes, and not that it can't crash.
+These rules are proved of the survey, which is what the program works out before it prints. They
+cover just the files that it took for drafts, and the corrections that it accepted. They hold for
+any run that finishes, but don't rule out a crash. Most are stated on `Survey.of`, in
+src/survey.stet.
 
 **Drafts and the tree**
 - Each distinct text is one draft, which has all the files with that text and no others.
-- Each draft is in the tree once, and is never its own ancestor.
-- The tree's layout has exactly one row for each draft, below its parent's.
-- A draft's time is that of one of its own files. It's believed only if it's from 1990 to a day from
-  now, and isn't within a minute of another draft's file or marked as stamped along with its folder.
-  Marking those, which leaves out the draft's own copies, is only tested. So is believing every time
-  that should be.
+- Each draft is in the tree once, is laid out below its parent, and is never its own ancestor.
+- A draft's time is that of one of its own files.
+- A time is believed only if it's from 1990 to a day from now, isn't within a minute of another
+  draft's file, and wasn't found to be stamped along with three other files in its folder.
 - No draft descends from a newer one, where both their times are believed.
-- No draft descends from one that it was found to predate, directly or through a chain, whatever the
-  file times say. Among the drafts of a circle, that's only said of stated links. Finding the open
-  ranges, and the drafts that close them, is only tested. So is that a draft's own words never close
-  one, and that a chain may mix them with stated links.
+- No draft descends from one that it was found to predate, whatever the file times say. Working out
+  which predates which is only tested. Where the evidence runs in a circle, as when two drafts each
+  close a range of the other, only stated links count among those drafts.
 
 **Corrections**
-- The tree has every stated link, and just those are marked as stated.
-- Just the drafts that `--tip` names are marked as still in use. They're tips in all that's below.
+- The tree has every stated link, and just those are marked as stated. This rests on a check in
+  every run, which stops the program if a stated parent wasn't put before its child.
+- Just the drafts that `--tip` names are marked as still in use. They count as tips in the rules
+  about passages.
 - Corrections that give a draft two parents are never accepted.
 
 **Old tips**
-- When a list of tips is shortened, each is either named or counted, and never both. Handing over
-  the right list, and printing the answer, is only tested.
-- Just those whose local date is before the `--since` day are counted, apart from any whose time
-  isn't believed or that's still in use. Without the option, all are named.
+- When a list of tips is shortened, each is either named or counted, and never both. That the report
+  starts from the right list is only tested.
+- A tip is counted just when its time is believed, its local date is before the `--since` day, and
+  it isn't marked as still in use. Without the option, all are named.
 
 **Passages**
 
-A text has a line if it has that line's words in a row, and never unless it has their letters in a
-row. What lies between, such as "Ph.D." and "PhD" or half of a hyphenated word, is only tested. So
-is splitting a line into its words and its bullet, such as "2.", which isn't one of them.
-- Each line of a lost passage or an earlier wording is from the draft that's named, and no tip's
-  text has it. However words are split, no tip repeats that line letter for letter.
-- Nothing is lost silently. If any draft has a line with words that no tip has, a lost passage or an
-  earlier wording has it.
-- What an earlier wording became is a line of a tip. The draft that's named didn't have that line
-  already, unless it's a part of the earlier wording. If one of its ancestors had that line, so does
-  a tip that descends from the named draft.
-- Each line of a passage that's still in a tip is in every tip that the survey gives for it, and in
-  no other tip. Each draft that's said to have dropped it lacks it, and has a parent that has it.
+These rules go by words. A text has a line if the line's words are anywhere in it, in a row, even
+inside another sentence. It never has a line unless it has the line's letters in a row. What counts
+as a word is only tested, as is ignoring case, punctuation, bullets and hyphens. So the proofs don't
+rule out a reformatted line being called lost, or a change such as "$50k" to "£50k" going
+unreported. Both can happen, and [REVIEWS.md](REVIEWS.md) has examples.
+- Each line of a lost passage or an earlier wording is from the draft that's named, and no tip has
+  it. However words are split, it's never an exact copy of a line in a tip.
+- If a draft has a line that no tip has, its words are in a lost passage or an earlier wording.
+- What an earlier wording is said to have become is a line of a tip. The draft that's named didn't
+  have that line already, unless the earlier wording was cut down to it. If an ancestor of that
+  draft had the line, so does a tip that descends from that draft.
+- A passage that's still in a tip comes with every tip that has its lines, and no other. Each draft
+  that's said to have dropped it lacks those lines, and has a parent that has them.
 
 ## What's only tested
 - Finding and decoding the files, and naming each one that couldn't be read, even on a failing disk.
@@ -186,8 +186,12 @@ is splitting a line into its words and its bullet, such as "2.", which isn't one
 - That `--tip` changes no link and no belief in a time, and that repeating a correction is harmless.
 - Reading the date for `--since`, that a tip is judged by the same date that's printed for it, and
   that the option changes nothing else in the report, such as a link, a number or a belief.
+- Which copy's time a draft gets, finding the files that were stamped together, and believing every
+  time that should be.
 - Which times are at odds with the wording or a correction, and that a time which isn't believed has
   no say.
+- Finding the open ranges and the drafts that close them, that a draft's own words never close one,
+  and that predating carries through a chain of ranges and stated links.
 - Which parent is the likeliest. The made-up histories have misleading names and times. In each one
   that mostly grows, at least nine drafts in ten have to get their true parent. Where drafts are
   also trimmed, tailored, rewrapped or have dates on lines of their own, that's asked of 20
@@ -199,4 +203,4 @@ is splitting a line into its words and its bullet, such as "2.", which isn't one
 ## What's enforced as it runs
 That it can't change a file or use the network is enforced by the limits in package.stet. An index
 or a sum that isn't proved to be in range is checked, and stops the program if it's wrong. So is
-that each named draft was found, and that a stated parent was put before its child.
+that each named draft was found.
