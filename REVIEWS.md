@@ -87,3 +87,76 @@ These follow README.md or NOTES.md, but could hurt a user. I saw each one.
   becomes `- Chess`. A text whose lines end in U+2028 is one line, so a dropped line isn't lost.
 - **`--since` lists an old draft that `--tip` names,** though the ticket makes no exception. That's
   the open question in NOTES.md. I'd keep it as it is.
+
+## 2027-01-08, a second look, at a17b35b
+I read all the code again, and tried the built program where the review above didn't:
+- 1,420 made-up histories in which every file time is true, some of them with uneven gaps.
+- About 60 small edits of layout, figures and scripts, and the gaps that README.md names.
+- Odd characters in names, `-` and empty operands, `..` after a link, and closed standard output.
+- Size: 30,000 copies in one folder took 2 s, and sixty drafts of up to 2,900 lines took 8 s.
+
+Nothing panicked, and I found no new bug in the search or the arguments. Files that deny access are
+still untried. The one such operand that I had, /proc/sys/vm, was refused whole, with exit 2.
+
+### Bugs, worst first
+The numbers go on from those above, and M, the dates and the command are the same.
+
+**6. A true time is "at odds with the wording" that doesn't contradict it, so the newest draft
+isn't a tip, and its new line is called lost.**
+- Input: a.txt is M, dated 2021-01-10. b.txt is M with `Seeking a credit risk role` as line 2, and
+  a last line `First aider`. c.txt is b.txt and `Fluent in French`. d.txt, dated 2022-04-10, is M
+  with `Keen on hospital demand planning` as line 2.
+- Right: b and d from a, c from b, every time believed, and c and d as tips. b is "+2 -1 lines" from
+  both a and d, so nothing in the wording puts d before it, and SPEC.md has believable times set the
+  direction. The program gives just that tree if a.txt is dated 2022-01-10 instead.
+- Got: the chain a, d, b, c, with d's time "not believed: at odds with the wording". c is the only
+  tip, and `Keen on hospital demand planning` is lost. Stating that d came from a doesn't help.
+- The chain is the same if b and c only add their last lines, and d is just M and a blank line.
+- How often: I made 100 histories of each size, in which each draft gets a new headline, one more
+  line or both, after gaps of days or months. A true time was doubted in 2 with ten drafts, 12 with
+  twenty and 42 with sixty. In 0, 6 and 16, a doubted draft that was really a tip had a line lost.
+
+**7. A line is called lost if it was wrapped inside a word, and a tip has it whole.**
+- Input: a.txt is M and the three lines `Ran the stock recon-`, an empty one, and `ciliation
+  project`, as in double-spaced text. b.txt is M and `Ran the stock reconciliation project`. It's
+  the same with `RECON-` right above `CILIATION`, with `See linkedin.com/in/mayaoka` above `for`,
+  and with the Korean `물류 창고 이전 프로젝` above `트를 이끌었습니다`, each joined up in b.txt.
+- Right: nothing is lost. The tip has the passage, and NOTES.md says that it counts however it's
+  laid out. Nothing is lost if the tip is the one that's wrapped.
+- Got: "+0 -2 lines", and both halves under LOST PASSAGES.
+
+**8. A changed figure goes unreported if the old one is part of the new.**
+- Input: a.txt is M and `5 years of Python`, and b.txt is M and `2.5 years of Python`. So too for
+  `Raised £250` and `Raised £250,000`.
+- Right: "+1 -1 lines" and an earlier wording, as with `3 years of Python`. NOTES.md says that
+  punctuation between digits isn't ignored, so no tip says 5 years.
+- Got: "+1 -0 lines", "None." under LOST PASSAGES, and no earlier wording.
+
+**9. A Windows-1252 copy isn't merged if it's valid UTF-8 by chance.** This is akin to bug 4.
+- Input: M and `NESTLÉ’S LEEDS OFFICE`, as UTF-8 in a.txt and as Windows-1252 in b.txt.
+- Right: one draft in two files. Each distinct draft appears once, whatever a copy's encoding.
+- Got: two drafts. The copy is the only tip, and the line, which both have, is called lost.
+
+**10. Thai words that differ in a tone mark count as the same.**
+- Input: a.txt is M and `ขายข้าว` (sold rice), and b.txt is M and `ขายข่าว` (sold news).
+- Right: "+1 -1 lines", with the old line shown, as for `café` and `cafe`. A tone mark isn't case,
+  punctuation or layout.
+- Got: "only rearranged or reformatted", and nothing lost.
+
+### For the owner to decide
+These follow README.md or NOTES.md, but could hurt a user. I saw each one.
+- **A backup can descend from a draft that was written after it was made.** With M in a bulk copy of
+  2021, and a shorter draft that's truly from 2022, the backup is the only tip. The line that was
+  added in 2022 is called lost. A bulk copy's time has no say, even as the latest possible date.
+- **An expected end date closes a range.** If `PhD, York, 2021-2025` later becomes `2021-present`,
+  the newer draft loses its time and is put first, and what it added is called lost. So too if
+  `2021-now` becomes `2021-present`, above a line that starts with a year, even 2019.
+- **An example from a bulk copy can be the only tip,** if its folder isn't searched. The true newest
+  draft's added line is then called lost. README.md warns of this, but the report doesn't.
+- **A dropped line can be in no section.** If a branch replaces `Responsible for the payroll` and
+  `Responsible for the fleet` with `Responsible for the budget`, and another tip keeps both, neither
+  is shown as dropped or reworded.
+- **"Now" can be older than "was".** If a February tip says `a team of 6`, and a March draft on
+  another branch says `a team of 8` and its child drops the line, it "was" 8 and is "now" 6.
+- **An HTML or RTF export is a draft, and a tip.** A line that the real drafts went on to drop is
+  then "still in" the export, and isn't lost.
