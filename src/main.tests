@@ -1035,3 +1035,72 @@ test "a date in another form, or not on the calendar, is refused" with scenarios
     expect branch_tips("--since 2024-02-29") == ["3 older tips not shown."]
   })
 }
+
+// Saves the texts as cv/a, cv/b and so on, a month apart from January 2022.
+fn put_monthly(texts: [Text]) {
+  for at, text in texts { put("cv/{"abcde"[at..at + 1]}", text, "2022-0{at + 1}-10") }
+}
+
+test "a draft that's as close to a newer one as to an older casts no doubt on a time"
+    with scenarios {
+  on_machine(() => {
+    aider = for_banks + "First aider\n"
+    put_monthly([master, aider, aider + "Fluent in French\n", for_hospitals])
+    put("cv/a", master, "2021-01-10")
+    expect family_tree("a") == [
+      "a ○ #1  earliest  (2021-01-10)",
+      "b ├─○ #2  from #1, +2 -1 lines  (2022-02-10)",
+      "c │ ● #3  from #2, +1 -0 lines  (2022-03-10)",
+      "d ● #4  from #1, +1 -1 lines  (2022-04-10)",
+    ]
+    expect passage_sections("a") == "Last in #1, cv/a, line 2\n    {summary}\n"
+  })
+}
+
+test "a newer draft that only adds a blank line doesn't take its parent's place" with scenarios {
+  on_machine(() => {
+    aider = master + "First aider\n"
+    put_monthly([master, aider, aider + "Fluent in French\n", master + "\n"])
+    put("cv/a", master, "2021-01-10")
+    expect family_tree("a") == [
+      "a ○ #1  earliest  (2021-01-10)",
+      "b ├─○ #2  from #1, +1 -0 lines  (2022-02-10)",
+      "c │ ● #3  from #2, +1 -0 lines  (2022-03-10)",
+      "d ● #4  from #1, only rearranged or reformatted  (2022-04-10)",
+    ]
+    expect passage_sections("a") == "None.\n"
+  })
+}
+
+test "a tie between two branches doesn't turn the family upside down" with scenarios {
+  on_machine(() => {
+    driver = master.replace(team_of(5), team_of(9)) + "Clean driving licence\nFirst aider\n"
+    put_monthly([
+      master,
+      master + "Fluent in French\n",
+      driver,
+      driver.replace("{team_of(9)}\n", ""),
+      master.replace(team_of(5), team_of(7)),
+    ])
+    expect family_tree("a") == [
+      "a ○ #1  earliest  (2022-01-10)",
+      "b ├─● #2  from #1, +1 -0 lines  (2022-02-10)",
+      "e ├─● #3  from #1, +1 -1 lines  (2022-05-10)",
+      "c ○ #4  from #1, +3 -1 lines  (2022-03-10)",
+      "d ● #5  from #4, +0 -1 lines  (2022-04-10)",
+    ]
+  })
+}
+
+test "a time that whole lines contradict is outvoted" with scenarios {
+  on_machine(() => {
+    put_monthly(["", "Chess\n", "Chess\nGolf\n", "Chess\nGolf\nJudo\n"].map(more => master + more))
+    put("cv/b", master + "Chess\n", "2024-05-05")
+    expect family_tree("a") == [
+      "a ○ #1  earliest  (2022-01-10)",
+      "b ○ #2  from #1, +1 -0 lines  (2024-05-05 not believed: at odds with the wording)",
+      "c ○ #3  from #2, +1 -0 lines  (2022-03-10)",
+      "d ● #4  from #3, +1 -0 lines  (2022-04-10)",
+    ]
+  })
+}
