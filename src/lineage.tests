@@ -1,3 +1,5 @@
+import random
+
 // Each draft is a text, with a word for each line, and the day of its file time if that's
 // believable. Each link is a child and its stated parent.
 fn traced(drafts: [(Str, Int?)], links: List<(Size, Size)> = []) -> Lineage {
@@ -159,4 +161,71 @@ test "a time that isn't believed has no say in the tree" (first: Drawn, rest: Li
   })
 
   expect trace_family(wordings, moved, 2027).tree == trace_family(wordings, datings, 2027).tree
+}
+
+// From oldest to newest. Each draft starts from an earlier one, and may get a new headline, a new
+// line or a later year, or lose a line. So many are equally far from several others.
+fn tailored_history(edit rng: random.Rng) -> List<List<Text>> {
+  var drafts: List<List<Text>> = [["headline", "2000", "first", "second"]]
+  for at in 1..3 + rng.below(7) {
+    var lines = drafts[rng.below(at)]
+    if rng.below(2) == 0 { lines[0] = "headline{at}x" }
+    if rng.below(2) == 0 { lines.push("new{at}x") }
+    if rng.below(8) == 0 { lines[1] = "{2000 + at}" }
+    if rng.below(4) == 0 and lines.size > 2 { _ = lines.remove(2 + rng.below(lines.size - 2)) }
+    drafts.push(lines)
+  }
+
+  drafts
+}
+
+fn lines_apart(a: [Text], b: [Text]) -> Int {
+  a.count(line => not b.has(line)) + b.count(line => not a.has(line))
+}
+
+// The lines that change in all, if each draft is linked to the closest one before it.
+fn lines_in_order(drafts: [List<Text>]) -> Int {
+  indexes(drafts.size)
+    .filter_map(at => drafts[..at].map(earlier => lines_apart(earlier, drafts[at])).min())
+    .sum()
+}
+
+// The fewest that any tree could change, by Kruskal's algorithm.
+fn fewest_lines(drafts: [List<Text>]) -> Int {
+  var groups = indexes(drafts.size), total = 0
+  links = groups.flat_map(a => indexes(a).map(b => (lines_apart(drafts[a], drafts[b]), a, b)))
+  for (lines, a, b) in links.sorted() {
+    (kept, joined) = (groups[a], groups[b])
+    if kept == joined { continue }
+    groups = groups.map(group => if group == joined { kept } else { group })
+    total += lines
+  }
+
+  total
+}
+
+test "no time is outvoted if the time order changes the fewest lines that a tree could" (
+  seed: u64,
+) {
+  var rng = random.new(seed)
+  for _ in 0..20 {
+    drafts = tailored_history(edit rng)
+    wordings = drafts.map(lines => Wording.of(lines.join("\n")))
+    in_order = Tree.link(indexes(drafts.size), Changes.among(wordings))
+    years_run_backward = in_order.members.any(member => {
+      member.parent is some(parent) and drafts[member.draft][1] < drafts[parent][1]
+    })
+
+    if years_run_backward or lines_in_order(drafts) > fewest_lines(drafts) { continue }
+
+    // The gaps are of days or months, and the drafts are given in any order.
+    var day = 0, given = List<(Text, Int)>()
+    for lines in drafts {
+      day += 1 + rng.below(if rng.below(2) == 0 { 5 } else { 200 })
+      given.push((lines.join(" "), day))
+    }
+
+    rng.shuffle(edit given)
+    expect traced(given.map(((text, days)) => (text[..], some(days)))).contradicted() == []
+  }
 }
