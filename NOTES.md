@@ -22,6 +22,9 @@
 11. Either every correction holds in the report, or the run is refused.
 12. Every tip is either listed under BRANCH TIPS or counted there, and never both.
 13. `--since` changes no link, no draft's number and no belief in a time.
+14. No time is outvoted if linking the drafts in time order changes the fewest lines that any tree
+    could. This is for drafts whose times all pass the other tests, and whose latest years never run
+    backward.
 
 ## Other rules
 **Finding drafts**
@@ -83,6 +86,9 @@
 - Of the times that are left, one against one is believed. A time that's out of order with two or
   more of the draft's relatives isn't. One that predating gave up still counts against an
   ancestor's that's even later.
+- Where a draft is equally few lines from several others, that tie is settled in favor of the times,
+  before any is outvoted. The relatives are sketched twice, with ties going to the nearest times and
+  to the earliest, and the sketch that outvotes fewer is used.
 - A time that's too late only because of a stated link is "at odds with a correction". That's so
   even if the vote would have given it up anyway.
 - A stated link doesn't overrule the vote, which goes by the relatives that the wording suggests. So

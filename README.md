@@ -43,6 +43,11 @@ that gives it as "2017-2021", and never descends from it. If its file is the new
 believed, and nor is one from before 2017. Without such a line, an old draft that was downloaded
 again can still pass for the newest.
 
+A time is also "at odds with the wording" if it's out of order with two or more of the relatives
+that the draft's lines suggest. Where a draft is equally few lines from several others, that tie is
+first settled in favor of the times. But a time that whole lines contradict is outvoted, and that
+can happen to a true one, as when you undo a change.
+
 A range is never closed by words that its own draft has, so a new role's "2017-present" isn't ended
 by the "2017-2021" of another job that's still listed. But where dates are on lines of their own, a
 draft that cut the other job can still be misjudged, and put before an older draft that has it.
@@ -190,6 +195,8 @@ unreported. Both can happen, and [REVIEWS.md](REVIEWS.md) has examples.
   time that should be.
 - Which times are at odds with the wording or a correction, and that a time which isn't believed has
   no say.
+- That no time is outvoted if linking the drafts in time order changes the fewest lines that any
+  tree could, so long as the times pass the other tests and the latest years never run backward.
 - Finding the open ranges and the drafts that close them, that a draft's own words never close one,
   and that predating carries through a chain of ranges and stated links.
 - Which parent is the likeliest. The made-up histories have misleading names and times. In each one

@@ -4,7 +4,7 @@ import ./changes { Changes }
 import ./corrections { Stated }
 import ./dating { Dating }
 import ./precedence { Precedence }
-import ./sketch { Clues, Sketch }
+import ./sketch { Clues, Sketch, Ties }
 import ./tree { Tree }
 import ./wording { Wording }
 
@@ -47,7 +47,7 @@ pub fn trace_family(
     word_count: drafts[at].word_count(),
   })
 
-  outline = sketch.draw(clues, changes)
+  outline = kindest_sketch(clues, changes, datings, standing)
   judged = doubt_contradicted(standing, find_conflicts(datings, standing, outline))
   tree = Tree.link(oldest_first(judged, outline, precedence, stated), changes, stated)
   Lineage { tree, datings: judged, changes }
@@ -107,6 +107,24 @@ fn doubt_late(datings: [Dating], precedence: Precedence) -> List<Dating> {
 
 fn is_believed_newer(dating: Dating, other: Dating) -> Bool {
   dating.believed() is some(time) and other.believed() is some(other_time) and time > other_time
+}
+
+// The wording can't choose between sketches that differ only in how ties were settled, so the times
+// do. It's the one that outvotes the fewest, and then that has the fewest out of order.
+fn kindest_sketch(
+  clues: [Clues],
+  changes: Changes,
+  datings: [Dating],
+  standing: [Dating],
+) -> Sketch {
+  sketches = Ties.all.map(ties => sketch.draw(clues, changes, ties))
+  harms = sketches.map(outline => {
+    conflicts = find_conflicts(datings, standing, outline)
+    doubted = doubt_contradicted(standing, conflicts).count(dating => dating.doubt is not none)
+    (doubted, conflicts.sum(others => others.size))
+  })
+
+  sketches[harms.find_min_by(harm => harm) else panic("there's a way to settle ties")]
 }
 
 // Gives up the time that's out of order with the most relatives, until none is outvoted. Of two

@@ -53,6 +53,18 @@ test "a last draft from a computer whose clock was behind stays last" {
   expect lineage.parents() == [none, 0, 1, 2] and lineage.contradicted() == [3]
 }
 
+test "a tie is settled in favor of the times, even through a draft that has none" {
+  lineage = traced([("m", 1), ("m n a", none), ("m n b x", 20), ("m n b x y", 30), ("m n d", 31)])
+  expect lineage.parents() == [none, 0, 1, 2, 1] and lineage.contradicted().is_empty()
+}
+
+test "a tie is settled in favor of the true times, even if another is outvoted" {
+  tied: List<(Str, Int?)> = [("m a", 10), ("m b x", 30), ("m b x y", 31), ("m d", 32)]
+  late: List<(Str, Int?)> = [("m a p", 90), ("m a p q", 12), ("m a p q r", 13)]
+  expect traced(tied + late).contradicted() == [4]
+  expect traced(tied + [("m b x y z", some(1))]).contradicted() == [4]
+}
+
 test "a reformatted draft with no time doesn't become a branch" {
   expect traced([("a", none), ("A.", none), ("a b", none)]).parents() == [none, 0, 1]
 }

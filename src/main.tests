@@ -1049,9 +1049,9 @@ test "a draft that's as close to a newer one as to an older casts no doubt on a 
     put("cv/a", master, "2021-01-10")
     expect family_tree("a") == [
       "a ○ #1  earliest  (2021-01-10)",
-      "b ├─○ #2  from #1, +2 -1 lines  (2022-02-10)",
-      "c │ ● #3  from #2, +1 -0 lines  (2022-03-10)",
-      "d ● #4  from #1, +1 -1 lines  (2022-04-10)",
+      "d ├─● #2  from #1, +1 -1 lines  (2022-04-10)",
+      "b ○ #3  from #1, +2 -1 lines  (2022-02-10)",
+      "c ● #4  from #3, +1 -0 lines  (2022-03-10)",
     ]
     expect passage_sections("a") == "Last in #1, cv/a, line 2\n    {summary}\n"
   })
@@ -1064,9 +1064,9 @@ test "a newer draft that only adds a blank line doesn't take its parent's place"
     put("cv/a", master, "2021-01-10")
     expect family_tree("a") == [
       "a ○ #1  earliest  (2021-01-10)",
-      "b ├─○ #2  from #1, +1 -0 lines  (2022-02-10)",
-      "c │ ● #3  from #2, +1 -0 lines  (2022-03-10)",
-      "d ● #4  from #1, only rearranged or reformatted  (2022-04-10)",
+      "d ├─● #2  from #1, only rearranged or reformatted  (2022-04-10)",
+      "b ○ #3  from #1, +1 -0 lines  (2022-02-10)",
+      "c ● #4  from #3, +1 -0 lines  (2022-03-10)",
     ]
     expect passage_sections("a") == "None.\n"
   })

@@ -9,9 +9,14 @@ pub data Clues { time: Moment?, latest_year: Int?, word_count: Size }
 // The drafts, with each after its parent, and the parent of each draft.
 pub data Sketch { order: List<Size>, parents: List<Size?> }
 
+// How to choose among links that change equally few lines.
+pub type Ties =
+  | nearest_times   // Drafts that were saved close together are likely to be relatives.
+  | earliest_times  // If the fewest lines can be changed with no time out of order, they are.
+
 // There has to be at least one draft.
-pub fn draw(clues: [Clues], changes: Changes) -> Sketch {
-  neighbors = spanning_tree(clues, changes)
+pub fn draw(clues: [Clues], changes: Changes, ties: Ties) -> Sketch {
+  neighbors = spanning_tree(clues, changes, ties)
   scores = List.filled_by(clues.size, root => strain(hang_from(root, neighbors), clues))
   root = scores.find_min_by(score => score) else panic("there's at least one draft")
   hang_from(root, neighbors)
@@ -19,15 +24,30 @@ pub fn draw(clues: [Clues], changes: Changes) -> Sketch {
 
 // Connects the drafts with the fewest changed lines in all, by Prim's algorithm, and returns each
 // one's neighbors.
-fn spanning_tree(clues: [Clues], changes: Changes) -> List<List<Size>> {
-  var neighbors = List.filled(clues.size, List<Size>())
-  var offers = List.filled_by(clues.size - 1, at => Link.of(0, at + 1, clues, changes))
+fn spanning_tree(clues: [Clues], changes: Changes, ties: Ties) -> List<List<Size>> {
+  first = match ties {
+    :nearest_times => 0
+    :earliest_times => clues.find_min_by(clue => (clue.time is none, clue.seconds()))
+      else panic("there's at least one draft")
+  }
+
+  var neighbors = List.filled(clues.size, List<Size>()), known = copy clues
+  var offers = List<Size>
+    .filled_by(clues.size, at => at)
+    .filter(to => to != first)
+    .map(to => Link.of(first, to, known, changes, ties))
   while offers.find_min_by(offer => offer.cost) is some(at) {
     chosen = offers.remove(at)
     neighbors[chosen.from].push(chosen.to)
     neighbors[chosen.to].push(chosen.from)
+
+    // A draft with no time is at least as late as the one that it was reached from.
+    if ties == :earliest_times and clues[chosen.to].time is none {
+      known[chosen.to].time = known[chosen.from].time
+    }
+
     for edit offer in offers {
-      link = Link.of(chosen.to, offer.to, clues, changes)
+      link = Link.of(chosen.to, offer.to, known, changes, ties)
       if link.cost <= offer.cost { offer = link }
     }
   }
@@ -35,17 +55,43 @@ fn spanning_tree(clues: [Clues], changes: Changes) -> List<List<Size>> {
   neighbors
 }
 
-data Link { from: Size, to: Size, cost: (Int, Int, Int) }
+// A draft with no time comes before all that have one.
+fn Clues.seconds(self) -> Int { @time?.seconds() else Int.min_value() }
 
-// The gap in time comes before the word pairs, so that only whole lines can contradict a time.
-fn Link.of(from: Size, to: Size, clues: [Clues], changes: Changes) -> Link {
+data Link { from: Size, to: Size, cost: Cost }
+
+// The fields are compared in order. The times come before the word pairs, so that only whole lines
+// can contradict one.
+data Cost { lines: Int, by_times: (Int, Bool, Int), pairs: Int }
+
+Cost is Ordered
+
+fn Link.of(from: Size, to: Size, clues: [Clues], changes: Changes, ties: Ties) -> Link {
   change = changes.between(from, to)
-  gap = match (clues[from].time, clues[to].time) {
-    (some(a), some(b)) => (a - b).seconds().abs()
-    else => Int.max_value()
+  by_times = match ties {
+    :nearest_times => (gap(clues[from], clues[to]), false, 0)
+
+    // The earliest draft joins first, so it's there to be the parent of a later one. It joins the
+    // earliest that it can, which is the least likely to be out of order with its descendants.
+    :earliest_times =>
+      (clues[to].seconds(), runs_backward(clues[from], clues[to]), clues[from].seconds())
   }
 
-  Link { from, to, cost: (change.lines(), gap, change.pairs()) }
+  Link { from, to, cost: Cost { lines: change.lines(), by_times, pairs: change.pairs() } }
+}
+
+fn gap(a: Clues, b: Clues) -> Int {
+  (some(first), some(second)) = (a.time, b.time) else return Int.max_value()
+  (first - second).seconds().abs()
+}
+
+fn runs_backward(parent: Clues, child: Clues) -> Bool {
+  (child.time is some(time) and parent.time is some(before) and time < before)
+    or forgets_year(parent, child)
+}
+
+fn forgets_year(parent: Clues, child: Clues) -> Bool {
+  child.latest_year is some(year) and parent.latest_year is some(had) and year < had
 }
 
 fn hang_from(root: Size, neighbors: [List<Size>]) -> Sketch {
@@ -128,9 +174,7 @@ fn strain(sketch: Sketch, clues: [Clues]) -> Strain {
       if time == earliest { earliest_time_descends = true }
     }
 
-    if clue.latest_year is some(year) and clues[parent].latest_year is some(had) and year < had {
-      backward_years += 1
-    }
+    if forgets_year(clues[parent], clue) { backward_years += 1 }
 
     is_between_times = inherited[parent] is not none and leads_to_time[draft]
     if clue.word_count < clues[parent].word_count and not is_between_times { shrinking_steps += 1 }

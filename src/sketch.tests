@@ -1,7 +1,7 @@
 import ./wording { Wording }
 
 // Each draft is a text, with a word for each line, and the day of its file time if it has one.
-fn parents(drafts: [(Str, Int?)]) -> List<Size?> {
+fn parents(drafts: [(Str, Int?)], ties: Ties = :nearest_times) -> List<Size?> {
   wordings = drafts.map(((text, _)) => Wording.of(text.replace(" ", "\n")))
   clues = List.filled_by(drafts.size, at => Clues {
     time: drafts[at].1.map(day => Moment.epoch() + day * 24h),
@@ -9,7 +9,7 @@ fn parents(drafts: [(Str, Int?)]) -> List<Size?> {
     word_count: wordings[at].word_count(),
   })
 
-  draw(clues, Changes.among(wordings)).parents
+  draw(clues, Changes.among(wordings), ties).parents
 }
 
 test "with nothing else to go on, drafts grow" {
@@ -40,4 +40,9 @@ test "times decide among drafts that are equally far apart" {
 
 test "a draft with no time can be the root of two that have one" {
   expect parents([("a b", 1), ("a", none), ("a c", 2)]) == [1, none, 1]
+}
+
+test "a tie can go to the earliest time in place of the nearest" {
+  drafts: List<(Str, Int?)> = [("a x", 3), ("a y", 1), ("a z", 2)]
+  expect parents(drafts, :earliest_times) == [1, none, 1]
 }
