@@ -1,9 +1,7 @@
 # Notes
 
 ## Open questions about the spec
-- **Should `--since` hide a draft that `--tip` names, if it's dated before that day?** Here it
-  doesn't. The ticket makes no exception for one, but that correction is shown by the draft's line
-  under BRANCH TIPS, which ends with "still in use". Hiding the line would break rule 11.
+None.
 
 ## Rules that must always hold
 1. Each distinct draft appears once, with all its locations.
