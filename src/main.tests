@@ -1104,3 +1104,44 @@ test "a time that whole lines contradict is outvoted" with scenarios {
     ]
   })
 }
+
+// Saves two drafts, the later of which cut three lines, and returns the report on them.
+fn put_cut_down() -> Text {
+  put_monthly([master, "Maya Okafor\n{summary}\nBSc Economics, University of Leeds\n"])
+  run_command("cv/a cv").stdout
+}
+
+fn with_crlf_in_utf16(text: Str) -> List<u8> {
+  var utf16: List<u8> = [0xff, 0xfe]
+  for char in text.replace("\n", "\r\n").chars { utf16.put_le16(u16(Int(char))) }
+  utf16
+}
+
+test "a report that's saved among the drafts isn't one" with scenarios {
+  on_machine(() => {
+    first = put_cut_down()
+    expect first.ends_with("""
+      Last in #1, cv/a, line 3
+          Data Analyst, Harbour Logistics, 2017-2021
+          {team_of(5)}
+          Designed a route cost model
+
+      """)
+
+    put("cv/survey", each(copy first.bytes, with_crlf_in_utf16(first)), "2023-01-10")
+    next = first.replace("after searching 2 files", "after searching 3 files")
+    expect run_command("cv/a cv") == CommandResult { stdout: next }
+    expect run_command("cv/a cv --resemblance 70").stdout.ends_with("take them in)\n57%  cv/b\n")
+    expect run_command("cv/a cv --leave-out cv/survey")
+      == CommandResult { stdout: "{next}\nLEFT OUT\ncv/survey\n" }
+  })
+}
+
+test "a saved report can't be named as a draft" with scenarios {
+  on_machine(() => {
+    put("cv/survey.txt", put_cut_down().replace("\n", each("\n", "\r\n")), "2023-01-10")
+    role = each("", "cv/a --tip", "cv/a --parent cv/a --child", "cv/a --child cv/a --parent")
+    expect run_command("{role} cv/survey.txt cv")
+      == refusal("cv/survey.txt: it's a saved report, and not a draft")
+  })
+}
