@@ -1,6 +1,7 @@
 import system { FakeDisk }
 import zone { Zone }
 import ./dating { Dating }
+import ./report
 import ./survey { Survey }
 
 with Fs, Disk, FileInfo, FileControl = FakeDisk.new()
@@ -255,4 +256,44 @@ test "a text that's left out counts as if its files held something unrelated" (
 
   expect Findings { ..findings, left_out: [], corrections: Corrections.empty() }
     == find_drafts("all/example/cv", ["all"], min_resemblance)
+}
+
+type Encoding = utf8 | utf8_with_mark | utf16_le | utf16_be | windows_1252
+
+fn encoded(text: Str, encoding: Encoding) -> List<u8> {
+  var bytes = List<u8>()
+  match encoding {
+    :utf8 => bytes.extend(text)
+    :utf8_with_mark => bytes.extend("\u{feff}{text}")
+    :utf16_le => for char in "\u{feff}{text}".chars { bytes.put_le16(u16(Int(char))) }
+    :utf16_be => for char in "\u{feff}{text}".chars { bytes.put_be16(u16(Int(char))) }
+    :windows_1252 => for char in text.chars { bytes.push(u8.of(Int(char)) else '?') }
+  }
+
+  bytes
+}
+
+test "any report that's saved counts as if its file held something unrelated" (
+  files: StampedFiles,
+  files_seen: Size,
+  unreadable: List<Text>,
+  encoding: Encoding,
+  has_crlf: Bool,
+) {
+  put_stamped(files)
+  (found, utc) = (find_drafts("all/example/cv", ["all"], 30), Zone.new_utc())
+  surveyed = Survey.of(found.files, saved_at, utc)
+  text = report.write(surveyed, Findings { ..found, files_seen, unreadable }, utc)
+
+  // It quotes the example, so the text would be a draft, and then a near miss.
+  quoting = (text + resume.repeat(2)).replace("\n", if has_crlf { "\r\n" } else { "\n" })
+  resemblance = wording.resemblance(Wording.of(resume + "Kept bees\n"), Wording.of(quoting))
+  min_resemblance = each(resemblance, resemblance + 1)
+
+  Stamped { contents: :unrelated, form: :plain, is_in_subfolder: false, second: 0 }.save(99)
+  expected = find_drafts("all/example/cv", ["all"], min_resemblance)
+
+  put("all/99", encoded(quoting, encoding))
+  file_details.set_times("all/99", system.FileTime.of(saved_at), system.FileTime.of(saved_at))
+  expect find_drafts("all/example/cv", ["all"], min_resemblance) == expected
 }
