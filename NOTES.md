@@ -23,11 +23,16 @@ None.
 14. No time is outvoted if linking the drafts in time order changes the fewest lines that any tree
     could. This is for drafts whose times all pass the other tests, and whose latest years never run
     backward.
+15. Saving a report in a searched folder changes nothing in the next one but what any unrelated file
+    would.
 
 ## Other rules
 **Finding drafts**
 - Resemblance is the share of pairs of neighboring words that two texts have in common. It's always
   measured against the example, and a file that gets halfway is listed as a near miss.
+- A text is a saved report if its first line is the report's "Found …" line, and another is its
+  FAMILY TREE heading. It counts as an unrelated file: as searched, and toward a bulk copy. It's
+  never a draft or a near miss. Only `--leave-out` may name one, and then it's listed.
 - Copies have the same text, character for character, but may differ in encoding and line endings.
 - A file that isn't valid UTF-8 is Windows-1252. It's read as a mix of the two only if it has a
   UTF-8 character that can't pass for an accented letter and what follows one in prose.

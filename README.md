@@ -10,7 +10,9 @@ were dropped along the way. It only reads your files.
 The first operand is any one draft, and the rest are folders to search. A file is a draft if it
 shares 30% of its wording with that example, which `--resemblance PERCENT` changes. Drafts have to
 be plain text, in UTF-8, UTF-16 or Windows-1252. Word and PDF files aren't understood. Include the
-example's own folder, or a time that it got from a bulk copy may be believed.
+example's own folder, or a time that it got from a bulk copy may be believed. You can save a report
+among your drafts. It's never taken for one, so long as it still begins with its "Found" line and
+has its FAMILY TREE heading.
 
     Found 4 drafts in 5 files, after searching 6 files.
 
@@ -111,7 +113,8 @@ the folders. A stated link can change which drafts count as earlier, and so anot
 
 The run is refused if a named file couldn't be the example, a `--child` or `--parent` has no
 partner, or the stated links give a draft two parents or make it its own ancestor. Nor can you leave
-out the example's text, or one that another kind of correction names.
+out the example's text, or one that another kind of correction names. A saved report is refused as
+the example, a child, a parent or a tip, but `--leave-out` accepts one.
 
 ## Keeping old tips out of the way
 `--since DATE`, written as YYYY-MM-DD, counts the tips that are dated before that day, in place of
@@ -184,6 +187,7 @@ unreported. Both can happen, and [REVIEWS.md](REVIEWS.md) has examples.
 
 ## What's only tested
 - Finding and decoding the files, and naming each one that couldn't be read, even on a failing disk.
+- That a saved report counts as an unrelated file, and is refused as a draft.
 - Printing the survey and its rows as a report, and saying how a draft differs from its parent. The
   built program's reports on made-up histories are checked against what really happened.
 - Pairing `--child` with `--parent`, finding the copies of a named text, and all of `--leave-out`.

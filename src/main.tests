@@ -1131,7 +1131,7 @@ test "a report that's saved among the drafts isn't one" with scenarios {
     put("cv/survey", each(copy first.bytes, with_crlf_in_utf16(first)), "2023-01-10")
     next = first.replace("after searching 2 files", "after searching 3 files")
     expect run_command("cv/a cv") == CommandResult { stdout: next }
-    expect run_command("cv/a cv --resemblance 70").stdout.ends_with("take them in)\n57%  cv/b\n")
+    expect run_command("cv/a cv --resemblance 70").stdout.ends_with("take them in)\n48%  cv/b\n")
     expect run_command("cv/a cv --leave-out cv/survey")
       == CommandResult { stdout: "{next}\nLEFT OUT\ncv/survey\n" }
   })

@@ -6,6 +6,7 @@ import io
 import system
 import ./corrections { Corrections, Named, Refusal }
 import ./decoding
+import ./report
 import ./wording { Percent, Wording }
 
 // A FAT disk keeps times only to this precision.
@@ -67,8 +68,8 @@ type Search {
 // A file that the command line names, once it has been read.
 data Given { named: Named, real_path: Text, location: Location }
 
-// Fails if the example or one of the folders can't be opened, or a correction is refused. What
-// can't be read further down is listed in the findings.
+// Fails if the example or one of the folders can't be used, or a correction is refused. What can't
+// be read further down is listed in the findings.
 pub fn find_drafts(
   example: Path,
   folders: [Path],
@@ -78,10 +79,14 @@ pub fn find_drafts(
   given = Given.read(Argument { name: example.display(), path: example })
   (children, parents) = (read_all(requests.children), read_all(requests.parents))
   (tips, left_out) = (read_all(requests.tips), read_all(requests.left_out))
+  drafts = children + parents + tips
+  if ([given] + drafts).first_where(file => report.is_saved(file.named.text)) is some(saved) {
+    fail Refusal { message: "{saved.named.name}: it's a saved report, and not a draft" }
+  }
+
   links = corrections.pair(as_named(children), as_named(parents))
   told = Corrections.of(given.named, links, as_named(tips), as_named(left_out))
 
-  drafts = children + parents + tips
   var search = Search {
     example: Wording.of(given.named.text),
     min_resemblance,
@@ -164,10 +169,14 @@ fn Search.examine(edit self, entry: file_trees.WalkEntry, path: Str, real_path: 
   if stat.size == 0 { return }
 
   text = @read_if_promising(file) else @read_if_named(file, stat.size) else return
-  resemblance = wording.resemblance(@example, Wording.of(text))
   if @findings.corrections.leaves_out(text) {
     @findings.left_out.push(path)
-  } else if resemblance >= @min_resemblance or @named_texts.has(text) {
+    return
+  }
+
+  if report.is_saved(text) { return }
+  resemblance = wording.resemblance(@example, Wording.of(text))
+  if resemblance >= @min_resemblance or @named_texts.has(text) {
     @findings.files.push(Found { text, location: Location { path, modified } })
     _ = @visited.add(real_path)
   } else if @is_near(resemblance) {
