@@ -1145,3 +1145,28 @@ test "a saved report can't be named as a draft" with scenarios {
       == refusal("cv/survey.txt: it's a saved report, and not a draft")
   })
 }
+
+// How cv/b differs from cv/a, and the report from its lost passages on. Each of the two is `master`
+// with some more lines.
+fn edit_of(before: Str, after: Str) -> (Text, Text) {
+  put_monthly([master + before, master + after])
+  heading = family_tree("a")[1]
+  (heading.trim_prefix("b ● #2  from #1, ").trim_suffix("  (2022-02-10)"), passage_sections("a"))
+}
+
+const no_change: (Text, Text) = ("only rearranged or reformatted", "None.\n")
+
+test "a line isn't lost if a tip has it as a list, whatever its bullets" with scenarios {
+  on_machine(() => {
+    line = "Python, SQL, Excel, Tableau"
+    list = each(
+      "- Python\n- SQL\n- Excel\n- Tableau",
+      "1. Python\n2. SQL\n3. Excel\n4. Tableau",
+      "o Python\no SQL\no Excel\no Tableau",
+    )
+    expect edit_of(line, list) == no_change
+    expect edit_of(list, line) == no_change
+    expect edit_of(line, "1. Python\n2. SQL\n3. Tableau")
+      == ("+0 -1 lines", "Last in #1, cv/a, line 7\n    {line}\n")
+  })
+}
