@@ -1,4 +1,6 @@
+import random
 import ./changes { Changes }
+import ./corrections { Stated }
 
 // The texts are from oldest to newest, with a slash for each line break.
 fn family(texts: [Str]) -> (Tree, List<Wording>) {
@@ -183,5 +185,58 @@ test "a lost line is reworded just if a tip's wording doesn't run backward" (dra
       some(each) => expect allowed.has(each.successors[0].text)
       none => expect allowed.is_empty()
     }
+  }
+}
+
+// Up to five drafts of a few short lines, whose words come from `pool`, and the parent of each.
+fn drawn_family(edit rng: random.Rng, pool: [Str]) -> (List<List<Text>>, Stated) {
+  var drafts = List<List<Text>>(), stated = Stated {}
+  for at in 0..2 + rng.below(4) {
+    if at > 0 { stated.parents[at] = rng.below(at) }
+    drafts.push(List.filled_by(rng.below(5), _ => {
+      List.filled_by(1 + rng.below(3), _ => pool[rng.below(pool.size)]).join(" ")
+    }))
+  }
+
+  (drafts, stated)
+}
+
+// All that the report would say of these drafts' lines, with each given by its position.
+data Verdicts {
+  counts: List<(Size, Size)>,
+  in_no_tip: List<Text>,
+  reworded: List<Text>,
+  survivors: List<Text>,
+}
+
+fn Passage.place(self) -> Text { "{@member}: {@lines.map(line => line.number)}" }
+
+fn Verdicts.of(drafts: [List<Text>], stated: Stated) -> Verdicts {
+  wordings = drafts.map(lines => Wording.of(lines.join("\n")))
+  edits = Changes.among(wordings)
+  tree = Tree.link(List.filled_by(drafts.size, at => at), edits, stated)
+  in_no_tip = find_lost(tree, wordings)
+  (_, reworded) = set_aside_reworded(in_no_tip, tree, wordings)
+  Verdicts {
+    counts: stated.parents
+      .map((child, parent) => edits.between(parent, child))
+      .map(change => (change.added_lines, change.dropped_lines)),
+    in_no_tip: in_no_tip.map(passage => passage.place()),
+    reworded: reworded.map(
+      each => "{each.passage.place()} {each.successors.map(line => line.number)}"
+    ),
+    survivors: find_survivors(tree, wordings)
+      .map(each => "{each.passage.place()} {each.dropped_by} {each.kept_by}"),
+  }
+}
+
+test "the kind of bullet makes no difference to the counts or the passages" (seed: u64) {
+  var rng = random.new(seed)
+  kinds = ["", "• ", "o ", "1. ", "12) ", "(b) ", "[iv] "]
+  for _ in 0..20 {
+    (drafts, stated) = drawn_family(edit rng, ["Python", "SQL", "R"])
+    dashed = drafts.map(lines => lines.map(line => "- {line}"))
+    mixed = drafts.map(lines => lines.map(line => "{kinds[rng.below(kinds.size)]}{line}"))
+    expect Verdicts.of(mixed, stated) == Verdicts.of(dashed, stated)
   }
 }
