@@ -25,6 +25,7 @@ None.
     backward.
 15. Saving a report in a searched folder changes nothing in the next one but what any unrelated file
     would.
+16. A line is never called lost if a tip has it, whichever of the two is bulleted.
 
 ## Other rules
 **Finding drafts**
@@ -66,7 +67,7 @@ None.
   has its words with an end date in place of "present". An end date is a year, perhaps after one
   word. If the line has several open ranges, closing one is enough. The closed range may be wrapped
   over several lines, so a lone "2014-present" can be closed by a line that ends in 2014, if the
-  next has a year as its first or second word.
+  next has a year as its first or second word. It can't run across a bullet such as "2." or "o".
 - Those words don't close the line if its own draft has them too, however they're laid out. Words
   with another end date still do. A year that follows them isn't part of the date, so "2017-2021"
   above "2019 prize" ends in 2021, and not in "2021 2019".
@@ -131,7 +132,7 @@ None.
   that word can match part of a word.
 - A line's first word is a bullet if it's "o", or a counter such as "12.", "b.", "B)", "(iv)" or
   "[3]", and other words follow it after a space. A change in that word alone isn't reported as a
-  loss.
+  loss. A line can match across a bullet in another draft, either taking it in or passing over it.
 - A passage is an earlier wording if each of its lines is at least 50% like some line in a tip
   that its own draft lacks, or that it was cut down to. The closest is shown as "now".
 - If an ancestor of that draft already had the tip's line, it counts only when a tip that has it

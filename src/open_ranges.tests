@@ -64,6 +64,7 @@ test "a line may begin or end with part of a word" {
 
 test "a draft that still has the line doesn't close it" {
   expect not closes("Baker, 2017-present", "Baker, 2017-2021\nBaker,\n2017-present")
+  expect not closes("Baker, 2017-present", "Baker, 2017-2021\n1. Baker\n2. 2017-present")
   expect not closes("Baker, 2017-present", "Baker, 2017-present\n2021 rye prize")
 }
 

@@ -1,5 +1,6 @@
 // Finds the passages that were dropped along the way. Here `wordings` always has one item for each
 // position in the tree.
+import ./prose { Prose }
 import ./rewording { Candidates }
 import ./tree { Tree }
 import ./wording { Line, Wording }
@@ -20,11 +21,11 @@ pub fn find_lost(tree: Tree, wordings: [Wording]) -> List<Passage> {
   }
 
   tips = tree.tips()
-  var lost = List<Passage>(), seen = Set<Text>(), shown = List<Text>()
+  var lost = List<Passage>(), seen = Set<Text>(), shown = List<Prose>()
   for member, draft in reverse wordings {
     invariant every passage in lost { is_lost(passage, tree, wordings) }
     invariant shown.size == lost.size
-    invariant every i, passage in lost { shown[i].bytes == wording.in_a_row(passage.lines) }
+    invariant every i, passage in lost { identical(shown[i], wording.prose_of(passage.lines)) }
     invariant every later in wordings[member..], line in later.lines { seen.has(line.phrase) }
     invariant every words in seen {
       if is_in_no_tip(words, tree, wordings) { is_shown(words, lost) }
@@ -52,7 +53,7 @@ pub fn find_lost(tree: Tree, wordings: [Wording]) -> List<Passage> {
       is_last_trace.push(
         seen.add(line.phrase)
           and not tips.any(tip => wordings[tip].has(line))
-          and not shown.any(words => words.contains(line.phrase))
+          and not shown.any(passage => passage.has(line.phrase, :same))
       )
     }
 
@@ -61,14 +62,14 @@ pub fn find_lost(tree: Tree, wordings: [Wording]) -> List<Passage> {
     for at, lines in found {
       invariant every passage in lost { is_lost(passage, tree, wordings) }
       invariant shown.size == lost.size
-      invariant every i, passage in lost { shown[i].bytes == wording.in_a_row(passage.lines) }
+      invariant every i, passage in lost { identical(shown[i], wording.prose_of(passage.lines)) }
       invariant every words in seen {
         if is_shown(words, before) { is_shown(words, lost) }
       }
 
       invariant every run in found[..at], line in run { is_shown(line.phrase, lost) }
 
-      shown.push(wording.words_in(lines))
+      shown.push(wording.prose_of(lines))
       lost.push(Passage { member, lines })
     }
   }
@@ -98,7 +99,7 @@ pub spec fn is_tip(at: Int, tree: Tree) -> Bool {
 }
 
 pub spec fn is_shown(words: [u8], passages: [Passage]) -> Bool {
-  any passage in passages { wording.in_a_row(passage.lines).contains(words) }
+  any passage in passages { wording.prose_of(passage.lines).has(words, :same) }
 }
 
 // A lost passage, with the tips' version of each of its lines.

@@ -4,6 +4,7 @@ import unicode
 import xxh
 import ./bullets
 import ./phrases
+import ./prose { Prose, Row }
 
 // Any other number is more likely a quantity or part of an address.
 pub type Year = Int where 1950 <= it <= 2099
@@ -32,13 +33,17 @@ spec fn is_phrase_of(phrase: [u8], words: [u8]) -> Bool {
 
 pub type Wording {
   pub readonly lines: List<Line>,
+  pub readonly prose: Prose,
   // Those of all the lines. It has their bullets too, since "40." may end a wrapped sentence.
   pub readonly words: Words,
   letters: List<u8>,  // the words with no spaces
   // A hash of each word together with the word before it, in ascending order.
   pairs: List<u64>,
 }
-  claim every line in @lines { @words.contains(line.words) and @words.contains(line.phrase) }
+  claim every line in @lines {
+    @prose.words.contains(line.words) and @prose.words.contains(line.phrase)
+  }
+
   claim @letters == letters_in(@words)
 
 spec fn letters_in(words: [u8]) -> [u8] { words.filter(byte => byte != ' ') }
@@ -48,7 +53,7 @@ pub fn Wording.of(text: Str) -> Wording {
   claim every line in result.lines {
     text.lines().get(line.number - 1) is some(written)
       and line.text == unicode.trim(written)
-      and (line.bullet, line.words) == bullet_and_words(written)
+      and Row { bullet: line.bullet, words: line.words } == row_of(written)
       and line.words != " "
   }
 
@@ -56,20 +61,26 @@ pub fn Wording.of(text: Str) -> Wording {
     words_of(written) == " " or any line in result.lines { line.number == index + 1 }
   }
 
-  claim result.words.bytes == in_a_row(result.lines)
+  claim result.prose.words.bytes == prose.in_a_row(text.lines().map(written => row_of(written)))
 
   var lines = List<Line>()
   all = text.lines()
-  for index, written in all {
-    (bullet, rest) = bullet_and_words(written)
-    if rest == " " { continue }
-    phrase = phrase_of(rest, breaks_word(all, index), breaks_word(all, index + 1))
-    lines.push(Line { number: index + 1, text: unicode.trim(written), bullet, words: rest, phrase })
+  rows = all.map(written => row_of(written))
+  for index, row in rows {
+    if row.words == " " { continue }
+    lines.push(Line {
+      number: index + 1,
+      text: unicode.trim(all[index]),
+      bullet: row.bullet,
+      words: row.words,
+      phrase: phrase_of(row.words, breaks_word(all, index), breaks_word(all, index + 1)),
+    })
   }
 
-  words = words_in(lines)
+  whole = Prose.of(rows)
+  words = whole.words
   pairs = hash_pairs(words)
-  Wording { lines, words, letters: phrases.without_spaces(words), pairs }
+  Wording { lines, prose: whole, words, letters: phrases.without_spaces(words), pairs }
 }
 
 // However words are told apart, a text has any line that it repeats letter for letter.
@@ -83,41 +94,20 @@ pub spec fn is_repeated(line: Line, source: Str, other: Str) -> Bool {
   source.lines().get(line.number - 1) is some(written) and other.lines().has(written)
 }
 
-// The lines' bullets and words in a row.
-pub fn words_in(lines: [Line]) -> Words {
-  claim result.bytes == in_a_row(lines)
-  claim every line in lines { result.contains(line.words) and result.contains(line.phrase) }
+pub fn prose_of(lines: [Line]) -> Prose {
+  claim every line in lines { result.words.contains(line.words) }
+  claim every line in lines { result.words.contains(line.phrase) }
 
-  var words = " "
-  for line in lines {
-    words.add(line.bullet[1..])
-
-    // The line shares its first space with the one before.
-    prove appears_at(words.bytes + line.words.bytes[1..], line.words, words.size - 1)
-    words.add(line.words[1..])
-  }
-
-  words
-}
-
-pub spec fn in_a_row(lines: [Line]) -> [u8] {
-  [' '] + lines.flat_map(line => line.bullet.bytes[1..] + line.words.bytes[1..])
+  Prose.of(lines.map(line => Row { bullet: line.bullet, words: line.words }))
 }
 
 pub fn Wording.word_count(self) -> Size { @pairs.size }
 
-pub fn Wording.has(self, line: Line) -> Bool { @has_words(line.phrase) }
+pub fn Wording.has(self, line: Line) -> Bool { @prose.has(line.phrase, :loose) }
 
-// Whether the words appear here in a row, even if a line break falls among them or they're divided
-// differently.
-pub fn Wording.has_words(self, words: [u8]) -> Bool {
-  claim if @words.bytes.contains(words) { result }
-  claim if result {
-    @words.bytes.contains(words) or letters_in(@words).contains(letters_in(words))
-  }
-
-  @words.bytes.contains(words) or not @spans_of(words).is_empty()
-}
+// Whether the words appear here in a row, even if a line break or a bullet falls among them or
+// they're divided differently.
+pub fn Wording.has_words(self, words: [u8]) -> Bool { @prose.has(words, :loose) }
 
 // The offsets in `words` at which each occurrence of the phrase starts and ends, even if they
 // overlap.
@@ -212,16 +202,16 @@ fn phrase_of(words: Words, starts_mid_word: Bool, ends_mid_word: Bool) -> Text {
   phrase
 }
 
-fn bullet_and_words(line: Str) -> (Words, Words) {
-  claim (result.1 == " ") == (words_of(line) == " ")
+fn row_of(line: Str) -> Row {
+  claim (result.words == " ") == (words_of(line) == " ")
 
   whole = words_of(line)
   if whole != " " and bullets.cut(line) is some((bullet, rest)) {
     words = words_of(rest)
-    if words != " " { return (words_of(bullet), words) }
+    if words != " " { return Row { bullet: words_of(bullet), words } }
   }
 
-  (" ", whole)
+  Row { bullet: " ", words: whole }
 }
 
 fn words_of(line: Str) -> Words {

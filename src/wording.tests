@@ -37,6 +37,16 @@ test "a sentence is found even if it's wrapped just before what looks like a bul
   expect appears("pan o tortas", "pan\no tortas")
 }
 
+test "one match can take in what looks like a bullet, and pass over a real one" {
+  text = "1. Led a team of\n40. Baked for\n2. 2 years"
+  expect appears("Led a team of 40. Baked for 2 years", text)
+  expect not appears("Baked for 22 years", text) and not appears("Baked for years", text)
+}
+
+test "a list that can be matched in very many ways is still quick" {
+  expect not appears("1 ".repeat(150) + "2 1", "1. 1\n".repeat(100) + "2. 3")
+}
+
 test "a hyphen at the end of a line breaks a word only if the next line carries it on" {
   expect appears("Java-\nscript", "JavaScript")
   expect not appears(
