@@ -1170,3 +1170,23 @@ test "a line isn't lost if a tip has it as a list, whatever its bullets" with sc
       == ("+0 -1 lines", "Last in #1, cv/a, line 7\n    {line}\n")
   })
 }
+
+test "a line that was wrapped inside a word isn't lost if a tip has it whole" with scenarios {
+  on_machine(() => {
+    (wrapped, whole) = each(
+      ("Ran the stock recon-\n\nciliation project", "Ran the stock reconciliation project"),
+      ("RAN THE STOCK RECON-\nCILIATION PROJECT", "Ran the stock reconciliation project"),
+      ("See linkedin.com/in/mayaoka\nfor", "See linkedin.com/in/mayaokafor"),
+      ("물류 창고 이전 프로젝\n트를 이끌었습니다", "물류 창고 이전 프로젝트를 이끌었습니다"),
+    )
+    expect edit_of(wrapped, whole) == no_change
+    expect edit_of(whole, wrapped) == no_change
+  })
+}
+
+test "part of a word is lost if the next line doesn't supply the rest" with scenarios {
+  on_machine(() => {
+    expect edit_of("Java\nFirst aider", "JavaScript\nFirst aider")
+      == ("+1 -1 lines", "Last in #1, cv/a, line 7\n    Java\n")
+  })
+}
