@@ -1,3 +1,5 @@
+import random
+
 fn resemblance_of(a: Str, b: Str) -> Int { resemblance(Wording.of(a), Wording.of(b)) }
 
 fn appears(line: Str, text: Str) -> Bool { Wording.of(text).has(Wording.of(line).lines[0]) }
@@ -69,6 +71,32 @@ test "a line appears just where a run of whole words has its letters" (
   }
 
   expect appears(line, text.map(word => word.name).join(" ")) == runs.has(line.replace(" ", ""))
+}
+
+fn few_words(edit rng: random.Rng) -> List<Text> {
+  List.filled_by(1 + rng.below(4), _ => Word.all[rng.below(4)].name)
+}
+
+test "a line appears just where its neighbors make it up to a run of whole words" (seed: u64) {
+  var rng = random.new(seed)
+  for _ in 0..20 {
+    (own, text) = (few_words(edit rng), few_words(edit rng))
+    var runs = Set<Text>()
+    for from in 0..text.size {
+      for to in from..text.size { runs.add(text[from..to + 1].join("")) }
+    }
+
+    for at, line in Wording.of(own.join("\n")).lines {
+      var is_in_a_run = false
+      for from in 0..=at {
+        for to in at..own.size {
+          if runs.has(own[from..to + 1].join("")) { is_in_a_run = true }
+        }
+      }
+
+      expect Wording.of(text.join(" ")).has(line) == is_in_a_run
+    }
+  }
 }
 
 test "resemblance is the share of word pairs in common" {
