@@ -25,7 +25,8 @@ None.
     backward.
 15. Saving a report in a searched folder changes nothing in the next one but what any unrelated file
     would.
-16. A line is never called lost if a tip has it, whichever of the two is bulleted.
+16. A line is never called lost if a tip has it, whichever of the two is bulleted or wrapped between
+    letters.
 
 ## Other rules
 **Finding drafts**
@@ -128,8 +129,11 @@ None.
 - A passage appears in a tip however it's laid out. Case, punctuation, bullets and line breaks are
   ignored. That goes for punctuation inside a word too, so "Ph.D." is "PhD", but not between digits,
   so "1.5" isn't "15" and "10,000" isn't "10000".
-- If a line ends with a letter and a hyphen, and the next begins with a small letter, each half of
-  that word can match part of a word.
+- A line may begin or end inside another draft's word where its own neighboring lines supply just
+  the rest of that word, with or without a hyphen or blank lines. So "Java" above "Script" is in
+  "JavaScript", but not above "Scripting". Digits on both sides of a break stay apart.
+- Otherwise, part of a word matches only if a line ends with a letter and a hyphen, and the next
+  begins with a small letter. Then each half can match part of any word.
 - A line's first word is a bullet if it's "o", or a counter such as "12.", "b.", "B)", "(iv)" or
   "[3]", and other words follow it after a space. A change in that word alone isn't reported as a
   loss. A line can match across a bullet in another draft, either taking it in or passing over it.

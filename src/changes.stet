@@ -1,5 +1,5 @@
 // How much editing it would take to get from each draft to each other one.
-import ./wording { Line, Wording }
+import ./wording { Wording }
 
 // What one draft has that another lacks.
 data Surplus { lines: Size, pairs: Size }
@@ -13,23 +13,21 @@ pub fn Change.lines(self) -> Int { @added_lines + @dropped_lines }
 pub fn Change.pairs(self) -> Int { @added_pairs + @dropped_pairs }
 
 pub fn Changes.among(drafts: [Wording]) -> Changes {
-  // Most lines are in many drafts, so each distinct one gets an id, and is searched for only once
-  // in each draft.
-  var ids = Map<Text, Size>(), distinct = List<Line>()
-  line_ids = drafts.map(draft => draft.lines.map(line => {
-    if not ids.has(line.phrase) {
-      ids[line.phrase] = distinct.size
-      distinct.push(line)
-    }
-
-    ids[line.phrase]
-  }))
+  // Most lines are in many drafts, so each distinct phrase gets an id, and is searched for only
+  // once in each draft.
+  var ids = Map<Text, Size>()
+  line_ids = drafts.map(draft => draft.lines.map(line => ids.get_or_insert(line.phrase, ids.size)))
 
   surplus = drafts.map(base => {
-    is_in_base = distinct.map(line => base.has(line))
-    List.filled_by(drafts.size, other => Surplus {
-      lines: line_ids[other].count(id => not is_in_base[id]),
-      pairs: drafts[other].word_count() - wording.shared_pairs(base, drafts[other]),
+    sightings = ids.map((phrase, _) => base.prose.search(phrase, :loose))
+    List.filled_by(drafts.size, other => {
+      var lines = 0
+      for at, id in line_ids[other] {
+        if not base.prose.confirms(sightings[id], drafts[other].lines[at].setting) { lines += 1 }
+      }
+
+      pairs = drafts[other].word_count() - wording.shared_pairs(base, drafts[other])
+      Surplus { lines, pairs }
     })
   })
 

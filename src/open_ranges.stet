@@ -47,7 +47,7 @@ fn start_of_range(words: [Str]) -> Year? {
 // the draft still has the line.
 pub fn OpenLine.closings_in(self, draft: Wording) -> List<Text> {
   var closings = List<Text>()
-  if draft.has(@line) { return closings }
+  if draft.has_words(@line.phrase) { return closings }
   for (start, end) in draft.spans_of(@pieces[0]) {
     size = @size_of_rest(draft.words[end..]) else continue
     closings.push(draft.words[start..end + size])

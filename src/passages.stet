@@ -17,58 +17,39 @@ pub fn find_lost(tree: Tree, wordings: [Wording]) -> List<Passage> {
 
   // Every line that no tip has is shown.
   claim every draft in wordings, line in draft.lines {
-    if is_in_no_tip(line.phrase, tree, wordings) { is_shown(line.phrase, result) }
+    if is_in_no_tip(line, tree, wordings) { is_shown(line, result) }
   }
 
   tips = tree.tips()
-  var lost = List<Passage>(), seen = Set<Text>(), shown = List<Prose>()
+
+  // A phrase is settled once no line with it can need showing, whatever that line's neighbors are.
+  var lost = List<Passage>(), settled = Set<Text>(), shown = List<Prose>()
   for member, draft in reverse wordings {
     invariant every passage in lost { is_lost(passage, tree, wordings) }
     invariant shown.size == lost.size
-    invariant every i, passage in lost { identical(shown[i], wording.prose_of(passage.lines)) }
-    invariant every later in wordings[member..], line in later.lines { seen.has(line.phrase) }
-    invariant every words in seen {
-      if is_in_no_tip(words, tree, wordings) { is_shown(words, lost) }
+    invariant every i, passage in lost { shown[i] == wording.prose_of(passage.lines) }
+    invariant every later in wordings[member..], line in later.lines {
+      if is_in_no_tip(line, tree, wordings) { is_shown(line, lost) }
     }
 
     var is_last_trace = List<Bool>()
     for at, line in draft.lines {
       invariant is_last_trace.size == at
       invariant every i in 0..at {
-        if is_last_trace[i] { is_in_no_tip(draft.lines[i].phrase, tree, wordings) }
+        if is_last_trace[i] { is_in_no_tip(draft.lines[i], tree, wordings) }
       }
 
-      invariant every later in wordings[member + 1..], other in later.lines {
-        seen.has(other.phrase)
+      if settled.has(line.phrase) {
+        is_last_trace.push(false)
+        continue
       }
 
-      invariant every i in 0..at { seen.has(draft.lines[i].phrase) }
-      invariant every words in seen {
-        if is_in_no_tip(words, tree, wordings) {
-          is_shown(words, lost)
-            or any i in 0..at { is_last_trace[i] and draft.lines[i].phrase == words }
-        }
-      }
-
-      is_last_trace.push(
-        seen.add(line.phrase)
-          and not tips.any(tip => wordings[tip].has(line))
-          and not shown.any(passage => passage.has(line.phrase, :same))
-      )
+      trace = trace_of(line, tips, wordings, shown)
+      if trace != :with_neighbors { settled.add(line.phrase) }
+      is_last_trace.push(trace == :missing)
     }
 
-    found = runs(draft.lines, is_last_trace)
-    spec before = lost
-    for at, lines in found {
-      invariant every passage in lost { is_lost(passage, tree, wordings) }
-      invariant shown.size == lost.size
-      invariant every i, passage in lost { identical(shown[i], wording.prose_of(passage.lines)) }
-      invariant every words in seen {
-        if is_shown(words, before) { is_shown(words, lost) }
-      }
-
-      invariant every run in found[..at], line in run { is_shown(line.phrase, lost) }
-
+    for lines in runs(draft.lines, is_last_trace) {
       shown.push(wording.prose_of(lines))
       lost.push(Passage { member, lines })
     }
@@ -77,10 +58,25 @@ pub fn find_lost(tree: Tree, wordings: [Wording]) -> List<Passage> {
   lost
 }
 
+// Whether a tip has a line or a passage shows it, and if its neighbors had to complete a word.
+type Trace = alone | with_neighbors | missing
+
+fn trace_of(line: Line, tips: [Size], wordings: [Wording], shown: [Prose]) -> Trace {
+  is_alone = if tips.first_where(tip => wordings[tip].has(line)) is some(tip) {
+    wordings[tip].has_words(line.phrase)
+  } else {
+    passage = shown.first_where(passage => passage.has(line.phrase, line.setting, :same))
+      else return :missing
+    passage.has_alone(line.phrase, :same)
+  }
+
+  if is_alone { :alone } else { :with_neighbors }
+}
+
 // The passage's lines are in the member that it names, and in no tip.
 pub spec fn is_lost(passage: Passage, tree: Tree, wordings: [Wording]) -> Bool {
   is_quoted(passage, wordings)
-    and every line in passage.lines { is_in_no_tip(line.phrase, tree, wordings) }
+    and every line in passage.lines { is_in_no_tip(line, tree, wordings) }
 }
 
 pub spec fn is_quoted(passage: Passage, wordings: [Wording]) -> Bool {
@@ -89,8 +85,8 @@ pub spec fn is_quoted(passage: Passage, wordings: [Wording]) -> Bool {
     and every line in passage.lines { source.lines.has(line) }
 }
 
-pub spec fn is_in_no_tip(words: [u8], tree: Tree, wordings: [Wording]) -> Bool {
-  every at, draft in wordings { not (is_tip(at, tree) and draft.has_words(words)) }
+pub spec fn is_in_no_tip(line: Line, tree: Tree, wordings: [Wording]) -> Bool {
+  every at, draft in wordings { not (is_tip(at, tree) and draft.has(line)) }
 }
 
 pub spec fn is_tip(at: Int, tree: Tree) -> Bool {
@@ -98,8 +94,10 @@ pub spec fn is_tip(at: Int, tree: Tree) -> Bool {
     and (tree.members[at].is_in_use or every member in tree.members { member.parent != at })
 }
 
-pub spec fn is_shown(words: [u8], passages: [Passage]) -> Bool {
-  any passage in passages { wording.prose_of(passage.lines).has(words, :same) }
+pub spec fn is_shown(line: Line, passages: [Passage]) -> Bool {
+  any passage in passages {
+    wording.prose_of(passage.lines).has(line.phrase, line.setting, :same)
+  }
 }
 
 // A lost passage, with the tips' version of each of its lines.
@@ -125,7 +123,7 @@ pub fn set_aside_reworded(
 
   claim every each in result.1 { lives_on(each, tree, wordings) }
   claim every each in result.1, successor in each.successors {
-    runs_forward(each.passage.member, successor.phrase, tree, wordings)
+    runs_forward(each.passage.member, successor, tree, wordings)
   }
 
   var in_tips = TipLines.of(tree, wordings)
@@ -147,18 +145,18 @@ pub spec fn lives_on(reworded: Reworded, tree: Tree, wordings: [Wording]) -> Boo
   reworded.successors.size == reworded.passage.lines.size
     and every at, successor in reworded.successors {
       is_line_of_tip(successor, tree, wordings)
-        and (not has_words(reworded.passage.member, successor.phrase, wordings)
-          or reworded.passage.lines[at].words.contains(successor.words))
+        and (not has_line(reworded.passage.member, successor, wordings)
+          or rewording.is_cut_down(reworded.passage.lines[at], successor))
     }
 }
 
-// If an ancestor of the member had the words, so does a tip that descends from the member.
-pub spec fn runs_forward(member: Size, words: [u8], tree: Tree, wordings: [Wording]) -> Bool {
+// If an ancestor of the member had the line, so does a tip that descends from the member.
+pub spec fn runs_forward(member: Size, line: Line, tree: Tree, wordings: [Wording]) -> Bool {
   (every at: Size {
-    not (tree.is_ancestor(at, member) and has_words(at, words, wordings))
+    not (tree.is_ancestor(at, member) and has_line(at, line, wordings))
   })
     or any at: Size {
-      is_tip(at, tree) and tree.is_ancestor(member, at) and has_words(at, words, wordings)
+      is_tip(at, tree) and tree.is_ancestor(member, at) and has_line(at, line, wordings)
     }
 }
 
@@ -172,8 +170,8 @@ type TipLines {
   wordings: [Wording],
   tips: List<Size>,
   candidates: Candidates,
-  // By a line's phrase. Many lost lines may be close to one, so it's searched for only once.
-  known_steps_back: Map<Text, List<Bool>> = Map(),
+  // By line. Many lost lines may be close to one, so it's searched for only once.
+  known_steps_back: Map<Line, List<Bool>> = Map(),
 }
   claim @wordings.size == @tree.members.size
   claim every at: Size { @tips.has(at) == is_tip(at, @tree) }
@@ -181,7 +179,7 @@ type TipLines {
     if @candidates.has(line) { is_line_of_tip(line, @tree, @wordings) }
   }
 
-  claim every words, marks in @known_steps_back { are_steps_back(marks, words, @tree, @wordings) }
+  claim every line, marks in @known_steps_back { are_steps_back(marks, line, @tree, @wordings) }
 
 fn TipLines.of(tree: Tree, wordings: [Wording]) -> TipLines {
   require wordings.size == tree.members.size
@@ -194,7 +192,7 @@ fn TipLines.of(tree: Tree, wordings: [Wording]) -> TipLines {
 fn TipLines.successors(edit self, passage: Passage) -> List<Line>? {
   claim if result is some(successors) {
     lives_on(Reworded { passage, successors }, @tree, @wordings)
-      and every next in successors { runs_forward(passage.member, next.phrase, @tree, @wordings) }
+      and every next in successors { runs_forward(passage.member, next, @tree, @wordings) }
   }
 
   var found = List<Line>()
@@ -206,14 +204,13 @@ fn TipLines.successor(edit self, line: Line, member: Size) -> Line? {
   claim if result is some(next) {
     is_line_of_tip(next, @tree, @wordings)
       and rewording.could_become(line, next, @wordings[member])
-      and runs_forward(member, next.phrase, @tree, @wordings)
+      and runs_forward(member, next, @tree, @wordings)
   }
 
   for next in @candidates.close_to(line) {
     if not rewording.could_become(line, next, @wordings[member]) { continue }
-    is_step_back = @known_steps_back.get_or_insert_by(next.phrase, () => {
-      steps_back(next, @tips, @tree, @wordings)
-    })
+    is_step_back =
+      @known_steps_back.get_or_insert_by(next, () => { steps_back(next, @tips, @tree, @wordings) })
 
     if not is_step_back[member] { return next }
   }
@@ -226,16 +223,16 @@ fn steps_back(line: Line, tips: [Size], tree: Tree, wordings: [Wording]) -> List
   proved require wordings.size == tree.members.size
   proved require every at: Size { tips.has(at) == is_tip(at, tree) }
 
-  claim are_steps_back(result, line.phrase, tree, wordings)
+  claim are_steps_back(result, line, tree, wordings)
 
-  has_line = wordings.map(draft => draft.has(line))
-  was_earlier = tree.below_any(has_line)
-  is_later = tree.above_any(tips.filter(tip => has_line[tip]))
+  holds_line = wordings.map(draft => draft.has(line))
+  was_earlier = tree.below_any(holds_line)
+  is_later = tree.above_any(tips.filter(tip => holds_line[tip]))
   List.filled_by(wordings.size, member => was_earlier[member] and not is_later[member])
 }
 
-spec fn are_steps_back(marks: [Bool], words: [u8], tree: Tree, wordings: [Wording]) -> Bool {
-  every member, is_marked in marks { is_marked != runs_forward(member, words, tree, wordings) }
+spec fn are_steps_back(marks: [Bool], line: Line, tree: Tree, wordings: [Wording]) -> Bool {
+  every member, is_marked in marks { is_marked != runs_forward(member, line, tree, wordings) }
 }
 
 fn lines_of_tips(tree: Tree, wordings: [Wording]) -> List<Line> {
@@ -258,7 +255,7 @@ pub fn find_survivors(tree: Tree, wordings: [Wording]) -> List<Survivor> {
 
   tips = tree.tips()
   prove every at: Size { tips.has(at) == is_tip(at, tree) }
-  var survivors = Map<List<Text>, Survivor>()
+  var survivors = Map<(List<Text>, List<Size>), Survivor>()
   for child, member in tree.members {
     invariant are_survivors(survivors, tree, wordings)
 
@@ -267,11 +264,13 @@ pub fn find_survivors(tree: Tree, wordings: [Wording]) -> List<Survivor> {
       for lines in run.chunks_by(line => holders(line, tips, wordings)) {
         kept_by = holders(lines[0], tips, wordings)
         if kept_by.is_empty() { continue }
-        prove every line in lines { are_holders(kept_by, line.phrase, tree, wordings) }
+        prove every line in lines { are_holders(kept_by, line, tree, wordings) }
         prove every line in lines { has_dropped(child, line.phrase, tree, wordings) }
         first = Survivor { passage: Passage { member: parent, lines }, dropped_by: [], kept_by }
         prove is_quoted(first.passage, wordings)
-        key = lines.map(line => line.phrase)
+
+        // The same words can have other holders, if they had other neighbors.
+        key = (lines.map(line => line.phrase), kept_by)
         prove if survivors.get(key) is some(known) {
           known.passage.lines.size == lines.size
             and every i, line in known.passage.lines { line.phrase == lines[i].phrase }
@@ -297,13 +296,14 @@ fn dropped_runs(before: Wording, after: Wording) -> List<List<Line>> {
 }
 
 spec fn are_survivors(
-  by_words: Map<List<Text>, Survivor>,
+  by_words: Map<(List<Text>, List<Size>), Survivor>,
   tree: Tree,
   wordings: [Wording],
 ) -> Bool {
   every key, survivor in by_words {
-    key.size == survivor.passage.lines.size
-      and (every i, line in survivor.passage.lines { key[i] == line.phrase })
+    key.1 == survivor.kept_by
+      and key.0.size == survivor.passage.lines.size
+      and (every i, line in survivor.passage.lines { key.0[i] == line.phrase })
       and survives(survivor, tree, wordings)
   }
 }
@@ -313,32 +313,34 @@ pub spec fn survives(survivor: Survivor, tree: Tree, wordings: [Wording]) -> Boo
     and survivor.kept_by.size > 0
     and survivor.dropped_by.size > 0
     and every line in survivor.passage.lines {
-      are_holders(survivor.kept_by, line.phrase, tree, wordings)
+      are_holders(survivor.kept_by, line, tree, wordings)
         and every child in survivor.dropped_by { has_dropped(child, line.phrase, tree, wordings) }
     }
 }
 
-// They're just the tips that have the words.
-spec fn are_holders(named: [Size], words: [u8], tree: Tree, wordings: [Wording]) -> Bool {
+// They're just the tips that have the line.
+spec fn are_holders(named: [Size], line: Line, tree: Tree, wordings: [Wording]) -> Bool {
   every at: Size {
-    named.has(at) == (is_tip(at, tree) and has_words(at, words, wordings))
+    named.has(at) == (is_tip(at, tree) and has_line(at, line, wordings))
   }
 }
 
-// Its parent has the words, and it doesn't.
-spec fn has_dropped(child: Size, words: [u8], tree: Tree, wordings: [Wording]) -> Bool {
+// Its parent has a line with this phrase, which it lacks.
+spec fn has_dropped(child: Size, phrase: [u8], tree: Tree, wordings: [Wording]) -> Bool {
   tree.members.get(child)?.parent is some(parent)
-    and has_words(parent, words, wordings)
-    and not has_words(child, words, wordings)
+    and wordings.get(parent) is some(before)
+    and any line in before.lines {
+      line.phrase.bytes == phrase and not has_line(child, line, wordings)
+    }
 }
 
-spec fn has_words(at: Size, words: [u8], wordings: [Wording]) -> Bool {
-  wordings.get(at) is some(draft) and draft.has_words(words)
+spec fn has_line(at: Size, line: Line, wordings: [Wording]) -> Bool {
+  wordings.get(at) is some(draft) and draft.has(line)
 }
 
 fn holders(line: Line, tips: [Size], wordings: [Wording]) -> List<Size> {
   claim every at: Size {
-    result.has(at) == (tips.has(at) and has_words(at, line.phrase, wordings))
+    result.has(at) == (tips.has(at) and has_line(at, line, wordings))
   }
 
   tips.filter(tip => wordings[tip].has(line))

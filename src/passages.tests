@@ -44,6 +44,15 @@ test "a line isn't hidden by a later draft that wrapped it into pieces which a t
     == ["1: cut waste by", "0: cut waste by 40%"]
 }
 
+test "a line is lost from a draft where its neighbors don't complete it, whatever others do" {
+  expect lost(["a/Java/b", "a/Java/Script/b", "a/JavaScript/b/c"]) == ["0: Java"]
+  expect lost(["a/Java/Script/b", "a/Java/b/c/d/e", "a/JavaScript/b/c/d/e"]) == ["1: Java"]
+}
+
+test "a wrapped line isn't shown if a later draft's lost passage has it whole" {
+  expect lost(["a/WON THE PRI/ZE", "a/b/won the prize", "a/b/c"]) == ["1: won the prize"]
+}
+
 test "a passage stays whole, and lost, unless all its lines were reworded" {
   (tree, wordings) =
     family(["Cook at Ann's/Made soup/a/Led a team of 5", "Cook at Bo's/a/Led a team of 9"])
@@ -99,6 +108,11 @@ fn survivors(texts: [Str]) -> List<Text> {
 test "a surviving passage is split where the tips that have it differ" {
   expect survivors(["a/x/y/z/b", "a/b/c/d/e", "a/x/b/f/g/h/i", "a/x/y/z/b/j"])
     == ["0: x [1] [2, 3]", "0: y/z [1, 2] [3]"]
+}
+
+test "a wrapped passage that a branch dropped is still in a tip that has it whole" {
+  expect survivors(["a/b/recon/ciliation", "a/b/c", "a/b/reconciliation/d"])
+    == ["0: recon/ciliation [1] [2]"]
 }
 
 test "a line that a branch only reworded wasn't dropped" {

@@ -1,4 +1,5 @@
 // Finds a line's phrase in some text, however that's laid out.
+import unicode
 import ./wording { Words }
 
 // One line of text. Its bullet is such as " 2 " for "2.", or else " ".
@@ -7,10 +8,10 @@ pub data Row { bullet: Words, words: Words }
 // What looks like a bullet may be a word, as when "40." ends a wrapped sentence. So a match can
 // either take a bullet in or pass over it.
 pub type Prose {
-  pub readonly words: Words,  // the rows' bullets and words in a row
-  bullets: Map<Size, Size>,   // from the space before each to the space after it
-  is_filler: [Bool; 256],     // the bytes that a match may pass over: a space, or any in a bullet
-  core: List<u8>,             // the words without those
+  pub readonly words: Words,    // the rows' bullets and words in a row
+  bullets: List<(Size, Size)>,  // the offsets of the spaces around each, in order
+  is_filler: [Bool; 256],       // the bytes that a match may pass over: a space, or any in a bullet
+  core: List<u8>,               // the words without those
 }
   claim @core == without(@is_filler, @words)
 
@@ -21,11 +22,11 @@ pub fn Prose.of(rows: [Row]) -> Prose {
   claim result.words.bytes == in_a_row(rows)
   claim every row in rows { result.words.contains(row.words) }
 
-  var words = " ", bullets = Map<Size, Size>(), is_filler = [false; 256]
+  var words = " ", bullets = List<(Size, Size)>(), is_filler = [false; 256]
   is_filler[' '] = true
   for row in rows {
     if row.bullet != " " {
-      bullets[words.size - 1] = words.size + row.bullet.size - 2
+      bullets.push((words.size - 1, words.size + row.bullet.size - 2))
       for byte in row.bullet.bytes { is_filler[byte] = true }
     }
 
@@ -47,55 +48,143 @@ fn without(is_filler: [Bool; 256], words: [u8]) -> List<u8> {
   words.filter(byte => not is_filler[byte])
 }
 
-// Whether the phrase's words appear here in a row, even if a line break or a bullet falls among
-// them.
-pub fn Prose.has(self, phrase: [u8], division: Division) -> Bool {
-  claim if @words.bytes.contains(phrase) { result }
-  claim if result { @words.bytes.contains(phrase) or @has_letters_of(phrase) }
+// Where a line is in its own text, by the offsets of its first and last letters.
+pub data Setting { text: Frozen<Prose>, first: Size, last: Size }
 
-  if @words.bytes.contains(phrase) { return true }
-  if not @has_letters_of(phrase) { return false }
-  letters = phrase.trim()
+// Whether the phrase appears here in a row, even if a line break or a bullet falls among its words.
+// It may begin or end inside a word, if its setting supplies the rest.
+pub fn Prose.has(self, phrase: Str, setting: Setting, division: Division) -> Bool {
+  @confirms(@search(phrase, division), setting)
+}
+
+// The same, for a phrase that gets no help from its setting.
+pub fn Prose.has_alone(self, phrase: Str, division: Division) -> Bool {
+  @search(phrase, division) is :whole
+}
+
+// What can be said of a phrase without its setting, and so holds for every line with that phrase.
+pub type Sighting = whole | partial(List<Place>)
+
+// A match, by the offset of each of its ends that's inside a word.
+pub data Place { first: Size?, last: Size? }
+
+pub fn Prose.search(self, phrase: Str, division: Division) -> Sighting {
+  claim if @words.contains(phrase) { result is :whole }
+  claim @words.contains(phrase) or @has_letters_of(phrase) or result == :partial([])
+
+  if @words.contains(phrase) { return :whole }
+  var places = List<Place>()
+  if not @has_letters_of(phrase) { return :partial(places) }
+
+  own = Prose.of([Row { bullet: " ", words: " {phrase.trim()} " }])
   for first, byte in @words.bytes {
-    if byte != letters[0] or (phrase[0] == ' ' and not @ends_word(first - 1)) { continue }
-    ends = @ends_of_match(letters, first, division)
-    if ends.any(last => not phrase.ends_with(" ") or @ends_word(last + 1)) { return true }
+    if byte != own.words[1] { continue }
+    for last in @ends_of_match(own, first, division) {
+      place = Place {
+        first: if phrase.starts_with(" ") and not @is_space(first - 1) { first } else { none },
+        last: if phrase.ends_with(" ") and not @is_space(last + 1) { last } else { none },
+      }
+
+      if place.first is none and place.last is none { return :whole }
+      places.push(place)
+    }
   }
 
-  false
+  :partial(places)
+}
+
+// Whether a line with this setting is here, given the sighting of its phrase.
+pub fn Prose.confirms(self, sighting: Sighting, setting: Setting) -> Bool {
+  claim if sighting is :whole { result }
+  claim if sighting == :partial([]) { not result }
+
+  :partial(places) = sighting else return true
+  places.any(place => {
+    @is_completed(place.first, setting.text, setting.first, backward)
+      and @is_completed(place.last, setting.text, setting.last, forward)
+  })
 }
 
 // Whether it has the phrase's letters in a row, apart from any that its bullets are written with.
 fn Prose.has_letters_of(self, phrase: [u8]) -> Bool { @core.contains(without(@is_filler, phrase)) }
 
-fn Prose.ends_word(self, at: Int) -> Bool { @words[at] == ' ' }
+fn Prose.is_space(self, at: Int) -> Bool { @words[at] == ' ' }
 
-// The offset of the last letter of each match that starts at `first`.
-fn Prose.ends_of_match(self, letters: [u8], first: Size, division: Division) -> List<Size> {
-  var ends: List<Size> = [first], matched = 0
-  while matched < letters.size - 1 and not ends.is_empty() {
-    has_gap = letters[matched + 1] == ' '
-    wanted = matched + 1 + Int(has_gap)
-
-    // Digits stay apart, as 1.5 isn't 15.
-    is_strict = division == :same or (letters[matched].is_digit() and letters[wanted].is_digit())
-    var next_ends = List<Size>()
-    for end in ends {
-      if is_strict and has_gap != @ends_word(end + 1) { continue }
-      for next in @letters_after(end) {
-        if @words.get(next) == letters[wanted] { next_ends.push_unique(next) }
-      }
-    }
-
-    ends = next_ends
-    matched = wanted
+// The offset of the last letter of each match for all of `own` that starts at `first`.
+fn Prose.ends_of_match(self, own: Prose, first: Size, division: Division) -> List<Int> {
+  last = own.words.size - 2
+  if last == 1 { return [first] }
+  var pairs = @advance(own, [Pair { own: 1, other: first }], forward, division)
+  while pairs.first() is some(pair) and pair.own < last {
+    pairs = @advance(own, pairs, forward, division)
   }
 
-  ends
+  pairs.map(pair => pair.other)
 }
 
-// The offset of the next letter, and of the one after the bullet if that starts one.
-fn Prose.letters_after(self, at: Size) -> [Size; 2] {
-  if not @ends_word(at + 1) { return [at + 1, at + 1] }
-  [at + 2, (@bullets.get(at + 1) else at + 1) + 1]
+// If a match stops inside a word, whether the two texts go on alike until both end one.
+fn Prose.is_completed(self, end: Size?, own: Prose, own_end: Size, step: Step) -> Bool {
+  other = end else return true
+  var pairs = @advance(own, [Pair { own: own_end, other }], step, :loose)
+  while not pairs.is_empty() {
+    if pairs.any(pair => own.is_space(pair.own + step) and @is_space(pair.other + step)) {
+      return true
+    }
+
+    pairs = @advance(own, pairs, step, :loose)
+  }
+
+  false
+}
+
+// The offsets of two letters that match, in a line's own text and in the one that's searched.
+data Pair { own: Int, other: Int }
+
+type Step = Int where it == forward or it == backward
+
+const forward = 1
+const backward = -1
+
+// Each way to match one more letter.
+fn Prose.advance(self, own: Prose, pairs: [Pair], step: Step, division: Division) -> List<Pair> {
+  var next = List<Pair>()
+  for pair in pairs {
+    is_divided_alike = own.is_space(pair.own + step) == @is_space(pair.other + step)
+    if not is_divided_alike and division == :same { continue }
+    others = @next_letters(pair.other, step)
+    for own_next in own.next_letters(pair.own, step) {
+      letter = own.words.get(own_next) else continue
+      for other_next in others {
+        if @words.get(other_next) != letter { continue }
+
+        // Digits stay apart, as 1.5 isn't 15.
+        if is_divided_alike or not (own.is_digit(pair.own) and own.is_digit(own_next)) {
+          next.push_unique(Pair { own: own_next, other: other_next })
+        }
+      }
+    }
+  }
+
+  next
+}
+
+// The offset of the next letter, and of the one beyond the bullet if that's in one. They're outside
+// the words if there's no such letter.
+fn Prose.next_letters(self, at: Int, step: Step) -> [Int; 2] {
+  next = at + step
+  if not @is_space(next) { return [next, next] }
+  beyond = match @bullets.get(@bullets.partition_point(bullet => bullet.1 < next)) {
+    some((before, after)) if step == forward and next == before => after
+    some((before, after)) if step == backward and next == after => before
+    else => next
+  }
+
+  [next + step, beyond + step]
+}
+
+// Whether this byte is part of a digit, in any script.
+fn Prose.is_digit(self, at: Int) -> Bool {
+  var start = at
+  while @words[start] is 0x80..=0xbf { start -= 1 }
+  @words.bytes.decode_char(start) is some((char, _)) and unicode.is_digit(char)
 }

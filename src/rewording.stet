@@ -1,4 +1,5 @@
 // Tells a line that was reworded from one that was dropped.
+import ./prose { Prose, Row }
 import ./wording { Line, Percent, Wording }
 
 const min_resemblance = 50
@@ -47,5 +48,9 @@ pub fn Candidates.successor(self, line: Line, source: Wording) -> Line? {
 
 // What the draft already had isn't a new wording of its line, unless the line was cut down to it.
 pub fn could_become(line: Line, next: Line, source: Wording) -> Bool {
-  line.words.contains(next.words) or not source.has(next)
+  not source.has(next) or is_cut_down(line, next)
+}
+
+pub fn is_cut_down(line: Line, next: Line) -> Bool {
+  Prose.of([Row { bullet: " ", words: line.words }]).has(next.words, next.setting, :same)
 }

@@ -18,3 +18,8 @@ test "a line doesn't become one that its draft had, but may be cut short" {
   expect successor_of(source, "Led a team of 9\nLed a team of 6 cooks") == "Led a team of 6 cooks"
   expect successor_of(source, "Led a team") == "Led a team"
 }
+
+test "a line may be cut down to one that's wrapped inside a word" {
+  expect successor_of("Ran the stock reconciliation project", "Ran the stock recon\nciliation")
+    == "Ran the stock recon"
+}

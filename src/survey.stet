@@ -93,18 +93,13 @@ pub fn Survey.of(
 
   // A line isn't said to have become what an ancestor had, unless it really was changed back.
   claim every each in result.reworded, successor in each.successors {
-    passages.runs_forward(
-      each.passage.member,
-      successor.phrase,
-      result.lineage.tree,
-      result.wordings(),
-    )
+    passages.runs_forward(each.passage.member, successor, result.lineage.tree, result.wordings())
   }
 
   // Every line that no tip has is shown as one or the other.
   claim every draft in result.wordings(), line in draft.lines {
-    if passages.is_in_no_tip(line.phrase, result.lineage.tree, result.wordings()) {
-      passages.is_shown(line.phrase, result.lost + result.reworded.map(each => each.passage))
+    if passages.is_in_no_tip(line, result.lineage.tree, result.wordings()) {
+      passages.is_shown(line, result.lost + result.reworded.map(each => each.passage))
     }
   }
 

@@ -4,7 +4,7 @@ import unicode
 import xxh
 import ./bullets
 import ./phrases
-import ./prose { Prose, Row }
+import ./prose { Prose, Row, Setting }
 
 // Any other number is more likely a quantity or part of an address.
 pub type Year = Int where 1950 <= it <= 2099
@@ -23,6 +23,7 @@ pub type Line {
   // What to look for in other texts. It's the words, with no space at an end where a hyphen breaks
   // a word over two lines, so that it can match part of one there.
   pub readonly phrase: Text,
+  pub readonly setting: Setting,
 }
   claim is_phrase_of(@phrase, @words)
 
@@ -33,7 +34,7 @@ spec fn is_phrase_of(phrase: [u8], words: [u8]) -> Bool {
 
 pub type Wording {
   pub readonly lines: List<Line>,
-  pub readonly prose: Prose,
+  pub readonly prose: Frozen<Prose>,
   // Those of all the lines. It has their bullets too, since "40." may end a wrapped sentence.
   pub readonly words: Words,
   letters: List<u8>,  // the words with no spaces
@@ -63,21 +64,24 @@ pub fn Wording.of(text: Str) -> Wording {
 
   claim result.prose.words.bytes == prose.in_a_row(text.lines().map(written => row_of(written)))
 
-  var lines = List<Line>()
   all = text.lines()
   rows = all.map(written => row_of(written))
+  whole = Frozen.of(Prose.of(rows))
+  var lines = List<Line>(), last_space = 0
   for index, row in rows {
     if row.words == " " { continue }
+    first = last_space + row.bullet.size
+    last_space = first + row.words.size - 2
     lines.push(Line {
       number: index + 1,
       text: unicode.trim(all[index]),
       bullet: row.bullet,
       words: row.words,
       phrase: phrase_of(row.words, breaks_word(all, index), breaks_word(all, index + 1)),
+      setting: Setting { text: whole, first, last: last_space - 1 },
     })
   }
 
-  whole = Prose.of(rows)
   words = whole.words
   pairs = hash_pairs(words)
   Wording { lines, prose: whole, words, letters: phrases.without_spaces(words), pairs }
@@ -103,11 +107,11 @@ pub fn prose_of(lines: [Line]) -> Prose {
 
 pub fn Wording.word_count(self) -> Size { @pairs.size }
 
-pub fn Wording.has(self, line: Line) -> Bool { @prose.has(line.phrase, :loose) }
+pub fn Wording.has(self, line: Line) -> Bool { @prose.has(line.phrase, line.setting, :loose) }
 
 // Whether the words appear here in a row, even if a line break or a bullet falls among them or
-// they're divided differently.
-pub fn Wording.has_words(self, words: [u8]) -> Bool { @prose.has(words, :loose) }
+// they're divided differently. Unlike a line, they have no neighbors to complete a word.
+pub fn Wording.has_words(self, words: Str) -> Bool { @prose.has_alone(words, :loose) }
 
 // The offsets in `words` at which each occurrence of the phrase starts and ends, even if they
 // overlap.

@@ -50,11 +50,22 @@ test "a list that can be matched in very many ways is still quick" {
 }
 
 test "a hyphen at the end of a line breaks a word only if the next line carries it on" {
-  expect appears("Java-\nscript", "JavaScript")
+  expect appears(each("Java-\nscript", "Java -\nscript", "Java-\n\nscript"), "JavaScript")
+  expect appears("Java-\nscripts", "JavaScript")
   expect not appears(
-    each("Java-", "Java-\nRust", "Java -\nscript", "Java-\n\nscript"),
+    each("Java-", "Java-\nRust", "Java -\nscripts", "Java-\n\nscripts"),
     "JavaScript",
   )
+}
+
+test "digits on both sides of a break stay apart, in any script" {
+  expect not appears("Won 20\n21", "Won 2021") and not appears("٢٠\n٢١", "٢٠٢١")
+  expect appears("Windows\n10", "Windows10")
+}
+
+test "the next line has to supply just the rest of the word" {
+  expect not appears(each("Java\nScripting", "Java\nScr", "Java\nand Script"), "JavaScript")
+  expect appears("Col\nlaborators", "Collaborator's") and appears("Portfoli\no of art", "Portfolio")
 }
 
 type Word = a | b | ab | ba
