@@ -1190,3 +1190,30 @@ test "part of a word is lost if the next line doesn't supply the rest" with scen
       == ("+1 -1 lines", "Last in #1, cv/a, line 7\n    Java\n")
   })
 }
+
+test "a figure that grew is an earlier wording, and one that's only followed isn't" with scenarios {
+  on_machine(() => {
+    (was, now) =
+      each(("Raised £250", "Raised £250,000"), ("5 years of Python", "2.5 years of Python"))
+    (difference, passages) = edit_of(was, now)
+    expect difference == "+1 -1 lines"
+    expect passages == """
+      Only the earlier wordings below.
+
+      EARLIER WORDINGS (a tip says nearly the same)
+      Last in #1, cv/a, line 7
+          was: {was}
+          now: {now}
+
+      """
+    expect edit_of("Raised £250", "Raised £250, then £900") == ("+1 -0 lines", "None.\n")
+  })
+}
+
+test "a figure that either draft wrapped hasn't changed" with scenarios {
+  on_machine(() => {
+    wrapped = each("Raised £250,\n000 in all", "Raised £250\n\n,000 in all")
+    expect edit_of(wrapped, "Raised £250,000 in all") == no_change
+    expect edit_of("Raised £250,000 in all", wrapped) == no_change
+  })
+}
