@@ -254,3 +254,15 @@ test "the kind of bullet makes no difference to the counts or the passages" (see
     expect Verdicts.of(mixed, stated) == Verdicts.of(dashed, stated)
   }
 }
+
+test "a figure counts as one word, as it would without its point or comma" (seed: u64) {
+  var rng = random.new(seed)
+  for _ in 0..20 {
+    (drafts, stated) =
+      drawn_family(edit rng, ["Raised", "£250", "250,000", "1,250", "2.250", "٢", "٢.٥"])
+    plain = drafts.map(lines => lines.map(line => line.replace(",", "").replace(".", "")))
+    (got, expected) = (Verdicts.of(drafts, stated), Verdicts.of(plain, stated))
+    expect got.counts == expected.counts
+    expect got.in_no_tip == expected.in_no_tip
+  }
+}
