@@ -129,6 +129,10 @@ None.
 - A passage appears in a tip however it's laid out. Case, punctuation, bullets and line breaks are
   ignored. That goes for punctuation inside a word too, so "Ph.D." is "PhD", but not between digits,
   so "1.5" isn't "15" and "10,000" isn't "10000".
+- Digits with just a point or a comma between them are one figure. A line doesn't match part of one,
+  unless its own draft wrapped the figure at that point or comma. A line break ends a figure in the
+  draft that's searched, so "£250" is still in "£250," above "000". Open ranges and years go by a
+  figure's parts, so "03.2017" has a year.
 - A line may begin or end inside another draft's word where its own neighboring lines supply just
   the rest of that word, with or without a hyphen or blank lines. So "Java" above "Script" is in
   "JavaScript", but not above "Scripting". Digits on both sides of a break stay apart.

@@ -18,7 +18,8 @@ pub fn lines_in(draft: Wording) -> List<OpenLine> {
 pub fn latest_start(draft: Wording) -> Year? { lines_in(draft).flat_map(open => open.starts).max() }
 
 fn OpenLine.of(line: Line) -> OpenLine? {
-  words = line.words.words().list()
+  phrase = wording.split_figures(line.phrase)
+  words = phrase.words().list()
   var starts = List<Year>(), pieces: List<Text> = [""]
   if line.phrase.starts_with(" ") { pieces[0].push(' ') }
   for at, word in words {
@@ -47,7 +48,7 @@ fn start_of_range(words: [Str]) -> Year? {
 // the draft still has the line.
 pub fn OpenLine.closings_in(self, draft: Wording) -> List<Text> {
   var closings = List<Text>()
-  if draft.has_words(@line.phrase) { return closings }
+  if draft.has_words(wording.split_figures(@line.phrase)) { return closings }
   for (start, end) in draft.spans_of(@pieces[0]) {
     size = @size_of_rest(draft.words[end..]) else continue
     closings.push(draft.words[start..end + size])

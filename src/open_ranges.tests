@@ -79,3 +79,9 @@ test "a line with several open ranges is closed when any of them is" {
 test "a line that can be matched in very many ways is still quick" {
   expect not closes("2017-present ".repeat(60) + "end", "2017 ".repeat(200))
 }
+
+test "a date that's written with a point still has its year" {
+  expect start_in("Baker, 03.2017-present") == 2017
+  expect closes(each("Baker, 03.2017-present", "2017-present"), "Baker, 03.2017-04.2021")
+  expect not closes("2017-present", "03.2017-2021\n05.2017-present")
+}

@@ -63,7 +63,7 @@ type Trace = alone | with_neighbors | missing
 
 fn trace_of(line: Line, tips: [Size], wordings: [Wording], shown: [Prose]) -> Trace {
   is_alone = if tips.first_where(tip => wordings[tip].has(line)) is some(tip) {
-    wordings[tip].has_words(line.phrase)
+    wordings[tip].prose.has_alone(line.phrase, :loose)
   } else {
     passage = shown.first_where(passage => passage.has(line.phrase, line.setting, :same))
       else return :missing

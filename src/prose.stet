@@ -10,7 +10,8 @@ pub data Row { bullet: Words, words: Words }
 pub type Prose {
   pub readonly words: Words,    // the rows' bullets and words in a row
   bullets: List<(Size, Size)>,  // the offsets of the spaces around each, in order
-  is_filler: [Bool; 256],       // the bytes that a match may pass over: a space, or any in a bullet
+  figure_breaks: List<Size>,    // the offset of each space where a figure was wrapped
+  is_filler: [Bool; 256],       // the bytes that a match may pass over: gaps, and any in a bullet
   core: List<u8>,               // the words without those
 }
   claim @core == without(@is_filler, @words)
@@ -18,13 +19,16 @@ pub type Prose {
 // Whether a phrase's words have to be divided as the text's are, or "Ph.D." may be "PhD".
 pub type Division = same | loose
 
-pub fn Prose.of(rows: [Row]) -> Prose {
+// Takes the index of each row that carries on a figure from the one before, in order.
+pub fn Prose.of(rows: [Row], rows_in_figures: [Size] = []) -> Prose {
   claim result.words.bytes == in_a_row(rows)
   claim every row in rows { result.words.contains(row.words) }
 
   var words = " ", bullets = List<(Size, Size)>(), is_filler = [false; 256]
-  is_filler[' '] = true
-  for row in rows {
+  for byte in " .".bytes { is_filler[byte] = true }
+  var figure_breaks = List<Size>()
+  for index, row in rows {
+    if rows_in_figures.get(figure_breaks.size) == index { figure_breaks.push(words.size - 1) }
     if row.bullet != " " {
       bullets.push((words.size - 1, words.size + row.bullet.size - 2))
       for byte in row.bullet.bytes { is_filler[byte] = true }
@@ -37,7 +41,7 @@ pub fn Prose.of(rows: [Row]) -> Prose {
     words.add(row.words[1..])
   }
 
-  Prose { words, bullets, is_filler, core: without(is_filler, words) }
+  Prose { words, bullets, figure_breaks, is_filler, core: without(is_filler, words) }
 }
 
 pub spec fn in_a_row(rows: [Row]) -> [u8] {
@@ -52,7 +56,7 @@ fn without(is_filler: [Bool; 256], words: [u8]) -> List<u8> {
 pub data Setting { text: Frozen<Prose>, first: Size, last: Size }
 
 // Whether the phrase appears here in a row, even if a line break or a bullet falls among its words.
-// It may begin or end inside a word, if its setting supplies the rest.
+// It may begin or end inside a word or a figure, if its setting supplies the rest.
 pub fn Prose.has(self, phrase: Str, setting: Setting, division: Division) -> Bool {
   @confirms(@search(phrase, division), setting)
 }
@@ -110,6 +114,9 @@ fn Prose.has_letters_of(self, phrase: [u8]) -> Bool { @core.contains(without(@is
 
 fn Prose.is_space(self, at: Int) -> Bool { @words[at] == ' ' }
 
+// The point in a figure doesn't end a word, but it matches any other gap between digits.
+fn Prose.is_gap(self, at: Int) -> Bool { @words[at] is ' ' | '.' }
+
 // The offset of the last letter of each match for all of `own` that starts at `first`.
 fn Prose.ends_of_match(self, own: Prose, first: Size, division: Division) -> List<Int> {
   last = own.words.size - 2
@@ -125,6 +132,7 @@ fn Prose.ends_of_match(self, own: Prose, first: Size, division: Division) -> Lis
 // If a match stops inside a word, whether the two texts go on alike until both end one.
 fn Prose.is_completed(self, end: Size?, own: Prose, own_end: Size, step: Step) -> Bool {
   other = end else return true
+  if @words[other + step] == '.' and not own.figure_breaks.has(own_end + step) { return false }
   var pairs = @advance(own, [Pair { own: own_end, other }], step, :loose)
   while not pairs.is_empty() {
     if pairs.any(pair => own.is_space(pair.own + step) and @is_space(pair.other + step)) {
@@ -149,7 +157,7 @@ const backward = -1
 fn Prose.advance(self, own: Prose, pairs: [Pair], step: Step, division: Division) -> List<Pair> {
   var next = List<Pair>()
   for pair in pairs {
-    is_divided_alike = own.is_space(pair.own + step) == @is_space(pair.other + step)
+    is_divided_alike = own.is_gap(pair.own + step) == @is_gap(pair.other + step)
     if not is_divided_alike and division == :same { continue }
     others = @next_letters(pair.other, step)
     for own_next in own.next_letters(pair.own, step) {
@@ -172,7 +180,7 @@ fn Prose.advance(self, own: Prose, pairs: [Pair], step: Step, division: Division
 // the words if there's no such letter.
 fn Prose.next_letters(self, at: Int, step: Step) -> [Int; 2] {
   next = at + step
-  if not @is_space(next) { return [next, next] }
+  if not @is_gap(next) { return [next, next] }
   beyond = match @bullets.get(@bullets.partition_point(bullet => bullet.1 < next)) {
     some((before, after)) if step == forward and next == before => after
     some((before, after)) if step == backward and next == after => before

@@ -23,3 +23,7 @@ test "a line may be cut down to one that's wrapped inside a word" {
   expect successor_of("Ran the stock reconciliation project", "Ran the stock recon\nciliation")
     == "Ran the stock recon"
 }
+
+test "a line isn't cut down to part of its figure" {
+  expect successor_of("Raised £250,000\nRaised £250", "Raised £250") is none
+}

@@ -12,6 +12,7 @@ pub type Year = Int where 1950 <= it <= 2099
 pub type Percent = Int where 0 <= it <= 100
 
 // Words with a space on each side of each, as in " led a team ", so that only whole ones can match.
+// A figure is one word, with a point for each point or comma, as in " raised 250.000 ".
 pub type Words = Text where it.starts_with(" ") and it.ends_with(" ")
 
 // A line that has at least one word.
@@ -35,7 +36,7 @@ spec fn is_phrase_of(phrase: [u8], words: [u8]) -> Bool {
 pub type Wording {
   pub readonly lines: List<Line>,
   pub readonly prose: Frozen<Prose>,
-  // Those of all the lines. It has their bullets too, since "40." may end a wrapped sentence.
+  // Those of the prose, with each figure in its parts, since "03.2017" has a year.
   pub readonly words: Words,
   letters: List<u8>,  // the words with no spaces
   // A hash of each word together with the word before it, in ascending order.
@@ -66,7 +67,7 @@ pub fn Wording.of(text: Str) -> Wording {
 
   all = text.lines()
   rows = all.map(written => row_of(written))
-  whole = Frozen.of(Prose.of(rows))
+  whole = Frozen.of(Prose.of(rows, figure_breaks(all)))
   var lines = List<Line>(), last_space = 0
   for index, row in rows {
     if row.words == " " { continue }
@@ -82,7 +83,7 @@ pub fn Wording.of(text: Str) -> Wording {
     })
   }
 
-  words = whole.words
+  words = split_figures(whole.words)
   pairs = hash_pairs(words)
   Wording { lines, prose: whole, words, letters: phrases.without_spaces(words), pairs }
 }
@@ -105,13 +106,17 @@ pub fn prose_of(lines: [Line]) -> Prose {
   Prose.of(lines.map(line => Row { bullet: line.bullet, words: line.words }))
 }
 
+pub fn split_figures(words: Str) -> Text { words.replace(".", " ") }
+
 pub fn Wording.word_count(self) -> Size { @pairs.size }
 
 pub fn Wording.has(self, line: Line) -> Bool { @prose.has(line.phrase, line.setting, :loose) }
 
-// Whether the words appear here in a row, even if a line break or a bullet falls among them or
-// they're divided differently. Unlike a line, they have no neighbors to complete a word.
-pub fn Wording.has_words(self, words: Str) -> Bool { @prose.has_alone(words, :loose) }
+// Whether the words appear here in a row. Unlike a line, they have no neighbors to complete a word,
+// and may begin or end inside a figure, as a date in an open range can.
+pub fn Wording.has_words(self, words: Str) -> Bool {
+  @prose.has_alone(words, :loose) or not @spans_of(words).is_empty()
+}
 
 // The offsets in `words` at which each occurrence of the phrase starts and ends, even if they
 // overlap.
@@ -198,6 +203,31 @@ fn breaks_word(lines: [Str], index: Int) -> Bool {
   unicode.is_letter(last) and unicode.is_lower(first)
 }
 
+// The index of each line that carries on a figure, which was broken at a point or a comma.
+fn figure_breaks(lines: [Str]) -> List<Size> {
+  var breaks = List<Size>(), tail = ""
+  for index, line in lines {
+    text = unicode.trim(line)
+    head = text.first_bytes(seam_bytes)
+    if has_digit(tail)
+        and has_digit(head)
+        and point_count(tail + head) > point_count(tail) + point_count(head) {
+      breaks.push(index)
+    }
+
+    tail = (tail + text.last_bytes(seam_bytes)).last_bytes(seam_bytes)
+  }
+
+  breaks
+}
+
+// Enough for a digit and a point, in any script.
+const seam_bytes = 8
+
+fn has_digit(text: Str) -> Bool { text.chars.any(char => unicode.is_digit(char)) }
+
+fn point_count(text: Str) -> Int { words_of(text).count(".") }
+
 fn phrase_of(words: Words, starts_mid_word: Bool, ends_mid_word: Bool) -> Text {
   claim is_phrase_of(result, words)
 
@@ -220,8 +250,15 @@ fn row_of(line: Str) -> Row {
 
 fn words_of(line: Str) -> Words {
   folded = if line.is_ascii() { line.lower_ascii() } else { unicode.fold_full(unicode.nfkc(line)) }
-  var words = " "
+  var words = " ", before_last = ' ', last = ' '
   for char in folded.chars {
+    if last is '.' | ',' and unicode.is_digit(before_last) and unicode.is_digit(char) {
+      _ = words.pop()
+      words.push('.')
+    }
+
+    before_last = last
+    last = char
     match role_of(char) {
       :letter => words.push_char(char)
       :suffix => if not words.ends_with(" ") { words.push_char(char) }
@@ -253,7 +290,8 @@ fn role_of(char: Char) -> Role {
   if char is '+' | '#' { return :suffix }
   if Int(char) < 128 { return :separator }
   if unicode.category(char) is :nonspacing_mark | :spacing_mark { return :suffix }
-  if not unicode.is_letter(char) and not unicode.is_digit(char) { return :separator }
+  if unicode.is_digit(char) { return :letter }
+  if not unicode.is_letter(char) { return :separator }
   match unicode.script(char) {
     :han | :hiragana | :katakana | :thai | :lao | :khmer | :myanmar => :whole_word
     else => :letter

@@ -63,6 +63,25 @@ test "digits on both sides of a break stay apart, in any script" {
   expect appears("Windows\n10", "Windows10")
 }
 
+test "a line matches part of a figure only where its own draft wrapped the figure" {
+  wrapped = each("£1,\n250,000", "£1\n,250,\n\n000", "£1\n,\n250,000", "£１，\n２５０，０００")
+  text = Wording.of(each("£1,250,000", "£1,250,\n000"))
+  expect Wording.of(wrapped).lines.all(line => text.has(line))
+  expect not appears(
+    each("£1", "250", "£1,\n250", "£1,\n250,000,000", "£1\n250,000", "£1,\n- 250,000"),
+    "£1,250,000",
+  )
+}
+
+test "digits are one figure only with just a point or a comma between them" {
+  expect appears("Raised 250", "Raised 250{each(", 9", ",\n9", ".\n9", "-9", "/9", "..9", ".")}")
+  expect not appears("๒", each("๒.๕", "๒๕"))
+}
+
+test "a whole figure matches however its parts are divided" {
+  expect appears(each("10,000", "10.000", "10 000"), each("10,000", "10.000", "10 000"))
+}
+
 test "the next line has to supply just the rest of the word" {
   expect not appears(each("Java\nScripting", "Java\nScr", "Java\nand Script"), "JavaScript")
   expect appears("Col\nlaborators", "Collaborator's") and appears("Portfoli\no of art", "Portfolio")
@@ -133,5 +152,6 @@ test "no ending makes a text resemble the example more than its start allows" (
 
 test "the latest year is one that has come" {
   expect Wording.of("2015-2019, BA expected 2031").latest_year(2027) == 2019
+  expect Wording.of("03.2015-04.2019").latest_year(2027) == 2019
   expect Wording.of("1200 loaves, $2020k, 02021").latest_year(2027) is none
 }
