@@ -32,11 +32,25 @@ pub fn find_lost(tree: Tree, wordings: [Wording]) -> List<Passage> {
       if is_in_no_tip(line, tree, wordings) { is_shown(line, lost) }
     }
 
+    invariant every phrase in settled {
+      is_in_a_tip_alone(phrase, tips, wordings) or is_shown_alone(phrase, lost)
+    }
+
     var is_last_trace = List<Bool>()
     for at, line in draft.lines {
       invariant is_last_trace.size == at
       invariant every i in 0..at {
         if is_last_trace[i] { is_in_no_tip(draft.lines[i], tree, wordings) }
+      }
+
+      invariant every phrase in settled {
+        is_in_a_tip_alone(phrase, tips, wordings)
+          or is_shown_alone(phrase, lost)
+          or is_marked_phrase(phrase, draft.lines, is_last_trace)
+      }
+
+      invariant every done in draft.lines[..at] {
+        if is_in_no_tip(done, tree, wordings) { settled.has(done.phrase) or is_shown(done, lost) }
       }
 
       if settled.has(line.phrase) {
@@ -49,9 +63,29 @@ pub fn find_lost(tree: Tree, wordings: [Wording]) -> List<Passage> {
       is_last_trace.push(trace == :missing)
     }
 
-    for lines in runs(draft.lines, is_last_trace) {
+    found = runs(draft.lines, is_last_trace)
+    spec before = lost
+    for at, lines in found {
+      invariant every passage in lost { is_lost(passage, tree, wordings) }
+      invariant shown.size == lost.size
+      invariant every i, passage in lost { shown[i] == wording.prose_of(passage.lines) }
+      invariant every passage in before { lost.has(passage) }
+      invariant every run in found[..at], line in run { is_shown_alone(line.phrase, lost) }
+
       shown.push(wording.prose_of(lines))
       lost.push(Passage { member, lines })
+    }
+
+    prove every phrase in settled {
+      is_in_a_tip_alone(phrase, tips, wordings) or is_shown_alone(phrase, lost)
+    }
+
+    prove every line: Line {
+      if is_shown(line, before) or is_shown_alone(line.phrase, lost) { is_shown(line, lost) }
+    }
+
+    prove every line in draft.lines {
+      if is_in_no_tip(line, tree, wordings) { is_shown(line, lost) }
     }
   }
 
@@ -62,6 +96,14 @@ pub fn find_lost(tree: Tree, wordings: [Wording]) -> List<Passage> {
 type Trace = alone | with_neighbors | missing
 
 fn trace_of(line: Line, tips: [Size], wordings: [Wording], shown: [Prose]) -> Trace {
+  claim (result == :missing)
+    == ((every tip in tips { not has_line(tip, line, wordings) })
+      and every passage in shown { not passage.has(line.phrase, line.setting, :same) })
+  claim if result == :alone {
+    is_in_a_tip_alone(line.phrase, tips, wordings)
+      or any passage in shown { passage.is_seen_whole(line.phrase, :same) }
+  }
+
   is_alone = if tips.first_where(tip => wordings[tip].has(line)) is some(tip) {
     wordings[tip].prose.has_alone(line.phrase, :loose)
   } else {
@@ -71,6 +113,22 @@ fn trace_of(line: Line, tips: [Size], wordings: [Wording], shown: [Prose]) -> Tr
   }
 
   if is_alone { :alone } else { :with_neighbors }
+}
+
+spec fn is_in_a_tip_alone(phrase: Str, tips: [Size], wordings: [Wording]) -> Bool {
+  any tip in tips {
+    wordings.get(tip) is some(draft) and draft.prose.is_seen_whole(phrase, :loose)
+  }
+}
+
+spec fn is_shown_alone(phrase: Str, passages: [Passage]) -> Bool {
+  any passage in passages {
+    has_phrase(passage, phrase) or wording.prose_of(passage.lines).is_seen_whole(phrase, :same)
+  }
+}
+
+spec fn is_marked_phrase(phrase: Str, lines: [Line], marks: [Bool]) -> Bool {
+  any at, is_marked in marks { is_marked and lines.get(at)?.phrase == phrase }
 }
 
 // The passage's lines are in the member that it names, and in no tip.
@@ -96,8 +154,13 @@ pub spec fn is_tip(at: Int, tree: Tree) -> Bool {
 
 pub spec fn is_shown(line: Line, passages: [Passage]) -> Bool {
   any passage in passages {
-    wording.prose_of(passage.lines).has(line.phrase, line.setting, :same)
+    has_phrase(passage, line.phrase)
+      or wording.prose_of(passage.lines).has(line.phrase, line.setting, :same)
   }
+}
+
+spec fn has_phrase(passage: Passage, phrase: Str) -> Bool {
+  any line in passage.lines { line.phrase == phrase }
 }
 
 // A lost passage, with the tips' version of each of its lines.

@@ -23,9 +23,15 @@ pub type Division = same | loose
 pub fn Prose.of(rows: [Row], rows_in_figures: [Size] = []) -> Prose {
   claim result.words.bytes == in_a_row(rows)
   claim every row in rows { result.words.contains(row.words) }
+  claim every byte: u8 {
+    if result.is_filler[byte] {
+      byte is ' ' | '.' or any row in rows { row.bullet.bytes.has(byte) }
+    }
+  }
 
   var words = " ", bullets = List<(Size, Size)>(), is_filler = [false; 256]
-  for byte in " .".bytes { is_filler[byte] = true }
+  is_filler[' '] = true
+  is_filler['.'] = true
   var figure_breaks = List<Size>()
   for index, row in rows {
     if rows_in_figures.get(figure_breaks.size) == index { figure_breaks.push(words.size - 1) }
@@ -58,12 +64,20 @@ pub data Setting { text: Frozen<Prose>, first: Size, last: Size }
 // Whether the phrase appears here in a row, even if a line break or a bullet falls among its words.
 // It may begin or end inside a word or a figure, if its setting supplies the rest.
 pub fn Prose.has(self, phrase: Str, setting: Setting, division: Division) -> Bool {
+  claim if @words.contains(phrase) { result }
+  claim if result { @words.contains(phrase) or @has_letters_of(phrase) }
+
   @confirms(@search(phrase, division), setting)
 }
 
 // The same, for a phrase that gets no help from its setting.
 pub fn Prose.has_alone(self, phrase: Str, division: Division) -> Bool {
   @search(phrase, division) is :whole
+}
+
+// Unlike `has_alone`, this also tells a proof that the search finishes.
+pub spec fn Prose.is_seen_whole(self, phrase: Str, division: Division) -> Bool {
+  @search(phrase, division) returns _ and @search(phrase, division) is :whole
 }
 
 // What can be said of a phrase without its setting, and so holds for every line with that phrase.
@@ -73,13 +87,12 @@ pub type Sighting = whole | partial(List<Place>)
 pub data Place { first: Size?, last: Size? }
 
 pub fn Prose.search(self, phrase: Str, division: Division) -> Sighting {
-  claim if @words.contains(phrase) { result is :whole }
-  claim @words.contains(phrase) or @has_letters_of(phrase) or result == :partial([])
-
   if @words.contains(phrase) { return :whole }
-  var places = List<Place>()
-  if not @has_letters_of(phrase) { return :partial(places) }
+  if @has_letters_of(phrase) { @scan(phrase, division) } else { :partial([]) }
+}
 
+fn Prose.scan(self, phrase: Str, division: Division) -> Sighting {
+  var places = List<Place>()
   own = Prose.of([Row { bullet: " ", words: " {phrase.trim()} " }])
   for first, byte in @words.bytes {
     if byte != own.words[1] { continue }
@@ -99,9 +112,6 @@ pub fn Prose.search(self, phrase: Str, division: Division) -> Sighting {
 
 // Whether a line with this setting is here, given the sighting of its phrase.
 pub fn Prose.confirms(self, sighting: Sighting, setting: Setting) -> Bool {
-  claim if sighting is :whole { result }
-  claim if sighting == :partial([]) { not result }
-
   :partial(places) = sighting else return true
   places.any(place => {
     @is_completed(place.first, setting.text, setting.first, backward)
@@ -132,7 +142,10 @@ fn Prose.ends_of_match(self, own: Prose, first: Size, division: Division) -> Lis
 // If a match stops inside a word, whether the two texts go on alike until both end one.
 fn Prose.is_completed(self, end: Size?, own: Prose, own_end: Size, step: Step) -> Bool {
   other = end else return true
-  if @words[other + step] == '.' and not own.figure_breaks.has(own_end + step) { return false }
+  if @words[other + step] == '.' and not own.figure_breaks.has(Size(own_end + step)) {
+    return false
+  }
+
   var pairs = @advance(own, [Pair { own: own_end, other }], step, :loose)
   while not pairs.is_empty() {
     if pairs.any(pair => own.is_space(pair.own + step) and @is_space(pair.other + step)) {

@@ -112,6 +112,10 @@ pub fn Survey.of(
   wordings = wordings_of(merged)
   datings = dating.date_all(merged, wordings, now, local)
   stated = told.among(texts_of(merged))
+  prove every at, draft in merged {
+    stated.in_use.has(at) == any tip in told.tips { tip.text == draft.text }
+  }
+
   family = lineage.trace_family(wordings, datings, time.date(now).year, stated)
   by_position = in_tree_order(wordings, family.tree)
   in_no_tip = passages.find_lost(family.tree, by_position)

@@ -55,7 +55,8 @@ pub fn Wording.of(text: Str) -> Wording {
   claim every line in result.lines {
     text.lines().get(line.number - 1) is some(written)
       and line.text == unicode.trim(written)
-      and Row { bullet: line.bullet, words: line.words } == row_of(written)
+      and line.bullet == row_of(written).bullet
+      and line.words == row_of(written).words
       and line.words != " "
   }
 
@@ -63,13 +64,16 @@ pub fn Wording.of(text: Str) -> Wording {
     words_of(written) == " " or any line in result.lines { line.number == index + 1 }
   }
 
-  claim result.prose.words.bytes == prose.in_a_row(text.lines().map(written => row_of(written)))
+  claim result.prose.words.bytes == in_a_row(result.lines)
+  claim every written in text.lines() { result.prose.words.contains(row_of(written).words) }
 
   all = text.lines()
   rows = all.map(written => row_of(written))
   whole = Frozen.of(Prose.of(rows, figure_breaks(all)))
   var lines = List<Line>(), last_space = 0
   for index, row in rows {
+    invariant in_a_row(lines) == prose.in_a_row(rows[..index])
+
     if row.words == " " { continue }
     first = last_space + row.bullet.size
     last_space = first + row.words.size - 2
@@ -90,8 +94,10 @@ pub fn Wording.of(text: Str) -> Wording {
 
 // However words are told apart, a text has any line that it repeats letter for letter.
 pub proof fn has_repeated_line(source: Str, line: Line, other: Str) {
-  claim if Wording.of(source).lines.has(line) and is_repeated(line, source, other) {
-    Wording.of(other).has(line)
+  claim if Wording.of(source) returns own {
+    if Wording.of(other) returns repeating {
+      if own.lines.has(line) and is_repeated(line, source, other) { repeating.has(line) }
+    }
   }
 }
 
@@ -99,10 +105,12 @@ pub spec fn is_repeated(line: Line, source: Str, other: Str) -> Bool {
   source.lines().get(line.number - 1) is some(written) and other.lines().has(written)
 }
 
-pub fn prose_of(lines: [Line]) -> Prose {
-  claim every line in lines { result.words.contains(line.words) }
-  claim every line in lines { result.words.contains(line.phrase) }
+// The lines' bullets and words in a row.
+spec fn in_a_row(lines: [Line]) -> [u8] {
+  [' '] + lines.flat_map(line => line.bullet.bytes[1..] + line.words.bytes[1..])
+}
 
+pub fn prose_of(lines: [Line]) -> Prose {
   Prose.of(lines.map(line => Row { bullet: line.bullet, words: line.words }))
 }
 
@@ -110,7 +118,11 @@ pub fn split_figures(words: Str) -> Text { words.replace(".", " ") }
 
 pub fn Wording.word_count(self) -> Size { @pairs.size }
 
-pub fn Wording.has(self, line: Line) -> Bool { @prose.has(line.phrase, line.setting, :loose) }
+pub fn Wording.has(self, line: Line) -> Bool {
+  claim if @prose.words.contains(line.words) { result }
+
+  @prose.has(line.phrase, line.setting, :loose)
+}
 
 // Whether the words appear here in a row. Unlike a line, they have no neighbors to complete a word,
 // and may begin or end inside a figure, as a date in an open range can.
@@ -238,6 +250,7 @@ fn phrase_of(words: Words, starts_mid_word: Bool, ends_mid_word: Bool) -> Text {
 
 fn row_of(line: Str) -> Row {
   claim (result.words == " ") == (words_of(line) == " ")
+  claim if result.words == " " { result.bullet == " " }
 
   whole = words_of(line)
   if whole != " " and bullets.cut(line) is some((bullet, rest)) {
