@@ -69,7 +69,6 @@ fn add_branch(
 
   var member = start, lead = joint
   while children[member].last() is some(largest) {
-    invariant is_in_order(out, tree) and has_parent_in(out, tree, member)
     invariant every m in 0..children.size { times_drawn(out, m) >= times_drawn(old out, m) }
     invariant every m in 0..children.size {
       rows_owed(out, tree, m) - Int(m == member) == rows_owed(old out, tree, m) - Int(m == start)

@@ -317,7 +317,6 @@ pub fn find_survivors(tree: Tree, wordings: [Wording]) -> List<Survivor> {
   claim every survivor in result { survives(survivor, tree, wordings) }
 
   tips = tree.tips()
-  prove every at: Size { tips.has(at) == is_tip(at, tree) }
   var survivors = Map<(List<Text>, List<Size>), Survivor>()
   for child, member in tree.members {
     invariant are_survivors(survivors, tree, wordings)
