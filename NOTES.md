@@ -123,7 +123,8 @@ None.
 **Passages**
 - A passage is a run of lines, apart from any that have no words. A lost line is shown once, in the
   newest draft that has it, and not at all if a later draft's lost passage already has its words in
-  a row, as part of a longer line or wrapped over several.
+  a row, as part of a longer line or wrapped over several, with any bullets. For that, the passage
+  has to divide the words as the line does, apart from one that the line's own draft wrapped.
 - Each line is judged alone, so a lost passage leaves out a short wrapped line, such as "40%", that
   a tip happens to have. If an older draft has that sentence on one line, it's shown too, in full.
 - A passage appears in a tip however it's laid out. Case, punctuation, bullets and line breaks are

@@ -40,6 +40,9 @@ that were only reworded, and files that came close to being taken for drafts. Th
 likeliest one, and can't be certain. [NOTES.md](NOTES.md) says how it's chosen, and you can
 [correct it](#correcting-the-survey).
 
+A tip has a line even as a numbered list, or where either draft wrapped it inside a word. A figure
+has to match whole, so "Raised £250" is an earlier wording of "Raised £250,000".
+
 Open ranges count for more than file times. A draft that says "2017-present" of a job predates one
 that gives it as "2017-2021", and never descends from it. If its file is the newer, that time isn't
 believed, and nor is one from before 2017. Without such a line, an old draft that was downloaded
@@ -171,19 +174,21 @@ src/survey.stet.
 
 **Passages**
 
-These rules go by words. A text has a line if the line's words are anywhere in it, in a row, even
-inside another sentence. It never has a line unless it has the line's letters in a row. What counts
-as a word is only tested, as is ignoring case, punctuation, bullets and hyphens. So the proofs don't
-rule out a reformatted line being called lost, or a change such as "$50k" to "£50k" going
-unreported. Both can happen, and [REVIEWS.md](REVIEWS.md) has examples.
+These rules go by words, and a figure such as "250,000" is one word. A text has a line if the line's
+words are anywhere in it, in a row, even inside another sentence. It never has a line unless it has
+the line's letters in a row, leaving aside any characters that its own bullets are written with.
+What counts as a word or a figure is only tested. So is ignoring case, punctuation and bullets, and
+completing a wrapped word from the lines beside it. So the proofs don't rule out a reformatted line
+being called lost, or a change such as "$50k" to "£50k" going unreported. Both can happen, and
+[REVIEWS.md](REVIEWS.md) has examples.
 - Each line of a lost passage or an earlier wording is from the draft that's named, and no tip has
   it. However words are split, it's never an exact copy of a line in a tip.
-- If a draft has a line that no tip has, its words are in a lost passage or an earlier wording.
+- If a draft has a line that no tip has, a lost passage or an earlier wording has it.
 - What an earlier wording is said to have become is a line of a tip. The draft that's named didn't
   have that line already, unless the earlier wording was cut down to it. If an ancestor of that
   draft had the line, so does a tip that descends from that draft.
 - A passage that's still in a tip comes with every tip that has its lines, and no other. Each draft
-  that's said to have dropped it lacks those lines, and has a parent that has them.
+  that's said to have dropped it has a parent with lines of the same words, and lacks those lines.
 
 ## What's only tested
 - Finding and decoding the files, and naming each one that couldn't be read, even on a failing disk.
@@ -207,6 +212,8 @@ unreported. Both can happen, and [REVIEWS.md](REVIEWS.md) has examples.
   that mostly grows, at least nine drafts in ten have to get their true parent. Where drafts are
   also trimmed, tailored, rewrapped or have dates on lines of their own, that's asked of 20
   histories together. With all of those at once, it's 85%.
+- That a line isn't lost however either draft is bulleted or wrapped between letters, and that part
+  of a word or a figure doesn't pass for the whole.
 - That a lost line is shown only once, that a passage's lines follow each other, which passages
   count as reworded, and that every dropped passage which a tip still has is listed.
 - That names, and the order in which files are found, carry no weight.

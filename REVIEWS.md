@@ -1,5 +1,7 @@
 # Reviews
 
+Bugs 1, 2, 6, 7 and 8 have since been fixed. The other findings still stand.
+
 ## 2027-01-08, at c160ea7
 I read all the code, and tried the built program on a real disk:
 - 6,000 random families of up to 8 drafts, with odd lines, bad times, and corrections that may
