@@ -6,27 +6,25 @@ None.
 ## Rules that must always hold
 1. Each distinct draft appears once, with all its locations.
 2. No draft is its own ancestor.
-3. A passage is called lost only if it appears in none of the branch tips.
+3. A passage is called lost only if it appears in none of the branch tips, however either draft is
+   bulleted or wrapped between letters.
 4. A file's name carries no weight, even if it says "final".
-5. File times set the direction only where they look believable. Where they're believed, no draft
-   descends from a newer one.
-6. A draft never descends from one that it predates, whatever the file times say.
-7. My files are only read, and I'm told about any that couldn't be.
-8. A draft's open range is never closed by words that the draft itself has.
-9. Another copy of a draft, in the same folder and with the same time, never changes whether that
+5. File times set the direction only where they look believable. No draft descends from a newer one
+   where both times are believed, or from one that it predates, whatever the times say.
+6. Files are only read, and the user is told about any that couldn't be.
+7. A draft's open range is never closed by words that the draft itself has.
+8. Another copy of a draft, in the same folder and with the same time, never changes whether that
    draft's time is believed.
-10. An ancestor's line is never shown as what a later line became, unless a tip that descends from
-    that later draft has it.
-11. Either every correction holds in the report, or the run is refused.
-12. Every tip is either listed under BRANCH TIPS or counted there, and never both.
-13. `--since` changes no link, no draft's number and no belief in a time.
-14. No time is outvoted if linking the drafts in time order changes the fewest lines that any tree
+9. An ancestor's line is never shown as what a later line became, unless a tip that descends from
+   that later draft has it.
+10. Either every correction holds in the report, or the run is refused.
+11. Every tip is either listed under BRANCH TIPS or counted there, and never both. `--since` changes
+    no link, no draft's number and no belief in a time.
+12. No time is outvoted if linking the drafts in time order changes the fewest lines that any tree
     could. This is for drafts whose times all pass the other tests, and whose latest years never run
     backward.
-15. Saving a report in a searched folder changes nothing in the next one but what any unrelated file
+13. Saving a report in a searched folder changes nothing in the next one but what any unrelated file
     would.
-16. A line is never called lost if a tip has it, whichever of the two is bulleted or wrapped between
-    letters.
 
 ## Other rules
 **Finding drafts**
