@@ -1,15 +1,11 @@
+import ./encodings { encoded }
+
 test "every system's line endings become LF" { expect decode("a\r\nb\rc\n\r\nd") == "a\nb\nc\n\nd" }
 
 test "a text reads the same in each Unicode encoding" (generated: Text) {
   text = "é😀" + generated.replace("\r", "").replace("\u{0}", "")
-  var little: List<u8> = [0xff, 0xfe], big: List<u8> = [0xfe, 0xff]
-  for unit in text.to_utf16() {
-    little.put_le16(unit)
-    big.put_be16(unit)
-  }
-
   expect decode(text) == text and decode("\u{feff}{text}") == text
-  expect decode(little) == text and decode(big) == text
+  expect decode(encoded(text, :utf16_le)) == text and decode(encoded(text, :utf16_be)) == text
 }
 
 test "bytes that aren't UTF-8 are Windows-1252" {

@@ -3,6 +3,7 @@ import file_details
 import system
 import time
 import server/scenarios { CommandResult, main_host, run_command, start_command, write_file }
+import ./encodings { encoded, with_crlf }
 
 const start = "Ann Lee, baker\nCrumb and Co, since 2018\nRan the night shift\n"
 const second = start + "Won the county rye prize\nJudged it the next year\n"
@@ -21,7 +22,7 @@ fn on_machine(scene: fn()) { scenarios.run(main, autostart: false, scene) }
 
 fn put_family() {
   put("old/final.txt", start, "2019-03-02")
-  put("new/final (1).txt", start.replace("\n", "\r\n"), "2024-01-01")
+  put("new/final (1).txt", with_crlf(start), "2024-01-01")
   put("old/cv.txt", second, "2020-04-05")
   put("new/cafe.txt", for_cafes, "2021-05-06")
   put("new/rough.txt", third, "2022-07-08")
@@ -553,17 +554,11 @@ test "a range on its own line is still closed in a draft with no other job" with
 
 const trimmed = harbour.replace("Designed a route cost model\n", "")
 
-fn in_utf16(ascii: Str) -> List<u8> {
-  var utf16: List<u8> = [0xff, 0xfe]
-  for byte in ascii.bytes { utf16.put_le16(byte) }
-  utf16
-}
-
 // Four copies of the trimmed draft and some unrelated files, all with the same time.
 fn put_copies(unrelated: Size) {
   put("cv/a", harbour, "2022-01-10")
   for name in ["t1", "t2", "t3"] { put("cv/{name}", trimmed, "2023-01-10") }
-  put("cv/t4", in_utf16(trimmed), "2023-01-10")
+  put("cv/t4", encoded(trimmed, :utf16_le), "2023-01-10")
   for at in 0..unrelated { put("cv/receipt{at}", "Paid {at} pounds", "2023-01-10") }
 }
 
@@ -745,7 +740,7 @@ const for_hospitals = master.replace(summary, "Keen on hospital demand planning"
 
 fn put_tailored() {
   put("cv/master.txt", master, "2022-01-10")
-  put("cv/backup.txt", master.replace("\n", "\r\n"), "2022-01-10")
+  put("cv/backup.txt", with_crlf(master), "2022-01-10")
   put("cv/bank.txt", for_banks, "2022-02-10")
   put("cv/hospital.txt", for_hospitals, "2022-03-10")
 }
@@ -886,9 +881,9 @@ test "a letter can be left out, and a draft that's unlike the example taken in" 
     first = "Maya Okafor\nBarista at Cafe Uno on weekends\n"
     put("cv/m", master, "2022-01-10")
     put("cv/l", letter, "2023-01-10")
-    put("cv/l2", in_utf16(letter), "2023-01-10")
+    put("cv/l2", encoded(letter, :utf16_le), "2023-01-10")
     put("cv/s", first, "2014-05-01")
-    put("cv/s2", in_utf16(first), "2014-05-01")
+    put("cv/s2", encoded(first, :utf16_le), "2014-05-01")
     uncorrected = run_command("cv/m cv").stdout
     tree = uncorrected.cut_text("BRANCH TIPS").0
     expect tree.contains("cv/l") and not tree.contains("cv/s")
@@ -1111,12 +1106,6 @@ fn put_cut_down() -> Text {
   run_command("cv/a cv").stdout
 }
 
-fn with_crlf_in_utf16(text: Str) -> List<u8> {
-  var utf16: List<u8> = [0xff, 0xfe]
-  for char in text.replace("\n", "\r\n").chars { utf16.put_le16(u16(Int(char))) }
-  utf16
-}
-
 test "a report that's saved among the drafts isn't one" with scenarios {
   on_machine(() => {
     first = put_cut_down()
@@ -1128,7 +1117,7 @@ test "a report that's saved among the drafts isn't one" with scenarios {
 
       """)
 
-    put("cv/survey", each(copy first.bytes, with_crlf_in_utf16(first)), "2023-01-10")
+    put("cv/survey", each(copy first.bytes, encoded(with_crlf(first), :utf16_le)), "2023-01-10")
     next = first.replace("after searching 2 files", "after searching 3 files")
     expect run_command("cv/a cv") == CommandResult { stdout: next }
     expect run_command("cv/a cv --resemblance 70").stdout.ends_with("take them in)\n48%  cv/b\n")

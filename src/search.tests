@@ -1,6 +1,7 @@
 import system { FakeDisk }
 import zone { Zone }
 import ./dating { Dating }
+import ./encodings { Encoding, encoded, with_crlf }
 import ./report
 import ./survey { Survey }
 
@@ -97,8 +98,8 @@ fn Stamped.save(self, name: Int) {
   (path, text) = (@path(name), @contents.text)
   match @form {
     :plain => put(path, text)
-    :crlf => put(path, text.replace("\n", "\r\n"))
-    :utf16 => put(path, concat([[0xff, 0xfe], text.bytes.flat_map(byte => [byte, 0])]))
+    :crlf => put(path, with_crlf(text))
+    :utf16 => put(path, encoded(text, :utf16_le))
     :hard_linked => {
       put(path, text)
       file_details.make_hard_link(system.any_path(path), system.any_path("{path}.link"))
@@ -194,7 +195,7 @@ fn arguments(names: [Str]) -> List<Argument> {
 
 test "a named text is a draft with all its copies, and what only resembles it isn't" {
   put("all/cv", resume)
-  put("all/copy", barista.replace("\n", "\r\n"))
+  put("all/copy", with_crlf(barista))
   put("all/other", barista.replace("Ann", "Bo"))
   put("outside", barista)
   requests = Requests { tips: arguments(["outside", "all/../outside", "./all/copy"]) }
@@ -215,8 +216,7 @@ test "a long copy of a named text is found, and other long files are still passe
   long = "a" + each("\n", " a").repeat(200_000)
   put("cv", resume)
   put("long", long)
-  with_crlf = long.replace("\n", "\r\n")
-  put("all/copy", concat([[0xff, 0xfe], with_crlf.bytes.flat_map(byte => [byte, 0])]))
+  put("all/copy", encoded(with_crlf(long), :utf16_le))
   put("all/padded", resume + " ".repeat(200_000))
   expect find_drafts("cv", ["all"], 30, Requests { tips: arguments(["long"]) }).paths()
     == ["all/copy", "./cv", "./long"]
@@ -256,21 +256,6 @@ test "a text that's left out counts as if its files held something unrelated" (
 
   expect Findings { ..findings, left_out: [], corrections: Corrections.empty() }
     == find_drafts("all/example/cv", ["all"], min_resemblance)
-}
-
-type Encoding = utf8 | utf8_with_mark | utf16_le | utf16_be | windows_1252
-
-fn encoded(text: Str, encoding: Encoding) -> List<u8> {
-  var bytes = List<u8>()
-  match encoding {
-    :utf8 => bytes.extend(text)
-    :utf8_with_mark => bytes.extend("\u{feff}{text}")
-    :utf16_le => for char in "\u{feff}{text}".chars { bytes.put_le16(u16(Int(char))) }
-    :utf16_be => for char in "\u{feff}{text}".chars { bytes.put_be16(u16(Int(char))) }
-    :windows_1252 => for char in text.chars { bytes.push(u8.of(Int(char)) else '?') }
-  }
-
-  bytes
 }
 
 test "any report that's saved counts as if its file held something unrelated" (
