@@ -1,18 +1,16 @@
-import ./changes { Changes }
-import ./wording { Wording }
+import ./tree { family }
 
 test "side branches are indented, and the largest branch isn't" {
-  texts = ["a", "a b", "a c", "a b d", "a b e", "a b e f", "a c g", "a c h"]
-  wordings = texts.map(text => Wording.of(text.replace(" ", "\n")))
-  tree = Tree.link(List.filled_by(texts.size, at => at), Changes.among(wordings))
+  texts: List<Text> = ["a", "a/b", "a/c", "a/b/d", "a/b/e", "a/b/e/f", "a/c/g", "a/c/h"]
+  (tree, _) = family(texts)
   expect rows(tree).map(row => "{row.heading} {texts[row.member]}").join("\n") == """
     ○ a
-    ├─○ a c
-    │ ├─● a c g
-    │ ● a c h
-    ○ a b
-    ├─● a b d
-    ○ a b e
-    ● a b e f
+    ├─○ a/c
+    │ ├─● a/c/g
+    │ ● a/c/h
+    ○ a/b
+    ├─● a/b/d
+    ○ a/b/e
+    ● a/b/e/f
     """
 }

@@ -1,4 +1,5 @@
 import random
+import ./tree { family }
 
 // Each draft is a text, with a word for each line, and the day of its file time if that's
 // believable. Each link is a child and its stated parent.
@@ -222,8 +223,7 @@ test "no time is outvoted if the time order changes the fewest lines that a tree
   var rng = random.new(seed)
   for _ in 0..20 {
     drafts = tailored_history(edit rng)
-    wordings = drafts.map(lines => Wording.of(lines.join("\n")))
-    in_order = Tree.link(indexes(drafts.size), Changes.among(wordings))
+    (in_order, _) = family(drafts.map(lines => lines.join("/")))
     years_run_backward = in_order.members.any(member => {
       member.parent is some(parent) and drafts[member.draft][1] < drafts[parent][1]
     })

@@ -1,16 +1,11 @@
 import random
 import ./changes { Changes }
 import ./corrections { Stated }
-
-// The texts are from oldest to newest, with a slash for each line break.
-fn family(texts: [Str]) -> (Tree, List<Wording>) {
-  wordings = texts.map(text => Wording.of(text.replace("/", "\n")))
-  (Tree.link(List.filled_by(texts.size, at => at), Changes.among(wordings)), wordings)
-}
+import ./tree { family }
 
 fn Passage.summary(self) -> Text { "{@member}: {@lines.map(line => line.text).join("/")}" }
 
-fn lost(texts: [Str]) -> List<Text> {
+fn lost(texts: [Text]) -> List<Text> {
   (tree, wordings) = family(texts)
   find_lost(tree, wordings).map(passage => passage.summary())
 }
@@ -99,7 +94,7 @@ test "a passage is lost if one of its lines could only have become an older word
   expect successors_in("Led a team of 5", side, named, last: "").is_empty()
 }
 
-fn survivors(texts: [Str]) -> List<Text> {
+fn survivors(texts: [Text]) -> List<Text> {
   (tree, wordings) = family(texts)
   find_survivors(tree, wordings)
     .map(each => "{each.passage.summary()} {each.dropped_by} {each.kept_by}")
@@ -121,15 +116,15 @@ test "a line that a branch only reworded wasn't dropped" {
 
 test "a line that a branch changed back wasn't dropped, even if the branch then cut it" {
   (five, nine) = ("Led a team of 5", "Led a team of 9")
-  texts = [five, "a/b/c/{nine}", "a/b/c/d/{nine}", "a/b/c/e/f/{five}", "a/b/c/e/f/g"]
-  expect survivors(texts.map(text => text[..])).is_empty()
+  texts: List<Text> = [five, "a/b/c/{nine}", "a/b/c/d/{nine}", "a/b/c/e/f/{five}", "a/b/c/e/f/g"]
+  expect survivors(texts).is_empty()
 }
 
 type Topic = bread | cake | pies | buns | rolls
 
 test "the lost lines are just those that no tip has, each once" (drafts: List<List<Topic>>) {
   texts = drafts.map(topics => topics.map(topic => topic.name).join("/"))
-  (tree, wordings) = family(texts.map(text => text[..]))
+  (tree, wordings) = family(texts)
   reported = find_lost(tree, wordings).flat_map(passage => passage.lines)
   for topic in Topic.all {
     var was_written = false, survives = false
@@ -146,7 +141,7 @@ test "the lost lines are just those that no tip has, each once" (drafts: List<Li
 
 test "whatever a draft dropped and a tip still has is shown" (drafts: List<List<Topic>>) {
   texts = drafts.map(topics => topics.map(topic => topic.name).join("/"))
-  (tree, wordings) = family(texts.map(text => text[..]))
+  (tree, wordings) = family(texts)
   reported = find_survivors(tree, wordings)
   for child, member in tree.members {
     parent = member.parent else continue
@@ -184,7 +179,7 @@ test "a lost line is reworded just if a tip's wording doesn't run backward" (dra
     added + (drafts[at].team.map(size => team_line(size)) else "")
   })
 
-  (tree, wordings) = family(texts.map(text => text[..]))
+  (tree, wordings) = family(texts)
   in_no_tip = find_lost(tree, wordings)
   (_, reworded) = set_aside_reworded(in_no_tip, tree, wordings)
   for passage in in_no_tip {
@@ -226,9 +221,8 @@ data Verdicts {
 fn Passage.place(self) -> Text { "{@member}: {@lines.map(line => line.number)}" }
 
 fn Verdicts.of(drafts: [List<Text>], stated: Stated) -> Verdicts {
-  wordings = drafts.map(lines => Wording.of(lines.join("\n")))
+  (tree, wordings) = family(drafts.map(lines => lines.join("/")), stated)
   edits = Changes.among(wordings)
-  tree = Tree.link(List.filled_by(drafts.size, at => at), edits, stated)
   in_no_tip = find_lost(tree, wordings)
   (_, reworded) = set_aside_reworded(in_no_tip, tree, wordings)
   Verdicts {
