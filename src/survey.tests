@@ -14,6 +14,12 @@ fn saved(text: Str, modified: Moment) -> Found {
 
 fn surveyed(files: [Found]) -> Survey { Survey.of(files, now, Zone.new_utc()) }
 
+fn Survey.lines_in_no_tip(self) -> List<Text> {
+  (@lost + @reworded.map(each => each.passage)).flat_map(
+    passage => passage.lines.map(line => line.text)
+  )
+}
+
 table Spelling | ending: Str {
   dash         | "-present"
   spaced       | " – PRESENT."
@@ -276,16 +282,14 @@ test "whatever bullets two drafts use, nothing is lost and a range is closed" {
   expect survey.lines_in_no_tip() == ["{before.trim_start()}Baker, 2017-present"]
 }
 
-// Breaks the line at each of these characters, with a hyphen if that's between two letters.
-fn wrapped(line: Str, breaks: [u8]) -> Text {
+// Asks `line_break` what to put before each space, and between each two letters of a word. That's
+// given the index of the next character, and whether it's inside a word.
+fn wrapped(line: Str, line_break: fn(Size, Bool) -> Text) -> Text {
   chars = line.char_list()
   var text = ""
   for at, char in chars {
-    if at > 0 and breaks.any(each => each % chars.size == at) {
-      if char == ' ' { text.add("\n") }
-      if unicode.is_letter(chars[at - 1]) and unicode.is_letter(char) { text.add("-\n  ") }
-    }
-
+    is_in_word = at > 0 and unicode.is_letter(chars[at - 1]) and unicode.is_letter(char)
+    if is_in_word or char == ' ' { text.add(line_break(at, is_in_word)) }
     text.push_char(char)
   }
 
@@ -294,18 +298,13 @@ fn wrapped(line: Str, breaks: [u8]) -> Text {
 
 test "wherever two drafts break their lines, nothing is lost" (before: List<u8>, after: List<u8>) {
   line = "Managed the café, and trained four apprentices"
-  survey = surveyed([
-    saved(wrapped(line, before), new_year(2022)),
-    saved(wrapped(line, after), new_year(2023)),
-  ])
+  texts = [before, after].map(breaks => wrapped(line, (at, is_in_word) => {
+    if not breaks.any(each => each % line.char_count() == at) { return "" }
+    if is_in_word { "-\n  " } else { "\n" }
+  }))
 
+  survey = surveyed([saved(texts[0], new_year(2022)), saved(texts[1], new_year(2023))])
   expect survey.lines_in_no_tip().is_empty()
-}
-
-fn Survey.lines_in_no_tip(self) -> List<Text> {
-  (@lost + @reworded.map(each => each.passage)).flat_map(
-    passage => passage.lines.map(line => line.text)
-  )
 }
 
 const sentences: List<Text> = [
@@ -317,31 +316,22 @@ const sentences: List<Text> = [
   "在Acme工作",
 ]
 
-// Breaks the line between some of its letters and words, in any way, and may put it in capitals.
-fn broken(edit rng: random.Rng, line: Str) -> Text {
-  chars = (if rng.below(3) == 0 { unicode.upper(line) } else { line }).char_list()
-  var text = ""
-  for at, char in chars {
-    is_in_word = at > 0 and unicode.is_letter(chars[at - 1]) and unicode.is_letter(char)
-    if (is_in_word or char == ' ') and rng.below(4) == 0 {
-      text.add(["", "-", "\u{ad}"][rng.below(3)] + "\n".repeat(1 + rng.below(2)))
-      if rng.below(3) == 0 { text.add(bullets[rng.below(bullets.size)]) }
-    }
-
-    text.push_char(char)
-  }
-
-  text
+// Usually nothing, and otherwise any kind of line break, perhaps with a bullet after it.
+fn drawn_break(edit rng: random.Rng) -> Text {
+  if rng.below(4) != 0 { return "" }
+  ending = ["", "-", "\u{ad}"][rng.below(3)] + "\n".repeat(1 + rng.below(2))
+  if rng.below(3) == 0 { ending + bullets[rng.below(bullets.size)] } else { ending }
 }
 
 test "no line is lost or changed, however either draft is wrapped and bulleted" (seed: u64) {
   var rng = random.new(seed)
   for line in sentences {
-    survey = surveyed([
-      saved(broken(edit rng, line), new_year(2022)),
-      saved(broken(edit rng, line) + "\n", new_year(2023)),
-    ])
+    texts = List.filled_by(2, _ => {
+      cased = if rng.below(3) == 0 { unicode.upper(line) } else { line }
+      wrapped(cased, (_, _) => drawn_break(edit rng))
+    })
 
+    survey = surveyed([saved(texts[0], new_year(2022)), saved(texts[1] + "\n", new_year(2023))])
     expect survey.lines_in_no_tip() == []
     expect survey.drafts.size == 1 or survey.lineage.changes.between(0, 1).lines() == 0
   }
