@@ -403,13 +403,6 @@ fn passage_sections(example: Str) -> Text {
   run.stdout.cut_text("(in none of the tips)\n").1 else panic("no report: {run.stderr}")
 }
 
-// The same for two drafts, each of which is `senior` with some more lines.
-fn passages_between(before: Str, after: Str) -> Text {
-  put("cv/b", senior + before, "2022-01-10")
-  put("cv/c", senior + after, "2023-01-10")
-  passage_sections("c")
-}
-
 test "a line isn't lost if a tip only punctuates its words differently" with scenarios {
   on_machine(() => {
     (before, after) = each(
@@ -418,21 +411,21 @@ test "a line isn't lost if a tip only punctuates its words differently" with sce
       ("Project manage\u{ad}ment", "Project management"),
       ("Project management", "Project manage-\nment"),
     )
-    expect passages_between(before, after) == "None.\n"
+    expect edit_of(before, after) == no_change
   })
 }
 
 test "a list isn't lost if a tip renumbers it or has other bullets" with scenarios {
   on_machine(() => {
     before = each("1. Python\n2. Tableau\n", "o\tPython\no\tTableau\n")
-    expect passages_between(before, "1. Rust\n2. Python\n3. Tableau\n") == "None.\n"
+    expect edit_of(before, "1. Rust\n2. Python\n3. Tableau\n") == ("+1 -0 lines", "None.\n")
   })
 }
 
 test "a dropped line is lost, even if it's like one that was beside it" with scenarios {
   on_machine(() => {
-    expect passages_between("Fluent in French\nFluent in German\n", "Fluent in German\n")
-      == "Last in #1, cv/b, line 9\n    Fluent in French\n"
+    expect edit_of("Fluent in French\nFluent in German\n", "Fluent in German\n")
+      == ("+0 -1 lines", "Last in #1, cv/a, line 7\n    Fluent in French\n")
   })
 }
 
@@ -446,7 +439,7 @@ test "a draft that lists another skill wasn't only rearranged" with scenarios {
 
 test "lines that split a word with a hyphen aren't lost if a tip has it whole" with scenarios {
   on_machine(() => {
-    expect passages_between("Ran manage-\nment courses\n", "Ran management courses\n") == "None.\n"
+    expect edit_of("Ran manage-\nment courses\n", "Ran management courses\n") == no_change
   })
 }
 
@@ -506,21 +499,24 @@ fn team_of(size: Int) -> Text {
   "Led a team of {size} analysts through a warehouse migration"
 }
 
-const harbour = """
+const summary = "Seasoned analyst open to offers"
+
+const master = """
   Maya Okafor
-  Data Analyst, Harbour Logistics
-  2017-2021
+  {summary}
+  Data Analyst, Harbour Logistics, 2017-2021
   {team_of(5)}
   Designed a route cost model
   BSc Economics, University of Leeds
 
   """
 
-const coaching = harbour + "Netball coach\n2017-present\n"
+const trimmed = master.replace("Designed a route cost model\n", "")
+const coaching = with_dates_apart(master) + "Netball coach\n2017-present\n"
 
 test "a new role isn't ended by the dates of a job that both drafts have" with scenarios {
   on_machine(() => {
-    put("cv/a", harbour, "2022-01-10")
+    put("cv/a", with_dates_apart(master), "2022-01-10")
     put("cv/b", coaching, "2023-01-10")
     expect family_tree("a")
       == ["a ○ #1  earliest  (2022-01-10)", "b ● #2  from #1, +2 -0 lines  (2023-01-10)"]
@@ -530,7 +526,7 @@ test "a new role isn't ended by the dates of a job that both drafts have" with s
 
 test "a role is still ended by an end date that its draft doesn't have" with scenarios {
   on_machine(() => {
-    put("cv/a", harbour, "2022-01-10")
+    put("cv/a", with_dates_apart(master), "2022-01-10")
     put("cv/b", coaching, "2025-05-05")
     put("cv/c", coaching.replace("2017-present", "2017-2024"), "2024-06-01")
     expect family_tree("a") == [
@@ -543,8 +539,8 @@ test "a role is still ended by an end date that its draft doesn't have" with sce
 
 test "a range on its own line is still closed in a draft with no other job" with scenarios {
   on_machine(() => {
-    put("cv/a", harbour, "2022-01-10")
-    put("cv/o", harbour.replace("2017-2021", "2017-present"), "2024-05-05")
+    put("cv/a", with_dates_apart(master), "2022-01-10")
+    put("cv/o", with_dates_apart(master.replace("2017-2021", "2017-present")), "2024-05-05")
     expect family_tree("a") == [
       "o ○ #1  earliest  (2024-05-05 not believed: at odds with the wording)",
       "a ● #2  from #1, +1 -1 lines  (2022-01-10)",
@@ -552,11 +548,9 @@ test "a range on its own line is still closed in a draft with no other job" with
   })
 }
 
-const trimmed = harbour.replace("Designed a route cost model\n", "")
-
 // Four copies of the trimmed draft and some unrelated files, all with the same time.
 fn put_copies(unrelated: Size) {
-  put("cv/a", harbour, "2022-01-10")
+  put("cv/a", master, "2022-01-10")
   for name in ["t1", "t2", "t3"] { put("cv/{name}", trimmed, "2023-01-10") }
   put("cv/t4", encoded(trimmed, :utf16_le), "2023-01-10")
   for at in 0..unrelated { put("cv/receipt{at}", "Paid {at} pounds", "2023-01-10") }
@@ -599,12 +593,12 @@ test "three unrelated files beside a draft's copies still mark a bulk copy" with
 }
 
 const promoted =
-  harbour.replace(team_of(5), team_of(9)) + "Clean driving licence\nFirst aider\nSchool governor\n"
+  master.replace(team_of(5), team_of(9)) + "Clean driving licence\nFirst aider\nSchool governor\n"
 
 // A side branch keeps the team of 5. The other has 9, and then `last_wording` in its place.
 fn put_branches(last_wording: Str) {
-  put("cv/a", harbour, "2022-01-10")
-  put("cv/s", harbour + "Fluent in French\n", "2022-02-10")
+  put("cv/a", master, "2022-01-10")
+  put("cv/s", master + "Fluent in French\n", "2022-02-10")
   put("cv/n", promoted, "2022-03-10")
   put("cv/k", promoted.replace("{team_of(9)}\n", last_wording), "2022-04-10")
 }
@@ -645,23 +639,11 @@ test "a line that really was changed back is an earlier wording" with scenarios 
 test "a side branch's own wording can still be what a cut line became" with scenarios {
   on_machine(() => {
     put_branches("")
-    put("cv/r", harbour.replace(team_of(5), team_of(7)) + "Fluent in German\n", "2022-02-20")
+    put("cv/r", master.replace(team_of(5), team_of(7)) + "Fluent in German\n", "2022-02-20")
     expect family_tree("a")[2] == "r ├─● #3  from #1, +2 -1 lines  (2022-02-20)"
     expect passage_sections("a") == team_reworded("#4", now: 7)
   })
 }
-
-const summary = "Seasoned analyst open to offers"
-
-const master = """
-  Maya Okafor
-  {summary}
-  Data Analyst, Harbour Logistics, 2017-2021
-  {team_of(5)}
-  Designed a route cost model
-  BSc Economics, University of Leeds
-
-  """
 
 const for_banks = master.replace(summary, "Seeking a credit risk role")
 
@@ -837,10 +819,9 @@ test "copies that were tailored from one master can be made its children" with s
 
 test "a chain of stated links gives up the times that are too late" with scenarios {
   on_machine(() => {
-    shorter = master.replace("Designed a route cost model\n", "")
     put("cv/m", master, "2022-01-10")
-    put("cv/x", shorter, "2024-05-05")
-    put("cv/w", shorter.replace("BSc Economics, University of Leeds\n", ""), "2023-01-10")
+    put("cv/x", trimmed, "2024-05-05")
+    put("cv/w", trimmed.replace("BSc Economics, University of Leeds\n", ""), "2023-01-10")
     links = each(
       "--child cv/m --parent cv/x --child cv/x --parent cv/w",
       "--parent cv/w --parent cv/x --child cv/x --child cv/m",
@@ -920,10 +901,9 @@ fn put_three_tips(bank_day: Str = "2022-02-10", hospital_hour: Str = "12") {
   put("cv/m", master, "2022-01-10")
   put("cv/b", master + "Fluent in French\n", bank_day)
   put("cv/h", master + "First aider\n", "2023-03-10", hospital_hour)
-  put("cv/t", trimmed_master, "2023-04-10")
+  put("cv/t", trimmed, "2023-04-10")
 }
 
-const trimmed_master = master.replace("Designed a route cost model\n", "")
 const hospital_tip = "#3  cv/h  (2023-03-10)"
 const trimmed_tip = "#4  cv/t  (2023-04-10)"
 
