@@ -1,24 +1,20 @@
 // These tests run the real main on a simulated machine.
 import file_details
 import system
-import time
 import server/scenarios { CommandResult, main_host, run_command, start_command, write_file }
 import ./encodings { encoded, with_crlf }
+import ./scenarios/helpers {
+  edit_of, family_tree, passage_sections, put, put_cut_down, put_monthly, put_tailored, refusal,
+}
+import ./scenarios/texts {
+  analyst, for_banks, for_hospitals, junior, master, second, senior, start, summary, team_of,
+  trimmed, with_dates_apart,
+}
 
-const start = "Ann Lee, baker\nCrumb and Co, since 2018\nRan the night shift\n"
-const second = start + "Won the county rye prize\nJudged it the next year\n"
 const for_cafes = start + "Won the county rye prize\nMakes fine coffee\nWorks weekends\n"
 const third = start + "Won the county rye prize\nTrained four apprentices\n"
 
-fn put(path: Str, contents: [u8], day: Str, hour: Str = "12") {
-  write_file(path, contents)
-  modified = system.FileTime.of(time.parse("{day}T{hour}:00:00Z") else panic("not a date"))
-  main_host().run_function(() => {
-    file_details.set_times(system.any_path(path), modified, modified) catch e { panic("{e}") }
-  })
-}
-
-fn on_machine(scene: fn()) { scenarios.run(main, autostart: false, scene) }
+pub fn on_machine(scene: fn()) { scenarios.run(main, autostart: false, scene) }
 
 fn put_family() {
   put("old/final.txt", start, "2019-03-02")
@@ -150,13 +146,16 @@ test "a reader that goes away ends the tool with 141" with scenarios {
   })
 }
 
-fn refusal(message: Str) -> CommandResult {
-  CommandResult { exit_code: 2, stderr: "draft-tree: {message}\n" }
+// One draft, and two files that couldn't be one.
+fn put_unusable() {
+  write_file("all/cv", "Ann Lee")
+  write_file("blank", "---\n")
+  write_file("photo", "PNG\u{0}")
 }
 
 test "an example or a folder that can't be used is refused" with scenarios {
-  files: List<(Str, [u8])> = [("all/cv", "Ann Lee"), ("blank", "---\n"), ("photo", "PNG\u{0}")]
-  scenarios.run(main, autostart: false, files: files, () => {
+  on_machine(() => {
+    put_unusable()
     expect run_command("nothing all") == refusal("\"./nothing\": no such file or folder")
     expect run_command("all/cv all nowhere") == refusal("\"nowhere\": no such file or folder")
     expect run_command("all/cv blank") == refusal("\"blank\": it isn't a folder")
@@ -168,44 +167,6 @@ test "an example or a folder that can't be used is refused" with scenarios {
     expect run_command("all/cv").exit_code == 2
     expect run_command("all/cv all -r 0").exit_code == 2
   })
-}
-
-// Three drafts from one career. Each closes the open range of the one before.
-const junior = """
-  Maya Okafor
-  Junior Analyst, Northgate Retail, 2014-present
-  Built weekly sales reports for 40 stores
-  BSc Economics, University of Leeds
-
-  """
-
-const analyst = """
-  Maya Okafor
-  Data Analyst, Harbour Logistics, 2017-present
-  Designed a route cost model
-  Junior Analyst, Northgate Retail, 2014-2017
-  Built weekly sales reports for 40 stores
-  BSc Economics, University of Leeds
-
-  """
-
-const senior = """
-  Maya Okafor
-  Senior Analyst, Brightwell Health, 2021-present
-  Forecast clinic demand across 22 sites
-  Data Analyst, Harbour Logistics, 2017-2021
-  Designed a route cost model
-  Junior Analyst, Northgate Retail, 2014-2017
-  Built weekly sales reports for 40 stores
-  BSc Economics, University of Leeds
-
-  """
-
-// The family tree of the folder cv, with a line for each draft. Each has to have just one file.
-fn family_tree(example: Str = "c", options: Str = "") -> List<Text> {
-  run = run_command("cv/{example} cv {options}")
-  rows = run.stdout.split_text("\n\n").get(1) else panic("no tree: {run.stderr}")
-  rows.lines()[1..].chunks(2).map(pair => "{pair[1].last_bytes(1)} {pair[0]}")
 }
 
 test "a time from before an open range began isn't believed" with scenarios {
@@ -368,8 +329,6 @@ test "a draft that was only rewrapped has lost nothing" with scenarios {
   })
 }
 
-fn with_dates_apart(text: Str) -> Text { text.replace(", 20", "\n20") }
-
 test "a range is closed whether or not the dates are on lines of their own" with scenarios {
   on_machine(() => {
     put("cv/b", each(Text(analyst), with_dates_apart(analyst)), "2024-05-05")
@@ -395,12 +354,6 @@ test "a copy in Windows-1252 is merged, even with punctuation after an accent" w
     put("cv/c", senior + "JOSÉ’S CAFÉ", "2023-01-10")
     expect run_command("cv/c cv").stdout.starts_with("Found 1 draft in 2 files")
   })
-}
-
-// The report on the folder cv, from its lost passages on.
-fn passage_sections(example: Str) -> Text {
-  run = run_command("cv/{example} cv")
-  run.stdout.cut_text("(in none of the tips)\n").1 else panic("no report: {run.stderr}")
 }
 
 test "a line isn't lost if a tip only punctuates its words differently" with scenarios {
@@ -495,23 +448,6 @@ test "without times, the years that have come set the direction" with scenarios 
   })
 }
 
-fn team_of(size: Int) -> Text {
-  "Led a team of {size} analysts through a warehouse migration"
-}
-
-const summary = "Seasoned analyst open to offers"
-
-const master = """
-  Maya Okafor
-  {summary}
-  Data Analyst, Harbour Logistics, 2017-2021
-  {team_of(5)}
-  Designed a route cost model
-  BSc Economics, University of Leeds
-
-  """
-
-const trimmed = master.replace("Designed a route cost model\n", "")
 const coaching = with_dates_apart(master) + "Netball coach\n2017-present\n"
 
 test "a new role isn't ended by the dates of a job that both drafts have" with scenarios {
@@ -645,8 +581,6 @@ test "a side branch's own wording can still be what a cut line became" with scen
   })
 }
 
-const for_banks = master.replace(summary, "Seeking a credit risk role")
-
 test "a draft that's still in use is a tip, so what its child dropped isn't lost" with scenarios {
   on_machine(() => {
     put("cv/m", master, "2022-01-10")
@@ -678,8 +612,8 @@ test "a draft that's still in use is a tip, so what its child dropped isn't lost
 }
 
 test "a correction's file is refused if it couldn't be the example" with scenarios {
-  files: List<(Str, [u8])> = [("all/cv", "Ann Lee"), ("blank", "---\n"), ("photo", "PNG\u{0}")]
-  scenarios.run(main, autostart: false, files: files, () => {
+  on_machine(() => {
+    put_unusable()
     option = each("--tip", "--leave-out", "--parent all/cv --child", "--child all/cv --parent")
     for (name, problem) in [
       ("all/./résumé", "no such file or folder"),
@@ -716,15 +650,6 @@ test "the files that were left out are listed last, by path, if they're in the f
 
       """)
   })
-}
-
-const for_hospitals = master.replace(summary, "Keen on hospital demand planning")
-
-fn put_tailored() {
-  put("cv/master.txt", master, "2022-01-10")
-  put("cv/backup.txt", with_crlf(master), "2022-01-10")
-  put("cv/bank.txt", for_banks, "2022-02-10")
-  put("cv/hospital.txt", for_hospitals, "2022-03-10")
 }
 
 test "the example's text can't be left out, and nor can one that's named as a draft"
@@ -1011,11 +936,6 @@ test "a date in another form, or not on the calendar, is refused" with scenarios
   })
 }
 
-// Saves the texts as cv/a, cv/b and so on, a month apart from January 2022.
-fn put_monthly(texts: [Text]) {
-  for at, text in texts { put("cv/{"abcde"[at..at + 1]}", text, "2022-0{at + 1}-10") }
-}
-
 test "a draft that's as close to a newer one as to an older casts no doubt on a time"
     with scenarios {
   on_machine(() => {
@@ -1080,12 +1000,6 @@ test "a time that whole lines contradict is outvoted" with scenarios {
   })
 }
 
-// Saves two drafts, the later of which cut three lines, and returns the report on them.
-fn put_cut_down() -> Text {
-  put_monthly([master, "Maya Okafor\n{summary}\nBSc Economics, University of Leeds\n"])
-  run_command("cv/a cv").stdout
-}
-
 test "a report that's saved among the drafts isn't one" with scenarios {
   on_machine(() => {
     first = put_cut_down()
@@ -1113,14 +1027,6 @@ test "a saved report can't be named as a draft" with scenarios {
     expect run_command("{role} cv/survey.txt cv")
       == refusal("cv/survey.txt: it's a saved report, and not a draft")
   })
-}
-
-// How cv/b differs from cv/a, and the report from its lost passages on. Each of the two is `master`
-// with some more lines.
-fn edit_of(before: Str, after: Str) -> (Text, Text) {
-  put_monthly([master + before, master + after])
-  heading = family_tree("a")[1]
-  (heading.trim_prefix("b ● #2  from #1, ").trim_suffix("  (2022-02-10)"), passage_sections("a"))
 }
 
 const no_change: (Text, Text) = ("only rearranged or reformatted", "None.\n")
