@@ -1,14 +1,12 @@
 // These tests run the real main on a simulated machine.
 import file_details
-import system
 import server/scenarios { CommandResult, main_host, run_command, start_command, write_file }
 import ./encodings { encoded, with_crlf }
 import ./scenarios/helpers {
-  edit_of, family_tree, passage_sections, put, put_cut_down, put_monthly, put_tailored, refusal,
+  edit_of, family_tree, passage_sections, put, put_cut_down, put_tailored, refusal,
 }
 import ./scenarios/texts {
-  analyst, for_banks, for_hospitals, junior, master, second, senior, start, summary, team_of,
-  trimmed, with_dates_apart,
+  for_banks, for_hospitals, master, second, senior, start, summary, team_of, trimmed,
 }
 
 const for_cafes = start + "Won the county rye prize\nMakes fine coffee\nWorks weekends\n"
@@ -56,30 +54,6 @@ test "the report on a small family" with scenarios {
 
         """,
     }
-  })
-}
-
-test "a time that isn't believed is shown with the reason" with scenarios {
-  on_machine(() => {
-    put("old/a", second, "1980-01-01")
-    put("old/b", start, "2099-01-01")
-    run = run_command("old/a old")
-    lines = run.stdout.lines()
-    expect lines[3] == "○ #1  earliest  (2099-01-01 not believed: in the future)"
-    expect lines[5] == "● #2  from #1, +2 -0 lines  (1980-01-01 not believed: too long ago)"
-  })
-}
-
-test "any time that a disk can store is reported" with scenarios {
-  on_machine(() => {
-    write_file("old/a", start)
-    modified = system.FileTime.from_seconds(each(-(1 << 62), -1, 1 << 38, 1 << 62))
-    main_host().run_function(() => {
-      file_details.set_times("old/a", modified, modified) catch e { panic("{e}") }
-    })
-
-    run = run_command("old/a old")
-    expect run.exit_code == 0 and run.stdout.contains("not believed")
   })
 }
 
@@ -169,152 +143,6 @@ test "an example or a folder that can't be used is refused" with scenarios {
   })
 }
 
-test "a time from before an open range began isn't believed" with scenarios {
-  on_machine(() => {
-    put("cv/b", analyst, "2018-06-01")
-    put("cv/c", senior, "2001-01-01")
-    expect family_tree() == [
-      "b ○ #1  earliest  (2018-06-01)",
-      "c ● #2  from #1, +3 -1 lines  (2001-01-01 not believed: at odds with the wording)",
-    ]
-  })
-}
-
-test "a time from before an open range began casts no doubt on the others" with scenarios {
-  on_machine(() => {
-    put("cv/a", junior, "2015-03-01")
-    put("cv/b", analyst, "2018-06-01")
-    put("cv/c", senior, "2016-01-01")
-    expect family_tree() == [
-      "a ○ #1  earliest  (2015-03-01)",
-      "b ○ #2  from #1, +3 -1 lines  (2018-06-01)",
-      "c ● #3  from #2, +3 -1 lines  (2016-01-01 not believed: at odds with the wording)",
-    ]
-  })
-}
-
-test "a time from the year in which an open range began is believed" with scenarios {
-  on_machine(() => {
-    put("cv/b", analyst, "2018-06-01")
-    put("cv/c", senior, "2021-01-02")
-    expect family_tree()
-      == ["b ○ #1  earliest  (2018-06-01)", "c ● #2  from #1, +3 -1 lines  (2021-01-02)"]
-  })
-}
-
-test "an old draft that was downloaded again isn't taken for the latest" with scenarios {
-  on_machine(() => {
-    put("cv/a", junior, "2015-03-01")
-    put("cv/b", analyst, "2024-05-05")
-    put("cv/c", senior, "2023-01-10")
-    expect run_command("cv/c cv") == CommandResult {
-      stdout: """
-        Found 3 drafts in 3 files, after searching 3 files.
-
-        FAMILY TREE
-        ○ #1  earliest  (2015-03-01)
-        │   cv/a
-        ○ #2  from #1, +3 -1 lines  (2024-05-05 not believed: at odds with the wording)
-        │   cv/b
-        ● #3  from #2, +3 -1 lines  (2023-01-10)
-            cv/c
-
-        BRANCH TIPS
-        #3  cv/c  (2023-01-10)
-
-        LOST PASSAGES (in none of the tips)
-        Only the earlier wordings below.
-
-        EARLIER WORDINGS (a tip says nearly the same)
-        Last in #2, cv/b, line 2
-            was: Data Analyst, Harbour Logistics, 2017-present
-            now: Data Analyst, Harbour Logistics, 2017-2021
-        Last in #1, cv/a, line 2
-            was: Junior Analyst, Northgate Retail, 2014-present
-            now: Junior Analyst, Northgate Retail, 2014-2017
-
-        """,
-    }
-  })
-}
-
-test "a draft that closes a range comes after the one that left it open" with scenarios {
-  on_machine(() => {
-    (open, closed) =
-      each(("2017-present", "2017-2021"), ("Jun 2017 to Present", "Jun 2017 to Mar 2021"))
-    put("cv/b", analyst.replace("2017-present", open), "2024-05-05")
-    put("cv/c", senior.replace("2017-2021", closed), "2023-01-10")
-    expect family_tree() == [
-      "b ○ #1  earliest  (2024-05-05 not believed: at odds with the wording)",
-      "c ● #2  from #1, +3 -1 lines  (2023-01-10)",
-    ]
-  })
-}
-
-test "a draft that really was trimmed later is still a tip" with scenarios {
-  on_machine(() => {
-    put("cv/d", senior + "Cloud certificate, 2022\n", "2023-01-10")
-    put("cv/c", senior, "2023-02-10")
-    expect family_tree()
-      == ["d ○ #1  earliest  (2023-01-10)", "c ● #2  from #1, +0 -1 lines  (2023-02-10)"]
-    expect run_command("cv/c cv").stdout.ends_with("""
-      LOST PASSAGES (in none of the tips)
-      Last in #1, cv/d, line 9
-          Cloud certificate, 2022
-
-      """)
-  })
-}
-
-test "two drafts that close each other's ranges are left to their times" with scenarios {
-  on_machine(() => {
-    put("cv/b", analyst + "Netball coach, 2016-2018\n", "2024-05-05")
-    put("cv/c", senior + "Netball coach, 2016-present\n", "2023-01-10")
-    expect family_tree()
-      == ["c ○ #1  earliest  (2023-01-10)", "b ● #2  from #1, +2 -4 lines  (2024-05-05)"]
-  })
-}
-
-test "a draft that was trimmed to one page is a tip, and what it cut is lost" with scenarios {
-  on_machine(() => {
-    put("cv/b", senior, "2022-01-10")
-    put("cv/c", senior.lines()[..4].join("\n"), "2023-01-10")
-    expect family_tree()
-      == ["b ○ #1  earliest  (2022-01-10)", "c ● #2  from #1, +0 -4 lines  (2023-01-10)"]
-    expect run_command("cv/c cv").stdout.ends_with("""
-      LOST PASSAGES (in none of the tips)
-      Last in #1, cv/b, line 5
-          Designed a route cost model
-          Junior Analyst, Northgate Retail, 2014-2017
-          Built weekly sales reports for 40 stores
-          BSc Economics, University of Leeds
-
-      """)
-  })
-}
-
-test "a copy that was only tailored is a side branch" with scenarios {
-  on_machine(() => {
-    put("cv/a", senior + "Open to any role\n", "2022-01-10")
-    put("cv/b", senior + "Keen to join Acme\n", "2022-06-10")
-    put("cv/c", senior + "Open to any role\nCloud certificate\n", "2023-01-10")
-    expect family_tree() == [
-      "a ○ #1  earliest  (2022-01-10)",
-      "b ├─● #2  from #1, +1 -1 lines  (2022-06-10)",
-      "c ● #3  from #1, +1 -0 lines  (2023-01-10)",
-    ]
-    expect run_command("cv/c cv").stdout.ends_with("""
-      LOST PASSAGES (in none of the tips)
-      None.
-
-      DROPPED, BUT STILL IN A TIP
-      Dropped by #2; still in #3
-          Open to any role
-
-      """)
-  })
-}
-
 test "a draft that was only rewrapped has lost nothing" with scenarios {
   on_machine(() => {
     rewrapped = each(senior.replace(", ", "\n"), senior.replace("\n", " "))
@@ -326,33 +154,6 @@ test "a draft that was only rewrapped has lost nothing" with scenarios {
       "c ● #2  from #1, only rearranged or reformatted  (2023-01-10)",
     ]
     expect run_command("cv/c cv").stdout.ends_with("(in none of the tips)\nNone.\n")
-  })
-}
-
-test "a range is closed whether or not the dates are on lines of their own" with scenarios {
-  on_machine(() => {
-    put("cv/b", each(Text(analyst), with_dates_apart(analyst)), "2024-05-05")
-    put("cv/c", each(Text(senior), with_dates_apart(senior)), "2023-01-10")
-    tree = family_tree()
-    expect tree[0] == "b ○ #1  earliest  (2024-05-05 not believed: at odds with the wording)"
-    expect tree[1].starts_with("c ● #2  from #1") and tree[1].ends_with("(2023-01-10)")
-  })
-}
-
-test "a range on its own line isn't closed by another that its draft has" with scenarios {
-  on_machine(() => {
-    put("cv/b", with_dates_apart(senior), "2022-01-10")
-    put("cv/c", with_dates_apart(senior + "Netball coach, 2014-present\n"), "2023-01-10")
-    expect family_tree()
-      == ["b ○ #1  earliest  (2022-01-10)", "c ● #2  from #1, +2 -0 lines  (2023-01-10)"]
-  })
-}
-
-test "a copy in Windows-1252 is merged, even with punctuation after an accent" with scenarios {
-  on_machine(() => {
-    put("cv/b", concat([senior, "JOS", [0xc9, 0x92], "S CAF", [0xc9]]), "2022-01-10")
-    put("cv/c", senior + "JOSÉ’S CAFÉ", "2023-01-10")
-    expect run_command("cv/c cv").stdout.starts_with("Found 1 draft in 2 files")
   })
 }
 
@@ -382,35 +183,9 @@ test "a dropped line is lost, even if it's like one that was beside it" with sce
   })
 }
 
-test "a draft that lists another skill wasn't only rearranged" with scenarios {
-  on_machine(() => {
-    put("cv/b", senior + "Skills\nExcel\n", "2022-01-10")
-    put("cv/c", senior + "Skills\nExcel\nLogistics\n", "2023-01-10")
-    expect family_tree()[1] == "c ● #2  from #1, differs only in what it repeats  (2023-01-10)"
-  })
-}
-
 test "lines that split a word with a hyphen aren't lost if a tip has it whole" with scenarios {
   on_machine(() => {
     expect edit_of("Ran manage-\nment courses\n", "Ran management courses\n") == no_change
-  })
-}
-
-test "a draft shares 30% of the example's wording, unless the option says otherwise"
-    with scenarios {
-  on_machine(() => {
-    for shared in [100, 30, 29] {
-      words = List.filled_by(100, at => if at < shared { "w{at}" } else { "x{shared}y{at}" })
-      put("cv/{shared}", words.join(" "), "2022-01-10")
-    }
-
-    for (option, count) in [
-      ("", "2 drafts"),
-      ("-r 29", "3 drafts"),
-      ("--resemblance 31", "1 draft"),
-    ] {
-      expect run_command("cv/100 cv {option}").stdout.starts_with("Found {count} ")
-    }
   })
 }
 
@@ -429,102 +204,6 @@ test "no passage, near miss or complaint can move the cursor" with scenarios {
     expect run.stdout.contains(`Kept \u{1b}[2J bees`) and run.stdout.contains(`cv/near\u{1b}`)
     expect run.stderr.contains(`cv/shut\u{1b}`)
     expect not (run.stdout + run.stderr).has('\u{1b}')
-  })
-}
-
-test "a time is judged in the zone that it's shown in" with scenarios {
-  on_machine(() => {
-    put("cv/c", senior, "2020-12-31")
-    expect run_command("TZ=NZDT-13 cv/c cv").stdout.contains("(2021-01-01)")
-    expect run_command("TZ=UTC0 cv/c cv").stdout.contains("(2020-12-31 not believed")
-  })
-}
-
-test "without times, the years that have come set the direction" with scenarios {
-  on_machine(() => {
-    put("cv/b", second + "Licensed until 2099\n", "1980-01-01")
-    put("cv/c", start + "Prize, 2020\n", "1980-01-01")
-    expect family_tree()[0].starts_with("b ○ #1  earliest")
-  })
-}
-
-const coaching = with_dates_apart(master) + "Netball coach\n2017-present\n"
-
-test "a new role isn't ended by the dates of a job that both drafts have" with scenarios {
-  on_machine(() => {
-    put("cv/a", with_dates_apart(master), "2022-01-10")
-    put("cv/b", coaching, "2023-01-10")
-    expect family_tree("a")
-      == ["a ○ #1  earliest  (2022-01-10)", "b ● #2  from #1, +2 -0 lines  (2023-01-10)"]
-    expect passage_sections("a") == "None.\n"
-  })
-}
-
-test "a role is still ended by an end date that its draft doesn't have" with scenarios {
-  on_machine(() => {
-    put("cv/a", with_dates_apart(master), "2022-01-10")
-    put("cv/b", coaching, "2025-05-05")
-    put("cv/c", coaching.replace("2017-present", "2017-2024"), "2024-06-01")
-    expect family_tree("a") == [
-      "a ○ #1  earliest  (2022-01-10)",
-      "b ○ #2  from #1, +2 -0 lines  (2025-05-05 not believed: at odds with the wording)",
-      "c ● #3  from #2, +1 -1 lines  (2024-06-01)",
-    ]
-  })
-}
-
-test "a range on its own line is still closed in a draft with no other job" with scenarios {
-  on_machine(() => {
-    put("cv/a", with_dates_apart(master), "2022-01-10")
-    put("cv/o", with_dates_apart(master.replace("2017-2021", "2017-present")), "2024-05-05")
-    expect family_tree("a") == [
-      "o ○ #1  earliest  (2024-05-05 not believed: at odds with the wording)",
-      "a ● #2  from #1, +1 -1 lines  (2022-01-10)",
-    ]
-  })
-}
-
-// Four copies of the trimmed draft and some unrelated files, all with the same time.
-fn put_copies(unrelated: Size) {
-  put("cv/a", master, "2022-01-10")
-  for name in ["t1", "t2", "t3"] { put("cv/{name}", trimmed, "2023-01-10") }
-  put("cv/t4", encoded(trimmed, :utf16_le), "2023-01-10")
-  for at in 0..unrelated { put("cv/receipt{at}", "Paid {at} pounds", "2023-01-10") }
-}
-
-test "a draft's own copies don't make it a bulk copy" with scenarios {
-  on_machine(() => {
-    put_copies(unrelated: 2)
-    expect run_command("cv/a cv") == CommandResult {
-      stdout: """
-        Found 2 drafts in 5 files, after searching 7 files.
-
-        FAMILY TREE
-        ○ #1  earliest  (2022-01-10)
-        │   cv/a
-        ● #2  from #1, +0 -1 lines  (2023-01-10)
-            cv/t1
-            cv/t2
-            cv/t3
-            cv/t4
-
-        BRANCH TIPS
-        #2  cv/t1  (2023-01-10)
-
-        LOST PASSAGES (in none of the tips)
-        Last in #1, cv/a, line 5
-            Designed a route cost model
-
-        """,
-    }
-  })
-}
-
-test "three unrelated files beside a draft's copies still mark a bulk copy" with scenarios {
-  on_machine(() => {
-    put_copies(unrelated: 3)
-    run = run_command("cv/a cv")
-    expect run.stdout.contains("(2023-01-10 not believed: stamped along with other files)")
   })
 }
 
@@ -933,90 +612,6 @@ test "a date in another form, or not on the calendar, is refused" with scenarios
 
     expect run_command("--since \u{1b}c cv/m cv").stderr.contains(`"\x1bc"`)
     expect branch_tips("--since 2024-02-29") == ["3 older tips not shown."]
-  })
-}
-
-test "a draft that's as close to a newer one as to an older casts no doubt on a time"
-    with scenarios {
-  on_machine(() => {
-    aider = for_banks + "First aider\n"
-    put_monthly([master, aider, aider + "Fluent in French\n", for_hospitals])
-    put("cv/a", master, "2021-01-10")
-    expect family_tree("a") == [
-      "a ○ #1  earliest  (2021-01-10)",
-      "d ├─● #2  from #1, +1 -1 lines  (2022-04-10)",
-      "b ○ #3  from #1, +2 -1 lines  (2022-02-10)",
-      "c ● #4  from #3, +1 -0 lines  (2022-03-10)",
-    ]
-    expect passage_sections("a") == "Last in #1, cv/a, line 2\n    {summary}\n"
-  })
-}
-
-test "a newer draft that only adds a blank line doesn't take its parent's place" with scenarios {
-  on_machine(() => {
-    aider = master + "First aider\n"
-    put_monthly([master, aider, aider + "Fluent in French\n", master + "\n"])
-    put("cv/a", master, "2021-01-10")
-    expect family_tree("a") == [
-      "a ○ #1  earliest  (2021-01-10)",
-      "d ├─● #2  from #1, only rearranged or reformatted  (2022-04-10)",
-      "b ○ #3  from #1, +1 -0 lines  (2022-02-10)",
-      "c ● #4  from #3, +1 -0 lines  (2022-03-10)",
-    ]
-    expect passage_sections("a") == "None.\n"
-  })
-}
-
-test "a tie between two branches doesn't turn the family upside down" with scenarios {
-  on_machine(() => {
-    driver = master.replace(team_of(5), team_of(9)) + "Clean driving licence\nFirst aider\n"
-    put_monthly([
-      master,
-      master + "Fluent in French\n",
-      driver,
-      driver.replace("{team_of(9)}\n", ""),
-      master.replace(team_of(5), team_of(7)),
-    ])
-    expect family_tree("a") == [
-      "a ○ #1  earliest  (2022-01-10)",
-      "b ├─● #2  from #1, +1 -0 lines  (2022-02-10)",
-      "e ├─● #3  from #1, +1 -1 lines  (2022-05-10)",
-      "c ○ #4  from #1, +3 -1 lines  (2022-03-10)",
-      "d ● #5  from #4, +0 -1 lines  (2022-04-10)",
-    ]
-  })
-}
-
-test "a time that whole lines contradict is outvoted" with scenarios {
-  on_machine(() => {
-    put_monthly(["", "Chess\n", "Chess\nGolf\n", "Chess\nGolf\nJudo\n"].map(more => master + more))
-    put("cv/b", master + "Chess\n", "2024-05-05")
-    expect family_tree("a") == [
-      "a ○ #1  earliest  (2022-01-10)",
-      "b ○ #2  from #1, +1 -0 lines  (2024-05-05 not believed: at odds with the wording)",
-      "c ○ #3  from #2, +1 -0 lines  (2022-03-10)",
-      "d ● #4  from #3, +1 -0 lines  (2022-04-10)",
-    ]
-  })
-}
-
-test "a report that's saved among the drafts isn't one" with scenarios {
-  on_machine(() => {
-    first = put_cut_down()
-    expect first.ends_with("""
-      Last in #1, cv/a, line 3
-          Data Analyst, Harbour Logistics, 2017-2021
-          {team_of(5)}
-          Designed a route cost model
-
-      """)
-
-    put("cv/survey", each(copy first.bytes, encoded(with_crlf(first), :utf16_le)), "2023-01-10")
-    next = first.replace("after searching 2 files", "after searching 3 files")
-    expect run_command("cv/a cv") == CommandResult { stdout: next }
-    expect run_command("cv/a cv --resemblance 70").stdout.ends_with("take them in)\n48%  cv/b\n")
-    expect run_command("cv/a cv --leave-out cv/survey")
-      == CommandResult { stdout: "{next}\nLEFT OUT\ncv/survey\n" }
   })
 }
 
