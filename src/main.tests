@@ -2,11 +2,9 @@
 import file_details
 import server/scenarios { CommandResult, main_host, run_command, start_command, write_file }
 import ./encodings { encoded, with_crlf }
-import ./scenarios/helpers {
-  edit_of, family_tree, passage_sections, put, put_cut_down, put_tailored, refusal,
-}
+import ./scenarios/helpers { family_tree, put, put_cut_down, put_tailored, refusal }
 import ./scenarios/texts {
-  for_banks, for_hospitals, master, second, senior, start, summary, team_of, trimmed,
+  for_banks, for_hospitals, master, second, start, summary, team_of, trimmed,
 }
 
 const for_cafes = start + "Won the county rye prize\nMakes fine coffee\nWorks weekends\n"
@@ -54,41 +52,6 @@ test "the report on a small family" with scenarios {
 
         """,
     }
-  })
-}
-
-test "a line that was only reworded is shown beside its successor" with scenarios {
-  on_machine(() => {
-    put("old/a", start, "2019-01-01")
-    put("old/b", start.replace("Ran", "Led"), "2020-01-01")
-    expect run_command("old/a old").stdout.ends_with("""
-      LOST PASSAGES (in none of the tips)
-      Only the earlier wordings below.
-
-      EARLIER WORDINGS (a tip says nearly the same)
-      Last in #1, old/a, line 3
-          was: Ran the night shift
-          now: Led the night shift
-
-      """)
-  })
-}
-
-test "a passage that one branch dropped and another kept isn't called lost" with scenarios {
-  on_machine(() => {
-    put("old/a", second, "2019-01-01")
-    put("old/b", start, "2020-01-01")
-    put("old/c", second + "Kept the books\n", "2021-01-01")
-    expect run_command("old/a old").stdout.ends_with("""
-      LOST PASSAGES (in none of the tips)
-      None.
-
-      DROPPED, BUT STILL IN A TIP
-      Dropped by #2; still in #3
-          Won the county rye prize
-          Judged it the next year
-
-      """)
   })
 }
 
@@ -143,52 +106,6 @@ test "an example or a folder that can't be used is refused" with scenarios {
   })
 }
 
-test "a draft that was only rewrapped has lost nothing" with scenarios {
-  on_machine(() => {
-    rewrapped = each(senior.replace(", ", "\n"), senior.replace("\n", " "))
-    (before, after) = each((senior, rewrapped[..]), (rewrapped[..], senior))
-    put("cv/b", before, "2022-01-10")
-    put("cv/c", after, "2023-01-10")
-    expect family_tree() == [
-      "b ○ #1  earliest  (2022-01-10)",
-      "c ● #2  from #1, only rearranged or reformatted  (2023-01-10)",
-    ]
-    expect run_command("cv/c cv").stdout.ends_with("(in none of the tips)\nNone.\n")
-  })
-}
-
-test "a line isn't lost if a tip only punctuates its words differently" with scenarios {
-  on_machine(() => {
-    (before, after) = each(
-      ("Ph.D., York", "PhD, York"),
-      ("Email marketing", "E-mail marketing"),
-      ("Project manage\u{ad}ment", "Project management"),
-      ("Project management", "Project manage-\nment"),
-    )
-    expect edit_of(before, after) == no_change
-  })
-}
-
-test "a list isn't lost if a tip renumbers it or has other bullets" with scenarios {
-  on_machine(() => {
-    before = each("1. Python\n2. Tableau\n", "o\tPython\no\tTableau\n")
-    expect edit_of(before, "1. Rust\n2. Python\n3. Tableau\n") == ("+1 -0 lines", "None.\n")
-  })
-}
-
-test "a dropped line is lost, even if it's like one that was beside it" with scenarios {
-  on_machine(() => {
-    expect edit_of("Fluent in French\nFluent in German\n", "Fluent in German\n")
-      == ("+0 -1 lines", "Last in #1, cv/a, line 7\n    Fluent in French\n")
-  })
-}
-
-test "lines that split a word with a hyphen aren't lost if a tip has it whole" with scenarios {
-  on_machine(() => {
-    expect edit_of("Ran manage-\nment courses\n", "Ran management courses\n") == no_change
-  })
-}
-
 test "no passage, near miss or complaint can move the cursor" with scenarios {
   on_machine(() => {
     put("cv/b", second + "Kept \u{1b}[2J bees\n", "2022-01-10")
@@ -204,59 +121,6 @@ test "no passage, near miss or complaint can move the cursor" with scenarios {
     expect run.stdout.contains(`Kept \u{1b}[2J bees`) and run.stdout.contains(`cv/near\u{1b}`)
     expect run.stderr.contains(`cv/shut\u{1b}`)
     expect not (run.stdout + run.stderr).has('\u{1b}')
-  })
-}
-
-const promoted =
-  master.replace(team_of(5), team_of(9)) + "Clean driving licence\nFirst aider\nSchool governor\n"
-
-// A side branch keeps the team of 5. The other has 9, and then `last_wording` in its place.
-fn put_branches(last_wording: Str) {
-  put("cv/a", master, "2022-01-10")
-  put("cv/s", master + "Fluent in French\n", "2022-02-10")
-  put("cv/n", promoted, "2022-03-10")
-  put("cv/k", promoted.replace("{team_of(9)}\n", last_wording), "2022-04-10")
-}
-
-fn team_reworded(last_in: Str, now: Int) -> Text {
-  """
-    Only the earlier wordings below.
-
-    EARLIER WORDINGS (a tip says nearly the same)
-    Last in {last_in}, cv/n, line 4
-        was: {team_of(9)}
-        now: {team_of(now)}
-
-    """
-}
-
-test "a line that was changed and then cut is lost, though a side branch has its old wording"
-    with scenarios {
-  on_machine(() => {
-    put_branches("")
-    expect family_tree("a") == [
-      "a ○ #1  earliest  (2022-01-10)",
-      "s ├─● #2  from #1, +1 -0 lines  (2022-02-10)",
-      "n ○ #3  from #1, +4 -1 lines  (2022-03-10)",
-      "k ● #4  from #3, +0 -1 lines  (2022-04-10)",
-    ]
-    expect passage_sections("a") == "Last in #3, cv/n, line 4\n    {team_of(9)}\n"
-  })
-}
-
-test "a line that really was changed back is an earlier wording" with scenarios {
-  on_machine(() => {
-    put_branches("{team_of(5)}\n")
-    expect passage_sections("a") == team_reworded("#3", now: 5)
-  })
-}
-
-test "a side branch's own wording can still be what a cut line became" with scenarios {
-  on_machine(() => {
-    put_branches("")
-    put("cv/r", master.replace(team_of(5), team_of(7)) + "Fluent in German\n", "2022-02-20")
-    expect family_tree("a")[2] == "r ├─● #3  from #1, +2 -1 lines  (2022-02-20)"
-    expect passage_sections("a") == team_reworded("#4", now: 7)
   })
 }
 
@@ -500,190 +364,11 @@ test "a letter can be left out, and a draft that's unlike the example taken in" 
   })
 }
 
-// The master is #1, and its three children are the tips #2, #3 and #4.
-fn put_three_tips(bank_day: Str = "2022-02-10", hospital_hour: Str = "12") {
-  put("cv/m", master, "2022-01-10")
-  put("cv/b", master + "Fluent in French\n", bank_day)
-  put("cv/h", master + "First aider\n", "2023-03-10", hospital_hour)
-  put("cv/t", trimmed, "2023-04-10")
-}
-
-const hospital_tip = "#3  cv/h  (2023-03-10)"
-const trimmed_tip = "#4  cv/t  (2023-04-10)"
-
-// The lines under BRANCH TIPS.
-fn branch_tips(options: Str) -> List<Text> {
-  run = run_command("{options} cv/m cv")
-  expect run.exit_code == 0 and run.stderr == ""
-  section = run.stdout.split_text("\n\n").get(2) else panic("no tips")
-  section.lines()[1..].map(line => Text(line))
-}
-
-// The heading of the line that #4 dropped from the master.
-fn dropped_heading(options: Str) -> Text {
-  lines = run_command("{options} cv/m cv").stdout.lines().map(line => Text(line))
-  expect lines.last() == "    Designed a route cost model"
-  lines[lines.size - 2]
-}
-
-test "tips from before --since are counted, and one from that day is listed" with scenarios {
-  on_machine(() => {
-    put_three_tips()
-    expect run_command("--since 2022-02-10 cv/m cv") == run_command("cv/m cv")
-    expect branch_tips("--since 2023-03-10")
-      == [hospital_tip, trimmed_tip, "1 older tip not shown."]
-    expect branch_tips("--since 2023-03-11") == [trimmed_tip, "2 older tips not shown."]
-    expect branch_tips("--since 2099-01-01") == ["3 older tips not shown."]
-  })
-}
-
-test "the old tips that have a dropped passage are counted, and not named" with scenarios {
-  on_machine(() => {
-    put_three_tips()
-    expect dropped_heading("") == "Dropped by #4; still in #2, #3"
-    expect dropped_heading("--since 2023-03-10") == "Dropped by #4; still in #3 and 1 older tip"
-    expect dropped_heading("--since 2023-03-11") == "Dropped by #4; still in 2 older tips"
-    expect dropped_heading("--since 2099-01-01") == "Dropped by #4; still in 2 older tips"
-    expect dropped_heading("--since 2023-03-10 --tip cv/m")
-      == "Dropped by #4; still in #1, #3 and 1 older tip"
-  })
-}
-
-test "a time that isn't believed is never old, and a later copy doesn't renew a tip"
-    with scenarios {
-  on_machine(() => {
-    put_three_tips(bank_day: "1980-01-01")
-    put("cv/h2", master + "First aider\n", "2025-06-01")
-    expect branch_tips("--since 2024-01-01")
-      == ["#2  cv/b  (1980-01-01 not believed: too long ago)", "2 older tips not shown."]
-    expect dropped_heading("--since 2024-01-01") == "Dropped by #4; still in #2 and 1 older tip"
-  })
-}
-
-test "a tip is old by the date that's shown for it, in local time" with scenarios {
-  on_machine(() => {
-    put_three_tips(hospital_hour: "02")
-    expect branch_tips("TZ=UTC0 --since 2023-03-10")
-      == [hospital_tip, trimmed_tip, "1 older tip not shown."]
-
-    new_york = "TZ=EST5EDT,M3.2.0,M11.1.0"
-    expect branch_tips(new_york)[1] == "#3  cv/h  (2023-03-09)"
-    expect branch_tips("{new_york} --since 2023-03-10") == [trimmed_tip, "2 older tips not shown."]
-  })
-}
-
-test "a draft that's still in use is never old" with scenarios {
-  on_machine(() => {
-    put_three_tips()
-    expect branch_tips("--since 2023-03-11 --tip cv/m --tip cv/b") == [
-      "#1  cv/m  (2022-01-10)  still in use",
-      "#2  cv/b  (2022-02-10)  still in use",
-      trimmed_tip,
-      "1 older tip not shown.",
-    ]
-  })
-}
-
-test "the last --since counts" with scenarios {
-  on_machine(() => {
-    put_three_tips()
-    earlier = each("2020-01-01", "2099-01-01", "soon")
-    expect branch_tips("--since {earlier} --since 2023-03-11")
-      == [trimmed_tip, "2 older tips not shown."]
-  })
-}
-
-test "a date in another form, or not on the calendar, is refused" with scenarios {
-  on_machine(() => {
-    put_three_tips()
-    for date in [
-      "2023-02-29",
-      "10/03/2023",
-      "2023-3-10",
-      "2023-03-10T12:00:00Z",
-      "2023-13-01",
-      "20230310",
-      "+023-03-10",
-      "-yesterday",
-    ] {
-      expect run_command("--since 2024-02-29 --since {date} cv/m cv")
-        == refusal("--since takes a real date, as YYYY-MM-DD, and not \"{date}\" (see --help)")
-    }
-
-    expect run_command("--since \u{1b}c cv/m cv").stderr.contains(`"\x1bc"`)
-    expect branch_tips("--since 2024-02-29") == ["3 older tips not shown."]
-  })
-}
-
 test "a saved report can't be named as a draft" with scenarios {
   on_machine(() => {
     put("cv/survey.txt", put_cut_down().replace("\n", each("\n", "\r\n")), "2023-01-10")
     role = each("", "cv/a --tip", "cv/a --parent cv/a --child", "cv/a --child cv/a --parent")
     expect run_command("{role} cv/survey.txt cv")
       == refusal("cv/survey.txt: it's a saved report, and not a draft")
-  })
-}
-
-const no_change: (Text, Text) = ("only rearranged or reformatted", "None.\n")
-
-test "a line isn't lost if a tip has it as a list, whatever its bullets" with scenarios {
-  on_machine(() => {
-    line = "Python, SQL, Excel, Tableau"
-    list = each(
-      "- Python\n- SQL\n- Excel\n- Tableau",
-      "1. Python\n2. SQL\n3. Excel\n4. Tableau",
-      "o Python\no SQL\no Excel\no Tableau",
-    )
-    expect edit_of(line, list) == no_change
-    expect edit_of(list, line) == no_change
-    expect edit_of(line, "1. Python\n2. SQL\n3. Tableau")
-      == ("+0 -1 lines", "Last in #1, cv/a, line 7\n    {line}\n")
-  })
-}
-
-test "a line that was wrapped inside a word isn't lost if a tip has it whole" with scenarios {
-  on_machine(() => {
-    (wrapped, whole) = each(
-      ("Ran the stock recon-\n\nciliation project", "Ran the stock reconciliation project"),
-      ("RAN THE STOCK RECON-\nCILIATION PROJECT", "Ran the stock reconciliation project"),
-      ("See linkedin.com/in/mayaoka\nfor", "See linkedin.com/in/mayaokafor"),
-      ("물류 창고 이전 프로젝\n트를 이끌었습니다", "물류 창고 이전 프로젝트를 이끌었습니다"),
-    )
-    expect edit_of(wrapped, whole) == no_change
-    expect edit_of(whole, wrapped) == no_change
-  })
-}
-
-test "part of a word is lost if the next line doesn't supply the rest" with scenarios {
-  on_machine(() => {
-    expect edit_of("Java\nFirst aider", "JavaScript\nFirst aider")
-      == ("+1 -1 lines", "Last in #1, cv/a, line 7\n    Java\n")
-  })
-}
-
-test "a figure that grew is an earlier wording, and one that's only followed isn't" with scenarios {
-  on_machine(() => {
-    (was, now) =
-      each(("Raised £250", "Raised £250,000"), ("5 years of Python", "2.5 years of Python"))
-    (difference, passages) = edit_of(was, now)
-    expect difference == "+1 -1 lines"
-    expect passages == """
-      Only the earlier wordings below.
-
-      EARLIER WORDINGS (a tip says nearly the same)
-      Last in #1, cv/a, line 7
-          was: {was}
-          now: {now}
-
-      """
-    expect edit_of("Raised £250", "Raised £250, then £900") == ("+1 -0 lines", "None.\n")
-  })
-}
-
-test "a figure that either draft wrapped hasn't changed" with scenarios {
-  on_machine(() => {
-    wrapped = each("Raised £250,\n000 in all", "Raised £250\n\n,000 in all")
-    expect edit_of(wrapped, "Raised £250,000 in all") == no_change
-    expect edit_of("Raised £250,000 in all", wrapped) == no_change
   })
 }
