@@ -85,3 +85,8 @@ test "a date that's written with a point still has its year" {
   expect closes(each("Baker, 03.2017-present", "2017-present"), "Baker, 03.2017-04.2021")
   expect not closes("2017-present", "03.2017-2021\n05.2017-present")
 }
+
+test "a range's words keep only the digits 0 to 9 apart" {
+  expect not closes("Shop 2 5, 2017-present", "Shop 25, 2017-2021")
+  expect closes("Shop ٢ ٥, 2017-present", "Shop ٢٥, 2017-2021")
+}

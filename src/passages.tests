@@ -24,6 +24,10 @@ test "a passage that a tip rewrapped, restyled or extended isn't lost" {
   expect lost(["Ran the night shift/Baked", "* RAN the/night shift./Baked bread"]).is_empty()
 }
 
+test "a line that a draft repeats is shown once" {
+  expect lost(["a/x/b/x/y", "a/b/c"]) == ["0: x", "0: y"]
+}
+
 test "a line that grew before it was dropped is shown once, in full" {
   expect lost(["a/rye", "a/b/rye and spelt", "a/b/c"]) == ["1: rye and spelt"]
 }

@@ -27,3 +27,8 @@ test "a line may be cut down to one that's wrapped inside a word" {
 test "a line isn't cut down to part of its figure" {
   expect successor_of("Raised £250,000\nRaised £250", "Raised £250") is none
 }
+
+test "a hyphen alone doesn't let a line be cut down to part of its word" {
+  source = "Ran the stock reconciliation\nRan the stock recon"
+  expect successor_of(source, "Ran the stock recon-\nstruction") is none
+}

@@ -97,6 +97,40 @@ test "two drafts that close each other's ranges are left to their times" with sc
   })
 }
 
+test "a range is closed even if its dates are written with points" with scenarios {
+  on_machine(() => {
+    put("cv/a", master.replace("2017-2021", "03.2017-present"), "2024-05-05")
+    put("cv/b", master.replace("2017-2021", "03.2017-04.2021"), "2022-02-10")
+    expect family_tree("a") == [
+      "a ○ #1  earliest  (2024-05-05 not believed: at odds with the wording)",
+      "b ● #2  from #1, +1 -1 lines  (2022-02-10)",
+    ]
+    expect passage_sections("a").ends_with("""
+      Last in #1, cv/a, line 3
+          was: Data Analyst, Harbour Logistics, 03.2017-present
+          now: Data Analyst, Harbour Logistics, 03.2017-04.2021
+
+      """)
+  })
+}
+
+test "a range is closed across a dash, but not across a numbered bullet" with scenarios {
+  on_machine(() => {
+    job = "Data Analyst, Harbour Logistics"
+    put("cv/a", master.replace("2017-2021", "2017-present"), "2024-05-05")
+    put("cv/b", master.replace("{job}, ", "- {job}\n- "), "2022-02-10")
+    expect family_tree("a") == [
+      "a ○ #1  earliest  (2024-05-05 not believed: at odds with the wording)",
+      "b ● #2  from #1, +1 -1 lines  (2022-02-10)",
+    ]
+
+    put("cv/b", master.replace("{job}, ", "1. {job}\n2. "), "2022-02-10")
+    expect family_tree("a")
+      == ["b ○ #1  earliest  (2022-02-10)", "a ● #2  from #1, +1 -1 lines  (2024-05-05)"]
+    expect passage_sections("a") == "Last in #1, cv/b, line 4\n    2. 2017-2021\n"
+  })
+}
+
 test "a range is closed whether or not the dates are on lines of their own" with scenarios {
   on_machine(() => {
     put("cv/b", each(Text(analyst), with_dates_apart(analyst)), "2024-05-05")

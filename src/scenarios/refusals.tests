@@ -1,7 +1,9 @@
 // The runs that are refused, and their messages.
 import server/scenarios { run_command, write_file }
+import ../encodings { with_crlf }
 import ../main { on_machine }
-import ./helpers { put, put_cut_down, put_tailored, refusal }
+import ./helpers { put, put_cut_down, put_monthly, put_tailored, refusal }
+import ./texts { master }
 
 // One draft, and two files that couldn't be one.
 fn put_unusable() {
@@ -23,6 +25,32 @@ test "an example or a folder that can't be used is refused" with scenarios {
 
     expect run_command("all/cv").exit_code == 2
     expect run_command("all/cv all -r 0").exit_code == 2
+  })
+}
+
+test "one bad argument refuses the run, even among good drafts" with scenarios {
+  on_machine(() => {
+    aider = master + "First aider\n"
+    put_monthly([master, aider])
+    write_file("cv/blank.txt", "---\n\n")
+    write_file("cv/sent.txt", with_crlf(aider))
+    for (arguments, message) in [
+      (
+        "cv/blank.txt cv",
+        "\"cv/blank.txt\": the example has to be plain text, with some words in it",
+      ),
+      ("cv/a cv backups", "\"backups\": no such file or folder"),
+      ("--parent cv/b cv/a cv", "there's no --child for cv/b"),
+      (
+        "--tip cv/b --leave-out cv/sent.txt cv/a cv",
+        "can't leave out cv/sent.txt: a correction makes cv/b a draft",
+      ),
+    ] {
+      expect run_command(arguments) == refusal(message)
+    }
+
+    run = run_command("-r 101 cv/a cv")
+    expect run.exit_code == 2 and run.stdout == "" and run.stderr.contains("resemblance")
   })
 }
 

@@ -85,6 +85,20 @@ test "three unrelated files beside a draft's copies still mark a bulk copy" with
   })
 }
 
+test "saved reports count toward a bulk copy" with scenarios {
+  on_machine(() => {
+    put_monthly([master, master + "First aider\n"])
+    report = run_command("cv/a cv").stdout
+    for name in ["r1", "r2"] { put("cv/{name}", report, "2022-02-10") }
+    expect family_tree("a")[1] == "b ● #2  from #1, +1 -0 lines  (2022-02-10)"
+
+    put("cv/r3", report, "2022-02-10")
+    next = run_command("cv/a cv").stdout
+    expect next.starts_with("Found 2 drafts in 2 files, after searching 5 files.")
+    expect next.contains("cv/b  (2022-02-10 not believed: stamped along with other files)")
+  })
+}
+
 test "a time that whole lines contradict is outvoted" with scenarios {
   on_machine(() => {
     put_monthly(["", "Chess\n", "Chess\nGolf\n", "Chess\nGolf\nJudo\n"].map(more => master + more))
