@@ -1,6 +1,7 @@
 // An open range is a year followed by "present" or "to present", as in "Baker, 2017-present".
 import ./wording { Line, Wording, Year }
 import ./phrases
+import ./splitting
 
 // A line that has at least one open range.
 pub type OpenLine {
@@ -18,7 +19,7 @@ pub fn lines_in(draft: Wording) -> List<OpenLine> {
 pub fn latest_start(draft: Wording) -> Year? { lines_in(draft).flat_map(open => open.starts).max() }
 
 fn OpenLine.of(line: Line) -> OpenLine? {
-  phrase = wording.split_figures(line.phrase)
+  phrase = splitting.split_figures(line.phrase)
   words = phrase.words().list()
   var starts = List<Year>(), pieces: List<Text> = [""]
   if line.phrase.starts_with(" ") { pieces[0].push(' ') }
@@ -48,7 +49,7 @@ fn start_of_range(words: [Str]) -> Year? {
 // the draft still has the line.
 pub fn OpenLine.closings_in(self, draft: Wording) -> List<Text> {
   var closings = List<Text>()
-  if draft.has_words(wording.split_figures(@line.phrase)) { return closings }
+  if draft.has_words(splitting.split_figures(@line.phrase)) { return closings }
   for (start, end) in draft.spans_of(@pieces[0]) {
     size = @size_of_rest(draft.words[end..]) else continue
     closings.push(draft.words[start..end + size])

@@ -1,14 +1,11 @@
 // Finds a line's phrase in some text, however that's laid out.
 import unicode
-import ./wording { Words }
-
-// One line of text. Its bullet is such as " 2 " for "2.", or else " ".
-pub data Row { bullet: Words, words: Words }
+import ./splitting { SplitLine, Words }
 
 // What looks like a bullet may be a word, as when "40." ends a wrapped sentence. So a match can
 // either take a bullet in or pass over it.
 pub type Prose {
-  pub readonly words: Words,    // the rows' bullets and words in a row
+  pub readonly words: Words,    // the lines' bullets and words in a row
   bullets: List<(Size, Size)>,  // the offsets of the spaces around each, in order
   figure_breaks: List<Size>,    // the offset of each space where a figure was wrapped
   is_filler: [Bool; 256],       // the bytes that a match may pass over: gaps, and any in a bullet
@@ -19,13 +16,13 @@ pub type Prose {
 // Whether a phrase's words have to be divided as the text's are, or "Ph.D." may be "PhD".
 pub type Division = same | loose
 
-// Takes the index of each row that carries on a figure from the one before, in order.
-pub fn Prose.of(rows: [Row], rows_in_figures: [Size] = []) -> Prose {
-  claim result.words.bytes == in_a_row(rows)
-  claim every row in rows { result.words.contains(row.words) }
+// Takes the index of each line that carries on a figure from the one before, in order.
+pub fn Prose.of(lines: [SplitLine], lines_in_figures: [Size] = []) -> Prose {
+  claim result.words.bytes == in_a_row(lines)
+  claim every line in lines { result.words.contains(line.words) }
   claim every byte: u8 {
     if result.is_filler[byte] {
-      byte is ' ' | '.' or any row in rows { row.bullet.bytes.has(byte) }
+      byte is ' ' | '.' or any line in lines { line.bullet.bytes.has(byte) }
     }
   }
 
@@ -33,25 +30,25 @@ pub fn Prose.of(rows: [Row], rows_in_figures: [Size] = []) -> Prose {
   is_filler[' '] = true
   is_filler['.'] = true
   var figure_breaks = List<Size>()
-  for index, row in rows {
-    if rows_in_figures.get(figure_breaks.size) == index { figure_breaks.push(words.size - 1) }
-    if row.bullet != " " {
-      bullets.push((words.size - 1, words.size + row.bullet.size - 2))
-      for byte in row.bullet.bytes { is_filler[byte] = true }
+  for index, line in lines {
+    if lines_in_figures.get(figure_breaks.size) == index { figure_breaks.push(words.size - 1) }
+    if line.bullet != " " {
+      bullets.push((words.size - 1, words.size + line.bullet.size - 2))
+      for byte in line.bullet.bytes { is_filler[byte] = true }
     }
 
-    words.add(row.bullet[1..])
+    words.add(line.bullet[1..])
 
-    // The row shares its first space with the one before.
-    prove appears_at(words.bytes + row.words.bytes[1..], row.words, words.size - 1)
-    words.add(row.words[1..])
+    // The line shares its first space with the one before.
+    prove appears_at(words.bytes + line.words.bytes[1..], line.words, words.size - 1)
+    words.add(line.words[1..])
   }
 
   Prose { words, bullets, figure_breaks, is_filler, core: without(is_filler, words) }
 }
 
-pub spec fn in_a_row(rows: [Row]) -> [u8] {
-  [' '] + rows.flat_map(row => row.bullet.bytes[1..] + row.words.bytes[1..])
+pub spec fn in_a_row(lines: [SplitLine]) -> [u8] {
+  [' '] + lines.flat_map(line => line.bullet.bytes[1..] + line.words.bytes[1..])
 }
 
 fn without(is_filler: [Bool; 256], words: [u8]) -> List<u8> {
@@ -93,7 +90,7 @@ pub fn Prose.search(self, phrase: Str, division: Division) -> Sighting {
 
 fn Prose.scan(self, phrase: Str, division: Division) -> Sighting {
   var places = List<Place>()
-  own = Prose.of([Row { bullet: " ", words: " {phrase.trim()} " }])
+  own = Prose.of([SplitLine { bullet: " ", words: " {phrase.trim()} " }])
   for first, byte in @words.bytes {
     if byte != own.words[1] { continue }
     for last in @ends_of_match(own, first, division) {

@@ -1,5 +1,6 @@
 // Tells a line that was reworded from one that was dropped.
-import ./prose { Prose, Row }
+import ./prose { Prose }
+import ./splitting { SplitLine }
 import ./wording { Line, Percent, Wording }
 
 const min_resemblance = 50
@@ -14,7 +15,7 @@ pub fn Candidates.of(lines: [Line]) -> Candidates {
 
   var seen = Set<Text>(), distinct = List<(Line, Wording)>()
   for line in lines {
-    if seen.add(line.words) { distinct.push((line, Wording.of(line.words))) }
+    if seen.add(line.split.words) { distinct.push((line, Wording.of(line.split.words))) }
   }
 
   Candidates { lines: distinct }
@@ -28,7 +29,7 @@ pub spec fn Candidates.has(self, line: Line) -> Bool {
 pub fn Candidates.close_to(self, line: Line) -> List<read Line> {
   claim every next in result { @has(next) }
 
-  before = Wording.of(line.words)
+  before = Wording.of(line.split.words)
   var close = List<(Percent, read Line)>()
   for (candidate, after) in @lines {
     resemblance = wording.resemblance(before, after)
@@ -52,5 +53,6 @@ pub fn could_become(line: Line, next: Line, source: Wording) -> Bool {
 }
 
 pub fn is_cut_down(line: Line, next: Line) -> Bool {
-  Prose.of([Row { bullet: " ", words: line.words }]).has(next.words, next.setting, :same)
+  Prose.of([SplitLine { bullet: " ", words: line.split.words }])
+    .has(next.split.words, next.setting, :same)
 }

@@ -1,32 +1,27 @@
-// What a text says, apart from how it's laid out. Case, punctuation, bullets and spacing are left
-// out, so that reformatting a draft doesn't look like rewriting it.
+// What a text says, line by line, apart from how it's laid out.
 import unicode
 import xxh
-import ./bullets
 import ./phrases
-import ./prose { Prose, Row, Setting }
+import ./prose { Prose, Setting }
+import ./splitting { SplitLine, Words, split_figures, words_of }
+import ./wrapping
 
 // Any other number is more likely a quantity or part of an address.
 pub type Year = Int where 1950 <= it <= 2099
 
 pub type Percent = Int where 0 <= it <= 100
 
-// Words with a space on each side of each, as in " led a team ", so that only whole ones can match.
-// A figure is one word, with a point for each point or comma, as in " raised 250.000 ".
-pub type Words = Text where it.starts_with(" ") and it.ends_with(" ")
-
 // A line that has at least one word.
 pub type Line {
-  pub readonly number: Size,   // its position in the text, from 1
-  pub readonly text: Text,     // as it was written
-  pub readonly bullet: Words,  // such as " 2 " for "2.", or else " "
-  pub readonly words: Words,   // apart from the bullet
+  pub readonly number: Size,  // its position in the text, from 1
+  pub readonly text: Text,    // as it was written
+  pub readonly split: SplitLine,
   // What to look for in other texts. It's the words, with no space at an end where a hyphen breaks
   // a word over two lines, so that it can match part of one there.
   pub readonly phrase: Text,
   pub readonly setting: Setting,
 }
-  claim is_phrase_of(@phrase, @words)
+  claim is_phrase_of(@phrase, @split.words)
 
 spec fn is_phrase_of(phrase: [u8], words: [u8]) -> Bool {
   words.contains(phrase)
@@ -43,7 +38,7 @@ pub type Wording {
   pairs: List<u64>,
 }
   claim every line in @lines {
-    @prose.words.contains(line.words) and @prose.words.contains(line.phrase)
+    @prose.words.contains(line.split.words) and @prose.words.contains(line.phrase)
   }
 
   claim @letters == letters_in(@words)
@@ -55,9 +50,8 @@ pub fn Wording.of(text: Str) -> Wording {
   claim every line in result.lines {
     text.lines().get(line.number - 1) is some(written)
       and line.text == unicode.trim(written)
-      and line.bullet == row_of(written).bullet
-      and line.words == row_of(written).words
-      and line.words != " "
+      and line.split == SplitLine.of(written)
+      and line.split.words != " "
   }
 
   claim every index, written in text.lines() {
@@ -65,24 +59,27 @@ pub fn Wording.of(text: Str) -> Wording {
   }
 
   claim result.prose.words.bytes == in_a_row(result.lines)
-  claim every written in text.lines() { result.prose.words.contains(row_of(written).words) }
+  claim every written in text.lines() { result.prose.words.contains(SplitLine.of(written).words) }
 
   all = text.lines()
-  rows = all.map(written => row_of(written))
-  whole = Frozen.of(Prose.of(rows, figure_breaks(all)))
+  splits = all.map(written => SplitLine.of(written))
+  whole = Frozen.of(Prose.of(splits, wrapping.figure_breaks(all)))
   var lines = List<Line>(), last_space = 0
-  for index, row in rows {
-    invariant in_a_row(lines) == prose.in_a_row(rows[..index])
+  for index, split in splits {
+    invariant in_a_row(lines) == prose.in_a_row(splits[..index])
 
-    if row.words == " " { continue }
-    first = last_space + row.bullet.size
-    last_space = first + row.words.size - 2
+    if split.words == " " { continue }
+    first = last_space + split.bullet.size
+    last_space = first + split.words.size - 2
     lines.push(Line {
       number: index + 1,
       text: unicode.trim(all[index]),
-      bullet: row.bullet,
-      words: row.words,
-      phrase: phrase_of(row.words, breaks_word(all, index), breaks_word(all, index + 1)),
+      split,
+      phrase: phrase_of(
+        split.words,
+        wrapping.breaks_word(all, index),
+        wrapping.breaks_word(all, index + 1),
+      ),
       setting: Setting { text: whole, first, last: last_space - 1 },
     })
   }
@@ -107,19 +104,15 @@ pub spec fn is_repeated(line: Line, source: Str, other: Str) -> Bool {
 
 // The lines' bullets and words in a row.
 spec fn in_a_row(lines: [Line]) -> [u8] {
-  [' '] + lines.flat_map(line => line.bullet.bytes[1..] + line.words.bytes[1..])
+  [' '] + lines.flat_map(line => line.split.bullet.bytes[1..] + line.split.words.bytes[1..])
 }
 
-pub fn prose_of(lines: [Line]) -> Prose {
-  Prose.of(lines.map(line => Row { bullet: line.bullet, words: line.words }))
-}
-
-pub fn split_figures(words: Str) -> Text { words.replace(".", " ") }
+pub fn prose_of(lines: [Line]) -> Prose { Prose.of(lines.map(line => line.split)) }
 
 pub fn Wording.word_count(self) -> Size { @pairs.size }
 
 pub fn Wording.has(self, line: Line) -> Bool {
-  claim if @prose.words.contains(line.words) { result }
+  claim if @prose.words.contains(line.split.words) { result }
 
   @prose.has(line.phrase, line.setting, :loose)
 }
@@ -159,7 +152,7 @@ pub fn has_same_letters(a: Wording, b: Wording) -> Bool {
 }
 
 fn Wording.letters_without_bullets(self) -> List<u8> {
-  @lines.flat_map(line => phrases.without_spaces(line.words))
+  @lines.flat_map(line => phrases.without_spaces(line.split.words))
 }
 
 // The share of the two texts' word pairs that both of them have. Pairs survive edits and rewrapping
@@ -207,106 +200,10 @@ fn hash_pairs(words: Str) -> List<u64> {
   pairs
 }
 
-// Whether the line at this index carries on a word that the one before broke with a hyphen.
-fn breaks_word(lines: [Str], index: Int) -> Bool {
-  (some(before), some(after)) = (lines.get(index - 1), lines.get(index)) else return false
-  [.., last, '-' | '\u{ad}' | '\u{2010}'] = unicode.trim(before).char_list() else return false
-  first = unicode.trim(after).char_list().first() else return false
-  unicode.is_letter(last) and unicode.is_lower(first)
-}
-
-// The index of each line that carries on a figure, which was broken at a point or a comma.
-fn figure_breaks(lines: [Str]) -> List<Size> {
-  var breaks = List<Size>(), tail = ""
-  for index, line in lines {
-    text = unicode.trim(line)
-    head = text.first_bytes(seam_bytes)
-    if has_digit(tail)
-        and has_digit(head)
-        and point_count(tail + head) > point_count(tail) + point_count(head) {
-      breaks.push(index)
-    }
-
-    tail = (tail + text.last_bytes(seam_bytes)).last_bytes(seam_bytes)
-  }
-
-  breaks
-}
-
-// Enough for a digit and a point, in any script.
-const seam_bytes = 8
-
-fn has_digit(text: Str) -> Bool { text.chars.any(char => unicode.is_digit(char)) }
-
-fn point_count(text: Str) -> Int { words_of(text).count(".") }
-
 fn phrase_of(words: Words, starts_mid_word: Bool, ends_mid_word: Bool) -> Text {
   claim is_phrase_of(result, words)
 
   phrase = words[Int(starts_mid_word)..words.size - Int(ends_mid_word)]
   prove appears_at(words, phrase, Int(starts_mid_word))
   phrase
-}
-
-fn row_of(line: Str) -> Row {
-  claim (result.words == " ") == (words_of(line) == " ")
-  claim if result.words == " " { result.bullet == " " }
-
-  whole = words_of(line)
-  if whole != " " and bullets.cut(line) is some((bullet, rest)) {
-    words = words_of(rest)
-    if words != " " { return Row { bullet: words_of(bullet), words } }
-  }
-
-  Row { bullet: " ", words: whole }
-}
-
-fn words_of(line: Str) -> Words {
-  folded = if line.is_ascii() { line.lower_ascii() } else { unicode.fold_full(unicode.nfkc(line)) }
-  var words = " ", before_last = ' ', last = ' '
-  for char in folded.chars {
-    if last is '.' | ',' and unicode.is_digit(before_last) and unicode.is_digit(char) {
-      _ = words.pop()
-      words.push('.')
-    }
-
-    before_last = last
-    last = char
-    match role_of(char) {
-      :letter => words.push_char(char)
-      :suffix => if not words.ends_with(" ") { words.push_char(char) }
-      :separator => end_word(edit words)
-      :whole_word => {
-        end_word(edit words)
-        words.push_char(char)
-        end_word(edit words)
-      }
-    }
-  }
-
-  end_word(edit words)
-  words
-}
-
-fn end_word(edit words: Text) {
-  if not words.ends_with(" ") { words.push(' ') }
-}
-
-type Role =
-  | letter      // or a digit
-  | suffix      // counts only after a letter, as in C++ and C#, or as an accent does
-  | whole_word  // from a script that's written without spaces
-  | separator
-
-fn role_of(char: Char) -> Role {
-  if char is 'a'..='z' | '0'..='9' { return :letter }
-  if char is '+' | '#' { return :suffix }
-  if Int(char) < 128 { return :separator }
-  if unicode.category(char) is :nonspacing_mark | :spacing_mark { return :suffix }
-  if unicode.is_digit(char) { return :letter }
-  if not unicode.is_letter(char) { return :separator }
-  match unicode.script(char) {
-    :han | :hiragana | :katakana | :thai | :lao | :khmer | :myanmar => :whole_word
-    else => :letter
-  }
 }

@@ -4,13 +4,6 @@ fn resemblance_of(a: Str, b: Str) -> Int { resemblance(Wording.of(a), Wording.of
 
 fn appears(line: Str, text: Str) -> Bool { Wording.of(text).has(Wording.of(line).lines[0]) }
 
-test "case, bullets, punctuation and spacing aren't part of the wording" {
-  expect words_of("  * Led a TEAM,\tof five.") == " led a team of five "
-  expect words_of("• RE\u{301}SUME\u{301} — o\u{fb03}ce") == " résumé office "
-  expect words_of("## C, C++ and C#") == " c c++ and c# "
-  expect words_of("在Acme工作") == " 在 acme 工 作 "
-}
-
 test "a line with no words is left out, and the others keep their numbers" {
   wording = Wording.of("Ann Lee\n-------\n\n  Baker  ")
   expect wording.lines.map(line => "{line.number} {line.text}") == ["1 Ann Lee", "4 Baker"]
