@@ -26,7 +26,7 @@ pub fn Changes.among(drafts: [Wording]) -> Changes {
         if not base.prose.confirms(sightings[id], drafts[other].lines[at].setting) { lines += 1 }
       }
 
-      pairs = drafts[other].word_count() - wording.shared_pairs(base, drafts[other])
+      pairs = drafts[other].word_count() - base.pairs.shared_with(drafts[other].pairs)
       Surplus { lines, pairs }
     })
   })

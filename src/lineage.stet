@@ -7,6 +7,7 @@ import ./precedence { Precedence }
 import ./sketch { Clues, Sketch, Ties }
 import ./tree { Tree }
 import ./wording { Wording }
+import ./years
 
 // A time is given up once it's out of order with this many of the draft's relatives.
 const outvoted = 2
@@ -43,7 +44,7 @@ pub fn trace_family(
   standing = doubt_late(datings, precedence)
   clues = List.filled_by(drafts.size, at => Clues {
     time: standing[at].believed(),
-    latest_year: drafts[at].latest_year(this_year),
+    latest_year: years.latest_year(drafts[at].prose.words, this_year),
     word_count: drafts[at].word_count(),
   })
 

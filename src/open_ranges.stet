@@ -1,7 +1,8 @@
 // An open range is a year followed by "present" or "to present", as in "Baker, 2017-present".
-import ./wording { Line, Wording, Year }
 import ./phrases
 import ./splitting
+import ./wording { Line, Wording }
+import ./years { Year, year_of }
 
 // A line that has at least one open range.
 pub type OpenLine {
@@ -39,7 +40,7 @@ fn OpenLine.of(line: Line) -> OpenLine? {
 // If the words end with an open range, the year in which it starts.
 fn start_of_range(words: [Str]) -> Year? {
   match words {
-    [.., start, "to", "present"] | [.., start, "present"] => wording.year_of(start)
+    [.., start, "to", "present"] | [.., start, "present"] => year_of(start)
     else => none
   }
 }
@@ -84,7 +85,7 @@ fn ending_sizes(words: Str) -> List<Size> {
   var sizes = List<Size>()
   (first, some(rest)) = words.cut(' ') else return sizes
   second = rest.cut(' ').0
-  if first == "present" or wording.year_of(first) is not none { sizes.push(first.size + 1) }
-  if wording.year_of(second) is not none { sizes.push(first.size + second.size + 2) }
+  if first == "present" or year_of(first) is not none { sizes.push(first.size + 1) }
+  if year_of(second) is not none { sizes.push(first.size + second.size + 2) }
   sizes
 }

@@ -1,25 +1,28 @@
 // Tells a line that was reworded from one that was dropped.
 import ./prose { Prose }
+import ./resemblance { Percent, WordPairs }
 import ./splitting { SplitLine }
-import ./wording { Line, Percent, Wording }
+import ./wording { Line, Wording }
 
 const min_resemblance = 50
 
 // The lines that another line may have turned into.
-pub type Candidates { lines: List<(Line, Wording)> }
+pub type Candidates { lines: List<(Line, WordPairs)> }
 
 pub fn Candidates.of(lines: [Line]) -> Candidates {
   claim every line: Line {
     if result.has(line) { lines.has(line) }
   }
 
-  var seen = Set<Text>(), distinct = List<(Line, Wording)>()
+  var seen = Set<Text>(), distinct = List<(Line, WordPairs)>()
   for line in lines {
-    if seen.add(line.split.words) { distinct.push((line, Wording.of(line.split.words))) }
+    if seen.add(line.split.words) { distinct.push((line, pairs_of(line))) }
   }
 
   Candidates { lines: distinct }
 }
+
+fn pairs_of(line: Line) -> WordPairs { Wording.of(line.split.words).pairs }
 
 pub spec fn Candidates.has(self, line: Line) -> Bool {
   any candidate in @lines { candidate.0 == line }
@@ -29,10 +32,10 @@ pub spec fn Candidates.has(self, line: Line) -> Bool {
 pub fn Candidates.close_to(self, line: Line) -> List<read Line> {
   claim every next in result { @has(next) }
 
-  before = Wording.of(line.split.words)
+  before = pairs_of(line)
   var close = List<(Percent, read Line)>()
   for (candidate, after) in @lines {
-    resemblance = wording.resemblance(before, after)
+    resemblance = before.resemblance(after)
     if resemblance >= min_resemblance { close.push((resemblance, candidate)) }
   }
 

@@ -7,7 +7,8 @@ import system
 import ./corrections { Corrections, Named, Refusal }
 import ./decoding
 import ./report
-import ./wording { Percent, Wording }
+import ./resemblance { Percent, WordPairs }
+import ./wording { Wording }
 
 // A FAT disk keeps times only to this precision.
 const same_instant = 2s
@@ -56,7 +57,7 @@ UnusableExample is Shown {
 }
 
 type Search {
-  example: Wording,
+  example: WordPairs,
   min_resemblance: Percent,
   findings: Findings,
   named_texts: Set<Text>,  // those that the corrections are about
@@ -88,7 +89,7 @@ pub fn find_drafts(
   told = Corrections.of(given.named, links, as_named(tips), as_named(left_out))
 
   var search = Search {
-    example: Wording.of(given.named.text),
+    example: Wording.of(given.named.text).pairs,
     min_resemblance,
     findings: Findings { corrections: told },
     named_texts: Set.of((drafts + left_out).map(file => file.named.text)),
@@ -175,7 +176,7 @@ fn Search.examine(edit self, entry: file_trees.WalkEntry, path: Str, real_path: 
   }
 
   if report.is_saved(text) { return }
-  resemblance = wording.resemblance(@example, Wording.of(text))
+  resemblance = @example.resemblance(Wording.of(text).pairs)
   if resemblance >= @min_resemblance or @named_texts.has(text) {
     @findings.files.push(Found { text, location: Location { path, modified } })
     _ = @visited.add(real_path)
@@ -190,9 +191,9 @@ fn Search.is_near(self, resemblance: Percent) -> Bool { 2 * resemblance >= @min_
 // near the example. So a video or a huge log costs only its first pieces.
 fn Search.read_if_promising(self, file: io.File) -> Text? {
   read_text(file, (text, byte_count) => {
-    start = Wording.of(text)
-    words = max(start.word_count(), @example.word_count())
-    @is_near(wording.best_resemblance(@example, start)) and byte_count <= max_bytes_per_word * words
+    start = Wording.of(text).pairs
+    words = max(start.count(), @example.count())
+    @is_near(@example.best_resemblance(start)) and byte_count <= max_bytes_per_word * words
   })
 }
 

@@ -272,7 +272,7 @@ test "any report that's saved counts as if its file held something unrelated" (
 
   // It quotes the example, so the text would be a draft, and then a near miss.
   quoting = (text + resume.repeat(2)).replace("\n", if has_crlf { "\r\n" } else { "\n" })
-  resemblance = wording.resemblance(Wording.of(resume + "Kept bees\n"), Wording.of(quoting))
+  resemblance = Wording.of(resume + "Kept bees\n").pairs.resemblance(Wording.of(quoting).pairs)
   min_resemblance = each(resemblance, resemblance + 1)
 
   Stamped { contents: :unrelated, form: :plain, is_in_subfolder: false, second: 0 }.save(99)

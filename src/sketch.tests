@@ -1,11 +1,12 @@
 import ./wording { Wording }
+import ./years
 
 // Each draft is a text, with a word for each line, and the day of its file time if it has one.
 fn parents(drafts: [(Str, Int?)], ties: Ties = :nearest_times) -> List<Size?> {
   wordings = drafts.map(((text, _)) => Wording.of(text.replace(" ", "\n")))
   clues = List.filled_by(drafts.size, at => Clues {
     time: drafts[at].1.map(day => Moment.epoch() + day * 24h),
-    latest_year: wordings[at].latest_year(2027),
+    latest_year: years.latest_year(wordings[at].prose.words, 2027),
     word_count: wordings[at].word_count(),
   })
 

@@ -1,15 +1,10 @@
 // What a text says, line by line, apart from how it's laid out.
 import unicode
-import xxh
 import ./phrases
 import ./prose { Prose, Setting }
+import ./resemblance { WordPairs }
 import ./splitting { SplitLine, Words, split_figures, words_of }
 import ./wrapping
-
-// Any other number is more likely a quantity or part of an address.
-pub type Year = Int where 1950 <= it <= 2099
-
-pub type Percent = Int where 0 <= it <= 100
 
 // A line that has at least one word.
 pub type Line {
@@ -34,8 +29,7 @@ pub type Wording {
   // Those of the prose, with each figure in its parts, since "03.2017" has a year.
   pub readonly words: Words,
   letters: List<u8>,  // the words with no spaces
-  // A hash of each word together with the word before it, in ascending order.
-  pairs: List<u64>,
+  pub readonly pairs: WordPairs,
 }
   claim every line in @lines {
     @prose.words.contains(line.split.words) and @prose.words.contains(line.phrase)
@@ -85,7 +79,7 @@ pub fn Wording.of(text: Str) -> Wording {
   }
 
   words = split_figures(whole.words)
-  pairs = hash_pairs(words)
+  pairs = WordPairs.of(whole.words)
   Wording { lines, prose: whole, words, letters: phrases.without_spaces(words), pairs }
 }
 
@@ -109,7 +103,7 @@ spec fn in_a_row(lines: [Line]) -> [u8] {
 
 pub fn prose_of(lines: [Line]) -> Prose { Prose.of(lines.map(line => line.split)) }
 
-pub fn Wording.word_count(self) -> Size { @pairs.size }
+pub fn Wording.word_count(self) -> Size { @pairs.count() }
 
 pub fn Wording.has(self, line: Line) -> Bool {
   claim if @prose.words.contains(line.split.words) { result }
@@ -136,15 +130,6 @@ pub fn Wording.spans_of(self, phrase: [u8]) -> List<(Size, Size)> {
   spans
 }
 
-// The latest year that the text mentions, leaving out any that hasn't come yet.
-pub fn Wording.latest_year(self, this_year: Int) -> Int? {
-  @words.words().filter_map(word => year_of(word)).filter(year => year <= this_year).max()
-}
-
-pub fn year_of(word: Str) -> Year? {
-  if word.size == 4 { Year.of(try word.to_int()) } else { none }
-}
-
 // Whether the two have each letter equally often, either with their bullets or without.
 pub fn has_same_letters(a: Wording, b: Wording) -> Bool {
   a.letters.sorted() == b.letters.sorted()
@@ -153,51 +138,6 @@ pub fn has_same_letters(a: Wording, b: Wording) -> Bool {
 
 fn Wording.letters_without_bullets(self) -> List<u8> {
   @lines.flat_map(line => phrases.without_spaces(line.split.words))
-}
-
-// The share of the two texts' word pairs that both of them have. Pairs survive edits and rewrapping
-// better than whole lines do, and unlike single words they seldom match by chance.
-pub fn resemblance(a: Wording, b: Wording) -> Percent {
-  total = a.word_count() + b.word_count()
-  if total == 0 { return 0 }
-  200 * shared_pairs(a, b) / total
-}
-
-pub fn shared_pairs(a: Wording, b: Wording) -> Size { count_shared(a.pairs, b.pairs) }
-
-// The most that any text which begins with `start` could resemble the example.
-pub fn best_resemblance(example: Wording, start: Wording) -> Percent {
-  if start.word_count() <= example.word_count() { return 100 }
-  200 * example.word_count() / (example.word_count() + start.word_count())
-}
-
-// Counts the items that two sorted lists have in common.
-fn count_shared(a: [u64], b: [u64]) -> Size {
-  var shared = 0, i = 0, j = 0
-  while i < a.size and j < b.size {
-    if a[i] < b[j] {
-      i += 1
-    } else if a[i] > b[j] {
-      j += 1
-    } else {
-      shared += 1
-      i += 1
-      j += 1
-    }
-  }
-
-  shared
-}
-
-fn hash_pairs(words: Str) -> List<u64> {
-  var pairs = List<u64>(), previous: u64 = 0
-  for word in words.words() {
-    pairs.push(xxh.xxh64(word, seed: previous))
-    previous = xxh.xxh64(word)
-  }
-
-  pairs.sort()
-  pairs
 }
 
 fn phrase_of(words: Words, starts_mid_word: Bool, ends_mid_word: Bool) -> Text {

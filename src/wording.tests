@@ -1,7 +1,5 @@
 import random
 
-fn resemblance_of(a: Str, b: Str) -> Int { resemblance(Wording.of(a), Wording.of(b)) }
-
 fn appears(line: Str, text: Str) -> Bool { Wording.of(text).has(Wording.of(line).lines[0]) }
 
 test "a line with no words is left out, and the others keep their numbers" {
@@ -122,29 +120,7 @@ test "a line appears just where its neighbors make it up to a run of whole words
   }
 }
 
-test "resemblance is the share of word pairs in common" {
-  expect resemblance_of("a b c d", "A b\nc d.") == 100
-  expect resemblance_of("a b c d", "a b c e") == 75
-  expect resemblance_of("a b c d", "d c b a") == 0
-  expect resemblance_of("", "---") == 0
-}
-
-test "any text has its own lines, and resemblance goes both ways" (a: Text, b: Text) {
-  wording = Wording.of(a)
+test "any text has its own lines" (text: Text) {
+  wording = Wording.of(text)
   expect wording.lines.all(line => wording.has(line))
-  expect resemblance_of(a, b) == resemblance_of(b, a)
-}
-
-test "no ending makes a text resemble the example more than its start allows" (
-  example: Text,
-  start: Text,
-) {
-  expect resemblance_of(example, "{start}\n{example}")
-    <= best_resemblance(Wording.of(example), Wording.of(start))
-}
-
-test "the latest year is one that has come" {
-  expect Wording.of("2015-2019, BA expected 2031").latest_year(2027) == 2019
-  expect Wording.of("03.2015-04.2019").latest_year(2027) == 2019
-  expect Wording.of("1200 loaves, $2020k, 02021").latest_year(2027) is none
 }
