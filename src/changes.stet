@@ -19,7 +19,7 @@ pub fn Changes.among(drafts: [Wording]) -> Changes {
   line_ids = drafts.map(draft => draft.lines.map(line => ids.get_or_insert(line.phrase, ids.size)))
 
   surplus = drafts.map(base => {
-    sightings = ids.map((phrase, _) => base.prose.search(phrase, :loose))
+    sightings = ids.map((phrase, _) => base.prose.search(phrase, :line))
     List.filled_by(drafts.size, other => {
       var lines = 0
       for at, id in line_ids[other] {

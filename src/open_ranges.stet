@@ -1,5 +1,5 @@
 // An open range is a year followed by "present" or "to present", as in "Baker, 2017-present".
-import ./phrases
+import ./prose { Prose }
 import ./splitting
 import ./wording { Line, Wording }
 import ./years { Year, year_of }
@@ -50,26 +50,40 @@ fn start_of_range(words: [Str]) -> Year? {
 // the draft still has the line.
 pub fn OpenLine.closings_in(self, draft: Wording) -> List<Text> {
   var closings = List<Text>()
-  if draft.has_words(splitting.split_figures(@line.phrase)) { return closings }
-  for (start, end) in draft.spans_of(@pieces[0]) {
-    size = @size_of_rest(draft.words[end..]) else continue
-    closings.push(draft.words[start..end + size])
+  for head in draft.prose.find_all(@pieces[0], :range) {
+    last = @end_of_rest(draft.prose, head.last) else continue
+    before = if @pieces[0].starts_with(" ") { " " } else { "" }
+    after = if @pieces.last() is some(piece) and (piece.is_empty() or piece.ends_with(" ")) {
+      " "
+    } else {
+      ""
+    }
+
+    closings.push("{before}{draft.prose.words[head.first..last + 1]}{after}")
   }
 
-  closings
+  if closings.is_empty() or has_words(draft, @line.phrase) { [] } else { closings }
 }
 
-// If the words begin with a match of what follows the first piece, the size of the shortest. So a
-// year that happens to follow "2017-2021" doesn't make that another end date.
-fn OpenLine.size_of_rest(self, words: Str) -> Size? {
-  // The offsets in the words at which a match of the pieces so far can end.
-  var ends: List<Size> = [0]
+// Whether the draft has these words of a range. Either way of matching will do, since finding them
+// can only stop a range from being closed.
+pub fn has_words(draft: Wording, words: Str) -> Bool {
+  draft.prose.has_alone(words, :line) or draft.prose.has_alone(words, :range)
+}
+
+// Takes the offset of the last letter of a match for the first piece. If the rest of the line
+// follows, returns that of the shortest match. So a year that happens to follow "2017-2021" doesn't
+// make that another end date.
+fn OpenLine.end_of_rest(self, text: Prose, end_of_first: Size) -> Size? {
+  // The offsets at which a match of the pieces so far can end.
+  var ends: List<Size> = [end_of_first]
   for piece in @pieces[1..] {
     var next = Set<Size>()
-    for end in ends {
-      for size in ending_sizes(words[end..]) {
-        matched = phrases.size_at_start(words[end + size..], piece) else continue
-        next.add(end + size + matched)
+    for end in ends.flat_map(at => ends_of_date(text, at)) {
+      if piece.is_empty() {
+        next.add(end)
+      } else if text.find_at(end + 2, piece, :range) is some(found) {
+        next.add(found.last)
       }
     }
 
@@ -79,13 +93,13 @@ fn OpenLine.size_of_rest(self, words: Str) -> Size? {
   ends.min()
 }
 
-// The size of each way to read the first words as the end of a range: "present", a year, or a year
-// after one word.
-fn ending_sizes(words: Str) -> List<Size> {
-  var sizes = List<Size>()
-  (first, some(rest)) = words.cut(' ') else return sizes
-  second = rest.cut(' ').0
-  if first == "present" or year_of(first) is not none { sizes.push(first.size + 1) }
-  if year_of(second) is not none { sizes.push(first.size + second.size + 2) }
-  sizes
+// Where each way of reading the next words as the end of a range would stop. That's "present", a
+// year, or a year after one word.
+fn ends_of_date(text: Prose, after: Size) -> List<Size> {
+  var ends = List<Size>()
+  (first, first_end) = text.word_after(after) else return ends
+  if first == "present" or year_of(first) is not none { ends.push(first_end) }
+  (second, second_end) = text.word_after(first_end) else return ends
+  if year_of(second) is not none { ends.push(second_end) }
+  ends
 }

@@ -98,18 +98,18 @@ type Trace = alone | with_neighbors | missing
 fn trace_of(line: Line, tips: [Size], wordings: [Wording], shown: [Prose]) -> Trace {
   claim (result == :missing)
     == ((every tip in tips { not has_line(tip, line, wordings) })
-      and every passage in shown { not passage.has(line.phrase, line.setting, :same) })
+      and every passage in shown { not passage.has(line.phrase, line.setting, :quotation) })
   claim if result == :alone {
     is_in_a_tip_alone(line.phrase, tips, wordings)
-      or any passage in shown { passage.is_seen_whole(line.phrase, :same) }
+      or any passage in shown { passage.is_seen_whole(line.phrase, :quotation) }
   }
 
   is_alone = if tips.first_where(tip => wordings[tip].has(line)) is some(tip) {
-    wordings[tip].prose.has_alone(line.phrase, :loose)
+    wordings[tip].prose.has_alone(line.phrase, :line)
   } else {
-    passage = shown.first_where(passage => passage.has(line.phrase, line.setting, :same))
+    passage = shown.first_where(passage => passage.has(line.phrase, line.setting, :quotation))
       else return :missing
-    passage.has_alone(line.phrase, :same)
+    passage.has_alone(line.phrase, :quotation)
   }
 
   if is_alone { :alone } else { :with_neighbors }
@@ -117,13 +117,13 @@ fn trace_of(line: Line, tips: [Size], wordings: [Wording], shown: [Prose]) -> Tr
 
 spec fn is_in_a_tip_alone(phrase: Str, tips: [Size], wordings: [Wording]) -> Bool {
   any tip in tips {
-    wordings.get(tip) is some(draft) and draft.prose.is_seen_whole(phrase, :loose)
+    wordings.get(tip) is some(draft) and draft.prose.is_seen_whole(phrase, :line)
   }
 }
 
 spec fn is_shown_alone(phrase: Str, passages: [Passage]) -> Bool {
   any passage in passages {
-    has_phrase(passage, phrase) or wording.prose_of(passage.lines).is_seen_whole(phrase, :same)
+    has_phrase(passage, phrase) or wording.prose_of(passage.lines).is_seen_whole(phrase, :quotation)
   }
 }
 
@@ -155,7 +155,7 @@ pub spec fn is_tip(at: Int, tree: Tree) -> Bool {
 pub spec fn is_shown(line: Line, passages: [Passage]) -> Bool {
   any passage in passages {
     has_phrase(passage, line.phrase)
-      or wording.prose_of(passage.lines).has(line.phrase, line.setting, :same)
+      or wording.prose_of(passage.lines).has(line.phrase, line.setting, :quotation)
   }
 }
 

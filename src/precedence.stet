@@ -113,7 +113,7 @@ fn find_closers(drafts: [Wording]) -> List<BitSet> {
       closings = by_line.get_or_insert_by(open.line.phrase, () => closings_of(open, drafts))
       for words, holders in closings {
         // If the draft has these words beside its open line, they're about another job.
-        if not draft.has_words(words) { closers.add_all(holders) }
+        if not open_ranges.has_words(draft, words) { closers.add_all(holders) }
       }
     }
 

@@ -13,8 +13,19 @@ pub type Prose {
 }
   claim @core == without(@is_filler, @words)
 
-// Whether a phrase's words have to be divided as the text's are, or "Ph.D." may be "PhD".
-pub type Division = same | loose
+// All that differs between one kind of match and another.
+//
+// - `rejoins_words`: the two texts may divide their words differently, so "Ph.D." is "PhD". Even
+//   then, digits stay apart, since 1.5 isn't 15.
+// - `knows_all_digits`: that goes for the digits of any script, and not just for 0 to 9.
+// - `skips_bullets`: a match may pass over a bullet such as "2." or "o". It can always take one in.
+// - `splits_figures`: a match may begin or end at a figure's point, so "03.2017" has "2017".
+pub table Rules | rejoins_words: Bool | knows_all_digits: Bool | skips_bullets: Bool
+    | splits_figures: Bool {
+  line      | true  | true  | true  | false  // whether a draft has a line
+  quotation | false | true  | true  | false  // whether a passage or a longer line spells one out
+  range     | true  | false | false | true   // whether a draft has the words around a range's dates
+}
 
 // Takes the index of each line that carries on a figure from the one before, in order.
 pub fn Prose.of(lines: [SplitLine], lines_in_figures: [Size] = []) -> Prose {
@@ -60,60 +71,101 @@ pub data Setting { text: Frozen<Prose>, first: Size, last: Size }
 
 // Whether the phrase appears here in a row, even if a line break or a bullet falls among its words.
 // It may begin or end inside a word or a figure, if its setting supplies the rest.
-pub fn Prose.has(self, phrase: Str, setting: Setting, division: Division) -> Bool {
+pub fn Prose.has(self, phrase: Str, setting: Setting, rules: Rules) -> Bool {
   claim if @words.contains(phrase) { result }
   claim if result { @words.contains(phrase) or @has_letters_of(phrase) }
 
-  @confirms(@search(phrase, division), setting)
+  @confirms(@search(phrase, rules), setting)
 }
 
 // The same, for a phrase that gets no help from its setting.
-pub fn Prose.has_alone(self, phrase: Str, division: Division) -> Bool {
-  @search(phrase, division) is :whole
-}
+pub fn Prose.has_alone(self, phrase: Str, rules: Rules) -> Bool { @search(phrase, rules) is :whole }
 
 // Unlike `has_alone`, this also tells a proof that the search finishes.
-pub spec fn Prose.is_seen_whole(self, phrase: Str, division: Division) -> Bool {
-  @search(phrase, division) returns _ and @search(phrase, division) is :whole
+pub spec fn Prose.is_seen_whole(self, phrase: Str, rules: Rules) -> Bool {
+  @search(phrase, rules) returns _ and @search(phrase, rules) is :whole
 }
 
 // What can be said of a phrase without its setting, and so holds for every line with that phrase.
-pub type Sighting = whole | partial(List<Place>)
+pub type Sighting = whole | partial(List<Match>)
 
-// A match, by the offset of each of its ends that's inside a word.
-pub data Place { first: Size?, last: Size? }
-
-pub fn Prose.search(self, phrase: Str, division: Division) -> Sighting {
+pub fn Prose.search(self, phrase: Str, rules: Rules) -> Sighting {
   if @words.contains(phrase) { return :whole }
-  if @has_letters_of(phrase) { @scan(phrase, division) } else { :partial([]) }
-}
-
-fn Prose.scan(self, phrase: Str, division: Division) -> Sighting {
-  var places = List<Place>()
-  own = Prose.of([SplitLine { bullet: " ", words: " {phrase.trim()} " }])
-  for first, byte in @words.bytes {
-    if byte != own.words[1] { continue }
-    for last in @ends_of_match(own, first, division) {
-      place = Place {
-        first: if phrase.starts_with(" ") and not @is_space(first - 1) { first } else { none },
-        last: if phrase.ends_with(" ") and not @is_space(last + 1) { last } else { none },
-      }
-
-      if place.first is none and place.last is none { return :whole }
-      places.push(place)
-    }
-  }
-
-  :partial(places)
+  if not @has_letters_of(phrase) { return :partial([]) }
+  matches = @scan(phrase, rules, 0, @words.size)
+  if matches.any(found => found.is_whole()) { :whole } else { :partial(matches) }
 }
 
 // Whether a line with this setting is here, given the sighting of its phrase.
 pub fn Prose.confirms(self, sighting: Sighting, setting: Setting) -> Bool {
-  :partial(places) = sighting else return true
-  places.any(place => {
-    @is_completed(place.first, setting.text, setting.first, backward)
-      and @is_completed(place.last, setting.text, setting.last, forward)
+  :partial(matches) = sighting else return true
+  matches.any(found => {
+    (not found.lacks_start or @completes(found.first, setting.text, setting.first, backward))
+      and (not found.lacks_end or @completes(found.last, setting.text, setting.last, forward))
   })
+}
+
+// Where a phrase's letters were found, by the offsets of the first and the last.
+pub data Match {
+  first: Size,
+  last: Size,
+  lacks_start: Bool,  // It begins inside a word, and no hyphen accounts for that.
+  lacks_end: Bool,
+}
+
+fn Match.is_whole(self) -> Bool { not @lacks_start and not @lacks_end }
+
+// A whole match for the phrase from each place where one begins, in order, even if they overlap.
+pub fn Prose.find_all(self, phrase: Str, rules: Rules) -> List<Match> {
+  var matches = List<Match>(), from = 0
+  if not @has_letters_of(phrase) { return matches }
+  while @find(phrase, rules, from, @words.size) is some(found) {
+    matches.push(found)
+    from = found.first + 1
+  }
+
+  matches
+}
+
+// A whole match for the phrase that begins at this offset, which may be past the end.
+pub fn Prose.find_at(self, at: Size, phrase: Str, rules: Rules) -> Match? {
+  if at < @words.size { @find(phrase, rules, at, at + 1) } else { none }
+}
+
+fn Prose.find(self, phrase: Str, rules: Rules, from: Size, to: Size) -> Match? {
+  @scan(phrase, rules, from, to).first_where(found => found.is_whole())
+}
+
+// Takes the offset of a word's last letter, and returns the next word and the offset of its own.
+// Each part of a figure counts as a word.
+pub fn Prose.word_after(self, last: Size) -> (Str, Size)? {
+  rest = @words[last + 2..]
+  size = try rest.bytes.find_where(byte => byte is ' ' | '.')
+  (rest[..size], last + 1 + size)
+}
+
+// The matches that begin at an offset in `from..to`, as far as the first that's whole.
+fn Prose.scan(self, phrase: Str, rules: Rules, from: Size, to: Size) -> List<Match> {
+  var matches = List<Match>()
+  own = Prose.of([SplitLine { bullet: " ", words: " {phrase.trim()} " }])
+  first_letter = own.words[1]
+  for skipped, byte in @words.bytes[from..to] {
+    if byte != first_letter { continue }
+    first = from + skipped
+    for last in @ends_of_match(own, first, rules) {
+      found = Match {
+        first,
+        last,
+        lacks_start: phrase.starts_with(" ") and not @divides_words(first - 1, rules),
+        lacks_end: phrase.ends_with(" ") and not @divides_words(last + 1, rules),
+      }
+
+      matches.push(found)
+      if found.is_whole() { return matches }
+    }
+  }
+
+  matches
 }
 
 // Whether it has the phrase's letters in a row, apart from any that its bullets are written with.
@@ -124,32 +176,33 @@ fn Prose.is_space(self, at: Int) -> Bool { @words[at] == ' ' }
 // The point in a figure doesn't end a word, but it matches any other gap between digits.
 fn Prose.is_gap(self, at: Int) -> Bool { @words[at] is ' ' | '.' }
 
+fn Prose.divides_words(self, at: Int, rules: Rules) -> Bool {
+  if rules.splits_figures { @is_gap(at) } else { @is_space(at) }
+}
+
 // The offset of the last letter of each match for all of `own` that starts at `first`.
-fn Prose.ends_of_match(self, own: Prose, first: Size, division: Division) -> List<Int> {
+fn Prose.ends_of_match(self, own: Prose, first: Size, rules: Rules) -> List<Int> {
   last = own.words.size - 2
   if last == 1 { return [first] }
-  var pairs = @advance(own, [Pair { own: 1, other: first }], forward, division)
+  var pairs = @advance(own, [Pair { own: 1, other: first }], forward, rules)
   while pairs.first() is some(pair) and pair.own < last {
-    pairs = @advance(own, pairs, forward, division)
+    pairs = @advance(own, pairs, forward, rules)
   }
 
   pairs.map(pair => pair.other)
 }
 
 // If a match stops inside a word, whether the two texts go on alike until both end one.
-fn Prose.is_completed(self, end: Size?, own: Prose, own_end: Size, step: Step) -> Bool {
-  other = end else return true
-  if @words[other + step] == '.' and not own.figure_breaks.has(Size(own_end + step)) {
-    return false
-  }
+fn Prose.completes(self, end: Size, own: Prose, own_end: Size, step: Step) -> Bool {
+  if @words[end + step] == '.' and not own.figure_breaks.has(Size(own_end + step)) { return false }
 
-  var pairs = @advance(own, [Pair { own: own_end, other }], step, :loose)
+  var pairs = @advance(own, [Pair { own: own_end, other: end }], step, :line)
   while not pairs.is_empty() {
     if pairs.any(pair => own.is_space(pair.own + step) and @is_space(pair.other + step)) {
       return true
     }
 
-    pairs = @advance(own, pairs, step, :loose)
+    pairs = @advance(own, pairs, step, :line)
   }
 
   false
@@ -164,19 +217,18 @@ const forward = 1
 const backward = -1
 
 // Each way to match one more letter.
-fn Prose.advance(self, own: Prose, pairs: [Pair], step: Step, division: Division) -> List<Pair> {
+fn Prose.advance(self, own: Prose, pairs: [Pair], step: Step, rules: Rules) -> List<Pair> {
   var next = List<Pair>()
   for pair in pairs {
     is_divided_alike = own.is_gap(pair.own + step) == @is_gap(pair.other + step)
-    if not is_divided_alike and division == :same { continue }
-    others = @next_letters(pair.other, step)
-    for own_next in own.next_letters(pair.own, step) {
+    if not is_divided_alike and not rules.rejoins_words { continue }
+    others = @next_letters(pair.other, step, rules)
+    for own_next in own.next_letters(pair.own, step, rules) {
       letter = own.words.get(own_next) else continue
       for other_next in others {
         if @words.get(other_next) != letter { continue }
-
-        // Digits stay apart, as 1.5 isn't 15.
-        if is_divided_alike or not (own.is_digit(pair.own) and own.is_digit(own_next)) {
+        if is_divided_alike
+            or not (own.is_digit(pair.own, rules) and own.is_digit(own_next, rules)) {
           next.push_unique(Pair { own: own_next, other: other_next })
         }
       }
@@ -188,9 +240,10 @@ fn Prose.advance(self, own: Prose, pairs: [Pair], step: Step, division: Division
 
 // The offset of the next letter, and of the one beyond the bullet if that's in one. They're outside
 // the words if there's no such letter.
-fn Prose.next_letters(self, at: Int, step: Step) -> [Int; 2] {
+fn Prose.next_letters(self, at: Int, step: Step, rules: Rules) -> [Int; 2] {
   next = at + step
   if not @is_gap(next) { return [next, next] }
+  if not rules.skips_bullets { return [next + step, next + step] }
   beyond = match @bullets.get(@bullets.partition_point(bullet => bullet.1 < next)) {
     some((before, after)) if step == forward and next == before => after
     some((before, after)) if step == backward and next == after => before
@@ -200,8 +253,9 @@ fn Prose.next_letters(self, at: Int, step: Step) -> [Int; 2] {
   [next + step, beyond + step]
 }
 
-// Whether this byte is part of a digit, in any script.
-fn Prose.is_digit(self, at: Int) -> Bool {
+// Whether this byte is part of a digit.
+fn Prose.is_digit(self, at: Int, rules: Rules) -> Bool {
+  if not rules.knows_all_digits { return @words[at].is_digit() }
   var start = at
   while @words[start] is 0x80..=0xbf { start -= 1 }
   @words.bytes.decode_char(start) is some((char, _)) and unicode.is_digit(char)

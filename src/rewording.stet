@@ -57,5 +57,5 @@ pub fn could_become(line: Line, next: Line, source: Wording) -> Bool {
 
 pub fn is_cut_down(line: Line, next: Line) -> Bool {
   Prose.of([SplitLine { bullet: " ", words: line.split.words }])
-    .has(next.split.words, next.setting, :same)
+    .has(next.split.words, next.setting, :quotation)
 }

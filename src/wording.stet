@@ -1,6 +1,5 @@
 // What a text says, line by line, apart from how it's laid out.
 import unicode
-import ./phrases
 import ./prose { Prose, Setting }
 import ./resemblance { WordPairs }
 import ./splitting { SplitLine, Words, split_figures, words_of }
@@ -26,18 +25,11 @@ spec fn is_phrase_of(phrase: [u8], words: [u8]) -> Bool {
 pub type Wording {
   pub readonly lines: List<Line>,
   pub readonly prose: Frozen<Prose>,
-  // Those of the prose, with each figure in its parts, since "03.2017" has a year.
-  pub readonly words: Words,
-  letters: List<u8>,  // the words with no spaces
   pub readonly pairs: WordPairs,
 }
   claim every line in @lines {
     @prose.words.contains(line.split.words) and @prose.words.contains(line.phrase)
   }
-
-  claim @letters == letters_in(@words)
-
-spec fn letters_in(words: [u8]) -> [u8] { words.filter(byte => byte != ' ') }
 
 pub fn Wording.of(text: Str) -> Wording {
   // Its lines are just those of the text that have words.
@@ -78,9 +70,7 @@ pub fn Wording.of(text: Str) -> Wording {
     })
   }
 
-  words = split_figures(whole.words)
-  pairs = WordPairs.of(whole.words)
-  Wording { lines, prose: whole, words, letters: phrases.without_spaces(words), pairs }
+  Wording { lines, prose: whole, pairs: WordPairs.of(whole.words) }
 }
 
 // However words are told apart, a text has any line that it repeats letter for letter.
@@ -108,37 +98,19 @@ pub fn Wording.word_count(self) -> Size { @pairs.count() }
 pub fn Wording.has(self, line: Line) -> Bool {
   claim if @prose.words.contains(line.split.words) { result }
 
-  @prose.has(line.phrase, line.setting, :loose)
+  @prose.has(line.phrase, line.setting, :line)
 }
 
-// Whether the words appear here in a row. Unlike a line, they have no neighbors to complete a word,
-// and may begin or end inside a figure, as a date in an open range can.
-pub fn Wording.has_words(self, words: Str) -> Bool {
-  @prose.has_alone(words, :loose) or not @spans_of(words).is_empty()
-}
-
-// The offsets in `words` at which each occurrence of the phrase starts and ends, even if they
-// overlap.
-pub fn Wording.spans_of(self, phrase: [u8]) -> List<(Size, Size)> {
-  var spans = List<(Size, Size)>()
-  if not @letters.contains(phrases.without_spaces(phrase)) { return spans }
-  for at in 0..@words.size {
-    size = phrases.size_at_start(@words.bytes[at..], phrase) else continue
-    spans.push((at, at + size))
-  }
-
-  spans
-}
-
-// Whether the two have each letter equally often, either with their bullets or without.
+// Whether the two have each letter equally often, either with their bullets or without. A figure's
+// point counts as a letter only in the second case.
 pub fn has_same_letters(a: Wording, b: Wording) -> Bool {
-  a.letters.sorted() == b.letters.sorted()
-    or a.letters_without_bullets().sorted() == b.letters_without_bullets().sorted()
+  sorted_letters(split_figures(a.prose.words)) == sorted_letters(split_figures(b.prose.words))
+    or sorted_letters(a.without_bullets()) == sorted_letters(b.without_bullets())
 }
 
-fn Wording.letters_without_bullets(self) -> List<u8> {
-  @lines.flat_map(line => phrases.without_spaces(line.split.words))
-}
+fn sorted_letters(words: [u8]) -> List<u8> { words.filter(byte => byte != ' ').sorted() }
+
+fn Wording.without_bullets(self) -> Text { @lines.map(line => line.split.words[..]).join("") }
 
 fn phrase_of(words: Words, starts_mid_word: Bool, ends_mid_word: Bool) -> Text {
   claim is_phrase_of(result, words)

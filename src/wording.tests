@@ -5,7 +5,7 @@ fn appears(line: Str, text: Str) -> Bool { Wording.of(text).has(Wording.of(line)
 test "a line with no words is left out, and the others keep their numbers" {
   wording = Wording.of("Ann Lee\n-------\n\n  Baker  ")
   expect wording.lines.map(line => "{line.number} {line.text}") == ["1 Ann Lee", "4 Baker"]
-  expect wording.words == " ann lee baker " and wording.word_count() == 3
+  expect wording.prose.words == " ann lee baker " and wording.word_count() == 3
 }
 
 test "a line appears in a text as whole words, across line breaks" {
@@ -123,4 +123,10 @@ test "a line appears just where its neighbors make it up to a run of whole words
 test "any text has its own lines" (text: Text) {
   wording = Wording.of(text)
   expect wording.lines.all(line => wording.has(line))
+}
+
+test "a figure may lose its point or a line its bullet, but not both, and keep the same letters" {
+  figure = Wording.of("1. Raised 10,000")
+  expect has_same_letters(figure, Wording.of(each("1. Raised 10 000", "2. Raised 10,000")))
+  expect not has_same_letters(figure, Wording.of("2. Raised 10 000"))
 }
