@@ -1,4 +1,5 @@
 // How much editing it would take to get from each draft to each other one.
+import ./prose { Phrase }
 import ./wording { Wording }
 
 // What one draft has that another lacks.
@@ -15,15 +16,16 @@ pub fn Change.pairs(self) -> Int { @added_pairs + @dropped_pairs }
 pub fn Changes.among(drafts: [Wording]) -> Changes {
   // Most lines are in many drafts, so each distinct phrase gets an id, and is searched for only
   // once in each draft.
-  var ids = Map<Text, Size>()
-  line_ids = drafts.map(draft => draft.lines.map(line => ids.get_or_insert(line.phrase, ids.size)))
+  var ids = Map<Phrase, Size>()
+  line_ids =
+    drafts.map(draft => draft.lines.map(line => ids.get_or_insert(line.phrase(), ids.size)))
 
   surplus = drafts.map(base => {
     sightings = ids.map((phrase, _) => base.prose.search(phrase, :line))
     List.filled_by(drafts.size, other => {
       var lines = 0
       for at, id in line_ids[other] {
-        if not base.prose.confirms(sightings[id], drafts[other].lines[at].setting) { lines += 1 }
+        if not base.prose.confirms(sightings[id], drafts[other].lines[at].excerpt) { lines += 1 }
       }
 
       pairs = drafts[other].word_count() - base.pairs.shared_with(drafts[other].pairs)

@@ -1,40 +1,46 @@
 // An open range is a year followed by "present" or "to present", as in "Baker, 2017-present".
-import ./prose { Prose }
+import ./prose { Phrase, Prose }
 import ./splitting
 import ./wording { Line, Wording }
 import ./years { Year, year_of }
 
 // A line that has at least one open range.
 pub type OpenLine {
-  pub readonly line: Line,
+  pub readonly phrase: Phrase,
   starts: List<Year>,
-  // The line's phrase, cut at each range's "present", as in [" baker 2017 ", "in leeds "].
-  pieces: List<Text>,
+  // The phrase, cut at each range's "present", as in [" baker 2017 ", " in leeds "]. The last piece
+  // may have no words.
+  pieces: List<Phrase>,
 }
 
 pub fn lines_in(draft: Wording) -> List<OpenLine> {
-  draft.lines.filter_map(line => OpenLine.of(line))
+  draft.lines.filter_map(line => OpenLine.of(line.phrase()))
 }
 
 // The latest year in which any of the draft's open ranges starts.
 pub fn latest_start(draft: Wording) -> Year? { lines_in(draft).flat_map(open => open.starts).max() }
 
-fn OpenLine.of(line: Line) -> OpenLine? {
-  phrase = splitting.split_figures(line.phrase)
-  words = phrase.words().list()
-  var starts = List<Year>(), pieces: List<Text> = [""]
-  if line.phrase.starts_with(" ") { pieces[0].push(' ') }
+fn OpenLine.of(phrase: Phrase) -> OpenLine? {
+  parts = splitting.split_figures(phrase.words)
+  words = parts.words().list()
+  var starts = List<Year>(), between: List<Text> = [" "]
   for at, word in words {
     if start_of_range(words[..at + 1]) is some(year) {
       starts.push(year)
-      pieces.push("")
+      between.push(" ")
     } else {
-      pieces[pieces.size - 1].add("{word} ")
+      between[starts.size].add("{word} ")
     }
   }
 
-  if not line.phrase.ends_with(" ") { _ = pieces[pieces.size - 1].pop() }
-  if starts.is_empty() { none } else { OpenLine { line, starts, pieces } }
+  if starts.is_empty() { return none }
+  pieces = List.filled_by(between.size, at => Phrase {
+    words: between[at],
+    starts_after_hyphen: phrase.starts_after_hyphen and at == 0,
+    ends_in_hyphen: phrase.ends_in_hyphen and at == starts.size and between[at] != " ",
+  })
+
+  OpenLine { phrase, starts, pieces }
 }
 
 // If the words end with an open range, the year in which it starts.
@@ -48,27 +54,25 @@ fn start_of_range(words: [Str]) -> Year? {
 // The words in the draft that would close this line, which are its own with an end date in place of
 // "present". If the line has several open ranges, the others may still be open. There are none if
 // the draft still has the line.
-pub fn OpenLine.closings_in(self, draft: Wording) -> List<Text> {
-  var closings = List<Text>()
+pub fn OpenLine.closings_in(self, draft: Wording) -> List<Phrase> {
+  var closings = List<Phrase>()
   for head in draft.prose.find_all(@pieces[0], :range) {
     last = @end_of_rest(draft.prose, head.last) else continue
-    before = if @pieces[0].starts_with(" ") { " " } else { "" }
-    after = if @pieces.last() is some(piece) and (piece.is_empty() or piece.ends_with(" ")) {
-      " "
-    } else {
-      ""
-    }
-
-    closings.push("{before}{draft.prose.words[head.first..last + 1]}{after}")
+    closings.push(Phrase {
+      words: " {draft.prose.words[head.first..last + 1]} ",
+      starts_after_hyphen: @pieces[0].starts_after_hyphen,
+      ends_in_hyphen: @pieces[@pieces.size - 1].ends_in_hyphen,
+    })
   }
 
-  if closings.is_empty() or has_words(draft, @line.phrase) { [] } else { closings }
+  if closings.is_empty() or has_words(draft, @phrase) { [] } else { closings }
 }
 
 // Whether the draft has these words of a range. Either way of matching will do, since finding them
 // can only stop a range from being closed.
-pub fn has_words(draft: Wording, words: Str) -> Bool {
-  draft.prose.has_alone(words, :line) or draft.prose.has_alone(words, :range)
+pub fn has_words(draft: Wording, words: Phrase) -> Bool {
+  draft.prose.has_without_neighbors(words, :line)
+    or draft.prose.has_without_neighbors(words, :range)
 }
 
 // Takes the offset of the last letter of a match for the first piece. If the rest of the line
@@ -80,7 +84,7 @@ fn OpenLine.end_of_rest(self, text: Prose, end_of_first: Size) -> Size? {
   for piece in @pieces[1..] {
     var next = Set<Size>()
     for end in ends.flat_map(at => ends_of_date(text, at)) {
-      if piece.is_empty() {
+      if piece.words == " " {
         next.add(end)
       } else if text.find_at(end + 2, piece, :range) is some(found) {
         next.add(found.last)

@@ -17,7 +17,7 @@ test "other uses of present aren't open ranges" {
 }
 
 fn closings(line: Str, text: Str) -> List<Text> {
-  lines_in(Wording.of(line))[0].closings_in(Wording.of(text))
+  lines_in(Wording.of(line))[0].closings_in(Wording.of(text)).map(closing => closing.words)
 }
 
 fn closes(line: Str, text: Str) -> Bool { not closings(line, text).is_empty() }

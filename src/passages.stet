@@ -1,6 +1,6 @@
 // Finds the passages that were dropped along the way. Here `wordings` always has one item for each
 // position in the tree.
-import ./prose { Prose }
+import ./prose { Phrase, Prose }
 import ./rewording { Candidates }
 import ./tree { Tree }
 import ./wording { Line, Wording }
@@ -23,7 +23,7 @@ pub fn find_lost(tree: Tree, wordings: [Wording]) -> List<Passage> {
   tips = tree.tips()
 
   // A phrase is settled once no line with it can need showing, whatever that line's neighbors are.
-  var lost = List<Passage>(), settled = Set<Text>(), shown = List<Prose>()
+  var lost = List<Passage>(), settled = Set<Phrase>(), shown = List<Prose>()
   for member, draft in reverse wordings {
     invariant every passage in lost { is_lost(passage, tree, wordings) }
     invariant shown.size == lost.size
@@ -50,16 +50,16 @@ pub fn find_lost(tree: Tree, wordings: [Wording]) -> List<Passage> {
       }
 
       invariant every done in draft.lines[..at] {
-        if is_in_no_tip(done, tree, wordings) { settled.has(done.phrase) or is_shown(done, lost) }
+        if is_in_no_tip(done, tree, wordings) { settled.has(done.phrase()) or is_shown(done, lost) }
       }
 
-      if settled.has(line.phrase) {
+      if settled.has(line.phrase()) {
         is_last_trace.push(false)
         continue
       }
 
       trace = trace_of(line, tips, wordings, shown)
-      if trace != :with_neighbors { settled.add(line.phrase) }
+      if trace != :with_neighbors { settled.add(line.phrase()) }
       is_last_trace.push(trace == :missing)
     }
 
@@ -70,7 +70,7 @@ pub fn find_lost(tree: Tree, wordings: [Wording]) -> List<Passage> {
       invariant shown.size == lost.size
       invariant every i, passage in lost { shown[i] == wording.prose_of(passage.lines) }
       invariant every passage in before { lost.has(passage) }
-      invariant every run in found[..at], line in run { is_shown_alone(line.phrase, lost) }
+      invariant every run in found[..at], line in run { is_shown_alone(line.phrase(), lost) }
 
       shown.push(wording.prose_of(lines))
       lost.push(Passage { member, lines })
@@ -81,7 +81,7 @@ pub fn find_lost(tree: Tree, wordings: [Wording]) -> List<Passage> {
     }
 
     prove every line: Line {
-      if is_shown(line, before) or is_shown_alone(line.phrase, lost) { is_shown(line, lost) }
+      if is_shown(line, before) or is_shown_alone(line.phrase(), lost) { is_shown(line, lost) }
     }
 
     prove every line in draft.lines {
@@ -98,37 +98,37 @@ type Trace = alone | with_neighbors | missing
 fn trace_of(line: Line, tips: [Size], wordings: [Wording], shown: [Prose]) -> Trace {
   claim (result == :missing)
     == ((every tip in tips { not has_line(tip, line, wordings) })
-      and every passage in shown { not passage.has(line.phrase, line.setting, :quotation) })
+      and every passage in shown { not passage.has(line.excerpt, :quotation) })
   claim if result == :alone {
-    is_in_a_tip_alone(line.phrase, tips, wordings)
-      or any passage in shown { passage.is_seen_whole(line.phrase, :quotation) }
+    is_in_a_tip_alone(line.phrase(), tips, wordings)
+      or any passage in shown { passage.is_seen_whole(line.phrase(), :quotation) }
   }
 
   is_alone = if tips.first_where(tip => wordings[tip].has(line)) is some(tip) {
-    wordings[tip].prose.has_alone(line.phrase, :line)
+    wordings[tip].prose.has_without_neighbors(line.phrase(), :line)
   } else {
-    passage = shown.first_where(passage => passage.has(line.phrase, line.setting, :quotation))
-      else return :missing
-    passage.has_alone(line.phrase, :quotation)
+    passage =
+      shown.first_where(passage => passage.has(line.excerpt, :quotation)) else return :missing
+    passage.has_without_neighbors(line.phrase(), :quotation)
   }
 
   if is_alone { :alone } else { :with_neighbors }
 }
 
-spec fn is_in_a_tip_alone(phrase: Str, tips: [Size], wordings: [Wording]) -> Bool {
+spec fn is_in_a_tip_alone(phrase: Phrase, tips: [Size], wordings: [Wording]) -> Bool {
   any tip in tips {
     wordings.get(tip) is some(draft) and draft.prose.is_seen_whole(phrase, :line)
   }
 }
 
-spec fn is_shown_alone(phrase: Str, passages: [Passage]) -> Bool {
+spec fn is_shown_alone(phrase: Phrase, passages: [Passage]) -> Bool {
   any passage in passages {
     has_phrase(passage, phrase) or wording.prose_of(passage.lines).is_seen_whole(phrase, :quotation)
   }
 }
 
-spec fn is_marked_phrase(phrase: Str, lines: [Line], marks: [Bool]) -> Bool {
-  any at, is_marked in marks { is_marked and lines.get(at)?.phrase == phrase }
+spec fn is_marked_phrase(phrase: Phrase, lines: [Line], marks: [Bool]) -> Bool {
+  any at, is_marked in marks { is_marked and lines.get(at)?.phrase() == phrase }
 }
 
 // The passage's lines are in the member that it names, and in no tip.
@@ -154,13 +154,13 @@ pub spec fn is_tip(at: Int, tree: Tree) -> Bool {
 
 pub spec fn is_shown(line: Line, passages: [Passage]) -> Bool {
   any passage in passages {
-    has_phrase(passage, line.phrase)
-      or wording.prose_of(passage.lines).has(line.phrase, line.setting, :quotation)
+    has_phrase(passage, line.phrase())
+      or wording.prose_of(passage.lines).has(line.excerpt, :quotation)
   }
 }
 
-spec fn has_phrase(passage: Passage, phrase: Str) -> Bool {
-  any line in passage.lines { line.phrase == phrase }
+spec fn has_phrase(passage: Passage, phrase: Phrase) -> Bool {
+  any line in passage.lines { line.phrase() == phrase }
 }
 
 // A lost passage, with the tips' version of each of its lines.
@@ -317,7 +317,7 @@ pub fn find_survivors(tree: Tree, wordings: [Wording]) -> List<Survivor> {
   claim every survivor in result { survives(survivor, tree, wordings) }
 
   tips = tree.tips()
-  var survivors = Map<(List<Text>, List<Size>), Survivor>()
+  var survivors = Map<(List<Phrase>, List<Size>), Survivor>()
   for child, member in tree.members {
     invariant are_survivors(survivors, tree, wordings)
 
@@ -327,15 +327,15 @@ pub fn find_survivors(tree: Tree, wordings: [Wording]) -> List<Survivor> {
         kept_by = holders(lines[0], tips, wordings)
         if kept_by.is_empty() { continue }
         prove every line in lines { are_holders(kept_by, line, tree, wordings) }
-        prove every line in lines { has_dropped(child, line.phrase, tree, wordings) }
+        prove every line in lines { has_dropped(child, line.phrase(), tree, wordings) }
         first = Survivor { passage: Passage { member: parent, lines }, dropped_by: [], kept_by }
         prove is_quoted(first.passage, wordings)
 
         // The same words can have other holders, if they had other neighbors.
-        key = (lines.map(line => line.phrase), kept_by)
+        key = (lines.map(line => copy line.phrase()), kept_by)
         prove if survivors.get(key) is some(known) {
           known.passage.lines.size == lines.size
-            and every i, line in known.passage.lines { line.phrase == lines[i].phrase }
+            and every i, line in known.passage.lines { line.phrase() == lines[i].phrase() }
         }
 
         survivors.get_or_insert(key, first).dropped_by.push_unique(child)
@@ -358,14 +358,14 @@ fn dropped_runs(before: Wording, after: Wording) -> List<List<Line>> {
 }
 
 spec fn are_survivors(
-  by_words: Map<(List<Text>, List<Size>), Survivor>,
+  by_words: Map<(List<Phrase>, List<Size>), Survivor>,
   tree: Tree,
   wordings: [Wording],
 ) -> Bool {
   every key, survivor in by_words {
     key.1 == survivor.kept_by
       and key.0.size == survivor.passage.lines.size
-      and (every i, line in survivor.passage.lines { key.0[i] == line.phrase })
+      and (every i, line in survivor.passage.lines { key.0[i] == line.phrase() })
       and survives(survivor, tree, wordings)
   }
 }
@@ -376,7 +376,7 @@ pub spec fn survives(survivor: Survivor, tree: Tree, wordings: [Wording]) -> Boo
     and survivor.dropped_by.size > 0
     and every line in survivor.passage.lines {
       are_holders(survivor.kept_by, line, tree, wordings)
-        and every child in survivor.dropped_by { has_dropped(child, line.phrase, tree, wordings) }
+        and every child in survivor.dropped_by { has_dropped(child, line.phrase(), tree, wordings) }
     }
 }
 
@@ -388,11 +388,11 @@ spec fn are_holders(named: [Size], line: Line, tree: Tree, wordings: [Wording]) 
 }
 
 // Its parent has a line with this phrase, which it lacks.
-spec fn has_dropped(child: Size, phrase: [u8], tree: Tree, wordings: [Wording]) -> Bool {
+spec fn has_dropped(child: Size, phrase: Phrase, tree: Tree, wordings: [Wording]) -> Bool {
   tree.members.get(child)?.parent is some(parent)
     and wordings.get(parent) is some(before)
     and any line in before.lines {
-      line.phrase.bytes == phrase and not has_line(child, line, wordings)
+      line.phrase() == phrase and not has_line(child, line, wordings)
     }
 }
 

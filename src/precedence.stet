@@ -4,6 +4,7 @@ import bitset { BitSet }
 import ./chains { Chains }
 import ./corrections { Stated }
 import ./open_ranges { OpenLine }
+import ./prose { Phrase }
 import ./wording { Wording }
 
 pub type Precedence {
@@ -106,11 +107,11 @@ fn Precedence.latest_up_to(self, draft: Size, times: [Moment]) -> Moment {
 // For each draft, the drafts that close one of its ranges.
 fn find_closers(drafts: [Wording]) -> List<BitSet> {
   // Most lines are in many drafts, so each distinct one is searched for only once.
-  var by_line = Map<Text, Map<Text, BitSet>>()
+  var by_line = Map<Phrase, Map<Phrase, BitSet>>()
   drafts.map(draft => {
     var closers = BitSet.new()
     for open in open_ranges.lines_in(draft) {
-      closings = by_line.get_or_insert_by(open.line.phrase, () => closings_of(open, drafts))
+      closings = by_line.get_or_insert_by(open.phrase, () => closings_of(open, drafts))
       for words, holders in closings {
         // If the draft has these words beside its open line, they're about another job.
         if not open_ranges.has_words(draft, words) { closers.add_all(holders) }
@@ -122,8 +123,8 @@ fn find_closers(drafts: [Wording]) -> List<BitSet> {
 }
 
 // All the words that would close the line, each with the drafts that it was found in.
-fn closings_of(open: OpenLine, drafts: [Wording]) -> Map<Text, BitSet> {
-  var closings = Map<Text, BitSet>()
+fn closings_of(open: OpenLine, drafts: [Wording]) -> Map<Phrase, BitSet> {
+  var closings = Map<Phrase, BitSet>()
   for at, draft in drafts {
     for words in open.closings_in(draft) { closings.get_or_insert(words, BitSet.new()).add(at) }
   }

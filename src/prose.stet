@@ -1,17 +1,29 @@
-// Finds a line's phrase in some text, however that's laid out.
+// Finds a phrase in some text, however either is laid out.
 import unicode
 import ./splitting { SplitLine, Words }
 
-// What looks like a bullet may be a word, as when "40." ends a wrapped sentence. So a match can
-// either take a bullet in or pass over it.
+// What looks like a bullet may be a word, as when "40." ends a wrapped sentence, so the words
+// include the bullets.
+//
+// Most searches fail, and matching letter by letter is slow. So `sure_letters` leaves out every
+// byte that a match might pass over, in any place. A phrase can only be here if what's left of it
+// is a plain substring of those, which is quick to test.
 pub type Prose {
   pub readonly words: Words,    // the lines' bullets and words in a row
   bullets: List<(Size, Size)>,  // the offsets of the spaces around each, in order
   figure_breaks: List<Size>,    // the offset of each space where a figure was wrapped
-  is_filler: [Bool; 256],       // the bytes that a match may pass over: gaps, and any in a bullet
-  core: List<u8>,               // the words without those
+  is_skippable: [Bool; 256],    // the gaps between words, and each byte that a bullet has
+  sure_letters: List<u8>,
 }
-  claim @core == without(@is_filler, @words)
+  claim @sure_letters == without(@is_skippable, @words)
+
+// Some words to look for. Where a hyphen broke one over two lines, each half can match part of any
+// word.
+pub data Phrase { words: Words, starts_after_hyphen: Bool = false, ends_in_hyphen: Bool = false }
+
+// A line's phrase with its neighbors, which may supply the rest of a word that was wrapped with no
+// such hyphen. `first` and `last` are the offsets of the line's outer letters in its own text.
+pub data Excerpt { phrase: Phrase, source: Frozen<Prose>, first: Size, last: Size }
 
 // All that differs between one kind of match and another.
 //
@@ -32,20 +44,20 @@ pub fn Prose.of(lines: [SplitLine], lines_in_figures: [Size] = []) -> Prose {
   claim result.words.bytes == in_a_row(lines)
   claim every line in lines { result.words.contains(line.words) }
   claim every byte: u8 {
-    if result.is_filler[byte] {
+    if result.is_skippable[byte] {
       byte is ' ' | '.' or any line in lines { line.bullet.bytes.has(byte) }
     }
   }
 
-  var words = " ", bullets = List<(Size, Size)>(), is_filler = [false; 256]
-  is_filler[' '] = true
-  is_filler['.'] = true
+  var words = " ", bullets = List<(Size, Size)>(), is_skippable = [false; 256]
+  is_skippable[' '] = true
+  is_skippable['.'] = true
   var figure_breaks = List<Size>()
   for index, line in lines {
     if lines_in_figures.get(figure_breaks.size) == index { figure_breaks.push(words.size - 1) }
     if line.bullet != " " {
       bullets.push((words.size - 1, words.size + line.bullet.size - 2))
-      for byte in line.bullet.bytes { is_filler[byte] = true }
+      for byte in line.bullet.bytes { is_skippable[byte] = true }
     }
 
     words.add(line.bullet[1..])
@@ -55,53 +67,56 @@ pub fn Prose.of(lines: [SplitLine], lines_in_figures: [Size] = []) -> Prose {
     words.add(line.words[1..])
   }
 
-  Prose { words, bullets, figure_breaks, is_filler, core: without(is_filler, words) }
+  Prose { words, bullets, figure_breaks, is_skippable, sure_letters: without(is_skippable, words) }
 }
+
+pub fn Prose.of_words(words: Words) -> Prose { Prose.of([SplitLine { bullet: " ", words }]) }
 
 pub spec fn in_a_row(lines: [SplitLine]) -> [u8] {
   [' '] + lines.flat_map(line => line.bullet.bytes[1..] + line.words.bytes[1..])
 }
 
-fn without(is_filler: [Bool; 256], words: [u8]) -> List<u8> {
-  words.filter(byte => not is_filler[byte])
+fn without(is_skippable: [Bool; 256], words: [u8]) -> List<u8> {
+  words.filter(byte => not is_skippable[byte])
 }
 
-// Where a line is in its own text, by the offsets of its first and last letters.
-pub data Setting { text: Frozen<Prose>, first: Size, last: Size }
+// Whether the excerpt appears here in a row, even if a line break or a bullet falls among its
+// words. It may begin or end inside a word or a figure, if its neighbors supply the rest.
+pub fn Prose.has(self, excerpt: Excerpt, rules: Rules) -> Bool {
+  claim if @words.contains(excerpt.phrase.words) { result }
+  claim if result {
+    @has_verbatim(excerpt.phrase) or @has_letters_of(excerpt.phrase)
+  }
 
-// Whether the phrase appears here in a row, even if a line break or a bullet falls among its words.
-// It may begin or end inside a word or a figure, if its setting supplies the rest.
-pub fn Prose.has(self, phrase: Str, setting: Setting, rules: Rules) -> Bool {
-  claim if @words.contains(phrase) { result }
-  claim if result { @words.contains(phrase) or @has_letters_of(phrase) }
-
-  @confirms(@search(phrase, rules), setting)
+  @confirms(@search(excerpt.phrase, rules), excerpt)
 }
 
-// The same, for a phrase that gets no help from its setting.
-pub fn Prose.has_alone(self, phrase: Str, rules: Rules) -> Bool { @search(phrase, rules) is :whole }
+pub fn Prose.has_without_neighbors(self, phrase: Phrase, rules: Rules) -> Bool {
+  @search(phrase, rules) is :whole
+}
 
-// Unlike `has_alone`, this also tells a proof that the search finishes.
-pub spec fn Prose.is_seen_whole(self, phrase: Str, rules: Rules) -> Bool {
+// The same, but this also tells a proof that the search finishes.
+pub spec fn Prose.is_seen_whole(self, phrase: Phrase, rules: Rules) -> Bool {
   @search(phrase, rules) returns _ and @search(phrase, rules) is :whole
 }
 
-// What can be said of a phrase without its setting, and so holds for every line with that phrase.
+// What can be said of a phrase without its neighbors, and so holds for every excerpt that has it.
 pub type Sighting = whole | partial(List<Match>)
 
-pub fn Prose.search(self, phrase: Str, rules: Rules) -> Sighting {
-  if @words.contains(phrase) { return :whole }
+// The slow half of `has`, for a caller that has many excerpts with one phrase.
+pub fn Prose.search(self, phrase: Phrase, rules: Rules) -> Sighting {
+  if @has_verbatim(phrase) { return :whole }
   if not @has_letters_of(phrase) { return :partial([]) }
   matches = @scan(phrase, rules, 0, @words.size)
   if matches.any(found => found.is_whole()) { :whole } else { :partial(matches) }
 }
 
-// Whether a line with this setting is here, given the sighting of its phrase.
-pub fn Prose.confirms(self, sighting: Sighting, setting: Setting) -> Bool {
+// Whether the excerpt is here, given the sighting of its phrase.
+pub fn Prose.confirms(self, sighting: Sighting, excerpt: Excerpt) -> Bool {
   :partial(matches) = sighting else return true
   matches.any(found => {
-    (not found.lacks_start or @completes(found.first, setting.text, setting.first, backward))
-      and (not found.lacks_end or @completes(found.last, setting.text, setting.last, forward))
+    (not found.lacks_start or @completes(found.first, excerpt.source, excerpt.first, backward))
+      and (not found.lacks_end or @completes(found.last, excerpt.source, excerpt.last, forward))
   })
 }
 
@@ -116,7 +131,7 @@ pub data Match {
 fn Match.is_whole(self) -> Bool { not @lacks_start and not @lacks_end }
 
 // A whole match for the phrase from each place where one begins, in order, even if they overlap.
-pub fn Prose.find_all(self, phrase: Str, rules: Rules) -> List<Match> {
+pub fn Prose.find_all(self, phrase: Phrase, rules: Rules) -> List<Match> {
   var matches = List<Match>(), from = 0
   if not @has_letters_of(phrase) { return matches }
   while @find(phrase, rules, from, @words.size) is some(found) {
@@ -128,11 +143,11 @@ pub fn Prose.find_all(self, phrase: Str, rules: Rules) -> List<Match> {
 }
 
 // A whole match for the phrase that begins at this offset, which may be past the end.
-pub fn Prose.find_at(self, at: Size, phrase: Str, rules: Rules) -> Match? {
+pub fn Prose.find_at(self, at: Size, phrase: Phrase, rules: Rules) -> Match? {
   if at < @words.size { @find(phrase, rules, at, at + 1) } else { none }
 }
 
-fn Prose.find(self, phrase: Str, rules: Rules, from: Size, to: Size) -> Match? {
+fn Prose.find(self, phrase: Phrase, rules: Rules, from: Size, to: Size) -> Match? {
   @scan(phrase, rules, from, to).first_where(found => found.is_whole())
 }
 
@@ -145,9 +160,9 @@ pub fn Prose.word_after(self, last: Size) -> (Str, Size)? {
 }
 
 // The matches that begin at an offset in `from..to`, as far as the first that's whole.
-fn Prose.scan(self, phrase: Str, rules: Rules, from: Size, to: Size) -> List<Match> {
+fn Prose.scan(self, phrase: Phrase, rules: Rules, from: Size, to: Size) -> List<Match> {
   var matches = List<Match>()
-  own = Prose.of([SplitLine { bullet: " ", words: " {phrase.trim()} " }])
+  own = Prose.of_words(phrase.words)
   first_letter = own.words[1]
   for skipped, byte in @words.bytes[from..to] {
     if byte != first_letter { continue }
@@ -156,8 +171,8 @@ fn Prose.scan(self, phrase: Str, rules: Rules, from: Size, to: Size) -> List<Mat
       found = Match {
         first,
         last,
-        lacks_start: phrase.starts_with(" ") and not @divides_words(first - 1, rules),
-        lacks_end: phrase.ends_with(" ") and not @divides_words(last + 1, rules),
+        lacks_start: not (phrase.starts_after_hyphen or @divides_words(first - 1, rules)),
+        lacks_end: not (phrase.ends_in_hyphen or @divides_words(last + 1, rules)),
       }
 
       matches.push(found)
@@ -168,8 +183,19 @@ fn Prose.scan(self, phrase: Str, rules: Rules, from: Size, to: Size) -> List<Mat
   matches
 }
 
+// Whether it has the phrase byte for byte. A hyphen's end of it needs no space beside it.
+fn Prose.has_verbatim(self, phrase: Phrase) -> Bool {
+  claim if @words.contains(phrase.words) { result }
+
+  (from, to) = (Int(phrase.starts_after_hyphen), phrase.words.size - Int(phrase.ends_in_hyphen))
+  prove appears_at(phrase.words, phrase.words[from..to], from)
+  @words.contains(phrase.words[from..to])
+}
+
 // Whether it has the phrase's letters in a row, apart from any that its bullets are written with.
-fn Prose.has_letters_of(self, phrase: [u8]) -> Bool { @core.contains(without(@is_filler, phrase)) }
+fn Prose.has_letters_of(self, phrase: Phrase) -> Bool {
+  @sure_letters.contains(without(@is_skippable, phrase.words))
+}
 
 fn Prose.is_space(self, at: Int) -> Bool { @words[at] == ' ' }
 

@@ -1,7 +1,6 @@
 // Tells a line that was reworded from one that was dropped.
-import ./prose { Prose }
+import ./prose { Excerpt, Phrase, Prose }
 import ./resemblance { Percent, WordPairs }
-import ./splitting { SplitLine }
 import ./wording { Line, Wording }
 
 const min_resemblance = 50
@@ -55,7 +54,8 @@ pub fn could_become(line: Line, next: Line, source: Wording) -> Bool {
   not source.has(next) or is_cut_down(line, next)
 }
 
+// Here a hyphen isn't enough to let `next` match part of a word. Its neighbors have to complete it.
 pub fn is_cut_down(line: Line, next: Line) -> Bool {
-  Prose.of([SplitLine { bullet: " ", words: line.split.words }])
-    .has(next.split.words, next.setting, :quotation)
+  unhyphenated = Excerpt { ..next.excerpt, phrase: Phrase { words: next.split.words } }
+  Prose.of_words(line.split.words).has(unhyphenated, :quotation)
 }

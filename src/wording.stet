@@ -1,8 +1,8 @@
 // What a text says, line by line, apart from how it's laid out.
 import unicode
-import ./prose { Prose, Setting }
+import ./prose { Excerpt, Phrase, Prose }
 import ./resemblance { WordPairs }
-import ./splitting { SplitLine, Words, split_figures, words_of }
+import ./splitting { SplitLine, split_figures, words_of }
 import ./wrapping
 
 // A line that has at least one word.
@@ -10,26 +10,18 @@ pub type Line {
   pub readonly number: Size,  // its position in the text, from 1
   pub readonly text: Text,    // as it was written
   pub readonly split: SplitLine,
-  // What to look for in other texts. It's the words, with no space at an end where a hyphen breaks
-  // a word over two lines, so that it can match part of one there.
-  pub readonly phrase: Text,
-  pub readonly setting: Setting,
+  pub readonly excerpt: Excerpt,  // what to look for in other texts
 }
-  claim is_phrase_of(@phrase, @split.words)
+  claim @excerpt.phrase.words == @split.words
 
-spec fn is_phrase_of(phrase: [u8], words: [u8]) -> Bool {
-  words.contains(phrase)
-    and any start in 0..=1, cut in 0..=1 { words.slice(start, words.size - cut) == phrase }
-}
+pub fn Line.phrase(self) -> read Phrase { @excerpt.phrase }
 
 pub type Wording {
   pub readonly lines: List<Line>,
   pub readonly prose: Frozen<Prose>,
   pub readonly pairs: WordPairs,
 }
-  claim every line in @lines {
-    @prose.words.contains(line.split.words) and @prose.words.contains(line.phrase)
-  }
+  claim every line in @lines { @prose.words.contains(line.split.words) }
 
 pub fn Wording.of(text: Str) -> Wording {
   // Its lines are just those of the text that have words.
@@ -57,17 +49,14 @@ pub fn Wording.of(text: Str) -> Wording {
     if split.words == " " { continue }
     first = last_space + split.bullet.size
     last_space = first + split.words.size - 2
-    lines.push(Line {
-      number: index + 1,
-      text: unicode.trim(all[index]),
-      split,
-      phrase: phrase_of(
-        split.words,
-        wrapping.breaks_word(all, index),
-        wrapping.breaks_word(all, index + 1),
-      ),
-      setting: Setting { text: whole, first, last: last_space - 1 },
-    })
+    phrase = Phrase {
+      words: split.words,
+      starts_after_hyphen: wrapping.breaks_word(all, index),
+      ends_in_hyphen: wrapping.breaks_word(all, index + 1),
+    }
+
+    excerpt = Excerpt { phrase, source: whole, first, last: last_space - 1 }
+    lines.push(Line { number: index + 1, text: unicode.trim(all[index]), split, excerpt })
   }
 
   Wording { lines, prose: whole, pairs: WordPairs.of(whole.words) }
@@ -98,7 +87,7 @@ pub fn Wording.word_count(self) -> Size { @pairs.count() }
 pub fn Wording.has(self, line: Line) -> Bool {
   claim if @prose.words.contains(line.split.words) { result }
 
-  @prose.has(line.phrase, line.setting, :line)
+  @prose.has(line.excerpt, :line)
 }
 
 // Whether the two have each letter equally often, either with their bullets or without. A figure's
@@ -111,11 +100,3 @@ pub fn has_same_letters(a: Wording, b: Wording) -> Bool {
 fn sorted_letters(words: [u8]) -> List<u8> { words.filter(byte => byte != ' ').sorted() }
 
 fn Wording.without_bullets(self) -> Text { @lines.map(line => line.split.words[..]).join("") }
-
-fn phrase_of(words: Words, starts_mid_word: Bool, ends_mid_word: Bool) -> Text {
-  claim is_phrase_of(result, words)
-
-  phrase = words[Int(starts_mid_word)..words.size - Int(ends_mid_word)]
-  prove appears_at(words, phrase, Int(starts_mid_word))
-  phrase
-}
