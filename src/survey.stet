@@ -4,10 +4,13 @@ import zone { Zone }
 import ./corrections { Corrections }
 import ./dating
 import ./drafts { Draft }
+import ./earlier_wordings { Reworded }
 import ./lineage { Lineage }
-import ./passages { Passage, Reworded, Survivor }
+import ./lost_lines
+import ./passages { Passage }
 import ./precedence { Precedence }
 import ./search { Found }
+import ./still_in_tips { Survivor }
 import ./tree { Tree }
 import ./wording { Line, Wording }
 
@@ -83,29 +86,34 @@ pub fn Survey.of(
 
   // Lost passages and earlier wordings are in no tip.
   claim every passage in result.lost {
-    passages.is_lost(passage, result.lineage.tree, result.wordings())
+    lost_lines.is_lost(passage, result.lineage.tree, result.wordings())
   }
 
   claim every each in result.reworded {
-    passages.is_lost(each.passage, result.lineage.tree, result.wordings())
-      and passages.lives_on(each, result.lineage.tree, result.wordings())
+    lost_lines.is_lost(each.passage, result.lineage.tree, result.wordings())
+      and earlier_wordings.lives_on(each, result.lineage.tree, result.wordings())
   }
 
   // A line isn't said to have become what an ancestor had, unless it really was changed back.
   claim every each in result.reworded, successor in each.successors {
-    passages.runs_forward(each.passage.member, successor, result.lineage.tree, result.wordings())
+    earlier_wordings.runs_forward(
+      each.passage.member,
+      successor,
+      result.lineage.tree,
+      result.wordings(),
+    )
   }
 
   // Every line that no tip has is shown as one or the other.
   claim every draft in result.wordings(), line in draft.lines {
-    if passages.is_in_no_tip(line, result.lineage.tree, result.wordings()) {
-      passages.is_shown(line, result.lost + result.reworded.map(each => each.passage))
+    if lost_lines.is_in_no_tip(line, result.lineage.tree, result.wordings()) {
+      lost_lines.is_shown(line, result.lost + result.reworded.map(each => each.passage))
     }
   }
 
   // A passage that's still in a tip is in just the tips that are named for it.
   claim every survivor in result.survivors {
-    passages.survives(survivor, result.lineage.tree, result.wordings())
+    still_in_tips.survives(survivor, result.lineage.tree, result.wordings())
   }
 
   merged = drafts.merge_copies(files)
@@ -118,9 +126,9 @@ pub fn Survey.of(
 
   family = lineage.trace_family(wordings, datings, time.date(now).year, stated)
   by_position = in_tree_order(wordings, family.tree)
-  in_no_tip = passages.find_lost(family.tree, by_position)
-  (lost, reworded) = passages.set_aside_reworded(in_no_tip, family.tree, by_position)
-  survivors = passages.find_survivors(family.tree, by_position)
+  in_no_tip = lost_lines.find_lost(family.tree, by_position)
+  (lost, reworded) = earlier_wordings.set_aside_reworded(in_no_tip, family.tree, by_position)
+  survivors = still_in_tips.find_survivors(family.tree, by_position)
   spec reported = lost + reworded.map(each => each.passage)
   prove every passage in in_no_tip { reported.has(passage) }
   Survey { drafts: merged, lineage: family, lost, reworded, survivors }
@@ -150,7 +158,7 @@ fn Survey.wordings(self) -> List<Wording> { in_tree_order(wordings_of(@drafts), 
 pub proof fn no_tip_repeats_a_lost_line(survey: Survey, passage: Passage, line: Line, tip: Size) {
   require every member in survey.lineage.tree.members { member.draft < survey.drafts.size }
 
-  claim if passages.is_lost(passage, survey.lineage.tree, survey.wordings())
+  claim if lost_lines.is_lost(passage, survey.lineage.tree, survey.wordings())
       and passage.lines.has(line)
       and passages.is_tip(tip, survey.lineage.tree) {
     not wording.is_repeated(line, survey.text_at(passage.member), survey.text_at(tip))
