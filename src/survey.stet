@@ -2,6 +2,7 @@
 import time
 import zone { Zone }
 import ./corrections { Corrections }
+import ./coverage
 import ./dating
 import ./drafts { Draft }
 import ./earlier_wordings { Reworded }
@@ -107,7 +108,7 @@ pub fn Survey.of(
   // Every line that no tip has is shown as one or the other.
   claim every draft in result.wordings(), line in draft.lines {
     if lost_lines.is_in_no_tip(line, result.lineage.tree, result.wordings()) {
-      lost_lines.is_shown(line, result.lost + result.reworded.map(each => each.passage))
+      coverage.is_shown(line, result.lost + result.reworded.map(each => each.passage))
     }
   }
 
