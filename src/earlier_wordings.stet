@@ -111,15 +111,11 @@ fn TipLines.successor(edit self, line: Line, member: Size) -> Line? {
       and runs_forward(member, next, @tree, @wordings)
   }
 
-  for next in @candidates.close_to(line) {
-    if not rewording.could_become(line, next, @wordings[member]) { continue }
+  @candidates.successor(line, @wordings[member], next => {
     is_step_back =
-      @known_steps_back.get_or_insert_by(next, () => { steps_back(next, @tips, @tree, @wordings) })
-
-    if not is_step_back[member] { return next }
-  }
-
-  none
+      @known_steps_back.get_or_insert_by(next, () => steps_back(next, @tips, @tree, @wordings))
+    not is_step_back[member]
+  })
 }
 
 // For each member, whether an ancestor already had the line, and no tip below the member has it.

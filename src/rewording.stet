@@ -28,7 +28,7 @@ pub spec fn Candidates.has(self, line: Line) -> Bool {
 }
 
 // Returns the candidates that are close enough to be rewordings of the line, closest first.
-pub fn Candidates.close_to(self, line: Line) -> List<read Line> {
+fn Candidates.close_to(self, line: Line) -> List<read Line> {
   claim every next in result { @has(next) }
 
   before = pairs_of(line)
@@ -42,11 +42,21 @@ pub fn Candidates.close_to(self, line: Line) -> List<read Line> {
   close.map(each => each.1)
 }
 
-// Returns the closest candidate that this line of `source` could have become.
-pub fn Candidates.successor(self, line: Line, source: Wording) -> Line? {
+// Of the candidates that this line of `source` could have become, returns the closest that's
+// allowed.
+pub fn Candidates.successor(
+  self,
+  line: Line,
+  source: Wording,
+  is_allowed: fn(Line) -> Bool,
+) -> Line? {
   claim if result is some(found) { @has(found) and could_become(line, found, source) }
 
-  @close_to(line).first_where(next => could_become(line, next, source))
+  for next in @close_to(line) {
+    if could_become(line, next, source) and is_allowed(next) { return next }
+  }
+
+  none
 }
 
 // What the draft already had isn't a new wording of its line, unless the line was cut down to it.

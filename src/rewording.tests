@@ -1,7 +1,7 @@
 // What the first line of `source` became in the text.
 fn successor_of(source: Str, text: Str) -> Text? {
   Candidates.of(Wording.of(text).lines)
-    .successor(Wording.of(source).lines[0], Wording.of(source))
+    .successor(Wording.of(source).lines[0], Wording.of(source), _ => true)
     .map(after => after.text)
 }
 

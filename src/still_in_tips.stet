@@ -8,6 +8,10 @@ import ./wording { Line, Wording }
 // A passage that some drafts dropped, and the tips that still have it.
 pub data Survivor { passage: Passage, dropped_by: List<Size>, kept_by: List<Size> }
 
+// Passages that agree in these are listed as one. The same phrases can be kept by other tips, if
+// they had other neighbors.
+data Listing { phrases: List<Phrase>, kept_by: List<Size> }
+
 // Returns what a draft dropped from its parent, without rewording it, and some tip still has.
 pub fn find_survivors(tree: Tree, wordings: [Wording]) -> List<Survivor> {
   require wordings.size == tree.members.size
@@ -15,7 +19,7 @@ pub fn find_survivors(tree: Tree, wordings: [Wording]) -> List<Survivor> {
   claim every survivor in result { survives(survivor, tree, wordings) }
 
   tips = tree.tips()
-  var survivors = Map<(List<Phrase>, List<Size>), Survivor>()
+  var survivors = Map<Listing, Survivor>()
   for child, member in tree.members {
     invariant are_survivors(survivors, tree, wordings)
 
@@ -29,8 +33,7 @@ pub fn find_survivors(tree: Tree, wordings: [Wording]) -> List<Survivor> {
         first = Survivor { passage: Passage { member: parent, lines }, dropped_by: [], kept_by }
         prove is_quoted(first.passage, wordings)
 
-        // The same words can have other holders, if they had other neighbors.
-        key = (lines.map(line => copy line.phrase()), kept_by)
+        key = Listing { phrases: lines.map(line => copy line.phrase()), kept_by }
         prove if survivors.get(key) is some(known) {
           known.passage.lines.size == lines.size
             and every i, line in known.passage.lines { line.phrase() == lines[i].phrase() }
@@ -50,20 +53,17 @@ fn dropped_runs(before: Wording, after: Wording) -> List<List<Line>> {
   claim every run in result, line in run { before.lines.has(line) and not after.has(line) }
 
   added = Candidates.of(after.lines.filter(line => not before.has(line)))
-  is_dropped =
-    before.lines.map(line => not after.has(line) and added.successor(line, before) is none)
+  is_dropped = before.lines.map(
+    line => not after.has(line) and added.successor(line, before, _ => true) is none
+  )
   runs(before.lines, is_dropped)
 }
 
-spec fn are_survivors(
-  by_words: Map<(List<Phrase>, List<Size>), Survivor>,
-  tree: Tree,
-  wordings: [Wording],
-) -> Bool {
-  every key, survivor in by_words {
-    key.1 == survivor.kept_by
-      and key.0.size == survivor.passage.lines.size
-      and (every i, line in survivor.passage.lines { key.0[i] == line.phrase() })
+spec fn are_survivors(listed: Map<Listing, Survivor>, tree: Tree, wordings: [Wording]) -> Bool {
+  every key, survivor in listed {
+    key.kept_by == survivor.kept_by
+      and key.phrases.size == survivor.passage.lines.size
+      and (every i, line in survivor.passage.lines { key.phrases[i] == line.phrase() })
       and survives(survivor, tree, wordings)
   }
 }
