@@ -16,78 +16,92 @@ pub type Ties =
 
 // There has to be at least one draft.
 pub fn draw(clues: [Clues], changes: Changes, ties: Ties) -> Sketch {
-  neighbors = spanning_tree(clues, changes, ties)
+  neighbors = match ties {
+    :nearest_times => spanning_tree(clues, changes, first: 0, gap)
+    :earliest_times => spanning_tree(clues, changes, first: earliest_draft(clues), Seniority.of)
+  }
+
   scores = List.filled_by(clues.size, root => strain(hang_from(root, neighbors), clues))
   root = scores.find_min_by(score => score) else panic("there's at least one draft")
   hang_from(root, neighbors)
 }
 
-// Connects the drafts with the fewest changed lines in all, by Prim's algorithm, and returns each
-// one's neighbors.
-fn spanning_tree(clues: [Clues], changes: Changes, ties: Ties) -> List<List<Size>> {
-  first = match ties {
-    :nearest_times => 0
-    :earliest_times => clues.find_min_by(clue => (clue.time is none, clue.seconds()))
-      else panic("there's at least one draft")
-  }
+// A draft that's in the tree so far. If it has no time, it's at least as late as the one that it
+// was reached from.
+data Joined { draft: Size, clues: Clues, not_before: Moment? }
 
-  var neighbors = List.filled(clues.size, List<Size>()), known = copy clues
+// A way for a draft to join the tree.
+data Offer<T> { from: Joined, to: Size, cost: Cost<T> }
+
+// The fields are compared in order. Ties are settled before the word pairs count, so that only
+// whole lines can contradict a time.
+data Cost<T> { lines: Int, tie_break: T, pairs: Int }
+
+Cost is Ordered
+
+// Connects the drafts with the fewest changed lines in all, by Prim's algorithm, and returns each
+// one's neighbors. Of the offers that change equally few, it takes the lowest by `tie_break`.
+fn spanning_tree<T: Ordered + Plain>(
+  clues: [Clues],
+  changes: Changes,
+  first: Size,
+  tie_break: fn(Joined, Clues) -> T,
+) -> List<List<Size>> {
+  var neighbors = List.filled(clues.size, List<Size>())
+  start = Joined { draft: first, clues: clues[first], not_before: clues[first].time }
   var offers = List<Size>
     .filled_by(clues.size, at => at)
     .filter(to => to != first)
-    .map(to => Link.of(first, to, known, changes, ties))
+    .map(to => make_offer(start, to, changes, tie_break(start, clues[to])))
   while offers.find_min_by(offer => offer.cost) is some(at) {
-    chosen = offers.remove(at)
-    neighbors[chosen.from].push(chosen.to)
-    neighbors[chosen.to].push(chosen.from)
+    Offer { from, to, .. } = offers.remove(at)
+    neighbors[from.draft].push(to)
+    neighbors[to].push(from.draft)
 
-    // A draft with no time is at least as late as the one that it was reached from.
-    if ties == :earliest_times and clues[chosen.to].time is none {
-      known[chosen.to].time = known[chosen.from].time
-    }
-
+    joined = Joined { draft: to, clues: clues[to], not_before: clues[to].time else from.not_before }
     for edit offer in offers {
-      link = Link.of(chosen.to, offer.to, known, changes, ties)
-      if link.cost <= offer.cost { offer = link }
+      rival = make_offer(joined, offer.to, changes, tie_break(joined, clues[offer.to]))
+      if rival.cost <= offer.cost { offer = rival }
     }
   }
 
   neighbors
 }
 
-// A draft with no time comes before all that have one.
-fn Clues.seconds(self) -> Int { @time?.seconds() else Int.min_value() }
-
-data Link { from: Size, to: Size, cost: Cost }
-
-// The fields are compared in order. The times come before the word pairs, so that only whole lines
-// can contradict one.
-data Cost { lines: Int, by_times: (Int, Bool, Int), pairs: Int }
-
-Cost is Ordered
-
-fn Link.of(from: Size, to: Size, clues: [Clues], changes: Changes, ties: Ties) -> Link {
-  change = changes.between(from, to)
-  by_times = match ties {
-    :nearest_times => (gap(clues[from], clues[to]), false, 0)
-
-    // The earliest draft joins first, so it's there to be the parent of a later one. It joins the
-    // earliest that it can, which is the least likely to be out of order with its descendants.
-    :earliest_times =>
-      (clues[to].seconds(), runs_backward(clues[from], clues[to]), clues[from].seconds())
-  }
-
-  Link { from, to, cost: Cost { lines: change.lines(), by_times, pairs: change.pairs() } }
+fn make_offer<T: Plain>(from: Joined, to: Size, changes: Changes, tie_break: T) -> Offer<T> {
+  change = changes.between(from.draft, to)
+  Offer { from, to, cost: Cost { lines: change.lines(), tie_break, pairs: change.pairs() } }
 }
 
-fn gap(a: Clues, b: Clues) -> Int {
-  (some(first), some(second)) = (a.time, b.time) else return Int.max_value()
+// The seconds between the two drafts' own times.
+fn gap(parent: Joined, child: Clues) -> Int {
+  (some(first), some(second)) = (parent.clues.time, child.time) else return Int.max_value()
   (first - second).seconds().abs()
 }
 
-fn runs_backward(parent: Clues, child: Clues) -> Bool {
-  (child.time is some(time) and parent.time is some(before) and time < before)
-    or forgets_year(parent, child)
+// The earliest draft joins first, so it's there to be the parent of a later one. It joins the
+// earliest that it can, which is the least likely to be out of order with its descendants. The
+// fields are compared in order.
+data Seniority { child_seconds: Int, runs_backward: Bool, parent_seconds: Int }
+
+Seniority is Ordered
+
+fn Seniority.of(parent: Joined, child: Clues) -> Seniority {
+  is_older = child.time is some(time) and parent.not_before is some(before) and time < before
+  Seniority {
+    child_seconds: seconds(child.time),
+    runs_backward: is_older or forgets_year(parent.clues, child),
+    parent_seconds: seconds(parent.not_before),
+  }
+}
+
+// A draft with no time comes before all that have one.
+fn seconds(time: Moment?) -> Int { time?.seconds() else Int.min_value() }
+
+// The draft with the earliest time, if any has one.
+fn earliest_draft(clues: [Clues]) -> Size {
+  clues.find_min_by(clue => (clue.time is none, seconds(clue.time)))
+    else panic("there's at least one draft")
 }
 
 fn forgets_year(parent: Clues, child: Clues) -> Bool {
