@@ -18,12 +18,12 @@ const quickest_revision = 1m
 // copied with them.
 const crowd = 3
 
-pub table Doubt | explanation: Str {
-  too_old       | "too long ago"
-  in_future     | "in the future"
-  bulk_copy     | "stamped along with other files"
-  contradicted  | "at odds with the wording"
-  corrected     | "at odds with a correction"
+pub table Doubt      | explanation: Str {
+  too_old            | "too long ago"
+  in_future          | "in the future"
+  bulk_copy          | "stamped along with other files"
+  against_wording    | "at odds with the wording"
+  against_correction | "at odds with a correction"
 }
 
 pub data Dating { time: Moment, doubt: Doubt? = none }
@@ -84,7 +84,7 @@ fn date(drafts: [Draft], index: Size, written_from: Moment, now: Moment) -> Dati
     }
   }
 
-  if time < written_from { return Dating { time, doubt: :contradicted } }
+  if time < written_from { return Dating { time, doubt: :against_wording } }
   Dating { time }
 }
 

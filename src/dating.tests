@@ -56,7 +56,7 @@ test "a time from before an open range is passed over for another copy's" {
 }
 
 test "a time from before an open range keeps any other reason to doubt it" {
-  expect doubts([since_2021([start_of_1990])]) == [:contradicted]
+  expect doubts([since_2021([start_of_1990])]) == [:against_wording]
   expect doubts([since_2021([start_of_1990 - 1s])]) == [:too_old]
   expect doubts([since_2021([start_of_1990], 3)]) == [:bulk_copy]
 }
@@ -66,5 +66,5 @@ test "an open range's year begins in local time" {
   local = zone.parse_posix(rule) else panic("not a zone")
   midnight = start_of_2021 - offset * 1h
   expect dated([since_2021([midnight])], local)[0].doubt is none
-  expect dated([since_2021([midnight - 1s])], local)[0].doubt == :contradicted
+  expect dated([since_2021([midnight - 1s])], local)[0].doubt == :against_wording
 }

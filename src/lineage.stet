@@ -16,13 +16,15 @@ const outvoted = 2
 // link raised.
 pub data Lineage { tree: Tree, datings: List<Dating>, changes: Changes }
 
+// `by_files` has what each draft's files say of its time. Precedence may then cast doubt on that,
+// and after it the vote of the draft's relatives.
 pub fn trace_family(
   drafts: [Wording],
-  datings: [Dating],
+  by_files: [Dating],
   this_year: Int,
   stated: Stated = Stated {},
 ) -> Lineage {
-  require drafts.size == datings.size > 0
+  require drafts.size == by_files.size > 0
 
   // Each draft is in the tree once.
   claim result.tree.members.size == drafts.size
@@ -32,8 +34,8 @@ pub fn trace_family(
   }
 
   // Doubt can be cast on a time, but none is ever changed or cleared of doubt.
-  claim result.datings.size == datings.size
-  claim every at, dating in result.datings { is_kept_or_doubted(datings[at], dating) }
+  claim result.datings.size == by_files.size
+  claim every at, dating in result.datings { is_kept_or_doubted(by_files[at], dating) }
 
   claim result.tree.follows(stated)
   claim result.keeps_time_order()
@@ -41,17 +43,16 @@ pub fn trace_family(
 
   changes = Changes.among(drafts)
   precedence = Precedence.among(drafts, stated)
-  standing = doubt_late(datings, precedence)
+  after_precedence = doubt_late(by_files, precedence)
   clues = List.filled_by(drafts.size, at => Clues {
-    time: standing[at].believed(),
+    time: after_precedence[at].believed(),
     latest_year: years.latest_year(drafts[at].prose.words, this_year),
     word_count: drafts[at].word_count(),
   })
 
-  outline = kindest_sketch(clues, changes, datings, standing)
-  judged = doubt_contradicted(standing, find_conflicts(datings, standing, outline))
-  tree = Tree.link(oldest_first(judged, outline, precedence, stated), changes, stated)
-  Lineage { tree, datings: judged, changes }
+  vote = kindest_vote(clues, changes, by_files, after_precedence)
+  order = oldest_first(vote.after_vote, vote.outline, precedence, stated)
+  Lineage { tree: Tree.link(order, changes, stated), datings: vote.after_vote, changes }
 }
 
 // No draft descends from one that's believed to be newer.
@@ -76,7 +77,7 @@ pub spec fn Lineage.keeps_precedence(self, precedence: Precedence) -> Bool {
 
 spec fn is_kept_or_doubted(before: Dating, after: Dating) -> Bool {
   after.time == before.time
-    and (after.doubt == before.doubt or after.doubt is some(:contradicted | :corrected))
+    and (after.doubt == before.doubt or after.doubt is some(:against_wording | :against_correction))
 }
 
 spec fn in_time_order(first: Dating, second: Dating) -> Bool {
@@ -102,7 +103,7 @@ fn doubt_late(datings: [Dating], precedence: Precedence) -> List<Dating> {
     if seem_older.is_empty() { return own }
 
     is_by_wording = seem_older.any(other => precedence.predates_by_wording(draft, other))
-    Dating { ..own, doubt: if is_by_wording { :contradicted } else { :corrected } }
+    Dating { ..own, doubt: if is_by_wording { :against_wording } else { :against_correction } }
   })
 }
 
@@ -110,50 +111,64 @@ fn is_believed_newer(dating: Dating, other: Dating) -> Bool {
   dating.believed() is some(time) and other.believed() is some(other_time) and time > other_time
 }
 
+// What comes of checking each time against those of the draft's relatives in one sketch.
+data Vote { outline: Sketch, after_vote: List<Dating>, conflict_count: Int }
+
+fn Vote.hold(outline: Sketch, by_files: [Dating], after_precedence: [Dating]) -> Vote {
+  conflicts = find_conflicts(by_files, after_precedence, outline)
+  Vote {
+    outline,
+    after_vote: doubt_outvoted(after_precedence, conflicts),
+    conflict_count: conflicts.sum(others => others.size),
+  }
+}
+
+fn Vote.doubt_count(self) -> Size { @after_vote.count(dating => dating.doubt is not none) }
+
 // The wording can't choose between sketches that differ only in how ties were settled, so the times
 // do. It's the one that outvotes the fewest, and then that has the fewest out of order.
-fn kindest_sketch(
+fn kindest_vote(
   clues: [Clues],
   changes: Changes,
-  datings: [Dating],
-  standing: [Dating],
-) -> Sketch {
-  sketches = Ties.all.map(ties => sketch.draw(clues, changes, ties))
-  harms = sketches.map(outline => {
-    conflicts = find_conflicts(datings, standing, outline)
-    doubted = doubt_contradicted(standing, conflicts).count(dating => dating.doubt is not none)
-    (doubted, conflicts.sum(others => others.size))
-  })
-
-  sketches[harms.find_min_by(harm => harm) else panic("there's a way to settle ties")]
+  by_files: [Dating],
+  after_precedence: [Dating],
+) -> Vote {
+  votes =
+    Ties.all.map(ties => Vote.hold(sketch.draw(clues, changes, ties), by_files, after_precedence))
+  votes.min_by(vote => (vote.doubt_count(), vote.conflict_count))
+    else panic("there's a way to settle ties")
 }
 
 // Gives up the time that's out of order with the most relatives, until none is outvoted. Of two
 // that tie, it gives up the later, since that's what a copy would have.
-fn doubt_contradicted(datings: [Dating], conflicts: [List<Size>]) -> List<Dating> {
+fn doubt_outvoted(datings: [Dating], conflicts: [List<Size>]) -> List<Dating> {
   claim result.size == datings.size
   claim every at, dating in result { is_kept_or_doubted(datings[at], dating) }
 
-  var judged = copy datings, votes = conflicts.map(others => Int(others.size))
+  var after_vote = copy datings, votes = conflicts.map(others => Int(others.size))
   loop {
     suspects =
-      indexes(datings.size).filter(at => judged[at].doubt is none and votes[at] >= outvoted)
-    worst = suspects.max_by(at => (votes[at], datings[at].time)) else return judged
-    judged[worst].doubt = :contradicted
+      indexes(datings.size).filter(at => after_vote[at].doubt is none and votes[at] >= outvoted)
+    worst = suspects.max_by(at => (votes[at], datings[at].time)) else return after_vote
+    after_vote[worst].doubt = :against_wording
     for other in conflicts[worst] { votes[other] -= 1 }
   }
 }
 
 // For each draft, the ancestors that seem newer than it and the descendants that seem older. A time
-// that's given up in `standing` still counts against an ancestor, since the true one is even
+// that's given up for precedence still counts against an ancestor, since the true one is even
 // earlier.
-fn find_conflicts(datings: [Dating], standing: [Dating], outline: Sketch) -> List<List<Size>> {
-  var conflicts = List.filled(datings.size, List<Size>())
-  for draft, dating in datings {
+fn find_conflicts(
+  by_files: [Dating],
+  after_precedence: [Dating],
+  outline: Sketch,
+) -> List<List<Size>> {
+  var conflicts = List.filled(by_files.size, List<Size>())
+  for draft, dating in by_files {
     time = dating.believed() else continue
     var next = outline.parents[draft]
     while next is some(ancestor) {
-      if standing[ancestor].believed() is some(ancestor_time) and ancestor_time > time {
+      if after_precedence[ancestor].believed() is some(ancestor_time) and ancestor_time > time {
         conflicts[draft].push(ancestor)
         conflicts[ancestor].push(draft)
       }

@@ -25,8 +25,8 @@ fn Lineage.parents(self) -> List<Size?> {
   by_draft.map(member => member.parent.map(at => @tree.members[at].draft))
 }
 
-fn Lineage.contradicted(self) -> List<Size> {
-  indexes(@datings.size).filter(draft => @datings[draft].doubt == :contradicted)
+fn Lineage.against_wording(self) -> List<Size> {
+  indexes(@datings.size).filter(draft => @datings[draft].doubt == :against_wording)
 }
 
 test "believable times set the direction, and the wording does without them" {
@@ -36,34 +36,34 @@ test "believable times set the direction, and the wording does without them" {
 
 test "a line that was added and then dropped again doesn't cast doubt on the times" {
   lineage = traced([("a", 1), ("a b c", 2), ("a b", 3), ("a b d", 4)])
-  expect lineage.parents() == [none, 0, 1, 2] and lineage.contradicted().is_empty()
+  expect lineage.parents() == [none, 0, 1, 2] and lineage.against_wording().is_empty()
 }
 
 test "a middle draft that was downloaded again keeps its place" {
   lineage = traced([("a", 1), ("a b", 9), ("a b c", 3), ("a b c d", 4)])
-  expect lineage.parents() == [none, 0, 1, 2] and lineage.contradicted() == [1]
+  expect lineage.parents() == [none, 0, 1, 2] and lineage.against_wording() == [1]
 }
 
 test "a first draft that was downloaded again is given away by its years" {
   lineage = traced([("a 2015", 9), ("a 2015 2018", 2), ("a 2015 2018 b", 3)])
-  expect lineage.parents() == [none, 0, 1] and lineage.contradicted() == [0]
+  expect lineage.parents() == [none, 0, 1] and lineage.against_wording() == [0]
 }
 
 test "a last draft from a computer whose clock was behind stays last" {
   lineage = traced([("a", 5), ("a b", 6), ("a b c", 7), ("a b c d", 1)])
-  expect lineage.parents() == [none, 0, 1, 2] and lineage.contradicted() == [3]
+  expect lineage.parents() == [none, 0, 1, 2] and lineage.against_wording() == [3]
 }
 
 test "a tie is settled in favor of the times, even through a draft that has none" {
   lineage = traced([("m", 1), ("m n a", none), ("m n b x", 20), ("m n b x y", 30), ("m n d", 31)])
-  expect lineage.parents() == [none, 0, 1, 2, 1] and lineage.contradicted().is_empty()
+  expect lineage.parents() == [none, 0, 1, 2, 1] and lineage.against_wording().is_empty()
 }
 
 test "a tie is settled in favor of the true times, even if another is outvoted" {
   tied: List<(Str, Int?)> = [("m a", 10), ("m b x", 30), ("m b x y", 31), ("m d", 32)]
   late: List<(Str, Int?)> = [("m a p", 90), ("m a p q", 12), ("m a p q r", 13)]
-  expect traced(tied + late).contradicted() == [4]
-  expect traced(tied + [("m b x y z", some(1))]).contradicted() == [4]
+  expect traced(tied + late).against_wording() == [4]
+  expect traced(tied + [("m b x y z", some(1))]).against_wording() == [4]
 }
 
 test "a reformatted draft with no time doesn't become a branch" {
@@ -78,22 +78,22 @@ test "a closed range sets the direction, against both length and years" {
 test "a late time is given up through a chain, even if the draft between has no time" {
   lineage =
     traced([("a 2014-present", 9), ("a 2014-2017 b 2017-present", none), ("b 2017-2021", 3)])
-  expect lineage.parents() == [none, 0, 1] and lineage.contradicted() == [0]
+  expect lineage.parents() == [none, 0, 1] and lineage.against_wording() == [0]
 }
 
 test "two old drafts that were downloaded again don't outvote the one that they predate" {
   lineage = traced([("2017-present", 8), ("2017-present a", 9), ("2017-2021 a b", 3)])
-  expect lineage.parents() == [none, 0, 1] and lineage.contradicted() == [0, 1]
+  expect lineage.parents() == [none, 0, 1] and lineage.against_wording() == [0, 1]
 }
 
 test "a late time still helps to outvote an ancestor's that's even later" {
   lineage = traced([("a 2014", 9), ("a 2014 2017-present b", 8), ("a 2014 2017-2021 b c", 3)])
-  expect lineage.parents() == [none, 0, 1] and lineage.contradicted() == [0, 1]
+  expect lineage.parents() == [none, 0, 1] and lineage.against_wording() == [0, 1]
 }
 
 test "a draft that has to come later takes its descendants along" {
   lineage = traced([("a 2017-present 2022", 1), ("a 2017-2021 b", none), ("a 2021 b c d", none)])
-  expect lineage.parents() == [none, 0, 1] and lineage.contradicted().is_empty()
+  expect lineage.parents() == [none, 0, 1] and lineage.against_wording().is_empty()
 }
 
 fn Lineage.doubts(self) -> List<dating.Doubt?> { @datings.map(dating => dating.doubt) }
@@ -105,7 +105,7 @@ test "a stated link is followed, and the other drafts keep their parents" {
 
 test "giving the earliest draft a parent makes another the earliest" {
   lineage = traced([("a", 1), ("a b", 2), ("a c", 3)], [(0, 2)])
-  expect lineage.parents() == [2, 0, none] and lineage.doubts() == [none, none, :corrected]
+  expect lineage.parents() == [2, 0, none] and lineage.doubts() == [none, none, :against_correction]
 }
 
 test "without times, a stated parent doesn't get ahead of its own ancestors" {
@@ -117,14 +117,15 @@ test "without times, a stated parent doesn't get ahead of its own ancestors" {
 
 test "a late time is blamed on a correction only if no chain of open ranges is enough" {
   drafts: List<(Str, Int?)> = [("a 2017-present", 5), ("a 2017-2021", each(3, 7)), ("b", 1)]
-  expected = if drafts[1].1 == 3 { dating.Doubt.contradicted } else { :corrected }
-  expect traced(drafts, [(1, 0), (2, 1)]).doubts() == [expected, :corrected, none]
-  expect traced(drafts, [(2, 1)]).doubts() == [expected, :corrected, none]
+  expected = if drafts[1].1 == 3 { dating.Doubt.against_wording } else { :against_correction }
+  expect traced(drafts, [(1, 0), (2, 1)]).doubts() == [expected, :against_correction, none]
+  expect traced(drafts, [(2, 1)]).doubts() == [expected, :against_correction, none]
 }
 
 test "on a circle, a chain of stated links counts and an open range doesn't" {
   lineage = traced([("a 2017-2021", 5), ("a", none), ("a 2017-present", 1)], [(1, 0), (2, 1)])
-  expect lineage.parents() == [none, 0, 1] and lineage.doubts() == [:corrected, :bulk_copy, none]
+  expect lineage.parents() == [none, 0, 1]
+    and lineage.doubts() == [:against_correction, :bulk_copy, none]
 }
 
 // One step of a made-up history: a new draft that adds a line to an earlier one.
@@ -150,7 +151,7 @@ test "a made-up history is recovered, whatever order its drafts come in" (
   lineage = traced(made.map(n => (texts[n][..], days[n])))
   expect lineage.parents()
     == made.map(n => parents[n].map(parent => Size((parent + shift) % count)))
-  expect lineage.contradicted().is_empty()
+  expect lineage.against_wording().is_empty()
 }
 
 type Word = a | b | c | d
@@ -238,6 +239,6 @@ test "no time is outvoted if the time order changes the fewest lines that a tree
     }
 
     rng.shuffle(edit given)
-    expect traced(given.map(((text, days)) => (text[..], some(days)))).contradicted() == []
+    expect traced(given.map(((text, days)) => (text[..], some(days)))).against_wording() == []
   }
 }

@@ -43,7 +43,7 @@ test "a draft is dated by its earliest copy that could have held its text" (
   possible = in_living_memory.filter(at => jobs.all(((start, _)) => start <= time.date(at).year))
   match (possible.min(), in_living_memory.min()) {
     (some(earliest), _) => expect dated == Dating { time: earliest }
-    (none, some(earliest)) => expect dated == Dating { time: earliest, doubt: :contradicted }
+    (none, some(earliest)) => expect dated == Dating { time: earliest, doubt: :against_wording }
     (none, none) => expect dated.doubt == :too_old or dated.doubt == :in_future
   }
 }
@@ -159,8 +159,8 @@ fn check_descent(resumes: [Resume], links: Links) {
     }
 
     doubt = survey.lineage.datings[draft].doubt
-    if is_late_by_wording { expect doubt == :contradicted }
-    expect (doubt == :corrected) == (is_late and not is_late_by_wording)
+    if is_late_by_wording { expect doubt == :against_wording }
+    expect (doubt == :against_correction) == (is_late and not is_late_by_wording)
   }
 }
 
