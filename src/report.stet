@@ -5,12 +5,11 @@ import time { Date }
 import zone { Zone }
 import ./layout { Row }
 import ./passages { Passage }
+import ./saved_reports
 import ./search { Findings }
 import ./shortlist { Shortlist }
 import ./survey { Survey }
 import ./wording { Line, Wording }
-
-const tree_title = "FAMILY TREE"
 
 // Drafts are numbered from 1 in the order in which they're drawn. `numbers` has one for each
 // position in the tree.
@@ -30,7 +29,7 @@ pub fn write(survey: Survey, findings: Findings, local: Zone, since: Date? = non
   report = Report { survey, local, since, rows, numbers }
   [
     summary(survey, findings),
-    section(tree_title, report.family_tree()),
+    section(saved_reports.tree_title, report.family_tree()),
     section("BRANCH TIPS", report.tips()),
     section("LOST PASSAGES (in none of the tips)", report.lost()),
     section("DROPPED, BUT STILL IN A TIP", report.survivors()),
@@ -45,10 +44,7 @@ fn section(title: Str, lines: [Text]) -> Text {
 }
 
 fn summary(survey: Survey, findings: Findings) -> Text {
-  drafts = survey.drafts.size.with_noun("draft", "drafts")
-  files = findings.files.size.with_noun("file", "files")
-  seen = findings.files_seen.with_noun("file", "files")
-  var text = "Found {drafts} in {files}, after searching {seen}.\n"
+  var text = saved_reports.first_line(survey.drafts.size, findings.files.size, findings.files_seen)
   if not findings.unreadable.is_empty() {
     places = findings.unreadable.size.with_noun("file or folder", "files or folders")
     text.add("{places} couldn't be read, so drafts may be missing.\n")
@@ -56,17 +52,6 @@ fn summary(survey: Survey, findings: Findings) -> Text {
 
   text
 }
-
-// Whether the text is a report that someone saved. It begins as `summary` does, and has the tree.
-pub fn is_saved(text: Str) -> Bool {
-  if not text.starts_with("Found ") { return false }
-  words = text.cut('\n').0.words().map(word => if is_count(word) { "1" } else { word })
-  singular = words.join(" ").replace("drafts", "draft").replace("files", "file")
-  singular == "Found 1 draft in 1 file, after searching 1 file."
-    and text.lines().any(line => line.trim() == tree_title)
-}
-
-fn is_count(word: Str) -> Bool { word.replace(",", "").parse_digits(10) is not none }
 
 fn Report.family_tree(self) -> List<Text> {
   var lines = List<Text>()

@@ -6,8 +6,8 @@ import io
 import system
 import ./corrections { Corrections, Named, Refusal }
 import ./decoding
-import ./report
 import ./resemblance { Percent, WordPairs }
+import ./saved_reports
 import ./wording { Wording }
 
 // A FAT disk keeps times only to this precision.
@@ -81,7 +81,8 @@ pub fn find_drafts(
   (children, parents) = (read_all(requests.children), read_all(requests.parents))
   (tips, left_out) = (read_all(requests.tips), read_all(requests.left_out))
   drafts = children + parents + tips
-  if ([given] + drafts).first_where(file => report.is_saved(file.named.text)) is some(saved) {
+  if ([given] + drafts).first_where(file => saved_reports.is_saved(file.named.text))
+      is some(saved) {
     fail Refusal { message: "{saved.named.name}: it's a saved report, and not a draft" }
   }
 
@@ -175,7 +176,7 @@ fn Search.examine(edit self, entry: file_trees.WalkEntry, path: Str, real_path: 
     return
   }
 
-  if report.is_saved(text) { return }
+  if saved_reports.is_saved(text) { return }
   resemblance = @example.resemblance(Wording.of(text).pairs)
   if resemblance >= @min_resemblance or @named_texts.has(text) {
     @findings.files.push(Found { text, location: Location { path, modified } })
