@@ -1,17 +1,12 @@
 // What the user knows better than the survey. A file stands for its text.
-import bitset { BitSet }
-import system
-import ./chains { Chains }
+import ./text_files { NamedFile }
 
-// A file's name, as the command line gave it, and its text.
-pub data Named { name: Text, text: Text }
-
-pub data Link { child: Named, parent: Named }
+pub data Link { child: NamedFile, parent: NamedFile }
 
 pub type Corrections {
   pub readonly links: List<Link> = [],
-  pub readonly tips: List<Named> = [],
-  left_out: List<Named> = [],
+  pub readonly tips: List<NamedFile> = [],
+  pub readonly left_out: List<NamedFile> = [],
 }
   // No draft has two parents.
   claim every a in @links, b in @links {
@@ -20,80 +15,18 @@ pub type Corrections {
 
 pub fn Corrections.empty() -> Corrections { Corrections {} }
 
-// Why a correction can't be followed.
-pub data Refusal { message: Text }
-
-Refusal is Shown {
-  fn text(self) -> LogLine { system.unquoted_line(@message) }
-}
-
-// Puts the first child with the first parent, and so on.
-pub fn pair(children: [Named], parents: [Named]) -> List<Link> {
-  if children.size > parents.size {
-    fail Refusal { message: "there's no --parent for {names(children[parents.size..])}" }
-  }
-
-  if parents.size > children.size {
-    fail Refusal { message: "there's no --child for {names(parents[children.size..])}" }
-  }
-
-  List.filled_by(children.size, at => Link { child: children[at], parent: parents[at] })
-}
-
-fn names(files: [Named]) -> Text { files.map(file => file.name).join(", ") }
-
-// Fails unless all the corrections can hold together.
-pub fn Corrections.of(
-  example: Named,
-  links: [Link],
-  tips: [Named],
-  left_out: [Named],
-) -> Corrections {
-  for link in links {
-    first = links.first_where(other => other.child.text == link.child.text)
-    if first?.parent.text != link.parent.text {
-      rivals = links.filter(other => other.child.text == link.child.text)
-      fail Refusal { message: "a draft can't have two parents: {describe(rivals)}" }
-    }
-  }
-
-  circular = on_circles(links)
-  if not circular.is_empty() {
-    fail Refusal { message: "a draft can't be its own ancestor: {describe(circular)}" }
-  }
-
-  drafts = links.flat_map(link => [link.child, link.parent]) + tips
-  for out in left_out {
-    if out.text == example.text {
-      fail Refusal {
-        message: "can't leave out {out.name}: it has the text of the example, {example.name}",
-      }
-    }
-
-    if drafts.first_where(draft => draft.text == out.text) is some(draft) {
-      fail Refusal {
-        message: "can't leave out {out.name}: a correction makes {draft.name} a draft",
-      }
-    }
+// Only request.stet may call this, once it has refused any that can't hold together.
+pub fn Corrections.of(links: [Link], tips: [NamedFile], left_out: [NamedFile]) -> Corrections {
+  proved require every a in links, b in links {
+    if a.child.text == b.child.text { a.parent.text == b.parent.text }
   }
 
   Corrections { links, tips, left_out }
 }
 
-// The links whose child is also an ancestor of their parent.
-fn on_circles(links: [Link]) -> List<Link> {
-  texts = Set.of(links.flat_map(link => [link.child.text, link.parent.text])).keys()
-  var children = List.filled(texts.size, BitSet.new())
-  for link in links {
-    children[link.parent.index_in(texts)].add(link.child.index_in(texts))
-  }
-
-  descent = Chains.of(children)
-  links.filter(link => descent.lead(link.child.index_in(texts), link.parent.index_in(texts)))
-}
-
-fn describe(links: [Link]) -> Text {
-  links.map(link => "{link.child.name} from {link.parent.name}").join(", ")
+// The files that are drafts, however little they resemble the example.
+pub fn Corrections.drafts(self) -> List<NamedFile> {
+  @links.map(link => link.child) + @links.map(link => link.parent) + @tips
 }
 
 pub fn Corrections.leaves_out(self, text: Str) -> Bool { @left_out.any(out => out.text == text) }
@@ -129,13 +62,13 @@ pub fn Corrections.among(self, texts: [Text]) -> Stated {
 
   var stated = Stated {}
   for link in @links {
-    stated.parents[link.child.index_in(texts)] = link.parent.index_in(texts)
+    stated.parents[index_in(texts, link.child)] = index_in(texts, link.parent)
   }
 
-  for tip in @tips { stated.in_use.add(tip.index_in(texts)) }
+  for tip in @tips { stated.in_use.add(index_in(texts, tip)) }
   stated
 }
 
-fn Named.index_in(self, texts: [Text]) -> Size {
-  texts.find(@text) else panic("every named draft is among the texts")
+pub fn index_in(texts: [Text], file: NamedFile) -> Size {
+  texts.find(file.text) else panic("every named draft is among the texts")
 }

@@ -5,7 +5,8 @@ import system
 import time { Date }
 import zone { Zone }
 import ./report
-import ./search { Argument, Requests }
+import ./request { Request }
+import ./search
 import ./survey { Survey }
 
 // Finds the drafts that resemble EXAMPLE in the folders, and works out which came from which.
@@ -39,14 +40,11 @@ fn main() -> u8 {
   since = first_day(options.since) catch e { return cli.report(e) }
   folders = options.folders.map(folder => folder.path())
   example = options.example.path()
-  requests = Requests {
-    children: arguments(options.child),
-    parents: arguments(options.parent),
-    tips: arguments(options.tip),
-    left_out: arguments(options.leave_out),
-  }
-
-  findings = search.find_drafts(example, folders, options.resemblance, requests) catch e {
+  findings = search.find_drafts(
+    Request.read(example, options.child, options.parent, options.tip, options.leave_out),
+    folders,
+    options.resemblance,
+  ) catch e {
     return io.report(2, "draft-tree: {e}")
   }
 
@@ -65,10 +63,6 @@ fn first_day(since: cli.AnyText?) -> Date? {
   given = (try since).text()
   problem = "--since takes a real date, as YYYY-MM-DD, and not \"{given}\""
   Date.parse(given) else fail cli.invalid("draft-tree", system.unquoted_line(problem))
-}
-
-fn arguments(files: [cli.File]) -> List<Argument> {
-  files.map(file => Argument { name: file.text(), path: file.path() })
 }
 
 fn local_zone() -> Zone {

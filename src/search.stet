@@ -1,13 +1,14 @@
 // Walks the folders, and finds the files that resemble the example or that a correction is about.
 import error
-import file_details
 import file_trees
 import io
 import system
-import ./corrections { Corrections, Named, Refusal }
+import ./corrections { Corrections }
 import ./decoding
+import ./request { Request }
 import ./resemblance { Percent, WordPairs }
 import ./saved_reports
+import ./text_files { NamedFile, read_text }
 import ./wording { Wording }
 
 // A FAT disk keeps times only to this precision.
@@ -15,17 +16,6 @@ const same_instant = 2s
 
 // A long file with fewer words than this allows is data, such as a genome, and not prose.
 const max_bytes_per_word = 1000
-
-// A file on the command line, with its name just as it was typed.
-pub data Argument { name: Text, path: Path }
-
-// The corrections, before their files are read.
-pub data Requests {
-  children: List<Argument> = [],
-  parents: List<Argument> = [],
-  tips: List<Argument> = [],
-  left_out: List<Argument> = [],
-}
 
 pub data Location {
   path: Text,
@@ -48,14 +38,6 @@ pub data Findings {
   corrections: Corrections = Corrections.empty(),
 }
 
-pub data UnusableExample { path: Text }
-
-UnusableExample is Shown {
-  fn text(self) -> LogLine {
-    "{@path}: the example has to be plain text, with some words in it"
-  }
-}
-
 type Search {
   example: WordPairs,
   min_resemblance: Percent,
@@ -66,76 +48,32 @@ type Search {
   times_by_folder: Map<Text, List<Moment>> = Map(),  // of every file, whether it's a draft or not
 }
 
-// A file that the command line names, once it has been read.
-data Given { named: Named, real_path: Text, location: Location }
-
-// Fails if the example or one of the folders can't be used, or a correction is refused. What can't
-// be read further down is listed in the findings.
-pub fn find_drafts(
-  example: Path,
-  folders: [Path],
-  min_resemblance: Percent,
-  requests: Requests = Requests {},
-) -> Findings {
-  given = Given.read(Argument { name: example.display(), path: example })
-  (children, parents) = (read_all(requests.children), read_all(requests.parents))
-  (tips, left_out) = (read_all(requests.tips), read_all(requests.left_out))
-  drafts = children + parents + tips
-  if ([given] + drafts).first_where(file => saved_reports.is_saved(file.named.text))
-      is some(saved) {
-    fail Refusal { message: "{saved.named.name}: it's a saved report, and not a draft" }
-  }
-
-  links = corrections.pair(as_named(children), as_named(parents))
-  told = Corrections.of(given.named, links, as_named(tips), as_named(left_out))
-
+// Fails if one of the folders can't be used. What can't be read further down is listed in the
+// findings.
+pub fn find_drafts(request: Request, folders: [Path], min_resemblance: Percent) -> Findings {
+  told = request.corrections
+  drafts = told.drafts()
   var search = Search {
-    example: Wording.of(given.named.text).pairs,
+    example: Wording.of(request.example.text).pairs,
     min_resemblance,
     findings: Findings { corrections: told },
-    named_texts: Set.of((drafts + left_out).map(file => file.named.text)),
+    named_texts: Set.of((drafts + told.left_out).map(file => file.text)),
   }
 
   for folder in folders { search.walk(folder) }
   search.count_shared_stamps()
-  for draft in [given] + drafts { search.take_in(draft) }
+  for draft in [request.example] + drafts { search.take_in(draft) }
 
   search.findings
 }
 
-// Fails unless the file could serve as the example.
-fn Given.read(argument: Argument) -> Given {
-  file = file_details.open_regular_file(argument.path)
-  text = read_text(file, (_, _) => true) else fail UnusableExample { path: file.name }
-  if Wording.of(text).word_count() == 0 { fail UnusableExample { path: file.name } }
-
-  Given {
-    named: Named { name: argument.name, text },
-    real_path: io.real_path(argument.path),
-    location: Location { path: file.name, modified: file.stat().modified.moment() },
-  }
-}
-
-// Reads the files that one kind of correction names.
-fn read_all(arguments: [Argument]) -> List<Given> {
-  arguments.map(argument => Given.read(argument) catch e {
-    problem = match e {
-      UnusableExample(_) => "it has to be plain text, with some words in it"
-      io.Error(failure) => "{failure.reason}"
-    }
-
-    fail Refusal { message: "{argument.name}: {problem}" }
-  })
-}
-
-fn as_named(files: [Given]) -> List<Named> { files.map(file => file.named) }
-
 // A draft that the command line names counts even if the walk didn't find it. It may be outside
 // the folders, or have been changed since it was read.
-fn Search.take_in(edit self, draft: Given) {
-  text = draft.named.text
+fn Search.take_in(edit self, draft: NamedFile) {
+  text = draft.text
   if @visited.add(draft.real_path) or not @findings.files.any(file => file.text == text) {
-    @findings.files.push(Found { text, location: draft.location })
+    location = Location { path: draft.path, modified: draft.modified }
+    @findings.files.push(Found { text, location })
   }
 }
 
@@ -203,19 +141,6 @@ fn Search.read_if_named(self, file: io.File, byte_count: Int) -> Text? {
   if not @named_texts.any(named => byte_count <= decoding.max_bytes_for(named)) { return none }
   text = try read_text(file, (_, _) => true)
   if @named_texts.has(text) { text } else { none }
-}
-
-// Returns none as soon as the file turns out not to be text, or `is_promising` rejects its start.
-// That's given the text so far, and how many bytes it came from.
-fn read_text(file: io.File, is_promising: fn(Str, Size) -> Bool) -> Text? {
-  var bytes = List<u8>(), next_look = 1 << 16
-  while file.read_more(bytes.size, edit bytes) {
-    if bytes.size < next_look { continue }
-    if not is_promising(try decoding.decode(bytes), bytes.size) { return none }
-    next_look = 2 * bytes.size
-  }
-
-  decoding.decode(bytes)
 }
 
 fn Search.count_shared_stamps(edit self) {

@@ -1,8 +1,10 @@
+import file_details
 import system { FakeDisk }
 import zone { Zone }
 import ./dating { Dating }
 import ./encodings { Encoding, encoded, with_crlf }
 import ./report
+import ./request { Refusal }
 import ./survey { Survey }
 
 with Fs, Disk, FileInfo, FileControl = FakeDisk.new()
@@ -10,6 +12,25 @@ with Fs, Disk, FileInfo, FileControl = FakeDisk.new()
 const resume = "Ann Lee\nBaker at Crumb and Co\nRan the night shift\n"
 
 fn put(path: Str, contents: [u8]) { Fs.write_file(path, contents) }
+
+fn searched(
+  example: Path,
+  folders: [Path],
+  min_resemblance: Percent,
+  tips: [Str] = [],
+  left_out: [Str] = [],
+) -> Findings {
+  file = Request.read(example).example
+  find_drafts(
+    Request.of(file, tips: named(tips), left_out: named(left_out)),
+    folders,
+    min_resemblance,
+  )
+}
+
+fn named(names: [Str]) -> List<NamedFile> {
+  names.map(name => Request.read(system.any_path(name)).example)
+}
 
 fn Findings.paths(self) -> List<Text> { @files.map(file => file.location.path) }
 
@@ -19,7 +40,7 @@ test "drafts are found by their wording, whatever they're called" {
   put("old/resume.txt", "Bo Chan\nWelder at Arc Works\n")
   put("old/photo.png", concat([resume, [0]]))
   put("old/empty", "")
-  findings = find_drafts("cv.txt", ["old/"], 30)
+  findings = searched("cv.txt", ["old/"], 30)
   expect findings.paths() == ["old/.hidden/untitled", "./cv.txt"]
   expect findings.files_seen == 4 and findings.near_misses.is_empty()
 }
@@ -27,17 +48,17 @@ test "drafts are found by their wording, whatever they're called" {
 test "a file that comes halfway is a near miss" {
   put("all/cv.txt", resume)
   put("all/letter", "Ann Lee\nDear Sir or Madam, please give me the job\n")
-  expect find_drafts("all/cv.txt", ["all"], 30).near_misses
+  expect searched("all/cv.txt", ["all"], 30).near_misses
     == [NearMiss { path: "all/letter", resemblance: 18 }]
-  expect find_drafts("all/cv.txt", ["all"], 18).paths() == ["all/cv.txt", "all/letter"]
+  expect searched("all/cv.txt", ["all"], 18).paths() == ["all/cv.txt", "all/letter"]
 }
 
 test "a file is found once, however many operands lead to it" {
   put("all/sub/cv.txt", resume)
   file_details.make_symlink("all", "alias")
-  expect find_drafts("alias/sub/cv.txt", ["all/sub", "all", "./all", "alias"], 30).paths()
+  expect searched("alias/sub/cv.txt", ["all/sub", "all", "./all", "alias"], 30).paths()
     == ["all/sub/cv.txt"]
-  expect find_drafts("all/sub/cv.txt", ["alias", "all/sub"], 30).paths() == ["alias/sub/cv.txt"]
+  expect searched("all/sub/cv.txt", ["alias", "all/sub"], 30).paths() == ["alias/sub/cv.txt"]
 }
 
 test "a hard link is a location, and a symbolic link isn't followed" {
@@ -45,14 +66,14 @@ test "a hard link is a location, and a symbolic link isn't followed" {
   file_details.make_hard_link("all/cv.txt", "all/hard")
   file_details.make_symlink("cv.txt", "all/soft")
   file_details.make_symlink(".", "all/loop")
-  expect find_drafts("all/cv.txt", ["all"], 30).paths() == ["all/cv.txt", "all/hard"]
+  expect searched("all/cv.txt", ["all"], 30).paths() == ["all/cv.txt", "all/hard"]
 }
 
 test "the search goes on past what it can't read, and says so" {
   for path in ["all/a/cv", "all/b", "all/c"] { put(path, resume) }
   file_details.chmod("all/a", 0)
   file_details.chmod("all/b", 0)
-  findings = find_drafts("all/c", ["all"], 30)
+  findings = searched("all/c", ["all"], 30)
   expect findings.paths() == ["all/c"]
   expect findings.unreadable == ["all/a: access is denied", "all/b: access is denied"]
 }
@@ -61,7 +82,7 @@ test "a long draft is read to its end" {
   long = resume.repeat(3000)
   put("cv.txt", long)
   put("all/long", long + "The end")
-  expect find_drafts("cv.txt", ["all"], 30).files[0].text == long + "The end"
+  expect searched("cv.txt", ["all"], 30).files[0].text == long + "The end"
 }
 
 test "a location knows how many files beside it were stamped at the same instant" {
@@ -71,7 +92,7 @@ test "a location knows how many files beside it were stamped at the same instant
     file_details.set_times(system.any_path("all/{path}"), time, time)
   }
 
-  expect find_drafts("all/cv", ["all"], 30).files[0].location
+  expect searched("all/cv", ["all"], 30).files[0].location
     == Location { path: "all/cv", modified: Moment.from_seconds(100), stamped_with: 2 }
 }
 
@@ -118,7 +139,7 @@ fn put_stamped(files: [Stamped]) {
 
 test "a draft is stamped with just the files that aren't copies of it" (files: StampedFiles) {
   put_stamped(files)
-  findings = find_drafts("all/example/cv", ["all"], 30)
+  findings = searched("all/example/cv", ["all"], 30)
   for at, own in files {
     if own.contents == :unrelated { continue }
     others = files
@@ -131,7 +152,7 @@ test "a draft is stamped with just the files that aren't copies of it" (files: S
 }
 
 fn datings_on_disk() -> List<Dating> {
-  findings = find_drafts("all/example/cv", ["all"], 30)
+  findings = searched("all/example/cv", ["all"], 30)
   Survey.of(findings.files, saved_at + 24h, Zone.new_utc()).lineage.datings
 }
 
@@ -152,20 +173,20 @@ test "another copy beside a draft, with its time, never changes what's believed"
 test "only the start of a large file is read, if that rules it out" {
   put("cv.txt", resume)
   put("all/large", each("\u{0}", "a ", "a", " ").repeat(8_000_000))
-  expect find_drafts("cv.txt", ["all"], 30).paths() == ["./cv.txt"]
+  expect searched("cv.txt", ["all"], 30).paths() == ["./cv.txt"]
   expect 0 < Disk.read_at_yielding.calls.size < 15
 }
 
 test "a disk image that's given as the example is refused without being read in full" {
   put("all/disk.iso", "\u{0}".repeat(8_000_000))
-  expect find_drafts("all/disk.iso", ["all"], 30) fails UnusableExample { .. }
+  expect searched("all/disk.iso", ["all"], 30) fails Refusal { .. }
   expect 0 < Disk.read_at_yielding.calls.size < 15
 }
 
 test "no file is read far past the point where it stops being text, whatever its role" {
   put("all/cv.txt", resume)
   put("all/large", resume.repeat(each(0, 1, 4000)) + "\u{0}".repeat(8_000_000))
-  _ = find_drafts("all/{each("cv.txt", "large")}", ["all"], 30) catch UnusableExample(_) {}
+  _ = searched("all/{each("cv.txt", "large")}", ["all"], 30) catch Refusal(_) {}
   expect 0 < Disk.read_at_yielding.calls.size < 15
 }
 
@@ -175,7 +196,7 @@ test "whatever fails, each draft is found in full or is said to be unreadable" {
   for path in paths { put(path, resume + path) }
 
   // It may refuse to start, if the fault is in opening the example or the folder.
-  findings = simulate(() => find_drafts("cv.txt", ["all"], 30)) catch _ { return }
+  findings = simulate(() => searched("cv.txt", ["all"], 30)) catch _ { return }
   for path in paths {
     is_found = findings.files.any(file => file.location.path == path and file.text == resume + path)
     is_named = findings.unreadable.any(message => {
@@ -189,17 +210,12 @@ test "whatever fails, each draft is found in full or is said to be unreadable" {
 
 const barista = "Ann Lee\nMade coffee on weekends at the station café\n"
 
-fn arguments(names: [Str]) -> List<Argument> {
-  names.map(name => Argument { name, path: system.any_path(name) })
-}
-
 test "a named text is a draft with all its copies, and what only resembles it isn't" {
   put("all/cv", resume)
   put("all/copy", with_crlf(barista))
   put("all/other", barista.replace("Ann", "Bo"))
   put("outside", barista)
-  requests = Requests { tips: arguments(["outside", "all/../outside", "./all/copy"]) }
-  findings = find_drafts("all/cv", ["all"], 30, requests)
+  findings = searched("all/cv", ["all"], 30, tips: ["outside", "all/../outside", "./all/copy"])
   expect findings.paths() == ["all/copy", "all/cv", "./outside"]
   expect findings.files_seen == 3 and findings.near_misses.is_empty()
   expect findings.files.map(file => file.location.stamped_with) == [2, 2, 0]
@@ -208,8 +224,7 @@ test "a named text is a draft with all its copies, and what only resembles it is
 test "an example outside the folders is listed once, even if it's named again" {
   put("cv", resume)
   put("all/copy", resume)
-  expect find_drafts("cv", ["all"], 30, Requests { tips: arguments(["all/../cv"]) }).paths()
-    == ["all/copy", "./cv"]
+  expect searched("cv", ["all"], 30, tips: ["all/../cv"]).paths() == ["all/copy", "./cv"]
 }
 
 test "a long copy of a named text is found, and other long files are still passed over" {
@@ -218,14 +233,13 @@ test "a long copy of a named text is found, and other long files are still passe
   put("long", long)
   put("all/copy", encoded(with_crlf(long), :utf16_le))
   put("all/padded", resume + " ".repeat(200_000))
-  expect find_drafts("cv", ["all"], 30, Requests { tips: arguments(["long"]) }).paths()
-    == ["all/copy", "./cv", "./long"]
+  expect searched("cv", ["all"], 30, tips: ["long"]).paths() == ["all/copy", "./cv", "./long"]
 }
 
 test "a correction doesn't make the search read all of a large file" {
   put("cv", resume)
   put("all/large", each("\u{0}", "a ").repeat(8_000_000))
-  _ = find_drafts("cv", ["all"], 30, Requests { tips: arguments(["cv"]) })
+  _ = searched("cv", ["all"], 30, tips: ["cv"])
   expect 0 < Disk.read_at_yielding.calls.size < 15
 }
 
@@ -237,8 +251,7 @@ test "a text that's left out counts as if its files held something unrelated" (
 
   // The text would be a draft, and then a near miss.
   min_resemblance = each(30, 80)
-  requests = Requests { left_out: arguments(["revised"]) }
-  findings = find_drafts("all/example/cv", ["all"], min_resemblance, requests)
+  findings = searched("all/example/cv", ["all"], min_resemblance, left_out: ["revised"])
 
   var paths = List<Text>()
   for at, file in files {
@@ -255,7 +268,7 @@ test "a text that's left out counts as if its files held something unrelated" (
   }
 
   expect Findings { ..findings, left_out: [], corrections: Corrections.empty() }
-    == find_drafts("all/example/cv", ["all"], min_resemblance)
+    == searched("all/example/cv", ["all"], min_resemblance)
 }
 
 test "any report that's saved counts as if its file held something unrelated" (
@@ -266,7 +279,7 @@ test "any report that's saved counts as if its file held something unrelated" (
   has_crlf: Bool,
 ) {
   put_stamped(files)
-  (found, utc) = (find_drafts("all/example/cv", ["all"], 30), Zone.new_utc())
+  (found, utc) = (searched("all/example/cv", ["all"], 30), Zone.new_utc())
   surveyed = Survey.of(found.files, saved_at, utc)
   text = report.write(surveyed, Findings { ..found, files_seen, unreadable }, utc)
 
@@ -276,9 +289,9 @@ test "any report that's saved counts as if its file held something unrelated" (
   min_resemblance = each(resemblance, resemblance + 1)
 
   Stamped { contents: :unrelated, form: :plain, is_in_subfolder: false, second: 0 }.save(99)
-  expected = find_drafts("all/example/cv", ["all"], min_resemblance)
+  expected = searched("all/example/cv", ["all"], min_resemblance)
 
   put("all/99", encoded(quoting, encoding))
   file_details.set_times("all/99", system.FileTime.of(saved_at), system.FileTime.of(saved_at))
-  expect find_drafts("all/example/cv", ["all"], min_resemblance) == expected
+  expect searched("all/example/cv", ["all"], min_resemblance) == expected
 }

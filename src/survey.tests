@@ -1,7 +1,7 @@
 import random
 import unicode
-import ./corrections { Link, Named }
 import ./dating { Dating }
+import ./request { Request, holding }
 import ./search { Location }
 
 const now = Moment.from_seconds(1_800_000_000)
@@ -114,9 +114,9 @@ fn files_of(resumes: [Resume]) -> List<Found> {
 }
 
 fn corrected(files: [Found], links: Links, tips: [Size] = []) -> Survey {
-  named = files.map(file => Named { name: "", text: file.text })
-  stated = links.map(((child, parent)) => Link { child: named[child], parent: named[parent] })
-  told = Corrections.of(named[0], stated, tips.map(tip => named[tip]), left_out: [])
+  named = files.map(file => holding(file.text))
+  (children, parents) = (links.map(link => named[link.0]), links.map(link => named[link.1]))
+  told = Request.of(named[0], children, parents, tips.map(tip => named[tip])).corrections
   Survey.of(files, now, Zone.new_utc(), told)
 }
 

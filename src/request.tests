@@ -3,7 +3,12 @@ type Draft = a | b | c | d | e | f
 // Each is a child and its parent.
 type Links = List<(Draft, Draft)> where it.size <= 5
 
-fn Draft.named(self) -> Named { Named { name: @name, text: @name } }
+// A file that's named for its text.
+pub fn holding(text: Str) -> NamedFile {
+  NamedFile { name: text, path: text, real_path: text, modified: Moment.epoch(), text }
+}
+
+fn Draft.named(self) -> NamedFile { holding(@name) }
 
 fn is_own_ancestor(draft: Draft, links: Links) -> Bool {
   var ancestors = List<Draft>()
@@ -22,6 +27,7 @@ test "corrections are refused just if they can't all hold" (
   left_out: Draft?,
 ) {
   stated = links.map(link => Link { child: link.0.named(), parent: link.1.named() })
+  (children, parents) = (stated.map(link => link.child), stated.map(link => link.parent))
   tips = [tip].filter_map(draft => draft?.named())
   outs = [left_out].filter_map(draft => draft?.named())
 
@@ -31,17 +37,17 @@ test "corrections are refused just if they can't all hold" (
     and (out == :a or tip == out or links.any(link => link.0 == out or link.1 == out))
   example = Draft.a.named()
   if has_two_parents or has_circle or is_draft_left_out {
-    expect Corrections.of(example, stated, tips, outs) fails Refusal { .. }
+    expect Request.of(example, children, parents, tips, outs) fails Refusal { .. }
   } else {
-    expect Corrections.of(example, stated, tips, outs)
-      == Corrections { links: stated, tips, left_out: outs }
+    told = Request.of(example, children, parents, tips, outs).corrections
+    expect told.links == stated and told.tips == tips and told.left_out == outs
   }
 }
 
 test "a link that only joins two circles isn't blamed for them" {
   links = ["ab", "bc", "ca", "da", "de", "ed", "fe"].map(pair => Link {
-    child: Named { name: pair[..1], text: pair[..1] },
-    parent: Named { name: pair[1..], text: pair[1..] },
+    child: holding(pair[..1]),
+    parent: holding(pair[1..]),
   })
 
   expect describe(on_circles(links)) == "a from b, b from c, c from a, d from e, e from d"
