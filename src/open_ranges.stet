@@ -8,9 +8,9 @@ import ./years { Year, year_of }
 pub type OpenLine {
   pub readonly phrase: Phrase,
   starts: List<Year>,
-  // The phrase, cut at each range's "present", as in [" baker 2017 ", " in leeds "]. The last piece
-  // may have no words.
-  pieces: List<Phrase>,
+  head: Phrase,  // the words before the first range's "present", as in " baker 2017 "
+  // The words after each range's "present", as far as the next. Only the last can have none.
+  tails: List<Phrase?>,
 }
 
 pub fn lines_in(draft: Wording) -> List<OpenLine> {
@@ -34,13 +34,16 @@ fn OpenLine.of(phrase: Phrase) -> OpenLine? {
   }
 
   if starts.is_empty() { return none }
-  pieces = List.filled_by(between.size, at => Phrase {
-    words: between[at],
-    starts_after_hyphen: phrase.starts_after_hyphen and at == 0,
-    ends_in_hyphen: phrase.ends_in_hyphen and at == starts.size and between[at] != " ",
-  })
+  head = Phrase { words: between[0], starts_after_hyphen: phrase.starts_after_hyphen }
+  var tails = List<Phrase?>()
+  for at in 1..between.size {
+    ends_in_hyphen = phrase.ends_in_hyphen and at == between.size - 1
+    tails.push(
+      if between[at] == " " { none } else { Phrase { words: between[at], ends_in_hyphen } }
+    )
+  }
 
-  OpenLine { phrase, starts, pieces }
+  OpenLine { phrase, starts, head, tails }
 }
 
 // If the words end with an open range, the year in which it starts.
@@ -56,12 +59,12 @@ fn start_of_range(words: [Str]) -> Year? {
 // the draft still has the line.
 pub fn OpenLine.closings_in(self, draft: Wording) -> List<Phrase> {
   var closings = List<Phrase>()
-  for head in draft.prose.find_all(@pieces[0], :range) {
-    last = @end_of_rest(draft.prose, head.last) else continue
+  for found in draft.prose.find_all(@head, :range) {
+    last = @end_of_rest(draft.prose, found.last) else continue
     closings.push(Phrase {
-      words: " {draft.prose.words[head.first..last + 1]} ",
-      starts_after_hyphen: @pieces[0].starts_after_hyphen,
-      ends_in_hyphen: @pieces[@pieces.size - 1].ends_in_hyphen,
+      words: " {draft.prose.words[found.first..last + 1]} ",
+      starts_after_hyphen: @head.starts_after_hyphen,
+      ends_in_hyphen: @tails[@tails.size - 1]?.ends_in_hyphen else false,
     })
   }
 
@@ -75,19 +78,20 @@ pub fn has_words(draft: Wording, words: Phrase) -> Bool {
     or draft.prose.has_without_neighbors(words, :range)
 }
 
-// Takes the offset of the last letter of a match for the first piece. If the rest of the line
+// Takes the offset of the last letter of a match for the head. If the rest of the line
 // follows, returns that of the shortest match. So a year that happens to follow "2017-2021" doesn't
 // make that another end date.
-fn OpenLine.end_of_rest(self, text: Prose, end_of_first: Size) -> Size? {
-  // The offsets at which a match of the pieces so far can end.
-  var ends: List<Size> = [end_of_first]
-  for piece in @pieces[1..] {
+fn OpenLine.end_of_rest(self, text: Prose, end_of_head: Size) -> Size? {
+  // The offsets at which a match of the line so far can end.
+  var ends: List<Size> = [end_of_head]
+  for tail in @tails {
     var next = Set<Size>()
     for end in ends.flat_map(at => ends_of_date(text, at)) {
-      if piece.words == " " {
-        next.add(end)
-      } else if text.find_at(end + 2, piece, :range) is some(found) {
-        next.add(found.last)
+      match tail {
+        some(words) => if text.find_at(end + 2, words, :range) is some(found) {
+          next.add(found.last)
+        }
+        none => { next.add(end) }
       }
     }
 

@@ -20,6 +20,7 @@ pub type Prose {
 // Some words to look for. Where a hyphen broke one over two lines, each half can match part of any
 // word.
 pub data Phrase { words: Words, starts_after_hyphen: Bool = false, ends_in_hyphen: Bool = false }
+  where words != " "
 
 // A line's phrase with its neighbors, which may supply the rest of a word that was wrapped with no
 // such hyphen. `first` and `last` are the offsets of the line's outer letters in its own text.
