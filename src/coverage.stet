@@ -20,15 +20,28 @@ pub type Coverage {
       or any passage in @passages { has_phrase(passage, phrase) }
   }
 
-pub fn Coverage.of(tips: [Frozen<Prose>]) -> Coverage { Coverage { tips } }
+pub fn Coverage.of(tips: [Frozen<Prose>]) -> Coverage {
+  claim result.tips == tips and result.passages.is_empty()
+
+  Coverage { tips }
+}
 
 pub fn Coverage.show(edit self, passage: Passage) {
+  claim @tips == old @tips and @passages == old @passages + [passage]
+
   for line in passage.lines { @known.add(line.phrase()) }
   @shown.push(Frozen.of(wording.prose_of(passage.lines)))
   @passages.push(passage)
 }
 
 pub fn Coverage.has(edit self, line: Line) -> Bool {
+  claim @tips == old @tips and @passages == old @passages
+  claim if result {
+    not none_has(@tips, line) or is_shown(line, @passages)
+  } else {
+    none_has(@tips, line)
+  }
+
   if @known.has(line.phrase()) { return true }
   sighting = first_sighting(@tips, line.excerpt, :line)
     else first_sighting(@shown, line.excerpt, :quotation)
@@ -45,6 +58,10 @@ fn first_sighting(texts: [Frozen<Prose>], excerpt: Excerpt, rules: Rules) -> Sig
   }
 
   none
+}
+
+pub spec fn none_has(tips: [Frozen<Prose>], line: Line) -> Bool {
+  every tip in tips { not tip.has(line.excerpt, :line) }
 }
 
 pub spec fn is_shown(line: Line, passages: [Passage]) -> Bool {

@@ -30,10 +30,11 @@ pub fn set_aside_reworded(
     runs_forward(each.passage.member, successor, tree, wordings)
   }
 
-  var in_tips = TipLines.of(tree, wordings)
+  in_tips = Candidates.of(lines_of_tips(tree, wordings))
+  var direction = Direction { tree, wordings, tips: tree.tips() }
   var gone = List<Passage>(), reworded = List<Reworded>()
   for passage in lost {
-    if in_tips.successors(passage) is some(successors) {
+    if successors_of(passage, in_tips, edit direction) is some(successors) {
       reworded.push(Reworded { passage, successors })
     } else {
       gone.push(passage)
@@ -68,54 +69,45 @@ spec fn is_line_of_tip(line: Line, tree: Tree, wordings: [Wording]) -> Bool {
   any at, draft in wordings { is_tip(at, tree) and draft.lines.has(line) }
 }
 
-// The lines that a lost one may have turned into.
-type TipLines {
+// Returns a successor for each of the passage's lines, or none unless they all have one.
+fn successors_of(passage: Passage, in_tips: Candidates, edit direction: Direction) -> List<Line>? {
+  claim if result is some(successors) {
+    successors.size == passage.lines.size and every at, next in successors {
+      in_tips.has(next)
+        and rewording.could_become(passage.lines[at], next, direction.wordings[passage.member])
+        and runs_forward(passage.member, next, direction.tree, direction.wordings)
+    }
+  }
+
+  source = direction.wordings[passage.member]
+  var found = List<Line>()
+  for line in passage.lines {
+    found.push(
+      try in_tips.successor(line, source, next => direction.is_forward(passage.member, next))
+    )
+  }
+
+  found
+}
+
+// Tells whether becoming a line would be a step forward for a member, or back to an older wording.
+type Direction {
   tree: read Tree,
   wordings: [Wording],
   tips: List<Size>,
-  candidates: Candidates,
   // By line. Many lost lines may be close to one, so it's searched for only once.
   known_steps_back: Map<Line, List<Bool>> = Map(),
 }
   claim @wordings.size == @tree.members.size
   claim every at: Size { @tips.has(at) == is_tip(at, @tree) }
-  claim every line: Line {
-    if @candidates.has(line) { is_line_of_tip(line, @tree, @wordings) }
-  }
-
   claim every line, marks in @known_steps_back { are_steps_back(marks, line, @tree, @wordings) }
 
-fn TipLines.of(tree: Tree, wordings: [Wording]) -> TipLines {
-  require wordings.size == tree.members.size
+fn Direction.is_forward(edit self, member: Size, line: Line) -> Bool {
+  claim result == runs_forward(member, line, @tree, @wordings)
 
-  candidates = Candidates.of(lines_of_tips(tree, wordings))
-  TipLines { tree, wordings, tips: tree.tips(), candidates }
-}
-
-// Returns a successor for each of the passage's lines, or none unless they all have one.
-fn TipLines.successors(edit self, passage: Passage) -> List<Line>? {
-  claim if result is some(successors) {
-    lives_on(Reworded { passage, successors }, @tree, @wordings)
-      and every next in successors { runs_forward(passage.member, next, @tree, @wordings) }
-  }
-
-  var found = List<Line>()
-  for line in passage.lines { found.push(try @successor(line, passage.member)) }
-  found
-}
-
-fn TipLines.successor(edit self, line: Line, member: Size) -> Line? {
-  claim if result is some(next) {
-    is_line_of_tip(next, @tree, @wordings)
-      and rewording.could_become(line, next, @wordings[member])
-      and runs_forward(member, next, @tree, @wordings)
-  }
-
-  @candidates.successor(line, @wordings[member], next => {
-    is_step_back =
-      @known_steps_back.get_or_insert_by(next, () => steps_back(next, @tips, @tree, @wordings))
-    not is_step_back[member]
-  })
+  is_step_back =
+    @known_steps_back.get_or_insert_by(line, () => steps_back(line, @tips, @tree, @wordings))
+  not is_step_back[member]
 }
 
 // For each member, whether an ancestor already had the line, and no tip below the member has it.
