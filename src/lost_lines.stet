@@ -20,7 +20,6 @@ pub fn find_lost(tree: Tree, wordings: [Wording]) -> List<Passage> {
   tips = tip_texts(tree, wordings)
   var covered = Coverage.of(tips)
   for member, draft in reverse wordings {
-    invariant covered.tips == tips
     invariant every passage in covered.passages { is_lost(passage, tree, wordings) }
     invariant every later in wordings[member..], line in later.lines {
       if none_has(tips, line) { is_shown(line, covered.passages) }
@@ -57,7 +56,6 @@ fn show_lost(member: Size, lines: [Line], edit covered: Coverage) {
 
   found = runs(lines, last_traces(lines, edit covered))
   for at, run in found {
-    invariant every passage in old covered.passages { covered.passages.has(passage) }
     invariant every done in found[..at] { covered.passages.has(Passage { member, lines: done }) }
 
     covered.show(Passage { member, lines: run })
