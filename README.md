@@ -1,146 +1,199 @@
 # draft-tree
 
-Finds the drafts of your résumé that are scattered over old backups and download folders, and works
-out which came from which by their wording. It shows the tip of each branch, and the passages that
-were dropped along the way. It only reads your files.
+draft-tree finds the drafts of your résumé that are scattered over old backups and download folders,
+and works out which came from which by their wording. It shows the latest draft on each branch,
+which it calls a tip, and the passages that were dropped along the way. It only reads your files.
+
+## Trying it
+Build the program from this folder, and then move to an empty one.
 
     stet release -o out/draft-tree
-    out/draft-tree ~/Documents/resume.txt ~/Documents ~/Downloads
+    PATH="$PWD/out:$PATH"
+    cd "$(mktemp -d)"
 
-The first operand is any one draft, and the rest are folders to search. A file is a draft if it
-shares 30% of its wording with that example, which `--resemblance PERCENT` changes. Drafts have to
-be plain text, in UTF-8, UTF-16 or Windows-1252. Word and PDF files aren't understood. Include the
-example's own folder, or a time that it got from a bulk copy may be believed. You can save a report
-among your drafts. It's never taken for one, so long as it still begins with its "Found" line and
-has its FAMILY TREE heading.
+These commands make four drafts and a copy, and give them dates. The last one runs the survey. Its
+first operand is any one draft, called the example, and the rest are folders to search.
 
-    Found 4 drafts in 5 files, after searching 6 files.
+```sh
+mkdir cv
+cat > cv/final.txt <<END
+Maya Okafor
+Seasoned analyst open to offers
+Data Analyst, Harbour Logistics, 2017-2021
+Led a team of 5 analysts through a warehouse migration
+Designed a route cost model
+BSc Economics, University of Leeds
+END
+cp cv/final.txt cv/backup.txt
+sed 's/^Seasoned.*/Seeking a credit risk role/' cv/final.txt > cv/bank.txt
+sed 's/^Seasoned.*/Keen on hospital demand planning/' cv/final.txt > cv/hospital.txt
+sed '/^Designed/d' cv/final.txt > cv/short.txt
+touch -d 2022-01-10 cv/final.txt
+touch -d 2022-02-10 cv/bank.txt
+touch -d 2023-03-10 cv/hospital.txt
+touch -d 2023-04-10 cv/short.txt
+touch -d 2024-05-05 cv/backup.txt
 
-    FAMILY TREE
-    ○ #1  earliest  (2019-03-02)
-    │   old/final.txt
-    │   new/final (1).txt
-    ○ #2  from #1, +2 -0 lines  (1980-01-01 not believed: too long ago)
-    │   old/cv.txt
-    ├─● #3  from #2, +2 -1 lines  (2021-05-06)
-    │     new/cafe.txt
-    ● #4  from #2, +1 -1 lines  (2022-07-08)
-        new/rough.txt
+draft-tree cv/final.txt cv
+```
 
-    BRANCH TIPS
-    #3  new/cafe.txt  (2021-05-06)
-    #4  new/rough.txt  (2022-07-08)
+```text
+Found 4 drafts in 5 files, after searching 5 files.
 
-    LOST PASSAGES (in none of the tips)
-    Last in #2, old/cv.txt, line 5
-        Judged it the next year
+FAMILY TREE
+○ #1  earliest  (2022-01-10)
+│   cv/final.txt
+│   cv/backup.txt
+├─● #2  from #1, +0 -1 lines  (2023-04-10)
+│     cv/short.txt
+○ #3  from #1, +1 -1 lines  (2022-02-10)
+│   cv/bank.txt
+● #4  from #3, +1 -1 lines  (2023-03-10)
+    cv/hospital.txt
 
-Where there are any, it goes on to list passages that one branch dropped and a tip still has, lines
-that were only reworded, and files that came close to being taken for drafts. The tree is the
-likeliest one, and can't be certain. [NOTES.md](NOTES.md) says how it's chosen, and you can
-[correct it](#correcting-the-survey).
+BRANCH TIPS
+#2  cv/short.txt  (2023-04-10)
+#4  cv/hospital.txt  (2023-03-10)
 
-A tip has a line even as a numbered list, or where either draft wrapped it inside a word. A figure
-has to match whole, so "Raised £250" is an earlier wording of "Raised £250,000".
+LOST PASSAGES (in none of the tips)
+Last in #3, cv/bank.txt, line 2
+    Seeking a credit risk role
 
-Open ranges count for more than file times. A draft that says "2017-present" of a job predates one
-that gives it as "2017-2021", and never descends from it. If its file is the newer, that time isn't
-believed, and nor is one from before 2017. Without such a line, an old draft that was downloaded
-again can still pass for the newest.
+DROPPED, BUT STILL IN A TIP
+Dropped by #3; still in #2
+    Seasoned analyst open to offers
+Dropped by #2; still in #4
+    Designed a route cost model
+```
 
-A time is also "at odds with the wording" if it's out of order with two or more of the relatives
-that the draft's lines suggest. Where a draft is equally few lines from several others, that tie is
-first settled in favor of the times. But a time that whole lines contradict is outvoted, and that
-can happen to a true one, as when you undo a change.
+Each distinct text is one draft, with all its files listed under it, and ● marks a tip. A name such
+as "final" carries no weight. If there are any, the report goes on to list lines that were only
+reworded, and files that came close to being taken for drafts.
 
-A range is never closed by words that its own draft has, so a new role's "2017-present" isn't ended
-by the "2017-2021" of another job that's still listed. But where dates are on lines of their own, a
-draft that cut the other job can still be misjudged, and put before an older draft that has it.
+A file is a draft if it shares 30% of its wording with the example, which `--resemblance PERCENT`
+changes. You can save a report among your drafts, and it won't be taken for one.
 
-A range has to be written the same way in both drafts, apart from case and punctuation, so
-"2018 to present" is closed by "2018 to 2021" and not by "2018-2021".
+File times set the direction only where they look believable, and the report says why it doubts one.
+An open range counts for more than a time. A draft that says "2017-present" of a job predates one
+that gives it as "2017-2021", so it never descends from that one, even if its file is the newer.
+[NOTES.md](NOTES.md) has the finer rules.
 
-A trimmed draft can get the wrong parent or pass for the earliest, even with a true time. Cutting a
-line counts for as much as adding one, so the draft may hang from an earlier, shorter relative. And
-if it cut the latest year that its relatives mention, that can outweigh a believable time.
+The program exits with 0 after a full survey. It exits with 1 if some files couldn't be read, and
+then it names them and reports on the rest. It exits with 2 if an argument can't be used or a
+correction is refused, and with 3 if the report couldn't be written, or 141 if a pipe was closed.
 
-It exits with 0 after a full survey, 1 if some files couldn't be read (it names them, and reports on
-the rest), 2 if an argument can't be used or a correction is refused, and 3 if the report couldn't
-be written, or 141 if that's because a pipe was closed.
+## Keeping old tips out of the way
+`--since DATE` counts the tips that the report dates before that day, in place of naming them.
 
-Sixty drafts take well under a second. The time grows with the square of their number, to a few
-seconds for a thousand.
+```sh
+draft-tree cv/final.txt cv --since 2023-04-01 | sed -n '/^BRANCH TIPS/,$p'
+```
+
+```text
+BRANCH TIPS
+#2  cv/short.txt  (2023-04-10)
+1 older tip not shown.
+
+LOST PASSAGES (in none of the tips)
+Last in #3, cv/bank.txt, line 2
+    Seeking a credit risk role
+
+DROPPED, BUT STILL IN A TIP
+Dropped by #3; still in #2
+    Seasoned analyst open to offers
+Dropped by #2; still in 1 older tip
+    Designed a route cost model
+```
+
+The rest of the report stays as it is. An old tip keeps its ● in the tree, and what it has isn't
+lost. A tip is never old if its time isn't believed, or if `--tip` says that it's still in use. The
+date is refused unless it's written as YYYY-MM-DD and is on the calendar.
 
 ## Correcting the survey
-Each correction may be given many times. A file stands for its text, so naming one copy covers the
-others. Nothing is saved between runs.
+The tree is only the likeliest one, so you can tell the program what you know. Each correction may
+be given many times. A file stands for its text, so naming one copy covers the others. Nothing is
+saved between runs.
 
 - `--child FILE --parent FILE` says that one draft came directly from the other, whatever the
-  wording and times say. The first `--child` goes with the first `--parent`, and so on. A time that
-  this makes too late is "at odds with a correction".
-- `--tip FILE` says that you still use a draft, so it's a branch tip even if it has children.
+  wording and times say. The first `--child` goes with the first `--parent`, and so on.
+- `--tip FILE` says that you still use a draft, so it's a tip even if it has children.
 - `--leave-out FILE` says that a text isn't a draft.
 
-Here two copies that were tailored from one master would pass for a chain, and a letter for a draft:
+Above, hospital.txt seemed to come from bank.txt. Suppose that both were tailored from final.txt,
+which you still use, and that the folder also has a letter which would pass for a draft.
 
-    out/draft-tree cv/master.txt cv --child cv/hospital.txt --parent cv/master.txt \
-        --tip cv/master.txt --leave-out cv/letter.txt
+```sh
+{ echo 'Dear hiring manager'; sed -n 4,5p cv/final.txt; } > cv/letter.txt
+touch -d 2023-06-10 cv/letter.txt
 
-    Found 3 drafts in 3 files, after searching 4 files.
+draft-tree cv/final.txt cv --child cv/hospital.txt --parent cv/final.txt \
+    --tip cv/final.txt --leave-out cv/letter.txt
+```
 
-    FAMILY TREE
-    ● #1  earliest  (2022-01-10)
-    │   cv/master.txt
-    ├─● #2  from #1, +1 -1 lines  (2022-02-10)
-    │     cv/bank.txt
-    ● #3  from #1 as stated, +1 -1 lines  (2022-03-10)
-        cv/hospital.txt
+```text
+Found 4 drafts in 5 files, after searching 6 files.
 
-    BRANCH TIPS
-    #1  cv/master.txt  (2022-01-10)  still in use
-    #2  cv/bank.txt  (2022-02-10)
-    #3  cv/hospital.txt  (2022-03-10)
+FAMILY TREE
+● #1  earliest  (2022-01-10)
+│   cv/final.txt
+│   cv/backup.txt
+├─● #2  from #1, +1 -1 lines  (2022-02-10)
+│     cv/bank.txt
+├─● #3  from #1 as stated, +1 -1 lines  (2023-03-10)
+│     cv/hospital.txt
+● #4  from #1, +0 -1 lines  (2023-04-10)
+    cv/short.txt
 
-    LOST PASSAGES (in none of the tips)
-    None.
+BRANCH TIPS
+#1  cv/final.txt  (2022-01-10)  still in use
+#2  cv/bank.txt  (2022-02-10)
+#3  cv/hospital.txt  (2023-03-10)
+#4  cv/short.txt  (2023-04-10)
 
-    DROPPED, BUT STILL IN A TIP
-    Dropped by #2, #3; still in #1
-        Seasoned analyst open to offers
+LOST PASSAGES (in none of the tips)
+None.
 
-    LEFT OUT
-    cv/letter.txt
+DROPPED, BUT STILL IN A TIP
+Dropped by #2, #3; still in #1, #4
+    Seasoned analyst open to offers
+Dropped by #4; still in #1, #2, #3
+    Designed a route cost model
+
+LEFT OUT
+cv/letter.txt
+```
 
 A child, a parent or a tip is a draft however little it resembles the example, even if it's outside
 the folders. A stated link can change which drafts count as earlier, and so another draft's parent.
 
-The run is refused if a named file couldn't be the example, a `--child` or `--parent` has no
-partner, or the stated links give a draft two parents or make it its own ancestor. Nor can you leave
-out the example's text, or one that another kind of correction names. A saved report is refused as
-the example, a child, a parent or a tip, but `--leave-out` accepts one.
+The run is refused if a named file isn't plain text with some words in it, a `--child` or `--parent`
+has no partner, or the stated links give a draft two parents or make it its own ancestor. You can't
+leave out the example's text, or one that another kind of correction names. Only `--leave-out` may
+name a saved report.
 
-## Keeping old tips out of the way
-`--since DATE`, written as YYYY-MM-DD, counts the tips that are dated before that day, in place of
-naming them. It goes by the date that the report shows. A tip is never old if its time isn't
-believed, or if `--tip` says that it's still in use.
-
-    out/draft-tree cv/master.txt cv --since 2023-03-10
-
-    BRANCH TIPS
-    #3  cv/hospital.txt  (2023-03-10)
-    #4  cv/short.txt  (2023-04-10)
-    1 older tip not shown.
-
-    LOST PASSAGES (in none of the tips)
-    None.
-
-    DROPPED, BUT STILL IN A TIP
-    Dropped by #4; still in #3 and 1 older tip
-        Designed a route cost model
-
-The rest of the report stays as it is. An old tip keeps its ● in the tree, and what it has isn't
-lost. A date that's in another form or isn't on the calendar is refused. If you give the option
-twice, the last one counts.
+## Limits
+- Drafts have to be plain text, in UTF-8, Windows-1252, or UTF-16 with a byte order mark. Other
+  files, such as Word and PDF ones, are passed over with no warning, so save those as text.
+- A draft that's far from the example can be missed with no warning. A lower `--resemblance` helps.
+- An export, a file that joins two drafts or a copy that was cut short can pass for the latest
+  draft, and `--leave-out` removes it. An old backup or download can too, and a wrong clock can make
+  a late draft seem the first. Use `--child` and `--parent` to put those in their places.
+- The example's time may be believed even if it came from a bulk copy, unless you search its folder.
+- A draft that was trimmed or tailored can get the wrong parent, or pass for the earliest. One that
+  undoes a change can have a true time doubted. `--child` and `--parent` put the tree right.
+- Only "present" opens a range, and not "current" or "now". It's closed only by the same words with
+  a full year, so "2018 to present" isn't closed by "2018-2021". An expected end date can close one,
+  and so can another job's, if dates are on lines of their own. Other text, such as a phone number
+  before "Present address", can pass for a range. `--child` and `--parent` outweigh a range.
+- A change such as "$50k" to "£50k", or of a Thai tone mark, passes for formatting. Turkish or Greek
+  capitals, spaces around "+", or a bullet that's an unusual letter, such as "Ø", can pass for a
+  loss.
+- A short line isn't lost if a tip has its words in another sentence. A lost line can be shown
+  twice, and a dropped line that's like a new one may not be shown at all. What a line is said to
+  have become can be from an older draft on another branch.
+- A Windows-1252 copy is sometimes not merged with its original. `--leave-out` removes it.
+- Sixty drafts take well under a second. The time grows with the square of their number, to a few
+  seconds for a thousand.
 
 ## What's proved
 These rules are proved of the survey, which is what the program works out before it prints. They
@@ -179,8 +232,7 @@ words are anywhere in it, in a row, even inside another sentence. It never has a
 the line's letters in a row, leaving aside any characters that its own bullets are written with.
 What counts as a word or a figure is only tested. So is ignoring case, punctuation and bullets, and
 completing a wrapped word from the lines beside it. So the proofs don't rule out a reformatted line
-being called lost, or a change such as "$50k" to "£50k" going unreported. Both can happen, and
-[REVIEWS.md](REVIEWS.md) has examples.
+being called lost, or a real change going unreported. Both can happen, as [Limits](#limits) says.
 - Each line of a lost passage or an earlier wording is from the draft that's named, and no tip has
   it. However words are split, it's never an exact copy of a line in a tip.
 - If a draft has a line that no tip has, a lost passage or an earlier wording has it.
@@ -191,34 +243,45 @@ being called lost, or a change such as "$50k" to "£50k" going unreported. Both 
   that's said to have dropped it has a parent with lines of the same words, and lacks those lines.
 
 ## What's only tested
-- Finding and decoding the files, and naming each one that couldn't be read, even on a failing disk.
-- That a saved report counts as an unrelated file, and is refused as a draft.
-- Printing the survey and its rows as a report, and saying how a draft differs from its parent. The
-  built program's reports on made-up histories are checked against what really happened.
-- Pairing `--child` with `--parent`, finding the copies of a named text, and all of `--leave-out`.
-- The other refusals, their messages, and that corrections which can all hold aren't refused.
-- That `--tip` changes no link and no belief in a time, and that repeating a correction is harmless.
-- Reading the date for `--since`, that a tip is judged by the same date that's printed for it, and
-  that the option changes nothing else in the report, such as a link, a number or a belief.
-- Which copy's time a draft gets, finding the files that were stamped together, and believing every
-  time that should be.
-- Which times are at odds with the wording or a correction, and that a time which isn't believed has
-  no say.
-- That no time is outvoted if linking the drafts in time order changes the fewest lines that any
-  tree could, so long as the times pass the other tests and the latest years never run backward.
-- Finding the open ranges and the drafts that close them, that a draft's own words never close one,
-  and that predating carries through a chain of ranges and stated links.
-- Which parent is the likeliest. The made-up histories have misleading names and times. In each one
-  that mostly grows, at least nine drafts in ten have to get their true parent. Where drafts are
-  also trimmed, tailored, rewrapped or have dates on lines of their own, that's asked of 20
-  histories together. With all of those at once, it's 85%.
-- That a line isn't lost however either draft is bulleted or wrapped between letters, and that part
-  of a word or a figure doesn't pass for the whole.
-- That a lost line is shown only once, that a passage's lines follow each other, which passages
-  count as reworded, and that every dropped passage which a tip still has is listed.
-- That names, and the order in which files are found, carry no weight.
+The tests in src/ check the rules below, and those in src/scenarios/ run the whole program on a
+simulated machine. The scripts in test/ run the built program on the examples above, and on made-up
+histories with misleading names and times. `stet test --scripts` runs them all.
+
+**Files and the report**
+- Drafts are found and decoded, and each file that couldn't be read is named, even on a failing
+  disk. Names, and the order in which files are found, carry no weight.
+- A saved report counts as an unrelated file, and is refused as a draft.
+- The report prints what the survey found, and says how each draft differs from its parent.
+
+**Times and the tree**
+- A draft gets the right copy's time, files that were stamped together are found, and every time
+  that should be believed is. The right times are at odds with the wording or a correction, and a
+  time that isn't believed has no say.
+- No time is outvoted if linking the drafts in time order changes the fewest lines that any tree
+  could, so long as the times pass the other tests and the latest years never run backward.
+- Open ranges are found, and so are the drafts that close them. A draft's own words never close one,
+  and predating carries through a chain of ranges and stated links.
+- The likeliest parent is usually the true one. In each made-up history that mostly grows, at least
+  nine drafts in ten get their true parent. Where drafts are also trimmed, tailored, rewrapped or
+  have dates on lines of their own, that's asked of 20 histories together. With all of those at
+  once, it's 85%.
+
+**Options**
+- Each `--child` is paired with its `--parent`, the copies of a named text are found, and
+  `--leave-out` leaves a text out.
+- The other refusals are made, with their messages, and corrections that can all hold are accepted.
+- `--tip` changes no link and no belief in a time, and repeating a correction is harmless.
+- `--since` reads its date, judges a tip by the date that's printed for it, and changes nothing else
+  in the report.
+
+**Passages**
+- A line isn't lost however either draft is bulleted or wrapped between letters, and part of a word
+  or a figure doesn't pass for the whole.
+- A lost line that's written the same way in several drafts is shown once, and a passage's lines
+  follow each other. The right passages count as reworded, and a dropped passage that a tip still
+  has is listed.
 
 ## What's enforced as it runs
-That it can't change a file or use the network is enforced by the limits in package.stet. An index
-or a sum that isn't proved to be in range is checked, and stops the program if it's wrong. So is
-that each named draft was found.
+The limits in package.stet stop the program from changing a file or using the network. An index or a
+sum that isn't proved to be in range is checked, and stops the program if it's wrong. The program
+also checks that each named draft was found.
