@@ -78,9 +78,9 @@ pub fn has_words(draft: Wording, words: Phrase) -> Bool {
     or draft.prose.has_without_neighbors(words, :range)
 }
 
-// Takes the offset of the last letter of a match for the head. If the rest of the line
-// follows, returns that of the shortest match. So a year that happens to follow "2017-2021" doesn't
-// make that another end date.
+// Takes the offset of the last letter of a match for the head. If the rest of the line follows,
+// returns that of the shortest match. So a year that happens to follow "2017-2021" doesn't make
+// that another end date.
 fn OpenLine.end_of_rest(self, text: Prose, end_of_head: Size) -> Size? {
   // The offsets at which a match of the line so far can end.
   var ends: List<Size> = [end_of_head]
