@@ -39,7 +39,9 @@ pub fn Coverage.has(edit self, line: Line) -> Bool {
   claim if result {
     not none_has(@tips, line) or is_shown(line, @passages)
   } else {
-    none_has(@tips, line)
+    none_has(@tips, line) and every passage in @passages {
+      not wording.prose_of(passage.lines).has(line.excerpt, :quotation)
+    }
   }
 
   if @known.has(line.phrase()) { return true }
