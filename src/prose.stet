@@ -164,10 +164,10 @@ pub fn Prose.word_after(self, last: Size) -> (Str, Size)? {
 fn Prose.scan(self, phrase: Phrase, rules: Rules, from: Size, to: Size) -> List<Match> {
   var matches = List<Match>()
   own = Prose.of_words(phrase.words)
-  first_letter = own.words[1]
-  for skipped, byte in @words.bytes[from..to] {
-    if byte != first_letter { continue }
-    first = from + skipped
+  var next = from
+  while @words.bytes[next..to].find(own.words[1]) is some(skipped) {
+    first = next + skipped
+    next = first + 1
     for last in @ends_of_match(own, first, rules) {
       found = Match {
         first,
